@@ -1,0 +1,33 @@
+fn series(pairs: [(Size, u64)]) -> Series {
+  Series.of(pairs.map(((ms, weight)) => Point { ms, weight: Nat.from_u64(weight) }))
+}
+
+test "points are sorted and merged, and zeros are dropped" {
+  merged = series([(9, 1), (2, 3), (5, 0), (9, 4)])
+  expect merged.times() == [2, 9]
+  expect merged == series([(2, 3), (9, 5)])
+  expect merged.sum() == Nat.from_u64(8)
+  expect Series.empty().sum().is_zero()
+}
+
+test "the weight through a time includes that time" (pairs: List<(u8, u8)>, ms: u8) {
+  all = series(pairs.map(((at, weight)) => (Size(at), u64(weight))))
+  expected = Nat.from_u64(pairs.sum(((at, weight)) => if at <= ms { u64(weight) } else { 0 }))
+  expect all.sum_through(ms) == expected
+  expect all.through(ms).sum() == expected
+}
+
+test "series are added and scaled" {
+  expect series([(1, 1), (3, 2)]).plus(series([(2, 5), (3, 1)])) == series([(1, 1), (2, 5), (3, 3)])
+  expect series([(1, 1), (3, 2)]).scaled(Nat.from_u64(4)) == series([(1, 4), (3, 8)])
+}
+
+test "convolving adds times and multiplies weights" {
+  expect series([(1, 2), (2, 3)]).convolved(series([(10, 5), (11, 7)]))
+    == series([(11, 10), (12, 29), (13, 21)])
+}
+
+test "a time that's too long to count is refused" {
+  long = series([(1 << 56, 1)])
+  expect long.convolved(long) fails TooLong {}
+}
