@@ -15,6 +15,11 @@ pub data TooLong {}
 
 pub fn add_times(a: Size, b: Size) -> Size { Size.of(a + b) else fail TooLong {} }
 
+// Takes a part away from the whole that it's known to belong to.
+pub fn minus(whole: Nat, part: Nat) -> Nat {
+  whole.checked_sub(part) else panic("a part outweighs its whole")
+}
+
 // The points may come in any order. Those at the same time are added together.
 pub fn Series.of(points: [Point]) -> Series {
   var weights = Map<Size, Nat>()
@@ -50,6 +55,8 @@ pub fn Series.sum(self) -> Nat { @running[@points.size] }
 pub fn Series.sum_through(self, ms: Int) -> Nat {
   @running[@points.partition_point(point => point.ms <= ms)]
 }
+
+pub fn Series.sum_after(self, ms: Int) -> Nat { minus(@sum(), @sum_through(ms)) }
 
 // Returns the points up to and including `ms`.
 pub fn Series.through(self, ms: Int) -> Series {

@@ -1,6 +1,4 @@
-fn series(pairs: [(Size, u64)]) -> Series {
-  Series.of(pairs.map(((ms, weight)) => Point { ms, weight: Nat.from_u64(weight) }))
-}
+import ./helpers { series }
 
 test "points are sorted and merged, and zeros are dropped" {
   merged = series([(9, 1), (2, 3), (5, 0), (9, 4)])
@@ -15,6 +13,7 @@ test "the weight through a time includes that time" (pairs: List<(u8, u8)>, ms: 
   expected = Nat.from_u64(pairs.sum(((at, weight)) => if at <= ms { u64(weight) } else { 0 }))
   expect all.sum_through(ms) == expected
   expect all.through(ms).sum() == expected
+  expect all.sum_after(ms).add(expected) == all.sum()
 }
 
 test "series are added and scaled" {

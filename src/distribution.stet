@@ -1,0 +1,70 @@
+// How a call ends, and what it sends on the way.
+//
+// Within one millisecond, replies arrive first, then deadlines pass, and then new calls are sent. A
+// call that has ended sends nothing more, as if the work below it had been canceled.
+
+import big { Nat }
+import ./series { Point, Series }
+
+// A length of time that can't be zero, so that a reply always comes after its call.
+pub type Millis = Size where it >= 1
+
+// Each series is over `total`. So the odds of an answer at some time are its weight in `answered`
+// divided by `total`, and the same division gives the expected number of calls sent at that time.
+pub type Distribution {
+  pub readonly total: Nat,
+  pub readonly answered: Series,
+  pub readonly failed: Series,
+  pub readonly first_calls: Series,
+  pub readonly backup_calls: Series,
+} where not total.is_zero()
+
+pub data Bucket { ms: Millis, count: Nat, is_failure: Bool = false }
+
+// Returns the distribution of one call to a service, or none if its histogram has no samples.
+pub fn Distribution.from_histogram(buckets: [Bucket]) -> Distribution? {
+  var answers = List<Point>(), failures = List<Point>(), total = Nat.zero()
+  for bucket in buckets {
+    point = Point { ms: bucket.ms, weight: bucket.count }
+    if bucket.is_failure { failures.push(point) } else { answers.push(point) }
+    total = total.add(bucket.count)
+  }
+
+  if total.is_zero() { return none }
+
+  Distribution {
+    total,
+    answered: Series.of(answers),
+    failed: Series.of(failures),
+    first_calls: Series.of([Point { ms: 0, weight: total }]),
+    backup_calls: Series.empty(),
+  }
+}
+
+// Gives up at `limit`. Whatever would have ended later becomes a failure at that time.
+pub fn Distribution.with_deadline(self, limit: Millis) -> Distribution {
+  timed_out = @answered.sum_after(limit).add(@failed.sum_after(limit))
+  Distribution {
+    total: @total,
+    answered: @answered.through(limit),
+    failed: @failed.through(limit).plus(Series.of([Point { ms: limit, weight: timed_out }])),
+    first_calls: @first_calls.through(limit - 1),
+    backup_calls: @backup_calls.through(limit - 1),
+  }
+}
+
+// Starts `next` when this call is answered. If this call fails, `next` is never sent.
+pub fn Distribution.then(self, next: Distribution) -> Distribution {
+  Distribution {
+    total: @total.mul(next.total),
+    answered: @answered.convolved(next.answered),
+    failed: @in_either_step(@failed, next.failed, next.total),
+    first_calls: @in_either_step(@first_calls, next.first_calls, next.total),
+    backup_calls: @in_either_step(@backup_calls, next.backup_calls, next.total),
+  }
+}
+
+// Combines what happens during this call with what happens during the one that follows its answer.
+fn Distribution.in_either_step(self, own: Series, next: Series, next_total: Nat) -> Series {
+  own.scaled(next_total).plus(@answered.convolved(next))
+}
