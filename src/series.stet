@@ -29,6 +29,21 @@ pub fn Series.of(points: [Point]) -> Series {
 
 pub fn Series.empty() -> Series { from_sorted([]) }
 
+// Makes a series from the weight that it has reached by each time. That must never fall, and may
+// rise only at `times`, which can come in any order.
+pub fn Series.from_running(take times: List<Size>, reached_by: fn(Size) -> Nat) -> Series {
+  times.sort()
+  times.dedup()
+  var points = List<Point>(), before = Nat.zero()
+  for ms in times {
+    reached = reached_by(ms)
+    points.push(Point { ms, weight: minus(reached, before) })
+    before = reached
+  }
+
+  from_sorted(points)
+}
+
 fn add_weight(edit weights: Map<Size, Nat>, ms: Size, weight: Nat) {
   edit sum = weights.get_or_insert(ms, Nat.zero())
   sum = sum.add(weight)
@@ -67,6 +82,14 @@ pub fn Series.plus(self, other: Series) -> Series { Series.of(@points + other.po
 
 pub fn Series.scaled(self, factor: Nat) -> Series {
   from_sorted(@points.map(point => Point { ms: point.ms, weight: point.weight.mul(factor) }))
+}
+
+// Multiplies each point by a factor that depends on its time.
+pub fn Series.weighted(self, factor_at: fn(Size) -> Nat) -> Series {
+  from_sorted(@points.map(point => Point {
+    ..point,
+    weight: point.weight.mul(factor_at(point.ms)),
+  }))
 }
 
 // Pairs every point with every point of `other`, adding their times and multiplying their weights.
