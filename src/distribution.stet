@@ -3,10 +3,10 @@
 // Within one millisecond, replies arrive first, then deadlines pass, and then new calls are sent. A
 // call that has ended sends nothing more, as if the work below it had been canceled.
 
-part quorum
+part backup, quorum
 
 import big { Nat }
-import ./series { Point, Series, minus }
+import ./series { Point, Series, add_times, minus }
 
 // A length of time that can't be zero, so that a reply always comes after its call.
 pub type Millis = Size where it >= 1

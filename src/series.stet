@@ -80,6 +80,10 @@ pub fn Series.through(self, ms: Int) -> Series {
 
 pub fn Series.plus(self, other: Series) -> Series { Series.of(@points + other.points) }
 
+pub fn Series.shifted(self, delay: Size) -> Series {
+  from_sorted(@points.map(point => Point { ..point, ms: add_times(point.ms, delay) }))
+}
+
 pub fn Series.scaled(self, factor: Nat) -> Series {
   from_sorted(@points.map(point => Point { ms: point.ms, weight: point.weight.mul(factor) }))
 }
