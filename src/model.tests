@@ -1,0 +1,122 @@
+// A slow, obvious model that plays out every combination of samples, one run at a time, and small
+// random trees to try it on. It shares nothing with the program's own arithmetic.
+
+import random
+
+pub data Sample { ms: Int, is_answered: Bool }
+
+pub type Tree =
+  | service(List<Sample>)
+  | sequence(Group)
+  | quorum(Int, Group)
+  | deadline(Int, Tree)
+  | backup(Int?, Tree)  // A delay of none stands for `auto`.
+
+// Each tree comes with its number of copies.
+pub data Group { trees: List<(Int, Tree)> }
+
+pub data Send { ms: Int, is_backup: Bool }
+
+// One way that a call can go. All of a tree's runs are equally likely.
+pub data Run { end: Int, is_answered: Bool, sends: List<Send> }
+
+pub fn runs(tree: Tree, auto_delay: Int?) -> List<Run> {
+  match tree {
+    :service(samples) => samples.map(sample => Run {
+      end: sample.ms,
+      is_answered: sample.is_answered,
+      sends: [Send { ms: 0, is_backup: false }],
+    })
+    :sequence(group) => combinations(group, auto_delay).map(steps => one_by_one(steps))
+    :quorum(needed, group) => combinations(group, auto_delay).map(all => race(needed, all))
+    :deadline(limit, inner) => runs(inner, auto_delay).map(run => {
+      if run.end <= limit { run } else { ended(limit, false, run.sends) }
+    })
+    :backup(fixed_delay, inner) => {
+      delay = (fixed_delay else auto_delay) else return runs(inner, auto_delay)
+      combinations(Group { trees: [(2, inner)] }, auto_delay).map(pair => {
+        if pair[0].end <= delay { pair[0] } else { race(1, [pair[0], later(pair[1], delay, true)]) }
+      })
+    }
+  }
+}
+
+fn combinations(group: Group, auto_delay: Int?) -> List<List<Run>> {
+  var all: List<List<Run>> = [[]]
+  for (copies, tree) in group.trees {
+    choices = runs(tree, auto_delay)
+    for _ in 0..copies {
+      all = all.flat_map(before => choices.map(run => before + [run]))
+    }
+  }
+
+  all
+}
+
+fn ended(end: Int, is_answered: Bool, sends: [Send]) -> Run {
+  Run { end, is_answered, sends: sends.filter(send => send.ms < end) }
+}
+
+fn later(run: Run, wait: Int, is_backup: Bool) -> Run {
+  sends = run.sends.map(send => Send { ms: send.ms + wait, is_backup: is_backup or send.is_backup })
+  Run { end: run.end + wait, is_answered: run.is_answered, sends }
+}
+
+fn one_by_one(steps: [Run]) -> Run {
+  var whole = Run { end: 0, is_answered: true, sends: [] }
+  for step in steps {
+    if not whole.is_answered { break }
+    next = later(step, whole.end, false)
+    whole = Run { ..next, sends: whole.sends + next.sends }
+  }
+
+  whole
+}
+
+fn race(needed: Int, all: [Run]) -> Run {
+  var now = 0
+  loop {
+    answers = all.count(run => run.end <= now and run.is_answered)
+    pending = all.count(run => run.end > now)
+    if answers >= needed or answers + pending < needed {
+      return ended(now, answers >= needed, all.flat_map(run => run.sends))
+    }
+
+    now += 1
+  }
+}
+
+// Returns a tree that makes at most `budget` calls. Its times are short, so that many of them tie.
+pub fn random_tree(edit rng: random.Rng, budget: Int) -> Tree {
+  if rng.below(5) == 0 {
+    return :deadline(1 + rng.below(12), random_tree(edit rng, budget))
+  }
+
+  if budget == 1 {
+    return :service(List.filled_by(1 + rng.below(3), _ => {
+      Sample { ms: 1 + rng.below(7), is_answered: rng.below(5) > 0 }
+    }))
+  }
+
+  match rng.below(4) {
+    0 => :sequence(random_group(edit rng, budget))
+    1 => {
+      group = random_group(edit rng, budget)
+      :quorum(1 + rng.below(group.trees.sum(((copies, _)) => copies)), group)
+    }
+    2 => :backup(rng.below(7), random_tree(edit rng, budget / 2))
+    else => :backup(none, random_tree(edit rng, budget / 2))
+  }
+}
+
+fn random_group(edit rng: random.Rng, budget: Int) -> Group {
+  var trees = List<(Int, Tree)>(), left = budget
+  while left > 0 {
+    share = 1 + rng.below(min(left, budget - 1))
+    copies = 1 + rng.below(left / share)
+    trees.push((copies, random_tree(edit rng, share)))
+    left -= copies * share
+  }
+
+  Group { trees }
+}
