@@ -1,28 +1,8 @@
 import big { Nat }
 import random
-import ./helpers { service }
-import ./model { Group, Tree }
+import ./model { Tree }
+import ./plan
 import ./series { Series }
-
-fn call_for(tree: Tree) -> Call {
-  match tree {
-    :service(samples) => :known(
-      service(
-        samples.filter(sample => sample.is_answered).map(sample => (Millis(sample.ms), u64(1))),
-        samples.filter(sample => not sample.is_answered).map(sample => (Millis(sample.ms), u64(1))),
-      )
-    )
-    :sequence(group) => :sequence(repeats_for(group))
-    :quorum(needed, group) => :quorum(needed, repeats_for(group))
-    :deadline(limit, inner) => :deadline(limit, call_for(inner))
-    :backup(some(delay), inner) => :backup(:fixed(delay), call_for(inner))
-    :backup(none, inner) => :backup(:auto, call_for(inner))
-  }
-}
-
-fn repeats_for(group: Group) -> List<Repeat> {
-  group.trees.map(((copies, tree)) => Repeat { copies, call: call_for(tree) })
-}
 
 // Lists each time once for every unit of its weight.
 fn spelled_out(series: Series) -> List<Int> {
@@ -32,7 +12,7 @@ fn spelled_out(series: Series) -> List<Int> {
 }
 
 fn expect_same_as_model(tree: Tree, auto_delay: Size?) {
-  actual = call_for(tree).distribution(auto_delay)
+  actual = plan.parse(model.plan_text(tree)).distribution(auto_delay)
   runs = model.runs(tree, auto_delay)
   sends = runs.flat_map(run => run.sends)
   expect actual.total == Nat.from_u64(u64(runs.size))

@@ -120,3 +120,31 @@ fn random_group(edit rng: random.Rng, budget: Int) -> Group {
 
   Group { trees }
 }
+
+// Writes a tree as a user would.
+pub fn plan_text(tree: Tree) -> Text {
+  var services = List<Text>()
+  request = call_text(tree, edit services)
+  "{services.join("\n")}\nrequest {request}"
+}
+
+fn call_text(tree: Tree, edit services: List<Text>) -> Text {
+  match tree {
+    :service(samples) => {
+      name = "s{services.size}"
+      buckets = samples.map(one => "{one.ms}ms: 1{if one.is_answered { "" } else { " failed" }}")
+      services.push("service {name} \{ {buckets.join(", ")} }")
+      name
+    }
+    :sequence(group) => "sequence {group_text(group, edit services)}"
+    :quorum(needed, group) => "quorum {needed} {group_text(group, edit services)}"
+    :deadline(limit, inner) => "deadline {limit}ms {call_text(inner, edit services)}"
+    :backup(some(delay), inner) => "backup {delay}ms {call_text(inner, edit services)}"
+    :backup(none, inner) => "backup auto {call_text(inner, edit services)}"
+  }
+}
+
+fn group_text(group: Group, edit services: List<Text>) -> Text {
+  items = group.trees.map(((copies, tree)) => "{copies} x {call_text(tree, edit services)}")
+  "\{ {items.join(", ")} }"
+}

@@ -1,0 +1,69 @@
+import ./helpers { service }
+
+fn problem(text: Str) -> Text {
+  _ = parse(text) catch e { return "{e.line}:{e.column}: {e.message}" }
+  "none"
+}
+
+fn problem_in_request(request: Str) -> Text { problem("service a \{ 1ms: 1 }\nrequest\n{request}") }
+
+test "a plan has services, comments and a tree of calls" {
+  a = Call.known(service([(5, 9), (2000, 1)], [(7, 3)]))
+  b = Call.known(service([(1, 1)]))
+  text = [
+    `service a { 5ms: 9, 2s: 1  # the slow one`,
+    `  7ms: 3 failed }`,
+    `service backup-db.eu_1 { 1ms: 1, }`,
+    `request deadline 1s sequence {`,
+    `  backup 0ms a`,
+    `  parallel { 3 x backup auto a, backup-db.eu_1 }`,
+    `  quorum 1 { 2 x a }`,
+    `}`,
+  ].join("\r\n")
+
+  fan_out =
+    Call.quorum(4, [Repeat { copies: 3, call: :backup(:auto, a) }, Repeat { copies: 1, call: b }])
+
+  expect parse(text) == :deadline(1000, :sequence([
+    Repeat { copies: 1, call: :backup(:fixed(0), a) },
+    Repeat { copies: 1, call: fan_out },
+    Repeat { copies: 1, call: :quorum(1, [Repeat { copies: 2, call: a }]) },
+  ]))
+}
+
+test "a mistake in a service is named, with its place" {
+  expect problem("") == "1:1: expected `service` or `request`"
+  expect problem(`service 9 {}`) == "1:9: expected a service's name, which starts with a letter"
+  expect problem(`service quorum {}`) == "1:9: `quorum` is a keyword, so it can't name a service"
+  expect problem(`service a { 1ms: 1 } service a {}`) == "1:30: `a` is declared twice"
+  expect problem(`service a { 1ms: 0 }`) == "1:9: `a` has no samples"
+  expect problem(`service a { 0ms: 1 }`) == "1:13: a response time has to be at least 1ms"
+  expect problem(`service a { 1ms: 1`) == "1:19: expected a closing brace"
+  expect problem("service a \{ 1ms: {each("-1", "0.5", "")} }")
+    .ends_with("a whole number of samples")
+  expect problem("service a \{ {each("5", "1.5s", "-1ms", "2m", "ms")}: 1 }")
+    == "1:13: expected a whole number and its unit, as in `250ms` or `2s`"
+  expect problem(`service a { 99999999999999999s: 1 }`) == "1:13: this time is too long"
+}
+
+test "a mistake in the request is named, with its place" {
+  expect problem_in_request("b") == "3:1: no service named `b` is declared above"
+  expect problem_in_request(each("", "2 x a", "request")).starts_with("3:1: expected a service's")
+  expect problem_in_request("a a").starts_with("3:3: expected the end of the plan")
+  expect problem_in_request(`sequence {}`) == "3:11: expected at least one call"
+  expect problem_in_request("quorum {each(-1, 0, 4)} \{ a, 2 x a }")
+    == "3:8: this quorum can need from 1 to 3 answers"
+  expect problem_in_request(`quorum { a }`).starts_with("3:8: expected the number of answers")
+  expect problem_in_request(`parallel { 2 a }`).starts_with("3:12: expected a number of copies")
+  expect problem_in_request(`parallel { 0 x a }`).starts_with("3:12: there can be from 1 to")
+  expect problem_in_request("deadline 0ms a") == "3:10: a deadline has to be at least 1ms"
+  expect problem_in_request("deadline 1s ".repeat(2_000)).ends_with("calls are nested too deeply")
+}
+
+test "a plan with any one word changed is refused, or can be worked out" {
+  var words = `service a { 1ms : 1 } request deadline 9ms quorum 2 { 2 x backup 1ms a , sequence { a } }`.words()
+    .list()
+  words[each(0..words.size)] = each("", "a", "0", "3", "0ms", "auto", "backup", "\{", "}", ",", "é")
+  call = parse(words.join(" ")) catch _ { return }
+  expect call.distribution(1).answered.sum() == call.distribution(1).total
+}
