@@ -6,16 +6,13 @@ import ./fraction { Fraction }
 // Returns the earliest time by which this share of all requests has been answered. Failed requests
 // count as never answered, so it's none if there are too many of those.
 pub fn percentile(request: Distribution, share: Fraction) -> Size? {
-  for point in request.answered.points {
-    reached = Fraction {
-      numerator: request.answered.sum_through(point.ms),
-      denominator: request.total,
-    }
+  answers = request.answered
+  goal = share.numerator.mul(request.total)
+  short_of_goal = answers.points.partition_point(point => {
+    answers.sum_through(point.ms).mul(share.denominator).compare(goal) < 0
+  })
 
-    if reached.compare(share) >= 0 { return point.ms }
-  }
-
-  none
+  answers.points.get(short_of_goal)?.ms
 }
 
 pub fn answer_odds(request: Distribution) -> Fraction {
@@ -39,4 +36,17 @@ pub fn backup_calls(request: Distribution) -> Fraction {
 // Returns the backup calls for each first call. Every request sends a first call as it starts.
 pub fn extra_traffic(request: Distribution) -> Fraction {
   Fraction { numerator: request.backup_calls.sum(), denominator: request.first_calls.sum() }
+}
+
+pub data Outcome { ms: Size, answered: Fraction, failed: Fraction, answered_by_then: Fraction }
+
+// Returns the odds for each time at which the request can end, in order.
+pub fn outcomes(request: Distribution) -> List<Outcome> {
+  denominator = request.total
+  request.answered.plus(request.failed).times().map(ms => Outcome {
+    ms,
+    answered: Fraction { numerator: request.answered.weight_at(ms), denominator },
+    failed: Fraction { numerator: request.failed.weight_at(ms), denominator },
+    answered_by_then: Fraction { numerator: request.answered.sum_through(ms), denominator },
+  })
 }

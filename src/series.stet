@@ -73,6 +73,8 @@ pub fn Series.sum_through(self, ms: Int) -> Nat {
 
 pub fn Series.sum_after(self, ms: Int) -> Nat { minus(@sum(), @sum_through(ms)) }
 
+pub fn Series.weight_at(self, ms: Size) -> Nat { minus(@sum_through(ms), @sum_through(ms - 1)) }
+
 // Returns the points up to and including `ms`.
 pub fn Series.through(self, ms: Int) -> Series {
   from_sorted(@points.filter(point => point.ms <= ms))
