@@ -47,3 +47,27 @@ fn in_sequence(steps: [Member]) -> Distribution {
 
   so_far
 }
+
+pub fn Call.has_auto(self) -> Bool {
+  match self {
+    :known(_) => false
+    :sequence(repeats) | :quorum(_, repeats) => repeats.any(repeat => repeat.call.has_auto())
+    :backup(:auto, _) => true
+    :deadline(_, inner) | :backup(:fixed(_), inner) => inner.has_auto()
+  }
+}
+
+// Returns a delay from which on no `auto` backup would ever be sent.
+pub fn Call.longest_auto_wait(self) -> Size {
+  match self {
+    :known(_) => 0
+    :sequence(repeats) | :quorum(_, repeats) => {
+      var longest: Size = 0
+      for repeat in repeats { longest = max(longest, repeat.call.longest_auto_wait()) }
+      longest
+    }
+    :deadline(limit, inner) => min(limit, inner.longest_auto_wait())
+    :backup(:fixed(_), inner) => inner.longest_auto_wait()
+    :backup(:auto, inner) => max(inner.distribution(none).longest(), inner.longest_auto_wait())
+  }
+}

@@ -70,3 +70,8 @@ pub fn Distribution.then(self, next: Distribution) -> Distribution {
 fn Distribution.in_either_step(self, own: Series, next: Series, next_total: Nat) -> Series {
   own.scaled(next_total).plus(@answered.convolved(next))
 }
+
+// Returns the time by which the call has always ended.
+pub fn Distribution.longest(self) -> Size {
+  (@answered.times() + @failed.times()).max() else panic("a call has no outcome")
+}

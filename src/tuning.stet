@@ -1,0 +1,56 @@
+// Chooses the delay for a request's `auto` backups.
+
+import ./calls { Call }
+import ./distribution { Distribution, Millis }
+import ./fraction { Fraction }
+import ./measures
+
+pub data Goal {
+  percentile: Fraction,  // the percentile to bring down
+  allowance: Fraction,   // the most extra traffic
+  step: Millis = 1,      // Delays are multiples of this.
+}
+
+// The request with one choice of delay. A delay of none leaves the `auto` backups out.
+pub data Trial { delay: Size?, request: Distribution }
+
+// Returns the best choice within the allowance, which may be to send no backup. It's none if the
+// plan's fixed backups leave no choice within the allowance.
+pub fn recommend(call: Call, goal: Goal) -> Trial? {
+  var best: Trial? = none
+  consider(edit best, try_delay(call, none), goal)
+  for delay in 0..call.longest_auto_wait() by goal.step {
+    consider(edit best, try_delay(call, delay), goal)
+  }
+
+  best
+}
+
+fn try_delay(call: Call, delay: Size?) -> Trial {
+  Trial { delay, request: call.distribution(delay) }
+}
+
+fn consider(edit best: Trial?, take trial: Trial, goal: Goal) {
+  if measures.extra_traffic(trial.request).compare(goal.allowance) > 0 { return }
+  if best is some(leader) and not is_better(trial, leader, goal) { return }
+  best = trial
+}
+
+// Of two that help equally, one with no backup is better, and then the one with less traffic.
+fn is_better(trial: Trial, leader: Trial, goal: Goal) -> Bool {
+  order = compare_help(trial.request, leader.request, goal)
+  if order != 0 { return order < 0 }
+  leader.delay is not none
+    and measures.extra_traffic(trial.request).compare(measures.extra_traffic(leader.request)) < 0
+}
+
+// Returns -1 if `a` helps more, 1 if `b` does and 0 for a tie. The percentile decides first, and
+// then the failure odds.
+fn compare_help(a: Distribution, b: Distribution, goal: Goal) -> Int {
+  match (measures.percentile(a, goal.percentile), measures.percentile(b, goal.percentile)) {
+    (some(a_ms), some(b_ms)) if a_ms != b_ms => (a_ms - b_ms).sign()
+    (some(_), none) => -1
+    (none, some(_)) => 1
+    else => measures.failure_odds(a).compare(measures.failure_odds(b))
+  }
+}

@@ -1,0 +1,87 @@
+import random
+import ./fraction { Percent }
+import ./model { Tree }
+import ./plan
+
+fn goal_of(percentile: Str, allowance: Str, step: Millis = 1) -> Goal {
+  Goal { percentile: Percent.of(percentile).share, allowance: Percent.of(allowance).share, step }
+}
+
+fn advice(request: Str, goal: Goal) -> Text {
+  call = plan.parse("service db \{ 10ms: 90, 40ms: 7, 900ms: 3 } request {request}")
+  best = recommend(call, goal) else return "nothing fits"
+  if best.delay is some(delay) { "{delay}ms" } else { "no backup" }
+}
+
+test "the allowance may be met exactly, but not exceeded" {
+  expect advice("backup auto db", goal_of("99", "100")) == "0ms"
+  expect advice("backup auto db", goal_of("99", "10")) == "10ms"
+  expect advice("backup auto db", goal_of("99", "9.9999999999999999999")) == "40ms"
+  expect advice("backup auto db", goal_of("99", "3")) == "40ms"
+  expect advice("backup auto db", goal_of("99", each("2.9", "0"))) == "no backup"
+}
+
+test "a backup that doesn't help isn't recommended" {
+  expect advice("backup auto db", goal_of(each("50", "100"), "100")) == "no backup"
+}
+
+test "when the percentile is out of reach, the failure odds decide" {
+  expect advice("deadline 55ms backup auto db", goal_of("100", "3")) == "40ms"
+}
+
+test "fixed backups count toward the allowance" {
+  request = `sequence { backup 10ms db, backup auto db }`
+  expect advice(request, goal_of("99", "10")) == "10ms"
+  expect advice(request, goal_of("99", "6.5")) == "40ms"
+  expect advice(request, goal_of("99", "5")) == "no backup"
+  expect advice(request, goal_of("99", "4.9")) == "nothing fits"
+}
+
+test "delays are multiples of the step" {
+  expect advice("backup auto db", goal_of("99", "5", step: 25)) == "50ms"
+}
+
+// What the model makes of one choice. Lower is better, field by field.
+data Score { time: Int, failure: F64, has_backup: Bool, traffic: F64, delay: Int? }
+
+// Returns none if the choice is over the allowance. The counts are small enough for floats to
+// order their quotients exactly.
+fn model_score(tree: Tree, delay: Int?, percentile: Int, allowance: Int) -> Score? {
+  runs = model.runs(tree, delay)
+  backups = runs.sum(run => run.sends.count(send => send.is_backup))
+  firsts = runs.sum(run => run.sends.count(send => not send.is_backup))
+  if backups * 100 > allowance * firsts { return none }
+
+  times = runs.map(run => if run.is_answered { run.end } else { Int.max_value() }).sorted()
+  Score {
+    time: times[(runs.size * percentile).ceil_div(100) - 1],
+    failure: F64(runs.count(run => not run.is_answered)) / F64(runs.size),
+    has_backup: delay is not none,
+    traffic: F64(backups) / F64(firsts),
+    delay,
+  }
+}
+
+test "the recommendation is the best of all delays, each played out by the model" {
+  set_time_limit(120s)
+  var recommended = 0
+  for seed in 0..3_000 {
+    var rng = random.new(u64(seed))
+    tree = model.random_tree(edit rng, 2 + seed % 5)
+    percentile = [30, 50, 75, 90, 100][rng.below(5)]
+    allowance = [0, 10, 30, 50, 80, 400][rng.below(6)]
+
+    // Nothing that such a tree backs up takes as long as 45 ms.
+    choices: List<Int?> = List.filled_by(46, at => if at == 0 { none } else { at - 1 })
+    scores = choices.filter_map(delay => model_score(tree, delay, percentile, allowance))
+    best = scores.min_by(score => (score.time, score.failure, score.has_backup, score.traffic))
+    actual = recommend(plan.parse(model.plan_text(tree)), goal_of("{percentile}", "{allowance}"))
+    expect (actual is none) == (best is none)
+    if actual is some(trial) and best is some(score) {
+      expect trial.delay == score.delay
+      if score.has_backup { recommended += 1 }
+    }
+  }
+
+  expect recommended > 100
+}
