@@ -2,22 +2,49 @@ import cli
 import io
 import scan
 import system
+import ./analysis
+import ./fraction { Percent }
 import ./plan
-import ./report { Column }
+import ./report
 import ./series { TooLong }
+import ./tuning
 
-// Works out a request's exact response times from the histograms and the tree of calls in PLAN.
+// Works out a request's exact response times from the histograms and the tree of calls in PLAN, and
+// chooses the delay of any `backup auto` there.
 data Options {
   plan: cli.FileOrDash,
-  distribution: Bool,  // also list the odds of every time at which the request can end
+  percentile: Percentile = Percent.of("99"),  // the percentile that backups should bring down
+  allowance: Percent = Percent.of("5"),       // the most backup calls for every 100 first calls
+  step: tuning.Step = 1,                      // try only delays that are multiples of MS
+  distribution: Bool,                         // also list the odds of each time that it can end
 }
 
-Options is cli.Cli { plan as "PLAN" }
+Options is cli.Cli {
+  plan as "PLAN",
+  percentile as "--percentile P",
+  allowance as "--allowance PERCENT",
+  step as "--step MS"
+}
+
+type Percentile = Percent where is_percentile(it), "must be above 0 and at most 100"
+
+fn is_percentile(percent: Percent) -> Bool {
+  not percent.share.numerator.is_zero() and percent.share.compare(Percent.of("100").share) <= 0
+}
 
 fn analyze(text: Str, options: Options) -> Text {
-  request = plan.parse(text).distribution(none)
-  summary = report.summary([Column { title: "as planned", request }], report.usual_percentiles())
-  if options.distribution { "{summary}\n{report.outcomes(request)}" } else { summary }
+  goal = tuning.Goal {
+    percentile: options.percentile,
+    allowance: options.allowance,
+    step: options.step,
+  }
+
+  found = analysis.of(plan.parse(text), goal)
+  if options.distribution {
+    "{report.summary(found)}\n{report.outcomes(found)}"
+  } else {
+    report.summary(found)
+  }
 }
 
 fn main() -> u8 {

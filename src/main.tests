@@ -53,3 +53,51 @@ test "a bad plan exits with 1, and a bad command with 2" with scenarios {
     expect run_command("").exit_code == 2
   })
 }
+
+test "it recommends a delay, and shows what that changes" with scenarios {
+  with_tool(() => {
+    write_file("plan", "{lookup} backup auto db")
+    expect run_command("plan --percentile 99.5 --allowance 10%").stdout == """
+                           no auto backup  backup after 10 ms
+      p50                           10 ms               10 ms
+      p90                           10 ms               10 ms
+      p99                           40 ms               20 ms
+      p99.5                         never               40 ms
+      p99.9                         never               40 ms
+      p99.99                        never               50 ms
+      answered                     99.00%            99.9900%
+      failed or timed out           1.00%             0.0100%
+      first calls                   1.000               1.000
+      backup calls                  0.000               0.100
+      extra traffic                    0%              10.00%
+
+      Send the backup after 10 ms. Within 10% extra traffic, no delay does more for p99.5.
+
+      """
+    expect run_command("plan --step 25").stdout
+      .ends_with("after 50 ms. Within 5% extra traffic, no multiple of 25 ms does more for p99.\n")
+    expect run_command("plan --distribution").stdout.contains("\n 50 ms    0.900%")
+  })
+}
+
+test "it says when no backup helps, or nothing fits" with scenarios {
+  with_tool(() => {
+    expect run_command("- --allowance 0.5", input: "{lookup} backup auto db").stdout.ends_with(
+      "\nSend no auto backup. Within 0.5% extra traffic, no delay lowers p99 or the failure odds.\n"
+    )
+
+    expect run_command("-", input: "{lookup} backup auto backup 0ms db").stdout.ends_with(
+      "\nNothing can be recommended: the plan's fixed backups already exceed 5% extra traffic.\n"
+    )
+  })
+}
+
+test "options are checked" with scenarios {
+  with_tool(() => {
+    option =
+      each("--percentile 0", "--percentile 100.1", "--allowance=-1", "--allowance x", "--step 0")
+    result = run_command("- {option}", input: "{lookup} db")
+    expect result.exit_code == 2 and result.stdout == ""
+    expect result.stderr.contains("must be")
+  })
+}

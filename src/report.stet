@@ -1,18 +1,41 @@
 // The report that people read.
 
 import unicode
+import ./analysis { Analysis }
 import ./distribution { Distribution }
-import ./fraction { Fraction, Percent }
+import ./fraction { Percent }
 import ./measures
 
 // One way to run the request, which gets a column in the summary.
-pub data Column { title: Text, request: Distribution }
+data Column { title: Text, request: read Distribution }
 
-pub fn usual_percentiles() -> List<Percent> {
-  ["50", "90", "99", "99.9", "99.99"].map(digits => Percent.of(digits))
+pub fn summary(analysis: Analysis) -> Text {
+  title = if analysis.advice is :not_asked { "as planned" } else { "no auto backup" }
+  var columns: List<Column> = [Column { title, request: analysis.baseline }]
+  if analysis.advice is :send_after(delay, request) {
+    columns.push(Column { title: "backup after {delay} ms", request })
+  }
+
+  figures = figure_table(columns, analysis.percentiles())
+  if verdict(analysis) is some(sentence) { "{figures}\n{sentence}\n" } else { figures }
 }
 
-pub fn summary(columns: [Column], percentiles: [Percent]) -> Text {
+fn verdict(analysis: Analysis) -> Text? {
+  target = "p{analysis.goal.percentile.digits}"
+  allowance = "{analysis.goal.allowance} extra traffic"
+  delay = if analysis.goal.step == 1 { "delay" } else { "multiple of {analysis.goal.step} ms" }
+  match analysis.advice {
+    :not_asked => none
+    :send_after(ms, _) =>
+      "Send the backup after {ms} ms. Within {allowance}, no {delay} does more for {target}."
+    :no_backup =>
+      "Send no auto backup. Within {allowance}, no {delay} lowers {target} or the failure odds."
+    :over_allowance =>
+      "Nothing can be recommended: the plan's fixed backups already exceed {allowance}."
+  }
+}
+
+fn figure_table(columns: [Column], percentiles: [Percent]) -> Text {
   var rows = List<List<Text>>()
   rows.push([""] + columns.map(column => column.title))
   for percent in percentiles {
@@ -42,10 +65,10 @@ fn time_text(time: Size?) -> Text {
   if time is some(ms) { "{ms} ms" } else { "never" }
 }
 
-// Lists the odds of each time at which the request can end.
-pub fn outcomes(request: Distribution) -> Text {
+// Lists the odds of each time at which the request can end, with the recommended backup if any.
+pub fn outcomes(analysis: Analysis) -> Text {
   var rows: List<List<Text>> = [["time", "answered", "failed", "answered by then"]]
-  for outcome in measures.outcomes(request) {
+  for outcome in measures.outcomes(analysis.advised()) {
     rows.push([
       time_text(outcome.ms),
       outcome.answered.percent_text(),

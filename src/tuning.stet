@@ -1,14 +1,16 @@
 // Chooses the delay for a request's `auto` backups.
 
 import ./calls { Call }
-import ./distribution { Distribution, Millis }
-import ./fraction { Fraction }
+import ./distribution { Distribution }
+import ./fraction { Percent }
 import ./measures
 
+pub type Step = Int where it >= 1
+
 pub data Goal {
-  percentile: Fraction,  // the percentile to bring down
-  allowance: Fraction,   // the most extra traffic
-  step: Millis = 1,      // Delays are multiples of this.
+  percentile: Percent,  // the percentile to bring down
+  allowance: Percent,   // the most extra traffic
+  step: Step = 1,       // Delays are multiples of this.
 }
 
 // The request with one choice of delay. A delay of none leaves the `auto` backups out.
@@ -31,7 +33,7 @@ fn try_delay(call: Call, delay: Size?) -> Trial {
 }
 
 fn consider(edit best: Trial?, take trial: Trial, goal: Goal) {
-  if measures.extra_traffic(trial.request).compare(goal.allowance) > 0 { return }
+  if measures.extra_traffic(trial.request).compare(goal.allowance.share) > 0 { return }
   if best is some(leader) and not is_better(trial, leader, goal) { return }
   best = trial
 }
@@ -47,7 +49,10 @@ fn is_better(trial: Trial, leader: Trial, goal: Goal) -> Bool {
 // Returns -1 if `a` helps more, 1 if `b` does and 0 for a tie. The percentile decides first, and
 // then the failure odds.
 fn compare_help(a: Distribution, b: Distribution, goal: Goal) -> Int {
-  match (measures.percentile(a, goal.percentile), measures.percentile(b, goal.percentile)) {
+  match (
+    measures.percentile(a, goal.percentile.share),
+    measures.percentile(b, goal.percentile.share),
+  ) {
     (some(a_ms), some(b_ms)) if a_ms != b_ms => (a_ms - b_ms).sign()
     (some(_), none) => -1
     (none, some(_)) => 1

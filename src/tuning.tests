@@ -3,8 +3,8 @@ import ./fraction { Percent }
 import ./model { Tree }
 import ./plan
 
-fn goal_of(percentile: Str, allowance: Str, step: Millis = 1) -> Goal {
-  Goal { percentile: Percent.of(percentile).share, allowance: Percent.of(allowance).share, step }
+fn goal_of(percentile: Str, allowance: Str, step: Step = 1) -> Goal {
+  Goal { percentile: Percent.of(percentile), allowance: Percent.of(allowance), step }
 }
 
 fn advice(request: Str, goal: Goal) -> Text {
