@@ -15,7 +15,8 @@ pub type Advice =
   | over_allowance
 
 pub fn of(call: Call, goal: Goal) -> Analysis {
-  Analysis { goal, baseline: call.distribution(none), advice: advise(call, goal) }
+  prepared = call.prepared()
+  Analysis { goal, baseline: prepared.distribution(none), advice: advise(prepared, goal) }
 }
 
 fn advise(call: Call, goal: Goal) -> Advice {

@@ -15,37 +15,70 @@ pub data Repeat { copies: Copies, call: Call }
 pub type Delay = fixed(Size) | auto
 
 // If `auto_delay` is none, the `auto` backups aren't sent at all.
-pub fn Call.distribution(self, auto_delay: Size?) -> Distribution {
-  match self {
+//
+// `limit` is a deadline on the whole call. It's applied to each part too, which changes nothing
+// that happens before it, and saves working out what would have happened after it.
+pub fn Call.distribution(self, auto_delay: Size?, limit: Millis? = none) -> Distribution {
+  whole = match self {
     :known(known) => known
-    :sequence(steps) => in_sequence(work_out(steps, auto_delay))
-    :quorum(needed, members) => Distribution.quorum(needed, work_out(members, auto_delay))
-    :deadline(limit, inner) => inner.distribution(auto_delay).with_deadline(limit)
-    :backup(:fixed(delay), inner) => inner.distribution(auto_delay).with_backup(delay)
+    :sequence(steps) => in_sequence(work_out(steps, auto_delay, limit), limit)
+    :quorum(needed, members) => Distribution.quorum(needed, work_out(members, auto_delay, limit))
+    :deadline(own, inner) => inner.distribution(auto_delay, earlier(own, limit))
+    :backup(:fixed(delay), inner) => inner.distribution(auto_delay, limit).with_backup(delay)
     :backup(:auto, inner) => {
-      single = inner.distribution(auto_delay)
+      single = inner.distribution(auto_delay, limit)
       if auto_delay is some(delay) { single.with_backup(delay) } else { single }
     }
   }
+
+  cut_off(whole, limit)
 }
 
-fn work_out(repeats: [Repeat], auto_delay: Size?) -> List<Member> {
+fn earlier(own: Millis, limit: Millis?) -> Millis { min(own, limit else own) }
+
+fn cut_off(take call: Distribution, limit: Millis?) -> Distribution {
+  if limit is some(ms) and call.longest() > ms { call.with_deadline(ms) } else { call }
+}
+
+fn work_out(repeats: [Repeat], auto_delay: Size?, limit: Millis?) -> List<Member> {
   repeats.map(repeat => Member {
     copies: repeat.copies,
-    call: repeat.call.distribution(auto_delay),
+    call: repeat.call.distribution(auto_delay, limit),
   })
 }
 
-fn in_sequence(steps: [Member]) -> Distribution {
+fn in_sequence(steps: [Member], limit: Millis?) -> Distribution {
   require not steps.is_empty()
 
   var so_far = steps[0].call
   for at, step in steps {
     remaining = if at == 0 { step.copies - 1 } else { step.copies }
-    for _ in 0..remaining { so_far = so_far.then(step.call) }
+    for _ in 0..remaining { so_far = cut_off(so_far.then(step.call), limit) }
   }
 
   so_far
+}
+
+// Returns the same request, with the parts that no `auto` delay affects worked out in advance.
+pub fn Call.prepared(self, limit: Millis? = none) -> Call {
+  if not @has_auto() { return :known(@distribution(none, limit)) }
+
+  match self {
+    :known(_) => self
+    :sequence(steps) => {
+      fixed = steps.find_where(step => step.call.has_auto()) else steps.size
+      if fixed == 0 { return :sequence(prepare_each(steps, limit)) }
+      start = Repeat { copies: 1, call: Call.sequence(steps[..fixed]).prepared(limit) }
+      :sequence([start] + prepare_each(steps[fixed..], limit))
+    }
+    :quorum(needed, members) => :quorum(needed, prepare_each(members, limit))
+    :deadline(own, inner) => :deadline(own, inner.prepared(earlier(own, limit)))
+    :backup(delay, inner) => :backup(delay, inner.prepared(limit))
+  }
+}
+
+fn prepare_each(repeats: [Repeat], limit: Millis?) -> List<Repeat> {
+  repeats.map(repeat => Repeat { copies: repeat.copies, call: repeat.call.prepared(limit) })
 }
 
 pub fn Call.has_auto(self) -> Bool {

@@ -12,7 +12,10 @@ fn spelled_out(series: Series) -> List<Int> {
 }
 
 fn expect_same_as_model(tree: Tree, auto_delay: Size?) {
-  actual = plan.parse(model.plan_text(tree)).distribution(auto_delay)
+  call = plan.parse(model.plan_text(tree))
+  actual = call.distribution(auto_delay)
+  expect call.prepared().distribution(auto_delay) == actual
+
   runs = model.runs(tree, auto_delay)
   sends = runs.flat_map(run => run.sends)
   expect actual.total == Nat.from_u64(u64(runs.size))

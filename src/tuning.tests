@@ -75,7 +75,8 @@ test "the recommendation is the best of all delays, each played out by the model
     choices: List<Int?> = List.filled_by(46, at => if at == 0 { none } else { at - 1 })
     scores = choices.filter_map(delay => model_score(tree, delay, percentile, allowance))
     best = scores.min_by(score => (score.time, score.failure, score.has_backup, score.traffic))
-    actual = recommend(plan.parse(model.plan_text(tree)), goal_of("{percentile}", "{allowance}"))
+    call = plan.parse(model.plan_text(tree)).prepared()
+    actual = recommend(call, goal_of("{percentile}", "{allowance}"))
     expect (actual is none) == (best is none)
     if actual is some(trial) and best is some(score) {
       expect trial.delay == score.delay
