@@ -68,7 +68,7 @@ pub fn Call.prepared(self, limit: Millis? = none) -> Call {
     :sequence(steps) => {
       fixed = steps.find_where(step => step.call.has_auto()) else steps.size
       if fixed == 0 { return :sequence(prepare_each(steps, limit)) }
-      start = Repeat { copies: 1, call: Call.sequence(steps[..fixed]).prepared(limit) }
+      start = Repeat { copies: 1, call: Call.sequence(copy steps[..fixed]).prepared(limit) }
       :sequence([start] + prepare_each(steps[fixed..], limit))
     }
     :quorum(needed, members) => :quorum(needed, prepare_each(members, limit))
@@ -102,5 +102,17 @@ pub fn Call.longest_auto_wait(self) -> Size {
     :deadline(limit, inner) => min(limit, inner.longest_auto_wait())
     :backup(:fixed(_), inner) => inner.longest_auto_wait()
     :backup(:auto, inner) => max(inner.distribution(none).longest(), inner.longest_auto_wait())
+  }
+}
+
+// Without one of these, a shorter `auto` delay never makes an answer later. With one it can, since
+// the inner backup may lead to an earlier failure, which stops the outer backup from being sent.
+pub fn Call.has_auto_inside_backup(self) -> Bool {
+  match self {
+    :known(_) => false
+    :sequence(repeats) | :quorum(_, repeats) =>
+      repeats.any(repeat => repeat.call.has_auto_inside_backup())
+    :deadline(_, inner) => inner.has_auto_inside_backup()
+    :backup(_, inner) => inner.has_auto()
   }
 }

@@ -1,9 +1,12 @@
 // Chooses the delay for a request's `auto` backups.
 
+import parallel
 import ./calls { Call }
 import ./distribution { Distribution }
 import ./fraction { Percent }
 import ./measures
+
+const batch_size = 16  // how many delays are tried side by side
 
 pub type Step = Int where it >= 1
 
@@ -21,11 +24,31 @@ pub data Trial { delay: Size?, request: Distribution }
 pub fn recommend(call: Call, goal: Goal) -> Trial? {
   var best: Trial? = none
   consider(edit best, try_delay(call, none), goal)
-  for delay in 0..call.longest_auto_wait() by goal.step {
-    consider(edit best, try_delay(call, delay), goal)
+
+  is_sooner_faster = not call.has_auto_inside_backup()
+  delay_count = call.longest_auto_wait().ceil_div(goal.step)
+  for first in 0..delay_count by batch_size {
+    trials = parallel.filled_by(min(batch_size, delay_count - first), at => {
+      try_delay(call, (first + at) * goal.step)
+    })
+
+    for trial in trials {
+      if is_sooner_faster and best is some(leader) and is_too_late(trial, leader, goal) {
+        return best
+      }
+
+      consider(edit best, trial, goal)
+    }
   }
 
   best
+}
+
+// Returns true if neither this trial nor any longer delay can beat the leader, given that a longer
+// delay never makes an answer come sooner.
+fn is_too_late(trial: Trial, leader: Trial, goal: Goal) -> Bool {
+  order = compare_help(trial.request, leader.request, goal)
+  order > 0 or (order == 0 and leader.delay is none)
 }
 
 fn try_delay(call: Call, delay: Size?) -> Trial {

@@ -1,6 +1,6 @@
 import random
 import ./fraction { Percent }
-import ./model { Tree }
+import ./model { Group, Sample, Tree }
 import ./plan
 
 fn goal_of(percentile: Str, allowance: Str, step: Step = 1) -> Goal {
@@ -62,6 +62,19 @@ fn model_score(tree: Tree, delay: Int?, percentile: Int, allowance: Int) -> Scor
   }
 }
 
+// Checks the recommendation against the model's best, and returns its delay.
+fn checked_delay(tree: Tree, percentile: Int, allowance: Int) -> Size? {
+  // Nothing that these tests back up takes as long as 45 ms.
+  choices: List<Int?> = List.filled_by(46, at => if at == 0 { none } else { at - 1 })
+  scores = choices.filter_map(delay => model_score(tree, delay, percentile, allowance))
+  best = scores.min_by(score => (score.time, score.failure, score.has_backup, score.traffic))
+  call = plan.parse(model.plan_text(tree)).prepared()
+  actual = recommend(call, goal_of("{percentile}", "{allowance}"))
+  expect (actual is none) == (best is none)
+  expect actual?.delay == best?.delay
+  actual?.delay
+}
+
 test "the recommendation is the best of all delays, each played out by the model" {
   set_time_limit(120s)
   var recommended = 0
@@ -70,19 +83,36 @@ test "the recommendation is the best of all delays, each played out by the model
     tree = model.random_tree(edit rng, 2 + seed % 5)
     percentile = [30, 50, 75, 90, 100][rng.below(5)]
     allowance = [0, 10, 30, 50, 80, 400][rng.below(6)]
-
-    // Nothing that such a tree backs up takes as long as 45 ms.
-    choices: List<Int?> = List.filled_by(46, at => if at == 0 { none } else { at - 1 })
-    scores = choices.filter_map(delay => model_score(tree, delay, percentile, allowance))
-    best = scores.min_by(score => (score.time, score.failure, score.has_backup, score.traffic))
-    call = plan.parse(model.plan_text(tree)).prepared()
-    actual = recommend(call, goal_of("{percentile}", "{allowance}"))
-    expect (actual is none) == (best is none)
-    if actual is some(trial) and best is some(score) {
-      expect trial.delay == score.delay
-      if score.has_backup { recommended += 1 }
-    }
+    if checked_delay(tree, percentile, allowance) is not none { recommended += 1 }
   }
 
   expect recommended > 100
+}
+
+fn coin(heads_ms: Int, tails_ms: Int, is_tails_answered: Bool = true) -> Tree {
+  :service([
+    Sample { ms: heads_ms, is_answered: true },
+    Sample { ms: tails_ms, is_answered: is_tails_answered },
+  ])
+}
+
+test "inside another backup, a longer delay can win after a shorter one has done harm" {
+  // A faster first step meets the second step's failure before the outer backup is due.
+  steps = Tree.sequence(Group { trees: [(1, :backup(none, coin(2, 20))), (1, coin(1, 1, false))] })
+  tree = Tree.quorum(2, Group { trees: [(1, :backup(6, steps)), (1, :backup(none, coin(8, 40)))] })
+  call = plan.parse(model.plan_text(tree))
+  expect compare_help(call.distribution(0), call.distribution(none), goal_of("45", "400")) > 0
+  expect checked_delay(tree, 45, 400) is not none
+}
+
+test "the search goes on past its first batch of delays" {
+  expect checked_delay(
+    :backup(none, :service([
+      Sample { ms: 1, is_answered: true },
+      Sample { ms: each(15, 16, 17, 33), is_answered: true },
+      Sample { ms: 44, is_answered: true },
+    ])),
+    75,
+    34,
+  ) is not none
 }
