@@ -10,6 +10,16 @@ pub fn Fraction.compare(self, other: Fraction) -> Int {
   @numerator.mul(other.denominator).compare(other.numerator.mul(@denominator))
 }
 
+// Writes the fraction in lowest terms, as in 3/4 or 0/1.
+pub fn Fraction.exact_text(self) -> Text {
+  common = @numerator.gcd(@denominator)
+  "{divide(@numerator, common)}/{divide(@denominator, common)}"
+}
+
+fn divide(number: Nat, divisor: Nat) -> Nat {
+  number.div_rem(divisor)?.quotient else panic("divided by zero")
+}
+
 // Rounds to the nearest decimal of so many places. A tie goes to the even one, so that two odds
 // which add up to one still do.
 pub fn Fraction.to_fixed(self, places: Size) -> Text {

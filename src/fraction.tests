@@ -8,6 +8,9 @@ test "fractions compare by value" {
   expect fraction(1, 3).compare(fraction(0, 2)) == 1
 }
 
+expect fraction(150, 200).exact_text() == "3/4"
+expect fraction(0, 200).exact_text() == "0/1"
+
 test "decimals round to the nearest, and ties to even" {
   expect fraction(2, 3).to_fixed(3) == "0.667"
   expect fraction(1, 8).to_fixed(2) == "0.12"

@@ -3,6 +3,7 @@ import io
 import scan
 import system
 import ./analysis
+import ./export
 import ./fraction { Percent }
 import ./plan
 import ./report
@@ -17,6 +18,7 @@ data Options {
   allowance: Percent = Percent.of("5"),       // the most backup calls for every 100 first calls
   step: tuning.Step = 1,                      // try only delays that are multiples of MS
   distribution: Bool,                         // also list the odds of each time that it can end
+  json: Bool,                                 // print JSON, with exact fractions
 }
 
 Options is cli.Cli {
@@ -40,6 +42,7 @@ fn analyze(text: Str, options: Options) -> Text {
   }
 
   found = analysis.of(plan.parse(text), goal)
+  if options.json { return export.to_json(found, options.distribution) }
   if options.distribution {
     "{report.summary(found)}\n{report.outcomes(found)}"
   } else {

@@ -101,3 +101,30 @@ test "options are checked" with scenarios {
     expect result.stderr.contains("must be")
   })
 }
+
+test "--json gives exact fractions" with scenarios {
+  with_tool(() => {
+    expect run_command("- --json --distribution", input: "{lookup} db").stdout
+      == [
+        `{"advice":"not_asked","baseline":{`,
+        `"percentiles_ms":{"50":10,"90":10,"99":40,"99.9":null,"99.99":null},`,
+        `"answered":"99/100","failed":"1/100",`,
+        `"first_calls":"1/1","backup_calls":"0/1","extra_traffic":"0/1","outcomes":[`,
+        `{"ms":10,"answered":"9/10","failed":"0/1"},`,
+        `{"ms":40,"answered":"9/100","failed":"0/1"},`,
+        `{"ms":100,"answered":"0/1","failed":"1/100"}]}}`,
+        "\n",
+      ].join("")
+
+    tuned = run_command("- --json", input: "{lookup} backup auto db").stdout
+    expect tuned.starts_with(`{"advice":"send_after","delay_ms":40,"baseline":{`)
+    expect tuned.ends_with(
+      [
+        `"with_backup":{"percentiles_ms":{"50":10,"90":10,"99":40,"99.9":50,"99.99":80},`,
+        `"answered":"9999/10000","failed":"1/10000",`,
+        `"first_calls":"1/1","backup_calls":"1/100","extra_traffic":"1/100"}}`,
+        "\n",
+      ].join("")
+    )
+  })
+}

@@ -1,0 +1,69 @@
+// The report that programs read: JSON, with all odds as exact fractions such as "99/100".
+
+import json { Json }
+import ./analysis { Advice, Analysis }
+import ./distribution { Distribution }
+import ./fraction { Percent }
+import ./measures
+
+data Export { advice: Text, delay_ms: Size?, baseline: Figures, with_backup: Figures? }
+
+data Figures {
+  percentiles_ms: Map<Text, Size?>,
+  answered: Text,
+  failed: Text,
+  first_calls: Text,
+  backup_calls: Text,
+  extra_traffic: Text,
+  outcomes: List<Outcome>?,
+}
+
+data Outcome { ms: Size, answered: Text, failed: Text }
+
+Export is Json
+
+pub fn to_json(analysis: Analysis, with_outcomes: Bool) -> Text {
+  percentiles = analysis.percentiles()
+  var export = Export {
+    advice: advice_name(analysis.advice),
+    delay_ms: none,
+    baseline: figures(analysis.baseline, percentiles, with_outcomes),
+    with_backup: none,
+  }
+
+  if analysis.advice is :send_after(delay, request) {
+    export.delay_ms = delay
+    export.with_backup = figures(request, percentiles, with_outcomes)
+  }
+
+  "{json.encode(export)}\n"
+}
+
+table advice_name(advice: Advice) -> Str {
+  :not_asked        => "not_asked"
+  :send_after(_, _) => "send_after"
+  :no_backup        => "no_backup"
+  :over_allowance   => "over_allowance"
+}
+
+fn figures(request: Distribution, percentiles: [Percent], with_outcomes: Bool) -> Figures {
+  Figures {
+    percentiles_ms: Map.of(percentiles, percent => {
+      (percent.digits, measures.percentile(request, percent.share))
+    }),
+    answered: measures.answer_odds(request).exact_text(),
+    failed: measures.failure_odds(request).exact_text(),
+    first_calls: measures.first_calls(request).exact_text(),
+    backup_calls: measures.backup_calls(request).exact_text(),
+    extra_traffic: measures.extra_traffic(request).exact_text(),
+    outcomes: if with_outcomes { outcomes(request) } else { none },
+  }
+}
+
+fn outcomes(request: Distribution) -> List<Outcome> {
+  measures.outcomes(request).map(outcome => Outcome {
+    ms: outcome.ms,
+    answered: outcome.answered.exact_text(),
+    failed: outcome.failed.exact_text(),
+  })
+}
