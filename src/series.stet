@@ -9,6 +9,25 @@ pub type Series {
   pub readonly points: List<Point>,  // in order of time, with no time twice and no weight of zero
   running: List<Nat>,                // the weight of the first 0, 1, 2 … points
 }
+  claim in_order(@points)
+  claim @running.size == @points.size + 1
+  claim every count in 0..=@points.size { @running[count].value() == mass_of(@points[..count]) }
+
+spec fn in_order(points: [Point]) -> Bool {
+  every j in 0..points.size {
+    every i in 0..j { points[i].ms <= points[j].ms }
+  }
+}
+
+pub spec fn mass_of(points: [Point]) -> Int { points.sum(point => point.weight.value()) }
+
+// The whole weight, for claims.
+pub spec fn Series.mass(self) -> Int { mass_of(@points) }
+
+// The weight up to and including `ms`, for claims.
+pub spec fn Series.mass_through(self, ms: Int) -> Int {
+  mass_of(@points.filter(point => point.ms <= ms))
+}
 
 // Delays added up to more milliseconds than a Size can hold.
 pub data TooLong {}
@@ -17,13 +36,22 @@ pub fn add_times(a: Size, b: Size) -> Size { Size.of(a + b) else fail TooLong {}
 
 // Takes a part away from the whole that it's known to belong to.
 pub fn minus(whole: Nat, part: Nat) -> Nat {
+  claim result.value() == whole.value() - part.value()
+
   whole.checked_sub(part) else panic("a part outweighs its whole")
 }
 
 // The points may come in any order. Those at the same time are added together.
 pub fn Series.of(points: [Point]) -> Series {
+  claim result.mass() == mass_of(points)
+
   var weights = Map<Size, Nat>()
-  for point in points { add_weight(edit weights, point.ms, point.weight) }
+  for at, point in points {
+    invariant mass_in(weights) == mass_of(points[..at])
+
+    add_weight(edit weights, point.ms, point.weight)
+  }
+
   from_weights(weights)
 }
 
@@ -31,11 +59,21 @@ pub fn Series.empty() -> Series { from_sorted([]) }
 
 // Makes a series from the weight that it has reached by each time. That must never fall, and may
 // rise only at `times`, which can come in any order.
-pub fn Series.from_running(take times: List<Size>, reached_by: fn(Size) -> Nat) -> Series {
-  times.sort()
-  times.dedup()
+pub fn Series.from_running(times: [Size], reached_by: fn(Size) -> Nat) -> Series {
+  claim result.mass() == if times.max() is some(last) { reached_by(last).value() } else { 0 }
+
+  ordered = times.sorted()
   var points = List<Point>(), before = Nat.zero()
-  for ms in times {
+  for at, ms in ordered {
+    invariant in_order(points) and mass_of(points) == before.value()
+    invariant if at == 0 {
+      points.is_empty()
+    } else {
+      before == reached_by(ordered[at - 1])
+        and every point in points { point.ms <= ordered[at - 1] }
+    }
+
+    if at > 0 and ms == ordered[at - 1] { continue }
     reached = reached_by(ms)
     points.push(Point { ms, weight: minus(reached, before) })
     before = reached
@@ -44,30 +82,54 @@ pub fn Series.from_running(take times: List<Size>, reached_by: fn(Size) -> Nat) 
   from_sorted(points)
 }
 
+spec fn mass_in(weights: Map<Size, Nat>) -> Int { weights.values().sum(weight => weight.value()) }
+
 fn add_weight(edit weights: Map<Size, Nat>, ms: Size, weight: Nat) {
+  claim mass_in(weights) == mass_in(old weights) + weight.value()
+
   edit sum = weights.get_or_insert(ms, Nat.zero())
   sum = sum.add(weight)
 }
 
 fn from_weights(weights: Map<Size, Nat>) -> Series {
+  claim result.mass() == mass_in(weights)
+
   var points = weights.map((ms, weight) => Point { ms, weight })
+  prove points.map(point => point.weight) == weights.values()
+  prove mass_of(points) == mass_in(weights)
   points.sort_by(point => point.ms)
   from_sorted(points)
 }
 
 fn from_sorted(take points: List<Point>) -> Series {
+  proved require in_order(points)
+  claim result.mass() == mass_of(old points)
+  claim result.points == (old points).filter(point => not point.weight.is_zero())
+
   points.retain(point => not point.weight.is_zero())
   var running: List<Nat> = [Nat.zero()]
-  for at, point in points { running.push(running[at].add(point.weight)) }
+  for at, point in points {
+    invariant running.size == at + 1
+    invariant every count in 0..=at { running[count].value() == mass_of(points[..count]) }
+
+    running.push(running[at].add(point.weight))
+  }
+
   Series { points, running }
 }
 
 pub fn Series.times(self) -> List<Size> { @points.map(point => point.ms) }
 
-pub fn Series.sum(self) -> Nat { @running[@points.size] }
+pub fn Series.sum(self) -> Nat {
+  claim result.value() == @mass()
+
+  @running[@points.size]
+}
 
 // Returns the weight up to and including `ms`.
 pub fn Series.sum_through(self, ms: Int) -> Nat {
+  claim result.value() == @mass_through(ms)
+
   @running[@points.partition_point(point => point.ms <= ms)]
 }
 
@@ -77,16 +139,25 @@ pub fn Series.weight_at(self, ms: Size) -> Nat { minus(@sum_through(ms), @sum_th
 
 // Returns the points up to and including `ms`.
 pub fn Series.through(self, ms: Int) -> Series {
+  claim result.mass() == @mass_through(ms)
+  claim every point in result.points { point.ms <= ms }
+
   from_sorted(@points.filter(point => point.ms <= ms))
 }
 
-pub fn Series.plus(self, other: Series) -> Series { Series.of(@points + other.points) }
+pub fn Series.plus(self, other: Series) -> Series {
+  claim result.mass() == @mass() + other.mass()
+
+  Series.of(@points + other.points)
+}
 
 pub fn Series.shifted(self, delay: Size) -> Series {
   from_sorted(@points.map(point => Point { ..point, ms: add_times(point.ms, delay) }))
 }
 
 pub fn Series.scaled(self, factor: Nat) -> Series {
+  claim result.mass() == @mass() * factor.value()
+
   from_sorted(@points.map(point => Point { ms: point.ms, weight: point.weight.mul(factor) }))
 }
 
@@ -100,9 +171,16 @@ pub fn Series.weighted(self, factor_at: fn(Size) -> Nat) -> Series {
 
 // Pairs every point with every point of `other`, adding their times and multiplying their weights.
 pub fn Series.convolved(self, other: Series) -> Series {
+  claim if succeeds { result.mass() == @mass() * other.mass() }
+
   var weights = Map<Size, Nat>()
-  for first in @points {
-    for second in other.points {
+  for i, first in @points {
+    invariant mass_in(weights) == mass_of(@points[..i]) * other.mass()
+
+    for j, second in other.points {
+      invariant mass_in(weights)
+        == mass_of(@points[..i]) * other.mass() + first.weight.value() * mass_of(other.points[..j])
+
       add_weight(edit weights, add_times(first.ms, second.ms), first.weight.mul(second.weight))
     }
   }
