@@ -6,7 +6,7 @@
 part backup, quorum
 
 import big { Nat }
-import ./series { Point, Series, add_times, minus }
+import ./series { Point, Series, add_times, mass_of, minus }
 
 // A length of time that can't be zero, so that a reply always comes after its call.
 pub type Millis = Size where it >= 1
@@ -20,6 +20,8 @@ pub type Distribution {
   pub readonly first_calls: Series,
   pub readonly backup_calls: Series,
 } where not total.is_zero()
+  // All outcomes add up to exactly one.
+  claim @answered.mass() + @failed.mass() == @total.value()
 
 pub data Bucket { ms: Millis, count: Nat, is_failure: Bool = false }
 
@@ -27,6 +29,8 @@ pub data Bucket { ms: Millis, count: Nat, is_failure: Bool = false }
 pub fn Distribution.from_histogram(buckets: [Bucket]) -> Distribution? {
   var answers = List<Point>(), failures = List<Point>(), total = Nat.zero()
   for bucket in buckets {
+    invariant mass_of(answers) + mass_of(failures) == total.value()
+
     point = Point { ms: bucket.ms, weight: bucket.count }
     if bucket.is_failure { failures.push(point) } else { answers.push(point) }
     total = total.add(bucket.count)
@@ -45,6 +49,11 @@ pub fn Distribution.from_histogram(buckets: [Bucket]) -> Distribution? {
 
 // Gives up at `limit`. Whatever would have ended later becomes a failure at that time.
 pub fn Distribution.with_deadline(self, limit: Millis) -> Distribution {
+  claim result.total == @total
+  claim result.answered.mass() == @answered.mass_through(limit)
+  claim result.failed.mass() == @total.value() - @answered.mass_through(limit)
+  claim every point in result.answered.points { point.ms <= limit }
+
   timed_out = @answered.sum_after(limit).add(@failed.sum_after(limit))
   Distribution {
     total: @total,
@@ -57,6 +66,11 @@ pub fn Distribution.with_deadline(self, limit: Millis) -> Distribution {
 
 // Starts `next` when this call is answered. If this call fails, `next` is never sent.
 pub fn Distribution.then(self, next: Distribution) -> Distribution {
+  claim if succeeds { result.total.value() == @total.value() * next.total.value() }
+  claim if succeeds {
+    result.answered.mass() == @answered.mass() * next.answered.mass()
+  }
+
   Distribution {
     total: @total.mul(next.total),
     answered: @answered.convolved(next.answered),
@@ -73,5 +87,13 @@ fn Distribution.in_either_step(self, own: Series, next: Series, next_total: Nat)
 
 // Returns the time by which the call has always ended.
 pub fn Distribution.longest(self) -> Size {
-  (@answered.times() + @failed.times()).max() else panic("a call has no outcome")
+  claim every ms: Int {
+    if ms >= result { @has_ended_by(ms) }
+  }
+
+  max(@answered.end(), @failed.end())
+}
+
+spec fn Distribution.has_ended_by(self, ms: Int) -> Bool {
+  @answered.mass_through(ms) == @answered.mass() and @failed.mass_through(ms) == @failed.mass()
 }

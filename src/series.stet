@@ -26,6 +26,8 @@ pub spec fn Series.mass(self) -> Int { mass_of(@points) }
 
 // The weight up to and including `ms`, for claims.
 pub spec fn Series.mass_through(self, ms: Int) -> Int {
+  claim 0 <= result <= @mass()
+
   mass_of(@points.filter(point => point.ms <= ms))
 }
 
@@ -58,20 +60,15 @@ pub fn Series.of(points: [Point]) -> Series {
 pub fn Series.empty() -> Series { from_sorted([]) }
 
 // Makes a series from the weight that it has reached by each time. That must never fall, and may
-// rise only at `times`, which can come in any order.
-pub fn Series.from_running(times: [Size], reached_by: fn(Size) -> Nat) -> Series {
-  claim result.mass() == if times.max() is some(last) { reached_by(last).value() } else { 0 }
+// rise only at `times`, which can come in any order, and at `end`, which holds the whole weight.
+pub fn Series.from_running(times: [Size], end: Point, reached_by: fn(Size) -> Nat) -> Series {
+  claim result.mass() == end.weight.value()
 
-  ordered = times.sorted()
+  ordered = times.filter(ms => ms < end.ms).sorted()
   var points = List<Point>(), before = Nat.zero()
   for at, ms in ordered {
     invariant in_order(points) and mass_of(points) == before.value()
-    invariant if at == 0 {
-      points.is_empty()
-    } else {
-      before == reached_by(ordered[at - 1])
-        and every point in points { point.ms <= ordered[at - 1] }
-    }
+    invariant every point in points { at > 0 and point.ms <= ordered[at - 1] }
 
     if at > 0 and ms == ordered[at - 1] { continue }
     reached = reached_by(ms)
@@ -79,6 +76,7 @@ pub fn Series.from_running(times: [Size], reached_by: fn(Size) -> Nat) -> Series
     before = reached
   }
 
+  points.push(Point { ms: end.ms, weight: minus(end.weight, before) })
   from_sorted(points)
 }
 
@@ -120,6 +118,13 @@ fn from_sorted(take points: List<Point>) -> Series {
 
 pub fn Series.times(self) -> List<Size> { @points.map(point => point.ms) }
 
+// Returns the last time that has any weight, or 0 if none has.
+pub fn Series.end(self) -> Size {
+  claim every point in @points { point.ms <= result }
+
+  @points.last()?.ms else 0
+}
+
 pub fn Series.sum(self) -> Nat {
   claim result.value() == @mass()
 
@@ -152,6 +157,8 @@ pub fn Series.plus(self, other: Series) -> Series {
 }
 
 pub fn Series.shifted(self, delay: Size) -> Series {
+  claim if succeeds { result.mass() == @mass() }
+
   from_sorted(@points.map(point => Point { ..point, ms: add_times(point.ms, delay) }))
 }
 

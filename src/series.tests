@@ -32,7 +32,8 @@ test "a time that's too long to count is refused" {
 }
 
 test "a series is made from its running weight" {
-  squares = Series.from_running([3, 1, 3, 2], ms => Nat.from_u64(u64(ms * ms)))
+  end = Point { ms: 3, weight: Nat.from_u64(9) }
+  squares = Series.from_running([3, 1, 3, 2, 1], end, ms => Nat.from_u64(u64(ms * ms)))
   expect squares == series([(1, 1), (2, 3), (3, 5)])
   expect squares.weighted(ms => Nat.from_u64(u64(ms - 1))) == series([(2, 3), (3, 10)])
 }
