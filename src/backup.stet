@@ -9,6 +9,9 @@ pub fn Distribution.with_backup(self, delay: Size) -> Distribution {
   // A backup never costs an answer.
   claim if succeeds { result.answered.mass() >= @answered.mass() * @total.value() }
 
+  // A backup is counted only when the first call is still unanswered.
+  claim if succeeds { @is_counted_fairly(result.backup_calls, delay) }
+
   end = add_times(@longest(), delay)
   prove @has_ended_by(end) and @has_ended_by(end - delay)
 
@@ -24,16 +27,56 @@ pub fn Distribution.with_backup(self, delay: Size) -> Distribution {
     ms => @pair_failed_by(delay, ms),
   )
 
-  // Everything that the duplicate sends is extra traffic, including its own first calls.
-  duplicates = @first_calls.plus(@backup_calls).shifted(delay)
   Distribution {
     total: @total.mul(@total),
     answered,
     failed,
     first_calls: @until_backup_answers(@first_calls, delay),
-    backup_calls: @until_backup_answers(@backup_calls, delay)
-      .plus(duplicates.weighted(ms => @needs_backup(delay, ms))),
+    backup_calls: @pair_backup_calls(delay),
   }
+}
+
+// Returns the original's own backup calls, and everything that the duplicate sends.
+fn Distribution.pair_backup_calls(self, delay: Size) -> Series {
+  claim if succeeds { @is_counted_fairly(result, delay) }
+
+  own = @until_backup_answers(@backup_calls, delay)
+  own.plus(@duplicate_calls(@first_calls, delay)).plus(@duplicate_calls(@backup_calls, delay))
+}
+
+// A single call is duplicated with exactly the odds that it's still unanswered at `delay`. Of a
+// larger one, no more than that share of its calls is.
+spec fn Distribution.is_counted_fairly(self, backup_calls: Series, delay: Int) -> Bool {
+  calls = @first_calls.mass() + @backup_calls.mass()
+  most = @backup_calls.mass() * @total.value() + calls * @unanswered_at(delay)
+  if @is_single_call() { backup_calls.mass() == most } else { backup_calls.mass() <= most }
+}
+
+spec fn Distribution.unanswered_at(self, ms: Int) -> Int {
+  @total.value() - @answered.mass_through(ms) - @failed.mass_through(ms)
+}
+
+spec fn Distribution.is_single_call(self) -> Bool {
+  @first_calls.is_all_at(0) and @first_calls.mass() == @total.value() and @backup_calls.mass() == 0
+}
+
+// Returns the duplicate's share of `calls`. All of those are extra, even its own first calls.
+fn Distribution.duplicate_calls(self, calls: Series, delay: Size) -> Series {
+  claim if succeeds { result.mass() <= calls.mass() * @unanswered_at(delay) }
+  claim if succeeds and calls.is_all_at(0) { result.mass() == calls.mass() * @unanswered_at(delay) }
+
+  var sent = List<Point>()
+  for at, point in calls.points {
+    invariant mass_of(sent) <= mass_of(calls.points[..at]) * @unanswered_at(delay)
+    invariant if calls.is_all_at(0) {
+      mass_of(sent) == mass_of(calls.points[..at]) * @unanswered_at(delay)
+    }
+
+    ms = add_times(point.ms, delay)
+    sent.push(Point { ms, weight: point.weight.mul(@needs_backup(delay, ms)) })
+  }
+
+  Series.of(sent)
 }
 
 fn Distribution.pair_answered_by(self, delay: Size, ms: Size) -> Nat {
@@ -49,12 +92,26 @@ fn Distribution.pair_failed_by(self, delay: Size, ms: Size) -> Nat {
 
 // Returns the weight with which the call hadn't ended at `delay`, and still has no answer at `ms`.
 fn Distribution.needs_backup(self, delay: Size, ms: Size) -> Nat {
+  claim result.value()
+    == @total.value() - @answered.mass_through(max(ms, delay)) - @failed.mass_through(delay)
+  claim result.value() <= @unanswered_at(delay)
+
   @answered.sum_after(max(ms, delay)).add(@failed.sum_after(delay))
 }
 
 // The original goes on sending `calls` only while its duplicate hasn't answered.
 fn Distribution.until_backup_answers(self, calls: Series, delay: Size) -> Series {
-  calls.weighted(ms => minus(@total, @answered.sum_through(ms - delay)))
+  claim result.mass() <= calls.mass() * @total.value()
+
+  var sent = List<Point>()
+  for at, point in calls.points {
+    invariant mass_of(sent) <= mass_of(calls.points[..at]) * @total.value()
+
+    wanted = minus(@total, @answered.sum_through(point.ms - delay))
+    sent.push(Point { ms: point.ms, weight: point.weight.mul(wanted) })
+  }
+
+  Series.of(sent)
 }
 
 // Returns the times at which the original or its duplicate can have one of these outcomes.

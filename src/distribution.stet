@@ -27,6 +27,8 @@ pub data Bucket { ms: Millis, count: Nat, is_failure: Bool = false }
 
 // Returns the distribution of one call to a service, or none if its histogram has no samples.
 pub fn Distribution.from_histogram(buckets: [Bucket]) -> Distribution? {
+  claim if result is some(call) { call.is_single_call() }
+
   var answers = List<Point>(), failures = List<Point>(), total = Nat.zero()
   for bucket in buckets {
     invariant mass_of(answers) + mass_of(failures) == total.value()
@@ -42,7 +44,7 @@ pub fn Distribution.from_histogram(buckets: [Bucket]) -> Distribution? {
     total,
     answered: Series.of(answers),
     failed: Series.of(failures),
-    first_calls: Series.of([Point { ms: 0, weight: total }]),
+    first_calls: Series.at(0, total),
     backup_calls: Series.empty(),
   }
 }
@@ -58,7 +60,7 @@ pub fn Distribution.with_deadline(self, limit: Millis) -> Distribution {
   Distribution {
     total: @total,
     answered: @answered.through(limit),
-    failed: @failed.through(limit).plus(Series.of([Point { ms: limit, weight: timed_out }])),
+    failed: @failed.through(limit).plus(Series.at(limit, timed_out)),
     first_calls: @first_calls.through(limit - 1),
     backup_calls: @backup_calls.through(limit - 1),
   }

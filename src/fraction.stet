@@ -5,8 +5,14 @@ import big { Nat }
 // It needn't be in lowest terms, so compare two with `compare` and not with ==.
 pub data Fraction { numerator: Nat, denominator: Nat } where not denominator.is_zero()
 
+pub spec fn Fraction.is_at_most(self, other: Fraction) -> Bool {
+  @numerator.value() * other.denominator.value() <= other.numerator.value() * @denominator.value()
+}
+
 // Returns -1, 0 or 1, as this fraction is less than, equal to or greater than `other`.
 pub fn Fraction.compare(self, other: Fraction) -> Int {
+  claim (result <= 0) == @is_at_most(other) and (result >= 0) == other.is_at_most(self)
+
   @numerator.mul(other.denominator).compare(other.numerator.mul(@denominator))
 }
 
@@ -61,6 +67,10 @@ fn power_of_ten(exponent: Size) -> Nat { Nat.from_u64(10).pow(exponent) }
 
 // A percentage as it was typed, such as 99.9 or 5%.
 pub type Percent { pub readonly digits: Text, pub readonly share: Fraction }
+
+pub type Percentile = Percent
+  where not it.share.numerator.is_zero() and it.share.numerator.compare(it.share.denominator) <= 0,
+    "must be above 0 and at most 100"
 
 pub fn Percent.of(digits: Str) -> Percent { Percent.read(digits) else panic("not a percentage") }
 

@@ -4,7 +4,7 @@ import scan
 import system
 import ./analysis
 import ./export
-import ./fraction { Percent }
+import ./fraction { Percent, Percentile }
 import ./plan
 import ./report
 import ./series { TooLong }
@@ -26,12 +26,6 @@ Options is cli.Cli {
   percentile as "--percentile P",
   allowance as "--allowance PERCENT",
   step as "--step MS"
-}
-
-type Percentile = Percent where is_percentile(it), "must be above 0 and at most 100"
-
-fn is_percentile(percent: Percent) -> Bool {
-  not percent.share.numerator.is_zero() and percent.share.compare(Percent.of("100").share) <= 0
 }
 
 fn analyze(text: Str, options: Options) -> Text {

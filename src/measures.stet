@@ -6,13 +6,18 @@ import ./fraction { Fraction }
 // Returns the earliest time by which this share of all requests has been answered. Failed requests
 // count as never answered, so it's none if there are too many of those.
 pub fn percentile(request: Distribution, share: Fraction) -> Size? {
-  answers = request.answered
-  goal = share.numerator.mul(request.total)
-  short_of_goal = answers.points.partition_point(point => {
-    answers.sum_through(point.ms).mul(share.denominator).compare(goal) < 0
-  })
+  require not share.numerator.is_zero()
+  claim every ms: Int {
+    has_answered(request, share, ms) == (result is some(time) and time <= ms)
+  }
 
-  answers.points.get(short_of_goal)?.ms
+  request.answered.time_to_reach(share.numerator.mul(request.total), share.denominator)
+}
+
+// Returns true if this share of all requests, including those that fail, is answered by `ms`.
+pub spec fn has_answered(request: Distribution, share: Fraction, ms: Int) -> Bool {
+  request.answered.mass_through(ms) * share.denominator.value()
+    >= share.numerator.value() * request.total.value()
 }
 
 pub fn answer_odds(request: Distribution) -> Fraction {

@@ -22,13 +22,21 @@ spec fn in_order(points: [Point]) -> Bool {
 pub spec fn mass_of(points: [Point]) -> Int { points.sum(point => point.weight.value()) }
 
 // The whole weight, for claims.
-pub spec fn Series.mass(self) -> Int { mass_of(@points) }
+pub spec fn Series.mass(self) -> Int {
+  claim result >= 0
+
+  mass_of(@points)
+}
 
 // The weight up to and including `ms`, for claims.
 pub spec fn Series.mass_through(self, ms: Int) -> Int {
   claim 0 <= result <= @mass()
 
   mass_of(@points.filter(point => point.ms <= ms))
+}
+
+pub spec fn Series.is_all_at(self, ms: Int) -> Bool {
+  every point in @points { point.ms == ms }
 }
 
 // Delays added up to more milliseconds than a Size can hold.
@@ -58,6 +66,8 @@ pub fn Series.of(points: [Point]) -> Series {
 }
 
 pub fn Series.empty() -> Series { from_sorted([]) }
+
+pub fn Series.at(ms: Size, weight: Nat) -> Series { from_sorted([Point { ms, weight }]) }
 
 // Makes a series from the weight that it has reached by each time. That must never fall, and may
 // rise only at `times`, which can come in any order, and at `end`, which holds the whole weight.
@@ -138,6 +148,56 @@ pub fn Series.sum_through(self, ms: Int) -> Nat {
   @running[@points.partition_point(point => point.ms <= ms)]
 }
 
+// Returns the earliest time by which the weight, multiplied by `scale`, has reached `goal`.
+pub fn Series.time_to_reach(self, goal: Nat, scale: Nat) -> Size? {
+  require not goal.is_zero()
+  claim every ms: Int {
+    (@mass_through(ms) * scale.value() >= goal.value()) == (result is some(time) and time <= ms)
+  }
+
+  for at, point in @points {
+    invariant @running[at].value() * scale.value() < goal.value()
+
+    if @running[at + 1].mul(scale).compare(goal) >= 0 {
+      prove every ms: Int {
+        (@mass_through(ms) * scale.value() >= goal.value()) == (point.ms <= ms)
+      } by {
+        @splits_at(at, ms)
+      }
+
+      return point.ms
+    }
+  }
+
+  none
+}
+
+proof fn Series.splits_at(self, at: Int, ms: Int) {
+  require 0 <= at < @points.size
+  claim if ms < @points[at].ms {
+    @mass_through(ms) <= mass_of(@points[..at])
+  } else {
+    @mass_through(ms) >= mass_of(@points[..at + 1])
+  }
+
+  split = if ms < @points[at].ms { at } else { at + 1 }
+  early = @points[..split]
+  late = @points[split..]
+  prove @points == early + late
+  prove @mass_through(ms)
+    == mass_of(early.filter(point => point.ms <= ms))
+      + mass_of(late.filter(point => point.ms <= ms))
+  prove mass_of(late.filter(point => point.ms <= ms)) >= 0
+  prove mass_of(early.filter(point => point.ms <= ms)) <= mass_of(early)
+  if ms < @points[at].ms {
+    prove every point in late { point.ms > ms }
+    prove late.filter(point => point.ms <= ms).is_empty()
+  } else {
+    prove every point in early { point.ms <= ms }
+    prove early.filter(point => point.ms <= ms) == early
+  }
+}
+
 pub fn Series.sum_after(self, ms: Int) -> Nat { minus(@sum(), @sum_through(ms)) }
 
 pub fn Series.weight_at(self, ms: Size) -> Nat { minus(@sum_through(ms), @sum_through(ms - 1)) }
@@ -154,12 +214,6 @@ pub fn Series.plus(self, other: Series) -> Series {
   claim result.mass() == @mass() + other.mass()
 
   Series.of(@points + other.points)
-}
-
-pub fn Series.shifted(self, delay: Size) -> Series {
-  claim if succeeds { result.mass() == @mass() }
-
-  from_sorted(@points.map(point => Point { ..point, ms: add_times(point.ms, delay) }))
 }
 
 pub fn Series.scaled(self, factor: Nat) -> Series {

@@ -3,17 +3,18 @@
 import parallel
 import ./calls { Call }
 import ./distribution { Distribution }
-import ./fraction { Percent }
+import ./fraction { Percent, Percentile }
 import ./measures
+import ./series { TooLong }
 
 const batch_size = 16  // how many delays are tried side by side
 
 pub type Step = Int where it >= 1
 
 pub data Goal {
-  percentile: Percent,  // the percentile to bring down
-  allowance: Percent,   // the most extra traffic
-  step: Step = 1,       // Delays are multiples of this.
+  percentile: Percentile,  // the percentile to bring down
+  allowance: Percent,      // the most extra traffic
+  step: Step = 1,          // Delays are multiples of this.
 }
 
 // The request with one choice of delay. A delay of none leaves the `auto` backups out.
@@ -22,17 +23,34 @@ pub data Trial { delay: Size?, request: Distribution }
 // Returns the best choice within the allowance, which may be to send no backup. It's none if the
 // plan's fixed backups leave no choice within the allowance.
 pub fn recommend(call: Call, goal: Goal) -> Trial? {
+  claim if succeeds and result is some(trial) { is_within(trial.request, goal.allowance) }
+  claim if succeeds and result is some(trial) { is_trial_of(trial, call) }
+
+  // If the plan fits without its `auto` backups, there's advice, and taking it is never slower.
+  claim if succeeds
+      and call.distribution(none) returns baseline
+      and is_within(baseline, goal.allowance) {
+    result is some(trial) and is_no_slower(trial.request, baseline, goal)
+  }
+
+  untuned = try_delay(call, none) else fail TooLong {}
+  spec baseline = untuned.request
   var best: Trial? = none
-  consider(edit best, try_delay(call, none), goal)
+  consider(edit best, untuned, goal)
 
   is_sooner_faster = not call.has_auto_inside_backup()
   delay_count = call.longest_auto_wait().ceil_div(goal.step)
   for first in 0..delay_count by batch_size {
+    invariant is_safe(best, call, baseline, goal)
+
     trials = parallel.filled_by(min(batch_size, delay_count - first), at => {
       try_delay(call, (first + at) * goal.step)
     })
 
-    for trial in trials {
+    for tried in trials {
+      invariant is_safe(best, call, baseline, goal)
+
+      trial = tried else fail TooLong {}
       if is_sooner_faster and best is some(leader) and is_too_late(trial, leader, goal) {
         return best
       }
@@ -44,6 +62,30 @@ pub fn recommend(call: Call, goal: Goal) -> Trial? {
   best
 }
 
+spec fn is_trial_of(trial: Trial, call: Call) -> Bool {
+  call.distribution(trial.delay) returns request and request == trial.request
+}
+
+spec fn is_within(request: Distribution, allowance: Percent) -> Bool {
+  request.backup_calls.mass() * allowance.share.denominator.value()
+    <= allowance.share.numerator.value() * request.first_calls.mass()
+}
+
+spec fn is_no_slower(a: Distribution, b: Distribution, goal: Goal) -> Bool {
+  every ms: Int {
+    if measures.has_answered(b, goal.percentile.share, ms) {
+      measures.has_answered(a, goal.percentile.share, ms)
+    }
+  }
+}
+
+spec fn is_safe(best: Trial?, call: Call, baseline: Distribution, goal: Goal) -> Bool {
+  trial = best else return not is_within(baseline, goal.allowance)
+  is_trial_of(trial, call)
+    and is_within(trial.request, goal.allowance)
+    and (is_no_slower(trial.request, baseline, goal) or not is_within(baseline, goal.allowance))
+}
+
 // Returns true if neither this trial nor any longer delay can beat the leader, given that a longer
 // delay never makes an answer come sooner.
 fn is_too_late(trial: Trial, leader: Trial, goal: Goal) -> Bool {
@@ -51,8 +93,12 @@ fn is_too_late(trial: Trial, leader: Trial, goal: Goal) -> Bool {
   order > 0 or (order == 0 and leader.delay is none)
 }
 
-fn try_delay(call: Call, delay: Size?) -> Trial {
-  Trial { delay, request: call.distribution(delay) }
+// Returns none if the times get too long to count. That matters only if the search gets this far.
+fn try_delay(call: Call, delay: Size?) -> Trial? {
+  claim if result is some(trial) { trial.delay == delay and is_trial_of(trial, call) }
+
+  request = call.distribution(delay) catch TooLong(_) { return none }
+  Trial { delay, request }
 }
 
 fn consider(edit best: Trial?, take trial: Trial, goal: Goal) {
