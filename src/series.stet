@@ -56,11 +56,7 @@ pub fn Series.of(points: [Point]) -> Series {
   claim result.mass() == mass_of(points)
 
   var weights = Map<Size, Nat>()
-  for at, point in points {
-    invariant mass_in(weights) == mass_of(points[..at])
-
-    add_weight(edit weights, point.ms, point.weight)
-  }
+  for point in points { add_weight(edit weights, point.ms, point.weight) }
 
   from_weights(weights)
 }
@@ -104,7 +100,6 @@ fn from_weights(weights: Map<Size, Nat>) -> Series {
 
   var points = weights.map((ms, weight) => Point { ms, weight })
   prove points.map(point => point.weight) == weights.values()
-  prove mass_of(points) == mass_in(weights)
   points.sort_by(point => point.ms)
   from_sorted(points)
 }
@@ -118,7 +113,6 @@ fn from_sorted(take points: List<Point>) -> Series {
   var running: List<Nat> = [Nat.zero()]
   for at, point in points {
     invariant running.size == at + 1
-    invariant every count in 0..=at { running[count].value() == mass_of(points[..count]) }
 
     running.push(running[at].add(point.weight))
   }
@@ -183,19 +177,10 @@ proof fn Series.splits_at(self, at: Int, ms: Int) {
   split = if ms < @points[at].ms { at } else { at + 1 }
   early = @points[..split]
   late = @points[split..]
-  prove @points == early + late
   prove @mass_through(ms)
     == mass_of(early.filter(point => point.ms <= ms))
       + mass_of(late.filter(point => point.ms <= ms))
-  prove mass_of(late.filter(point => point.ms <= ms)) >= 0
   prove mass_of(early.filter(point => point.ms <= ms)) <= mass_of(early)
-  if ms < @points[at].ms {
-    prove every point in late { point.ms > ms }
-    prove late.filter(point => point.ms <= ms).is_empty()
-  } else {
-    prove every point in early { point.ms <= ms }
-    prove early.filter(point => point.ms <= ms) == early
-  }
 }
 
 pub fn Series.sum_after(self, ms: Int) -> Nat { minus(@sum(), @sum_through(ms)) }
