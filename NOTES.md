@@ -16,3 +16,17 @@
 4. The recommended delay never exceeds the allowance for expected extra traffic.
 5. No other delay within the allowance helps more than the recommended one.
 6. Failures never make a percentile look better, and rounding never hides a rare failure.
+
+## Other rules
+- Within one millisecond, replies come first, then deadlines, and then new calls. So an answer on
+  the deadline is in time, and a backup that's due just as the answer or the deadline comes isn't sent.
+- Timeouts and errors are one kind of failure. `--distribution` shows when they happen.
+- Every call that a duplicate makes is a backup call, however many services it covers.
+- A delay whose traffic equals the allowance is within it. That's decided before any rounding.
+- A percentage is shown with 2 to 12 places, enough for three digits of its distance from 0% or
+  100%. Anything closer is shown with `<` or `>`.
+- The `%` of an option may be left out, so `--allowance 0.05` means 0.05%.
+- Buckets may come in any order, and those with the same time are added together.
+- A service's name starts with an ASCII letter, and may also have digits, `_`, `-` and `.`.
+- Calls nest at most 1,000 deep, a call has at most 2^32 - 1 copies, a number has at most 5,000
+  digits, and times add up to at most 2^56 ms. A plan beyond those is refused.

@@ -1,4 +1,104 @@
 # Slowest of Many Calls
 
-Works out a request's exact response-time distribution from a tree of service calls, and picks the
-best moment to send a backup. SPEC.md has the brief, and NOTES.md the rules.
+One page may wait on forty services, which makes rare delays common. This command takes
+response-time histograms and a tree of calls, and works out the request's exact distribution,
+assuming independent delays. It reports percentiles, failure odds and extra traffic, and picks the
+backup delay that helps most within a traffic allowance.
+
+Build it with `stet build`, which writes tmp/main. Here is examples/search.plan:
+
+    # A search page. Each bucket is a response time and the number of calls that took that long.
+    service auth    { 2ms: 9000, 5ms: 950, 30ms: 49, 200ms: 1 }
+    service shard   { 10ms: 7000, 15ms: 2000, 20ms: 700, 40ms: 200, 250ms: 95, 1s: 5 }
+    service profile { 4ms: 900, 12ms: 90, 300ms: 8, 3ms: 2 failed }
+    service render  { 8ms: 95, 20ms: 5 }
+
+    request deadline 400ms sequence {
+      auth
+      parallel {
+        40 x backup auto shard
+        quorum 2 { 3 x profile }
+      }
+      render
+    }
+
+And its report:
+
+    $ tmp/main examples/search.plan --allowance 5%
+                         no auto backup  backup after 20 ms
+    p50                           50 ms               40 ms
+    p90                          260 ms               50 ms
+    p99                           never               70 ms
+    p99.9                         never              263 ms
+    p99.99                        never              310 ms
+    answered                     98.02%           99.99776%
+    failed or timed out           1.98%            0.00224%
+    first calls                  44.980              45.000
+    backup calls                  0.000               1.200
+    extra traffic                    0%               2.67%
+
+    Send the backup after 20 ms. Within 5% extra traffic, no delay does more for p99.
+
+Percentiles are of all requests, and a failed one is never answered. So with 1.98% failures, p99 is
+`never`. First calls and backup calls are the expected numbers in one request. Extra traffic is the
+second over the first, across all services together.
+
+## Plans
+A plan declares its services, and then one request. Commas are optional, and `#` starts a comment.
+
+A bucket is a time and a count, with `failed` after it if those calls ended in an error or a timeout.
+Counts aren't cumulative, and all of a bucket's calls take exactly its time, so give its upper edge
+to be cautious. Times are whole numbers of `ms` or `s`. Only a backup's delay can be zero.
+
+| A call | What it does |
+|-|-|
+| `NAME` | Calls a service. Each mention is independent of the others. |
+| `sequence { … }` | Runs calls one after another, and fails at the first failure. |
+| `parallel { … }` | Starts calls together, waits for them all, and fails at the first failure. |
+| `quorum 2 { … }` | Starts calls together, waits for 2 answers, and fails once that's out of reach. |
+| `deadline 400ms CALL` | Fails at 400 ms, unless the call has ended by then. |
+| `backup 20ms CALL` | Sends a duplicate at 20 ms, unless the call has ended by then. The first answer wins, and it fails only if both do. |
+| `backup auto CALL` | The same, with a delay for the command to choose. All of a plan's `auto` backups share one. |
+| `40 x CALL` | Inside braces, stands for 40 independent copies. |
+
+## Options
+The plan is a file, or `-` for standard input.
+
+| Option | Meaning |
+|-|-|
+| `--allowance 5%` | The most extra traffic, including that of fixed backups. The default is 5%. |
+| `--percentile 99.9` | The percentile that backups should bring down. The default is 99. |
+| `--step 10` | Tries only multiples of 10 ms, which is quicker. The default is every millisecond. |
+| `--distribution` | Also lists the odds of each time at which the request can end, with the recommended backup if there is one. |
+| `--json` | Prints JSON, with exact fractions such as `"99/100"`. Its `advice` is `send_after`, `no_backup`, `over_allowance`, or `not_asked` if the plan has no `auto` backup. |
+
+The best delay has the lowest percentile, then the lowest failure odds, then the least traffic, and
+then the shortest wait. If none improves on the first two, the advice is to send no backup.
+
+The exit code is 0 with any report, 1 for a mistake in the plan, 2 for a bad option or an unreadable
+file, and 3 if output was lost.
+
+On four cores, tuning forty different services in parallel, between two more in sequence, took under
+a second with 30 buckets each and 10 s with 1,000. Long sequences cost the most: forty backed-up
+calls in a row took 45 s with 30 buckets each. A deadline or a larger `--step` cuts that down.
+
+## What's proved, and what's tested
+Proved, for every run that finishes:
+- The odds of all answers and failures add up to exactly one.
+- A deadline keeps the odds of an answer in time, and turns all the rest into failures.
+- One service's call is counted as duplicated with exactly the odds that it's still unanswered at
+  the delay. For a larger call, no more than that share of its calls is.
+- A percentile is the earliest time by which that share of all requests, including those that fail,
+  has been answered.
+- The expected traffic that's worked out for the recommended delay is within the allowance.
+- If the plan is within the allowance without its `auto` backups, the recommended choice doesn't
+  make the target percentile worse.
+
+Only tested:
+- That the odds at each time are right, and the traffic of a whole tree. Thousands of small random
+  plans are compared with a model that plays out every combination of delays, and one of forty
+  services with a calculation in Python.
+- That no other delay helps more, against the same model trying every delay.
+- Reading plans, and rounding and printing the reports.
+
+Checked as it runs: no odds are ever negative.

@@ -128,3 +128,17 @@ test "--json gives exact fractions" with scenarios {
     )
   })
 }
+
+const readme: [u8] = embed "../README.md"
+const example: [u8] = embed "../examples/search.plan"
+
+test "README.md shows the example and its real report" with scenarios {
+  with_tool(() => {
+    write_file("plan", example)
+    result = run_command("plan --allowance 5%")
+    expect result.exit_code == 0
+    for line in result.stdout.lines() + example.utf8_lossy().lines() {
+      expect readme.contains(line)
+    }
+  })
+}
