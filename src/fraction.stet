@@ -72,7 +72,12 @@ pub type Percentile = Percent
   where not it.share.numerator.is_zero() and it.share.numerator.compare(it.share.denominator) <= 0,
     "must be above 0 and at most 100"
 
-pub fn Percent.of(digits: Str) -> Percent { Percent.read(digits) else panic("not a percentage") }
+// This is for percentages that are written in the program. For a user's, call `read`.
+pub fn Percent.of(digits: Str) -> Percent {
+  require Percent.read(digits) is not none
+
+  Percent.read(digits) else panic("not a percentage")
+}
 
 pub Percent is Shown {
   fn text(self) -> Text { "{@digits}%" }
