@@ -80,7 +80,8 @@ file, and 3 if output was lost.
 
 On four cores, tuning forty different services in parallel, between two more in sequence, took under
 a second with 30 buckets each and 10 s with 1,000. Long sequences cost the most: forty backed-up
-calls in a row took 45 s with 30 buckets each. A deadline or a larger `--step` cuts that down.
+calls in a row, with 30 buckets each and a 3 s deadline, took about 45 s. A shorter deadline or a
+larger `--step` cuts that down.
 
 ## What's proved, and what's tested
 Proved, for every run that finishes:
@@ -99,6 +100,6 @@ Only tested:
   plans are compared with a model that plays out every combination of delays, and one of forty
   services with a calculation in Python.
 - That no other delay helps more, against the same model trying every delay.
-- Reading plans, and rounding and printing the reports.
+- Reading plans, putting a tree's calls together, and rounding and printing the reports.
 
 Checked as it runs: no odds are ever negative.
