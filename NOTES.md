@@ -30,3 +30,6 @@
 - A service's name starts with an ASCII letter, and may also have digits, `_`, `-` and `.`.
 - Calls nest at most 1,000 deep, a call has at most 2^32 - 1 copies, a number has at most 5,000
   digits, and times add up to at most 2^56 ms. A plan beyond those is refused.
+- So is a request whose exact odds could need over 10,000,000 bits. Each call that it could make,
+  counting copies and backups, needs the bits of its service's number of samples. That's 14 for
+  10,000 samples, which allows about 700,000 calls.

@@ -8,6 +8,12 @@ import ./distribution { Bucket, Copies, Distribution, Millis }
 
 const name_bytes = ascii_set_where(c => c is 'a'..='z' | 'A'..='Z' | '0'..='9' | '_' | '-' | '.')
 
+// The most bits that a request's exact odds may need. Every call needs at least one, so this limits
+// the number of calls too.
+const max_odds_bits = 10_000_000
+
+type OddsBits = Int where 0 <= it <= max_odds_bits
+
 type Keyword = service | request | sequence | parallel | quorum | deadline | backup
 
 type Parser { input: Scanner, services: Map<Text, Distribution> }
@@ -19,6 +25,8 @@ pub fn parse(text: Str) -> Call fails scan.ParseError {
     fail parser.input.error("expected `service` or `request`")
   }
 
+  _ = parser.input.skip_to_token()
+  start = parser.input.offset()
   request = parser.call() catch TooDeep(_) {
     fail parser.input.error("calls are nested too deeply")
   }
@@ -29,7 +37,33 @@ pub fn parse(text: Str) -> Call fails scan.ParseError {
     )
   }
 
+  if odds_bits(request) is none {
+    fail parser.input.error_at(
+      start,
+      "this request makes too many calls: its odds could need over {max_odds_bits.with_commas()} bits",
+    )
+  }
+
   request
+}
+
+// The odds' denominator is the product of the sample counts of every call that could be made. This
+// adds up their lengths, and returns none if that's over the limit.
+fn odds_bits(call: Call) -> OddsBits? {
+  match call {
+    :known(service) => OddsBits.of(service.total.bit_length())
+    :sequence(repeats) | :quorum(_, repeats) => {
+      var bits: OddsBits = 0
+      for repeat in repeats {
+        each_copy = try odds_bits(repeat.call)
+        bits = try OddsBits.of(bits + repeat.copies * each_copy)
+      }
+
+      bits
+    }
+    :deadline(_, inner) => odds_bits(inner)
+    :backup(_, inner) => OddsBits.of(2 * (try odds_bits(inner)))
+  }
 }
 
 fn Parser.service(edit self) {

@@ -67,3 +67,26 @@ test "a plan with any one word changed is refused, or can be worked out" {
   call = parse(words.join(" ")) catch _ { return }
   expect call.distribution(1).answered.sum() == call.distribution(1).total
 }
+
+test "a request is refused if its odds could need too many bits, however its calls multiply" {
+  too_many = each(
+    `parallel { 4294967295 x a }`,
+    `sequence { 4294967295 x a }`,
+    `deadline 1s quorum 1 { 10000000 x a, a }`,
+    `parallel { 4000 x sequence { 4000 x a } }`,
+    `backup auto parallel { 5000001 x a }`,
+    "{"backup 1ms ".repeat(24)} a",
+    "{"backup auto ".repeat(900)} a",
+  )
+
+  expect problem_in_request(too_many)
+    == "3:1: this request makes too many calls: its odds could need over 10,000,000 bits"
+}
+
+test "a request may need exactly the most bits, and larger counts need more" {
+  expect problem_in_request(`parallel { 10000000 x a }`) == "none"
+  expect problem_in_request(`backup auto parallel { 5000000 x a }`) == "none"
+  expect problem(`service a { 1ms: 1023 } request parallel { 1000000 x a }`) == "none"
+  expect problem(`service a { 1ms: 1024 } request parallel { 1000000 x a }`)
+    .contains("too many calls")
+}

@@ -130,6 +130,9 @@ fn at_least(needed: Size, events: [Chance]) -> Nat {
 
       ways[count] = ways[count].mul(event.no).add(ways[max(count - 1, 0)].mul(event.yes))
     }
+
+    // This count is never read again, and keeping them all would take gigabytes in a wide quorum.
+    if lowest > 0 { ways[lowest - 1] = Nat.zero() }
   }
 
   ways[needed]
