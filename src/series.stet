@@ -21,6 +21,10 @@ spec fn in_order(points: [Point]) -> Bool {
 
 pub spec fn mass_of(points: [Point]) -> Int { points.sum(point => point.weight.value()) }
 
+pub spec fn mass_of_through(points: [Point], ms: Int) -> Int {
+  points.sum(point => if point.ms <= ms { point.weight.value() } else { 0 })
+}
+
 // The whole weight, for claims.
 pub spec fn Series.mass(self) -> Int {
   claim result >= 0
@@ -31,6 +35,8 @@ pub spec fn Series.mass(self) -> Int {
 // The weight up to and including `ms`, for claims.
 pub spec fn Series.mass_through(self, ms: Int) -> Int {
   claim 0 <= result <= @mass()
+  claim result == mass_of_through(@points, ms)
+  claim if ms < 0 { result == 0 }
 
   mass_of(@points.filter(point => point.ms <= ms))
 }
@@ -54,9 +60,17 @@ pub fn minus(whole: Nat, part: Nat) -> Nat {
 // The points may come in any order. Those at the same time are added together.
 pub fn Series.of(points: [Point]) -> Series {
   claim result.mass() == mass_of(points)
+  claim every ms: Int { result.mass_through(ms) == mass_of_through(points, ms) }
 
   var weights = Map<Size, Nat>()
-  for point in points { add_weight(edit weights, point.ms, point.weight) }
+  for at, point in points {
+    invariant mass_in(weights) == mass_of(points[..at])
+    invariant every ms: Int {
+      mass_in_through(weights, ms) == mass_of_through(points[..at], ms)
+    }
+
+    add_weight(edit weights, point.ms, point.weight)
+  }
 
   from_weights(weights)
 }
@@ -88,8 +102,16 @@ pub fn Series.from_running(times: [Size], end: Point, reached_by: fn(Size) -> Na
 
 spec fn mass_in(weights: Map<Size, Nat>) -> Int { weights.values().sum(weight => weight.value()) }
 
+spec fn mass_in_through(weights: Map<Size, Nat>, ms: Int) -> Int {
+  weights.entry_list().sum(entry => if entry.key <= ms { entry.value.value() } else { 0 })
+}
+
 fn add_weight(edit weights: Map<Size, Nat>, ms: Size, weight: Nat) {
   claim mass_in(weights) == mass_in(old weights) + weight.value()
+  claim every time: Int {
+    mass_in_through(weights, time)
+      == mass_in_through(old weights, time) + (if ms <= time { weight.value() } else { 0 })
+  }
 
   edit sum = weights.get_or_insert(ms, Nat.zero())
   sum = sum.add(weight)
@@ -97,6 +119,7 @@ fn add_weight(edit weights: Map<Size, Nat>, ms: Size, weight: Nat) {
 
 fn from_weights(weights: Map<Size, Nat>) -> Series {
   claim result.mass() == mass_in(weights)
+  claim every ms: Int { result.mass_through(ms) == mass_in_through(weights, ms) }
 
   var points = weights.map((ms, weight) => Point { ms, weight })
   prove points.map(point => point.weight) == weights.values()
@@ -107,6 +130,7 @@ fn from_weights(weights: Map<Size, Nat>) -> Series {
 fn from_sorted(take points: List<Point>) -> Series {
   proved require in_order(points)
   claim result.mass() == mass_of(old points)
+  claim every ms: Int { result.mass_through(ms) == mass_of_through(old points, ms) }
   claim result.points == (old points).filter(point => not point.weight.is_zero())
 
   points.retain(point => not point.weight.is_zero())
@@ -190,6 +214,7 @@ pub fn Series.weight_at(self, ms: Size) -> Nat { minus(@sum_through(ms), @sum_th
 // Returns the points up to and including `ms`.
 pub fn Series.through(self, ms: Int) -> Series {
   claim result.mass() == @mass_through(ms)
+  claim every time: Int { result.mass_through(time) == @mass_through(min(time, ms)) }
   claim every point in result.points { point.ms <= ms }
 
   from_sorted(@points.filter(point => point.ms <= ms))
@@ -197,14 +222,46 @@ pub fn Series.through(self, ms: Int) -> Series {
 
 pub fn Series.plus(self, other: Series) -> Series {
   claim result.mass() == @mass() + other.mass()
+  claim every ms: Int {
+    result.mass_through(ms) == @mass_through(ms) + other.mass_through(ms)
+  }
 
   Series.of(@points + other.points)
 }
 
 pub fn Series.scaled(self, factor: Nat) -> Series {
   claim result.mass() == @mass() * factor.value()
+  claim every ms: Int {
+    result.mass_through(ms) == @mass_through(ms) * factor.value()
+  }
 
-  from_sorted(@points.map(point => Point { ms: point.ms, weight: point.weight.mul(factor) }))
+  points = @points.map(point => Point { ms: point.ms, weight: point.weight.mul(factor) })
+  proof mass_scales(@points, points, factor.value(), 0)
+  prove every ms: Int {
+    mass_of_through(points, ms) == @mass_through(ms) * factor.value()
+  } by {
+    mass_scales(@points, points, factor.value(), ms)
+  }
+
+  from_sorted(points)
+}
+
+proof fn mass_scales(points: [Point], scaled: [Point], factor: Int, ms: Int) {
+  require scaled.size == points.size
+  require every i, point in points {
+    scaled[i].ms == point.ms and scaled[i].weight.value() == point.weight.value() * factor
+  }
+
+  claim mass_of(scaled) == mass_of(points) * factor
+  claim mass_of_through(scaled, ms) == mass_of_through(points, ms) * factor
+
+  rest = points.size - 1
+  if rest >= 0 { mass_scales(points[..rest], scaled[..rest], factor, ms) }
+}
+
+// The weight of the pairs of a point and one of `other` whose times add up to at most `ms`.
+spec fn mass_of_pairs(points: [Point], other: Series, ms: Int) -> Int {
+  points.sum(point => point.weight.value() * other.mass_through(ms - point.ms))
 }
 
 // Multiplies each point by a factor that depends on its time.
@@ -218,14 +275,25 @@ pub fn Series.weighted(self, factor_at: fn(Size) -> Nat) -> Series {
 // Pairs every point with every point of `other`, adding their times and multiplying their weights.
 pub fn Series.convolved(self, other: Series) -> Series {
   claim if succeeds { result.mass() == @mass() * other.mass() }
+  claim if succeeds {
+    every ms: Int { result.mass_through(ms) == mass_of_pairs(@points, other, ms) }
+  }
 
   var weights = Map<Size, Nat>()
   for i, first in @points {
     invariant mass_in(weights) == mass_of(@points[..i]) * other.mass()
+    invariant every ms: Int {
+      mass_in_through(weights, ms) == mass_of_pairs(@points[..i], other, ms)
+    }
 
     for j, second in other.points {
       invariant mass_in(weights)
         == mass_of(@points[..i]) * other.mass() + first.weight.value() * mass_of(other.points[..j])
+      invariant every ms: Int {
+        mass_in_through(weights, ms)
+          == mass_of_pairs(@points[..i], other, ms)
+            + first.weight.value() * mass_of_through(other.points[..j], ms - first.ms)
+      }
 
       add_weight(edit weights, add_times(first.ms, second.ms), first.weight.mul(second.weight))
     }
