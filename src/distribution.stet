@@ -6,6 +6,7 @@
 part backup, quorum
 
 import big { Nat }
+import ./odds { Odds }
 import ./series { Point, Series, add_times, mass_of, minus }
 
 // A length of time that can't be zero, so that a reply always comes after its call.
@@ -22,6 +23,16 @@ pub type Distribution {
 } where not total.is_zero()
   // All outcomes add up to exactly one.
   claim @answered.mass() + @failed.mass() == @total.value()
+
+pub spec fn Distribution.odds(self) -> Odds {
+  Odds {
+    total: @total.value(),
+    answered: @answered.curve(),
+    failed: @failed.curve(),
+    first_calls: @first_calls.curve(),
+    backup_calls: @backup_calls.curve(),
+  }
+}
 
 pub data Bucket { ms: Millis, count: Nat, is_failure: Bool = false }
 
@@ -51,6 +62,10 @@ pub fn Distribution.from_histogram(buckets: [Bucket]) -> Distribution? {
 
 // Gives up at `limit`. Whatever would have ended later becomes a failure at that time.
 pub fn Distribution.with_deadline(self, limit: Millis) -> Distribution {
+  claim result.odds() == @odds().with_deadline(limit) by {
+    result.odds().equals_by_values(@odds().with_deadline(limit))
+  }
+
   claim result.total == @total
   claim result.answered.mass() == @answered.mass_through(limit)
   claim result.failed.mass() == @total.value() - @answered.mass_through(limit)
@@ -68,6 +83,10 @@ pub fn Distribution.with_deadline(self, limit: Millis) -> Distribution {
 
 // Starts `next` when this call is answered. If this call fails, `next` is never sent.
 pub fn Distribution.then(self, next: Distribution) -> Distribution {
+  claim if succeeds { result.odds() == @odds().then(next.odds()) } by {
+    result.odds().equals_by_values(@odds().then(next.odds()))
+  }
+
   claim if succeeds { result.total.value() == @total.value() * next.total.value() }
   claim if succeeds {
     result.answered.mass() == @answered.mass() * next.answered.mass()

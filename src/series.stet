@@ -2,6 +2,7 @@
 // over a denominator that's stored elsewhere, so that nothing is ever rounded.
 
 import big { Nat }
+import ./curve { Curve, last_ms }
 
 pub data Point { ms: Size, weight: Nat }
 
@@ -39,6 +40,41 @@ pub spec fn Series.mass_through(self, ms: Int) -> Int {
   claim if ms < 0 { result == 0 }
 
   mass_of(@points.filter(point => point.ms <= ms))
+}
+
+pub spec fn Series.curve(self) -> Curve {
+  opaque
+
+  claim every ms: Int {
+    if ms <= last_ms { result.at(ms) == @mass_through(ms) }
+  }
+
+  claim result.at(last_ms) == @mass()
+
+  Curve.of(ms => @mass_through(ms))
+}
+
+// The weight up to and including `ms`, with each point's multiplied by the factor at its time.
+pub spec fn weighted_mass(points: [Point], factor: Curve, ms: Int) -> Int {
+  points.sum(point => if point.ms <= ms { point.weight.value() * factor.at(point.ms) } else { 0 })
+}
+
+// A sum over the points is the same as one over every millisecond.
+pub proof fn Series.weighs_like_curve(self, factor: Curve, ms: Int) {
+  require -1 <= ms <= last_ms
+  claim weighted_mass(@points, factor, ms) == @curve().weighted_through(factor, ms)
+
+  if ms >= 0 {
+    @weighs_like_curve(factor, ms - 1)
+    weighs_one_ms(@points, factor, ms)
+  }
+}
+
+proof fn weighs_one_ms(points: [Point], factor: Curve, ms: Int) {
+  claim weighted_mass(points, factor, ms) - weighted_mass(points, factor, ms - 1)
+    == (mass_of_through(points, ms) - mass_of_through(points, ms - 1)) * factor.at(ms)
+
+  if not points.is_empty() { weighs_one_ms(points[..points.size - 1], factor, ms) }
 }
 
 pub spec fn Series.is_all_at(self, ms: Int) -> Bool {
@@ -276,7 +312,9 @@ pub fn Series.weighted(self, factor_at: fn(Size) -> Nat) -> Series {
 pub fn Series.convolved(self, other: Series) -> Series {
   claim if succeeds { result.mass() == @mass() * other.mass() }
   claim if succeeds {
-    every ms: Int { result.mass_through(ms) == mass_of_pairs(@points, other, ms) }
+    every ms: Size {
+      result.mass_through(ms) == @curve().followed_by(other.curve(), ms)
+    }
   }
 
   var weights = Map<Size, Nat>()
@@ -299,5 +337,20 @@ pub fn Series.convolved(self, other: Series) -> Series {
     }
   }
 
+  prove every ms: Size {
+    mass_of_pairs(@points, other, ms) == @curve().followed_by(other.curve(), ms)
+  } by {
+    @pairs_like_curve(other, ms)
+  }
+
   from_weights(weights)
+}
+
+proof fn Series.pairs_like_curve(self, other: Series, ms: Size) {
+  claim mass_of_pairs(@points, other, ms) == @curve().followed_by(other.curve(), ms)
+
+  factor = other.curve().by_start(ms)
+  @weighs_like_curve(factor, ms)
+  prove every point in @points { factor.at(point.ms) == other.mass_through(ms - point.ms) }
+  prove mass_of_pairs(@points, other, ms) == weighted_mass(@points, factor, ms)
 }

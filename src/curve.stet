@@ -1,0 +1,47 @@
+// A number for every millisecond, such as the weight that has been reached by then. Only claims use
+// curves, so they can be far longer than any list that the program could hold.
+
+// The latest time that a Size can hold.
+pub const last_ms = 1 << 56
+
+pub spec data Curve { values: List<Int> } where values.size == last_ms + 1
+
+pub spec fn Curve.of(value_at: fn(Int) -> Int) -> Curve {
+  opaque
+
+  claim every ms in 0..=last_ms { result.at(ms) == value_at(ms) }
+
+  Curve { values: range_list(0, last_ms + 1).map(ms => value_at(ms)) }
+}
+
+pub spec fn Curve.at(self, ms: Int) -> Int {
+  opaque
+
+  claim if ms < 0 { result == 0 }
+
+  @values.get(ms) else 0
+}
+
+// Adds up the curve's rises through `ms`, each multiplied by the factor at its time.
+pub spec fn Curve.weighted_through(self, factor: Curve, ms: Int) -> Int {
+  if ms < 0 { return 0 }
+  @weighted_through(factor, ms - 1) + (@at(ms) - @at(ms - 1)) * factor.at(ms)
+}
+
+// For each time at which this curve could start, how far it would have got by `ms`.
+pub spec fn Curve.by_start(self, ms: Int) -> Curve { Curve.of(start => @at(ms - start)) }
+
+// How far `next` has got by `ms`, if it starts each time that this curve rises.
+pub spec fn Curve.followed_by(self, next: Curve, ms: Int) -> Int {
+  @weighted_through(next.by_start(ms), ms)
+}
+
+pub proof fn Curve.equals_by_values(self, other: Curve) {
+  require every ms in 0..=last_ms { @at(ms) == other.at(ms) }
+  claim self == other
+
+  prove every ms in 0..=last_ms { @values[ms] == other.values[ms] } by {
+    unfold @at(ms)
+    unfold other.at(ms)
+  }
+}
