@@ -4,6 +4,10 @@ part of distribution
 // Sends an independent duplicate after `delay`, unless the call has ended by then. The first answer
 // wins, and the pair fails only when both have failed.
 pub fn Distribution.with_backup(self, delay: Size) -> Distribution {
+  claim if succeeds { result.odds() == @odds().with_backup(delay) } by {
+    result.odds().equals_by_values(@odds().with_backup(delay))
+  }
+
   claim if succeeds { result.total.value() == @total.value() * @total.value() }
 
   // A backup never costs an answer.
@@ -15,30 +19,71 @@ pub fn Distribution.with_backup(self, delay: Size) -> Distribution {
   end = add_times(@longest(), delay)
   prove @has_ended_by(end) and @has_ended_by(end - delay)
 
-  answered = Series.from_running(
-    times_of_both(@answered, delay),
-    Point { ms: end, weight: @pair_answered_by(delay, end) },
-    ms => @pair_answered_by(delay, ms),
-  )
-
-  failed = Series.from_running(
-    times_of_both(@failed, delay),
-    Point { ms: end, weight: @pair_failed_by(delay, end) },
-    ms => @pair_failed_by(delay, ms),
-  )
-
   Distribution {
     total: @total.mul(@total),
-    answered,
-    failed,
+    answered: @pair_answers(delay, end),
+    failed: @pair_failures(delay, end),
     first_calls: @until_backup_answers(@first_calls, delay),
     backup_calls: @pair_backup_calls(delay),
   }
 }
 
+fn Distribution.pair_answers(self, delay: Size, end: Size) -> Series {
+  proved require @has_ended_by(end - delay)
+  spec expected = @odds().with_backup(delay).answered
+  claim if succeeds { result.curve() == expected }
+  claim if succeeds { result.mass() == @odds().pair_answered(delay, end) }
+
+  times = times_of_both(@answered, delay)
+  outcomes = Series.from_running(
+    times,
+    Point { ms: end, weight: @pair_answered_by(delay, end) },
+    ms => @pair_answered_by(delay, ms),
+  )
+
+  prove every ms: Size { times.has(ms) or expected.at(ms) == expected.at(ms - 1) }
+  prove every ms: Size {
+    if ms >= end { expected.at(ms) == expected.at(end) }
+  } by {
+    prove @has_ended_by(end) and @has_ended_by(ms) and @has_ended_by(ms - delay)
+  }
+
+  proof outcomes.follows(expected, times, end)
+  outcomes
+}
+
+fn Distribution.pair_failures(self, delay: Size, end: Size) -> Series {
+  proved require @has_ended_by(end - delay)
+  spec expected = @odds().with_backup(delay).failed
+  claim if succeeds { result.curve() == expected }
+  claim if succeeds { result.mass() == @odds().pair_failed(delay, end) }
+
+  times = times_of_both(@failed, delay)
+  outcomes = Series.from_running(
+    times,
+    Point { ms: end, weight: @pair_failed_by(delay, end) },
+    ms => @pair_failed_by(delay, ms),
+  )
+
+  prove every ms: Size { times.has(ms) or expected.at(ms) == expected.at(ms - 1) }
+  prove every ms: Size {
+    if ms >= end { expected.at(ms) == expected.at(end) }
+  } by {
+    prove @has_ended_by(end) and @has_ended_by(ms) and @has_ended_by(ms - delay)
+  }
+
+  proof outcomes.follows(expected, times, end)
+  outcomes
+}
+
 // Returns the original's own backup calls, and everything that the duplicate sends.
 fn Distribution.pair_backup_calls(self, delay: Size) -> Series {
   claim if succeeds { @is_counted_fairly(result, delay) }
+  claim if succeeds {
+    every ms: Size {
+      result.mass_through(ms) == @odds().with_backup(delay).backup_calls.at(ms)
+    }
+  }
 
   own = @until_backup_answers(@backup_calls, delay)
   own.plus(@duplicate_calls(@first_calls, delay)).plus(@duplicate_calls(@backup_calls, delay))
@@ -64,12 +109,24 @@ spec fn Distribution.is_single_call(self) -> Bool {
 fn Distribution.duplicate_calls(self, calls: Series, delay: Size) -> Series {
   claim if succeeds { result.mass() <= calls.mass() * @unanswered_at(delay) }
   claim if succeeds and calls.is_all_at(0) { result.mass() == calls.mass() * @unanswered_at(delay) }
+  claim every time: Size {
+    if succeeds {
+      result.mass_through(time) == @odds().sent_by_duplicate(calls.curve(), delay, time)
+    }
+  } by {
+    calls.weighs_like_curve(@odds().duplicate_wanted(delay), time - delay)
+  }
 
+  spec factor = @odds().duplicate_wanted(delay)
   var sent = List<Point>()
   for at, point in calls.points {
     invariant mass_of(sent) <= mass_of(calls.points[..at]) * @unanswered_at(delay)
     invariant if calls.is_all_at(0) {
       mass_of(sent) == mass_of(calls.points[..at]) * @unanswered_at(delay)
+    }
+
+    invariant every time: Size {
+      mass_of_through(sent, time) == weighted_mass(calls.points[..at], factor, time - delay)
     }
 
     ms = add_times(point.ms, delay)
@@ -80,11 +137,15 @@ fn Distribution.duplicate_calls(self, calls: Series, delay: Size) -> Series {
 }
 
 fn Distribution.pair_answered_by(self, delay: Size, ms: Size) -> Nat {
+  claim result.value() == @odds().pair_answered(delay, ms)
+
   rescued = @needs_backup(delay, ms).mul(@answered.sum_through(ms - delay))
   @answered.sum_through(ms).mul(@total).add(rescued)
 }
 
 fn Distribution.pair_failed_by(self, delay: Size, ms: Size) -> Nat {
+  claim result.value() == @odds().pair_failed(delay, ms)
+
   failed_alone = @failed.sum_through(min(ms, delay))
   both_failed = minus(@failed.sum_through(ms), failed_alone).mul(@failed.sum_through(ms - delay))
   failed_alone.mul(@total).add(both_failed)
@@ -102,10 +163,19 @@ fn Distribution.needs_backup(self, delay: Size, ms: Size) -> Nat {
 // The original goes on sending `calls` only while its duplicate hasn't answered.
 fn Distribution.until_backup_answers(self, calls: Series, delay: Size) -> Series {
   claim result.mass() <= calls.mass() * @total.value()
+  claim every ms: Size {
+    result.mass_through(ms) == @odds().sent_by_original(calls.curve(), delay, ms)
+  } by {
+    calls.weighs_like_curve(@odds().original_wanted(delay), ms)
+  }
 
+  spec factor = @odds().original_wanted(delay)
   var sent = List<Point>()
   for at, point in calls.points {
     invariant mass_of(sent) <= mass_of(calls.points[..at]) * @total.value()
+    invariant every ms: Size {
+      mass_of_through(sent, ms) == weighted_mass(calls.points[..at], factor, ms)
+    }
 
     wanted = minus(@total, @answered.sum_through(point.ms - delay))
     sent.push(Point { ms: point.ms, weight: point.weight.mul(wanted) })
@@ -116,5 +186,14 @@ fn Distribution.until_backup_answers(self, calls: Series, delay: Size) -> Series
 
 // Returns the times at which the original or its duplicate can have one of these outcomes.
 fn times_of_both(outcomes: Series, delay: Size) -> List<Size> {
+  claim every time: Size {
+    if succeeds and not result.has(time) {
+      outcomes.is_flat(time) and outcomes.is_flat(time - delay)
+    }
+  } by {
+    outcomes.is_flat_at(time)
+    outcomes.is_flat_at(time - delay)
+  }
+
   outcomes.times() + outcomes.times().map(ms => add_times(ms, delay))
 }

@@ -6,8 +6,9 @@
 part backup, quorum
 
 import big { Nat }
-import ./odds { Odds }
-import ./series { Point, Series, add_times, mass_of, minus }
+import ./curve { Curve, last_ms }
+import ./odds { Event, Group, Odds }
+import ./series { Point, Series, add_times, mass_of, mass_of_through, minus, weighted_mass }
 
 // A length of time that can't be zero, so that a reply always comes after its call.
 pub type Millis = Size where it >= 1
@@ -23,6 +24,8 @@ pub type Distribution {
 } where not total.is_zero()
   // All outcomes add up to exactly one.
   claim @answered.mass() + @failed.mass() == @total.value()
+  // An answer always takes time.
+  claim @answered.mass_through(0) == 0
 
 pub spec fn Distribution.odds(self) -> Odds {
   Odds {
@@ -43,6 +46,7 @@ pub fn Distribution.from_histogram(buckets: [Bucket]) -> Distribution? {
   var answers = List<Point>(), failures = List<Point>(), total = Nat.zero()
   for bucket in buckets {
     invariant mass_of(answers) + mass_of(failures) == total.value()
+    invariant mass_of_through(answers, 0) == 0
 
     point = Point { ms: bucket.ms, weight: bucket.count }
     if bucket.is_failure { failures.push(point) } else { answers.push(point) }

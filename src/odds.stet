@@ -12,6 +12,17 @@ pub spec data Odds {
   backup_calls: Curve,
 }
 
+pub type Event = answered | failed | first_calls | backup_calls
+
+pub spec fn Odds.curve(self, event: Event) -> Curve {
+  match event {
+    :answered => @answered
+    :failed => @failed
+    :first_calls => @first_calls
+    :backup_calls => @backup_calls
+  }
+}
+
 // From `limit` on, whatever wasn't answered by then has failed, and nothing more is sent.
 pub spec fn Odds.with_deadline(self, limit: Int) -> Odds {
   Odds {
@@ -38,6 +49,143 @@ spec fn Odds.in_either_step(self, own: Curve, next: Curve, next_total: Int) -> C
   Curve.of(ms => own.at(ms) * next_total + @answered.followed_by(next, ms))
 }
 
+// A duplicate starts at `delay`, unless the call has ended by then. The first answer ends both, and
+// all that the duplicate sends is extra.
+pub spec fn Odds.with_backup(self, delay: Int) -> Odds {
+  Odds {
+    total: @total * @total,
+    answered: Curve.of(ms => @pair_answered(delay, ms)),
+    failed: Curve.of(ms => @pair_failed(delay, ms)),
+    first_calls: Curve.of(ms => @sent_by_original(@first_calls, delay, ms)),
+    backup_calls: Curve.of(ms => {
+      @sent_by_original(@backup_calls, delay, ms)
+        + @sent_by_duplicate(@first_calls, delay, ms)
+        + @sent_by_duplicate(@backup_calls, delay, ms)
+    }),
+  }
+}
+
+// Either the original has answered, or it needed its duplicate and that has.
+pub spec fn Odds.pair_answered(self, delay: Int, ms: Int) -> Int {
+  if ms <= delay { return @answered.at(ms) * @total }
+  @answered.at(ms) * @total + @needs_duplicate(delay, ms) * @answered.at(ms - delay)
+}
+
+// Either the original failed before its duplicate was due, or both have failed.
+pub spec fn Odds.pair_failed(self, delay: Int, ms: Int) -> Int {
+  if ms <= delay { return @failed.at(ms) * @total }
+  @failed.at(delay) * @total + (@failed.at(ms) - @failed.at(delay)) * @failed.at(ms - delay)
+}
+
+// The call hadn't ended at `delay`, and still has no answer at `ms`, which is no earlier.
+spec fn Odds.needs_duplicate(self, delay: Int, ms: Int) -> Int {
+  @total - @answered.at(ms) - @failed.at(delay)
+}
+
+pub spec fn Odds.sent_by_original(self, calls: Curve, delay: Int, ms: Int) -> Int {
+  calls.weighted_through(@original_wanted(delay), ms)
+}
+
+pub spec fn Odds.sent_by_duplicate(self, calls: Curve, delay: Int, ms: Int) -> Int {
+  calls.weighted_through(@duplicate_wanted(delay), ms - delay)
+}
+
+// The original goes on until its duplicate has answered.
+pub spec fn Odds.original_wanted(self, delay: Int) -> Curve {
+  Curve.of(ms => @total - @answered.at(ms - delay))
+}
+
+// The duplicate goes on until the original has answered. Its times count from its own start.
+pub spec fn Odds.duplicate_wanted(self, delay: Int) -> Curve {
+  Curve.of(ms => @needs_duplicate(delay, min(delay + ms, last_ms)))
+}
+
+// The calls start together. They're answered once `needed` of them are, and fail once too few are
+// left for that. Each goes on sending until the others have settled the matter.
+pub spec fn Odds.quorum(needed: Int, calls: [Odds]) -> Odds {
+  Odds {
+    total: product(calls),
+    answered: Curve.of(ms => weight_of_some(needed, calls, :answered, ms)),
+    failed: Curve.of(ms => weight_of_some(calls.size - needed + 1, calls, :failed, ms)),
+    first_calls: Curve.of(ms => sent_by_members(calls.size, needed, calls, :first_calls, ms)),
+    backup_calls: Curve.of(ms => sent_by_members(calls.size, needed, calls, :backup_calls, ms)),
+  }
+}
+
+pub spec fn product(calls: [Odds]) -> Int {
+  last = calls.last() else return 1
+  product(calls[..calls.size - 1]) * last.total
+}
+
+// The weight with which at least `count` of the calls have had this event by `ms`.
+pub spec fn weight_of_some(count: Int, calls: [Odds], event: Event, ms: Int) -> Int {
+  claim if count <= 0 { result == product(calls) }
+
+  last = calls.last() else return if count <= 0 { 1 } else { 0 }
+  rest = calls[..calls.size - 1]
+  weight_of_some(count, rest, event, ms) * (last.total - last.curve(event).at(ms))
+    + weight_of_some(count - 1, rest, event, ms) * last.curve(event).at(ms)
+}
+
+// What the first `count` of a quorum's calls have sent by `ms`.
+pub spec fn sent_by_members(count: Int, needed: Int, calls: [Odds], event: Event, ms: Int) -> Int {
+  if count <= 0 or count > calls.size { return 0 }
+  wanted = unsettled(calls.without(count - 1), needed, calls.size - needed + 1)
+  sent_by_members(count - 1, needed, calls, event, ms)
+    + calls[count - 1].curve(event).weighted_through(wanted, ms)
+}
+
+// The weight with which the calls have had neither `needed` answers nor `fatal` failures.
+pub spec fn unsettled(calls: [Odds], needed: Int, fatal: Int) -> Curve {
+  Curve.of(ms => {
+    product(calls)
+      - weight_of_some(needed, calls, :answered, ms)
+      - weight_of_some(fatal, calls, :failed, ms)
+  })
+}
+
+// Independent calls that all have the same odds.
+pub spec data Group { copies: Int, odds: Odds }
+
+// Lists each group's odds once for every copy.
+pub spec fn each_copy(groups: [Group]) -> [Odds] {
+  last = groups.last() else return []
+  each_copy(groups[..groups.size - 1]) + repeated(last.odds, last.copies)
+}
+
+pub spec fn repeated(odds: Odds, copies: Int) -> [Odds] {
+  claim result.size == max(copies, 0) and every one in result { one == odds }
+
+  if copies <= 0 { [] } else { repeated(odds, copies - 1) + [odds] }
+}
+
+pub proof fn each_copy_of_both(a: [Group], b: [Group]) {
+  claim each_copy(a + b) == each_copy(a) + each_copy(b)
+
+  if not b.is_empty() {
+    each_copy_of_both(a, b[..b.size - 1])
+    prove (a + b)[..a.size + b.size - 1] == a + b[..b.size - 1]
+  }
+}
+
+// A quorum's weight moves only when that of one of its calls does.
+pub proof fn moves_with_members(count: Int, calls: [Odds], event: Event, early: Int, late: Int) {
+  require every call in calls { call.curve(event).at(early) == call.curve(event).at(late) }
+  claim weight_of_some(count, calls, event, early) == weight_of_some(count, calls, event, late)
+
+  if not calls.is_empty() {
+    moves_with_members(count, calls[..calls.size - 1], event, early, late)
+    moves_with_members(count - 1, calls[..calls.size - 1], event, early, late)
+  }
+}
+
+pub proof fn waits_for_members(count: Int, calls: [Odds], event: Event, ms: Int) {
+  require count >= 1, every call in calls { call.curve(event).at(ms) == 0 }
+  claim weight_of_some(count, calls, event, ms) == 0
+
+  if not calls.is_empty() { waits_for_members(count, calls[..calls.size - 1], event, ms) }
+}
+
 pub proof fn Odds.equals_by_values(self, other: Odds) {
   require @total == other.total
   require every ms in 0..=last_ms { @answered.at(ms) == other.answered.at(ms) }
@@ -50,4 +198,40 @@ pub proof fn Odds.equals_by_values(self, other: Odds) {
   @failed.equals_by_values(other.failed)
   @first_calls.equals_by_values(other.first_calls)
   @backup_calls.equals_by_values(other.backup_calls)
+}
+
+pub proof fn copies_are_adjacent(groups: [Group], at: Int) {
+  require 0 <= at < groups.size, groups[at].copies >= 1
+
+  spec first = each_copy(groups[..at]).size
+  claim first + groups[at].copies <= each_copy(groups).size
+  claim every i in first..first + groups[at].copies { each_copy(groups)[i] == groups[at].odds }
+
+  each_copy_of_both(groups[..at + 1], groups[at + 1..])
+  prove groups[..at + 1] + groups[at + 1..] == groups
+  prove each_copy(groups[..at + 1])
+    == each_copy(groups[..at]) + repeated(groups[at].odds, groups[at].copies)
+}
+
+// Each of some adjacent copies sends what the first of them does.
+pub proof fn copies_send_alike(
+  first: Int,
+  copies: Int,
+  needed: Int,
+  calls: [Odds],
+  event: Event,
+  ms: Int,
+) {
+  require 0 <= first < calls.size, 0 <= copies <= calls.size - first
+  require every i in first..first + copies { calls[i] == calls[first] }
+
+  spec wanted = unsettled(calls.without(first), needed, calls.size - needed + 1)
+  claim sent_by_members(first + copies, needed, calls, event, ms)
+    == sent_by_members(first, needed, calls, event, ms)
+      + calls[first].curve(event).weighted_through(wanted, ms) * copies
+
+  if copies > 0 {
+    copies_send_alike(first, copies - 1, needed, calls, event, ms)
+    prove calls.without(first + copies - 1) == calls.without(first)
+  }
 }

@@ -16,52 +16,194 @@ spec fn Chance.is_split(self, yes: Int, total: Int) -> Bool {
 // Is answered once `needed` calls are, and fails once so many have failed that this can't happen.
 pub fn Distribution.quorum(needed: Int, members: [Member]) -> Distribution {
   require 1 <= needed <= count_calls(members)
+  claim result.odds() == Odds.quorum(needed, odds.each_copy(groups_of(members)))
+
+  calls = each_call(members)
+  fatal = calls.size - needed + 1
+  end = last_end(calls)
+  all_answers = chances_by(calls, :answered, end)
+  all_failures = chances_by(calls, :failed, end)
+  proof always_settles(needed, all_answers, all_failures)
+  proof chances_are_odds(0, all_answers, odds_of(calls), :answered, end)
+  proof chances_are_odds(needed, all_answers, odds_of(calls), :answered, end)
+  proof chances_are_odds(fatal, all_failures, odds_of(calls), :failed, end)
+  proof odds.waits_for_members(needed, odds_of(calls), :answered, 0)
+
+  whole = Distribution {
+    total: at_least(0, all_answers),
+    answered: settled_by(needed, :answered, members, calls, end),
+    failed: settled_by(fatal, :failed, members, calls, end),
+    first_calls: sent_by_all(needed, :first_calls, members, calls),
+    backup_calls: sent_by_all(needed, :backup_calls, members, calls),
+  }
+
+  proof whole.odds().equals_by_values(Odds.quorum(needed, odds_of(calls)))
+  whole
+}
+
+pub spec fn groups_of(members: [Member]) -> [Group] {
+  members.map(member => Group { copies: member.copies, odds: member.call.odds() })
+}
+
+spec fn odds_of(calls: [read Distribution]) -> [Odds] { calls.map(call => call.odds()) }
+
+fn each_call(members: [Member]) -> List<read Distribution> {
+  claim result.size == members.sum(member => member.copies)
+  claim odds_of(result) == odds.each_copy(groups_of(members))
 
   var calls = List<read Distribution>()
   for at, member in members {
     invariant calls.size == members[..at].sum(earlier => earlier.copies)
+    invariant odds_of(calls) == odds.each_copy(groups_of(members)[..at])
 
+    spec before = odds_of(calls)
     calls.grow_by(member.copies, member.call)
+    prove odds_of(calls) == before + odds.repeated(member.call.odds(), member.copies)
   }
 
-  fatal = calls.size - needed + 1
-  end = last_end(calls)
-  all_answers = answers_by(calls, end)
-  all_failures = failures_by(calls, end)
-  proof always_settles(needed, all_answers, all_failures)
+  calls
+}
 
-  answered = Series.from_running(
-    members.flat_map(member => member.call.answered.times()),
-    Point { ms: end, weight: at_least(needed, all_answers) },
-    ms => at_least(needed, answers_by(calls, ms)),
+fn Distribution.series(self, event: Event) -> read Series {
+  claim result.curve() == @odds().curve(event)
+
+  match event {
+    :answered => @answered
+    :failed => @failed
+    :first_calls => @first_calls
+    :backup_calls => @backup_calls
+  }
+}
+
+// Returns the times at which `count` of the calls have had this outcome. All have ended by `end`.
+fn settled_by(
+  count: Size,
+  outcome: Event,
+  members: [Member],
+  calls: [read Distribution],
+  end: Size,
+) -> Series {
+  spec all = odds_of(calls)
+  proved require count >= 1 and all == odds.each_copy(groups_of(members))
+  proved require outcome is :answered | :failed
+  proved require every call in calls { call.has_ended_by(end) }
+  claim every ms: Size {
+    result.mass_through(ms) == odds.weight_of_some(count, all, outcome, ms)
+  }
+
+  claim result.mass() == odds.weight_of_some(count, all, outcome, end)
+
+  times = times_of(members, outcome)
+  settled = Series.from_running(
+    times,
+    Point { ms: end, weight: reached_by(count, calls, outcome, end) },
+    ms => reached_by(count, calls, outcome, ms),
   )
 
-  failed = Series.from_running(
-    members.flat_map(member => member.call.failed.times()),
-    Point { ms: end, weight: at_least(fatal, all_failures) },
-    ms => at_least(fatal, failures_by(calls, ms)),
-  )
+  spec expected = Curve.of(ms => odds.weight_of_some(count, all, outcome, ms))
+  prove every ms: Size {
+    if not times.has(ms) { expected.at(ms) == expected.at(ms - 1) }
+  } by {
+    odds.moves_with_members(count, all, outcome, ms - 1, ms)
+    odds.waits_for_members(count, all, outcome, -1)
+  }
 
-  var first_calls = List<Point>(), backup_calls = List<Point>(), own = 0
-  for member in members {
+  prove every ms: Size {
+    if ms >= end { expected.at(ms) == expected.at(end) }
+  } by {
+    prove every call in calls { call.has_ended_by(ms) }
+    odds.moves_with_members(count, all, outcome, end, ms)
+  }
+
+  proof settled.follows(expected, times, end)
+  settled
+}
+
+fn times_of(members: [Member], event: Event) -> List<Size> {
+  claim every ms: Size {
+    result.has(ms) or are_flat(odds.each_copy(groups_of(members)), event, ms)
+  }
+
+  var times = List<Size>()
+  for at, member in members {
+    invariant every ms: Size {
+      times.has(ms) or are_flat(odds.each_copy(groups_of(members)[..at]), event, ms)
+    }
+
+    own = member.call.series(event)
+    times.append(own.times())
+    prove every ms: Size {
+      if not times.has(ms) { own.is_flat(ms) }
+    } by {
+      own.is_flat_at(ms)
+    }
+  }
+
+  times
+}
+
+spec fn are_flat(calls: [Odds], event: Event, ms: Int) -> Bool {
+  every call in calls { call.curve(event).at(ms - 1) == call.curve(event).at(ms) }
+}
+
+// Returns what the members send before the quorum is settled. `calls` has each of their copies.
+fn sent_by_all(
+  needed: Size,
+  event: Event,
+  members: [Member],
+  calls: [read Distribution],
+) -> Series {
+  spec all = odds_of(calls)
+  proved require all == odds.each_copy(groups_of(members))
+  claim every ms: Size {
+    result.mass_through(ms) == odds.sent_by_members(all.size, needed, all, event, ms)
+  }
+
+  var points = List<Point>(), own = 0
+  for at, member in members {
+    invariant own == odds.each_copy(groups_of(members)[..at]).size
+    invariant every ms: Size {
+      mass_of_through(points, ms) == odds.sent_by_members(own, needed, all, event, ms)
+    }
+
     // A call that's sending hasn't ended, so it's wanted unless the others have settled the quorum.
     others = calls[..own] + calls[own + 1..]
+    prove odds_of(others) == all.without(own)
+    sent = while_unsettled(member.call.series(event), others, needed, calls.size - needed + 1)
+      .scaled(Nat.from_u64(u64(member.copies)))
+    proof odds.copies_are_adjacent(groups_of(members), at)
+    prove every ms: Size {
+      odds.sent_by_members(own + member.copies, needed, all, event, ms)
+        == odds.sent_by_members(own, needed, all, event, ms) + sent.mass_through(ms)
+    } by {
+      odds.copies_send_alike(own, member.copies, needed, all, event, ms)
+    }
+
+    points.extend(sent.points)
     own += member.copies
-    copies = Nat.from_u64(u64(member.copies))
-    first_calls.extend(
-      while_unsettled(member.call.first_calls.scaled(copies), others, needed, fatal).points
-    )
-    backup_calls.extend(
-      while_unsettled(member.call.backup_calls.scaled(copies), others, needed, fatal).points
-    )
   }
 
-  Distribution {
-    total: at_least(0, all_answers),
-    answered,
-    failed,
-    first_calls: Series.of(first_calls),
-    backup_calls: Series.of(backup_calls),
+  Series.of(points)
+}
+
+// Returns the weight with which at least `count` of the calls have had this outcome by `ms`.
+fn reached_by(count: Size, calls: [read Distribution], outcome: Event, ms: Size) -> Nat {
+  claim result.value() == odds.weight_of_some(count, odds_of(calls), outcome, ms)
+
+  chances = chances_by(calls, outcome, ms)
+  proof chances_are_odds(count, chances, odds_of(calls), outcome, ms)
+  at_least(count, chances)
+}
+
+proof fn chances_are_odds(count: Int, chances: [Chance], calls: [Odds], event: Event, ms: Int) {
+  require chances.size == calls.size
+  require every i, call in calls { chances[i].is_split(call.curve(event).at(ms), call.total) }
+  claim weight_of_at_least(count, chances) == odds.weight_of_some(count, calls, event, ms)
+
+  rest = calls.size - 1
+  if rest >= 0 {
+    chances_are_odds(count, chances[..rest], calls[..rest], event, ms)
+    chances_are_odds(max(count - 1, 0), chances[..rest], calls[..rest], event, ms)
   }
 }
 
@@ -73,22 +215,13 @@ fn last_end(calls: [read Distribution]) -> Size {
   calls.map(call => call.longest()).max() else panic("a quorum has no members")
 }
 
-fn answers_by(calls: [read Distribution], ms: Size) -> List<Chance> {
+fn chances_by(calls: [read Distribution], outcome: Event, ms: Size) -> List<Chance> {
   claim result.size == calls.size
   claim every i, call in calls {
-    result[i].is_split(call.answered.mass_through(ms), call.total.value())
+    result[i].is_split(call.odds().curve(outcome).at(ms), call.total.value())
   }
 
-  calls.map(call => chance(call.answered.sum_through(ms), call.total))
-}
-
-fn failures_by(calls: [read Distribution], ms: Size) -> List<Chance> {
-  claim result.size == calls.size
-  claim every i, call in calls {
-    result[i].is_split(call.failed.mass_through(ms), call.total.value())
-  }
-
-  calls.map(call => chance(call.failed.sum_through(ms), call.total))
+  calls.map(call => chance(call.series(outcome).sum_through(ms), call.total))
 }
 
 fn chance(take yes: Nat, total: Nat) -> Chance { Chance { no: minus(total, yes), yes } }
@@ -96,10 +229,16 @@ fn chance(take yes: Nat, total: Nat) -> Chance { Chance { no: minus(total, yes),
 // Multiplies what's sent at each time by the weight with which the other calls have had neither
 // `needed` answers nor `fatal` failures by then.
 fn while_unsettled(sent: Series, others: [read Distribution], needed: Size, fatal: Size) -> Series {
+  spec wanted = odds.unsettled(odds_of(others), needed, fatal)
+  claim every ms: Size {
+    result.mass_through(ms) == sent.curve().weighted_through(wanted, ms)
+  } by {
+    sent.weighs_like_curve(wanted, ms)
+  }
+
   sent.weighted(ms => {
-    answers = answers_by(others, ms)
-    settled = at_least(needed, answers).add(at_least(fatal, failures_by(others, ms)))
-    minus(at_least(0, answers), settled)
+    settled = reached_by(needed, others, :answered, ms).add(reached_by(fatal, others, :failed, ms))
+    minus(reached_by(0, others, :answered, ms), settled)
   })
 }
 

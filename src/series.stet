@@ -61,7 +61,7 @@ pub spec fn weighted_mass(points: [Point], factor: Curve, ms: Int) -> Int {
 
 // A sum over the points is the same as one over every millisecond.
 pub proof fn Series.weighs_like_curve(self, factor: Curve, ms: Int) {
-  require -1 <= ms <= last_ms
+  require ms <= last_ms
   claim weighted_mass(@points, factor, ms) == @curve().weighted_through(factor, ms)
 
   if ms >= 0 {
@@ -76,6 +76,8 @@ proof fn weighs_one_ms(points: [Point], factor: Curve, ms: Int) {
 
   if not points.is_empty() { weighs_one_ms(points[..points.size - 1], factor, ms) }
 }
+
+pub spec fn Series.is_flat(self, ms: Int) -> Bool { @mass_through(ms) == @mass_through(ms - 1) }
 
 pub spec fn Series.is_all_at(self, ms: Int) -> Bool {
   every point in @points { point.ms == ms }
@@ -119,12 +121,32 @@ pub fn Series.at(ms: Size, weight: Nat) -> Series { from_sorted([Point { ms, wei
 // rise only at `times`, which can come in any order, and at `end`, which holds the whole weight.
 pub fn Series.from_running(times: [Size], end: Point, reached_by: fn(Size) -> Nat) -> Series {
   claim result.mass() == end.weight.value()
+  claim result.mass_through(end.ms) == end.weight.value()
+  claim every expected: Curve {
+    if every ms in times {
+      if reached_by(ms) returns given { given.value() == expected.at(ms) }
+    } {
+      every ms in times {
+        if ms < end.ms { result.mass_through(ms) == expected.at(ms) }
+      }
+    }
+  }
+
+  claim every point in result.points { point.ms == end.ms or times.has(point.ms) }
 
   ordered = times.filter(ms => ms < end.ms).sorted()
   var points = List<Point>(), before = Nat.zero()
   for at, ms in ordered {
     invariant in_order(points) and mass_of(points) == before.value()
     invariant every point in points { at > 0 and point.ms <= ordered[at - 1] }
+    invariant every point in points { times.has(point.ms) }
+    invariant every expected: Curve {
+      if every time in times {
+        if reached_by(time) returns given { given.value() == expected.at(time) }
+      } {
+        every done in ordered[..at] { mass_of_through(points, done) == expected.at(done) }
+      }
+    }
 
     if at > 0 and ms == ordered[at - 1] { continue }
     reached = reached_by(ms)
@@ -134,6 +156,59 @@ pub fn Series.from_running(times: [Size], end: Point, reached_by: fn(Size) -> Na
 
   points.push(Point { ms: end.ms, weight: minus(end.weight, before) })
   from_sorted(points)
+}
+
+// Two curves are the same if they agree at `times` and from `end` on, and move at no other time.
+pub proof fn Series.follows(self, expected: Curve, times: [Size], end: Size) {
+  require every point in @points { point.ms == end or times.has(point.ms) }
+  require every ms in times {
+    if ms < end { @mass_through(ms) == expected.at(ms) }
+  }
+
+  require every ms: Size { times.has(ms) or expected.at(ms) == expected.at(ms - 1) }
+  require @mass_through(end) == @mass()
+  require every ms: Size {
+    if ms >= end { expected.at(ms) == @mass() }
+  }
+
+  claim @curve() == expected
+
+  prove every ms: Size {
+    if ms < end and not times.has(ms) { @is_flat(ms) }
+  } by {
+    @is_flat_at(ms)
+  }
+
+  prove every ms: Size { @keeps_up(expected, ms) }
+  prove every ms: Size { @mass_through(ms) == expected.at(ms) } by {
+    @follows_through(expected, ms)
+  }
+
+  @curve().equals_by_values(expected)
+}
+
+spec fn Series.keeps_up(self, expected: Curve, ms: Int) -> Bool {
+  @mass_through(ms) == expected.at(ms) or (@is_flat(ms) and expected.at(ms) == expected.at(ms - 1))
+}
+
+proof fn Series.follows_through(self, expected: Curve, ms: Int) {
+  require ms <= last_ms, every time: Size { @keeps_up(expected, time) }
+  claim @mass_through(ms) == expected.at(ms)
+
+  if ms >= 0 {
+    @follows_through(expected, ms - 1)
+    prove @keeps_up(expected, ms)
+  }
+}
+
+pub proof fn Series.is_flat_at(self, ms: Int) {
+  require every point in @points { point.ms != ms }
+  claim @mass_through(ms) == @mass_through(ms - 1)
+}
+
+pub proof fn Series.never_falls(self, early: Int, late: Int) {
+  about @mass_through(early), @mass_through(late)
+  claim if early <= late { @mass_through(early) <= @mass_through(late) }
 }
 
 spec fn mass_in(weights: Map<Size, Nat>) -> Int { weights.values().sum(weight => weight.value()) }
@@ -302,10 +377,33 @@ spec fn mass_of_pairs(points: [Point], other: Series, ms: Int) -> Int {
 
 // Multiplies each point by a factor that depends on its time.
 pub fn Series.weighted(self, factor_at: fn(Size) -> Nat) -> Series {
-  from_sorted(@points.map(point => Point {
-    ..point,
-    weight: point.weight.mul(factor_at(point.ms)),
-  }))
+  claim every factor: Curve {
+    if every point in @points {
+      if factor_at(point.ms) returns given { given.value() == factor.at(point.ms) }
+    } {
+      every ms: Size {
+        result.mass_through(ms) == weighted_mass(@points, factor, ms)
+      }
+    }
+  }
+
+  var points = List<Point>()
+  for at, point in @points {
+    invariant points.size == at and every i in 0..at { points[i].ms == @points[i].ms }
+    invariant every factor: Curve {
+      if every one in @points {
+        if factor_at(one.ms) returns given { given.value() == factor.at(one.ms) }
+      } {
+        every ms: Size {
+          mass_of_through(points, ms) == weighted_mass(@points[..at], factor, ms)
+        }
+      }
+    }
+
+    points.push(Point { ..point, weight: point.weight.mul(factor_at(point.ms)) })
+  }
+
+  from_sorted(points)
 }
 
 // Pairs every point with every point of `other`, adding their times and multiplying their weights.
