@@ -49,6 +49,17 @@ spec fn Odds.in_either_step(self, own: Curve, next: Curve, next_total: Int) -> C
   Curve.of(ms => own.at(ms) * next_total + @answered.followed_by(next, ms))
 }
 
+// A plan can't have an empty sequence, so it's given the odds of a call that does nothing.
+pub spec fn Odds.sequence(steps: [Odds]) -> Odds {
+  if steps.size > 1 {
+    return Odds.sequence(steps[..steps.size - 1]).then(steps[steps.size - 1])
+  }
+
+  if steps.size == 1 { return steps[0] }
+  zero = Curve.of(_ => 0)
+  Odds { total: 1, answered: zero, failed: zero, first_calls: zero, backup_calls: zero }
+}
+
 // A duplicate starts at `delay`, unless the call has ended by then. The first answer ends both, and
 // all that the duplicate sends is extra.
 pub spec fn Odds.with_backup(self, delay: Int) -> Odds {
@@ -78,7 +89,7 @@ pub spec fn Odds.pair_failed(self, delay: Int, ms: Int) -> Int {
 }
 
 // The call hadn't ended at `delay`, and still has no answer at `ms`, which is no earlier.
-spec fn Odds.needs_duplicate(self, delay: Int, ms: Int) -> Int {
+pub spec fn Odds.needs_duplicate(self, delay: Int, ms: Int) -> Int {
   @total - @answered.at(ms) - @failed.at(delay)
 }
 
@@ -233,5 +244,26 @@ pub proof fn copies_send_alike(
   if copies > 0 {
     copies_send_alike(first, copies - 1, needed, calls, event, ms)
     prove calls.without(first + copies - 1) == calls.without(first)
+  }
+}
+
+pub proof fn product_is_positive(calls: [Odds]) {
+  require every call in calls { call.total > 0 }
+  claim product(calls) > 0
+
+  if not calls.is_empty() { product_is_positive(calls[..calls.size - 1]) }
+}
+
+pub proof fn product_without(calls: [Odds], at: Int) {
+  require 0 <= at < calls.size
+  claim product(calls) == calls[at].total * product(calls.without(at))
+
+  rest = calls[..calls.size - 1]
+  if at < rest.size {
+    product_without(rest, at)
+    prove calls.without(at)[..rest.size - 1] == rest.without(at)
+    prove product(calls.without(at)) == product(rest.without(at)) * calls[rest.size].total
+  } else {
+    prove calls.without(at) == rest
   }
 }

@@ -1,0 +1,357 @@
+// When two calls have the same odds until some time, and proofs that either can then stand in for
+// the other, in every way of combining calls.
+
+import ./curve { Curve, last_ms }
+import ./odds { Event, Group, Odds, each_copy, product, sent_by_members, unsettled, weight_of_some }
+
+// A limit that leaves nothing out.
+pub const no_limit = last_ms + 1
+
+// The two have the same odds of all that a deadline at `limit` would let happen, though their
+// totals may differ.
+pub spec fn is_like(a: Odds, b: Odds, limit: Int) -> Bool {
+  a.total > 0
+    and b.total > 0
+    and keep_ratio(a.answered, b.answered, a.total, b.total, limit)
+    and keep_ratio(a.failed, b.failed, a.total, b.total, limit - 1)
+    and keep_ratio(a.first_calls, b.first_calls, a.total, b.total, limit - 1)
+    and keep_ratio(a.backup_calls, b.backup_calls, a.total, b.total, limit - 1)
+}
+
+pub spec fn are_alike(a: [Odds], b: [Odds], limit: Int) -> Bool {
+  a.size == b.size and every i in 0..a.size { is_like(a[i], b[i], limit) }
+}
+
+pub spec fn keep_ratio(a: Curve, b: Curve, a_total: Int, b_total: Int, through: Int) -> Bool {
+  every ms in 0..=last_ms {
+    if ms <= through { same_share(a.at(ms), b.at(ms), a_total, b_total) }
+  }
+}
+
+pub spec fn same_share(a: Int, b: Int, a_total: Int, b_total: Int) -> Bool {
+  a * b_total == b * a_total
+}
+
+// If a/p = b/q and c/r = d/s, then their products are equal too.
+proof fn shares_multiply(a: Int, b: Int, p: Int, q: Int, c: Int, d: Int, r: Int, s: Int) {
+  require same_share(a, b, p, q), same_share(c, d, r, s)
+  claim same_share(a * c, b * d, p * r, q * s)
+
+  prove (a * q) * (c * s) == (b * p) * (d * r)
+}
+
+proof fn shares_chain(a: Int, b: Int, c: Int, p: Int, q: Int, r: Int) {
+  require q > 0, same_share(a, b, p, q), same_share(b, c, q, r)
+  claim same_share(a, c, p, r)
+
+  prove (a * q) * r == (b * p) * r
+  prove (b * r) * p == (c * q) * p
+  prove q * (a * r - c * p) == 0
+}
+
+proof fn ratios_chain(a: Curve, b: Curve, c: Curve, p: Int, q: Int, r: Int, through: Int) {
+  require q > 0, keep_ratio(a, b, p, q, through), keep_ratio(b, c, q, r, through)
+  claim keep_ratio(a, c, p, r, through)
+
+  prove every ms in 0..=last_ms {
+    if ms <= through { same_share(a.at(ms), c.at(ms), p, r) }
+  } by {
+    shares_chain(a.at(ms), b.at(ms), c.at(ms), p, q, r)
+  }
+}
+
+pub proof fn chains(a: Odds, b: Odds, c: Odds, limit: Int) {
+  require is_like(a, b, limit), is_like(b, c, limit)
+  claim is_like(a, c, limit)
+
+  ratios_chain(a.answered, b.answered, c.answered, a.total, b.total, c.total, limit)
+  ratios_chain(a.failed, b.failed, c.failed, a.total, b.total, c.total, limit - 1)
+  ratios_chain(a.first_calls, b.first_calls, c.first_calls, a.total, b.total, c.total, limit - 1)
+  ratios_chain(a.backup_calls, b.backup_calls, c.backup_calls, a.total, b.total, c.total, limit - 1)
+}
+
+// Like `shares_multiply`, for curves and their factors.
+proof fn weighs_alike(
+  a: Curve,
+  b: Curve,
+  p: Int,
+  q: Int,
+  c: Curve,
+  d: Curve,
+  r: Int,
+  s: Int,
+  ms: Int,
+) {
+  require ms <= last_ms, keep_ratio(a, b, p, q, ms), keep_ratio(c, d, r, s, ms)
+  claim same_share(a.weighted_through(c, ms), b.weighted_through(d, ms), p * r, q * s)
+
+  if ms >= 0 {
+    weighs_alike(a, b, p, q, c, d, r, s, ms - 1)
+    shares_multiply(
+      a.at(ms) - a.at(ms - 1),
+      b.at(ms) - b.at(ms - 1),
+      p,
+      q,
+      c.at(ms),
+      d.at(ms),
+      r,
+      s,
+    )
+  }
+}
+
+pub proof fn before_deadline(a: Odds, b: Odds, deadline: Int, limit: Int) {
+  require limit <= deadline, is_like(a, b, limit)
+  claim is_like(a.with_deadline(deadline), b, limit)
+  claim is_like(a, b.with_deadline(deadline), limit)
+}
+
+pub proof fn with_deadline(a: Odds, b: Odds, deadline: Size, limit: Int) {
+  require is_like(a, b, min(deadline, limit))
+  claim is_like(a.with_deadline(deadline), b.with_deadline(deadline), limit)
+}
+
+// One curve's part of `is_like`, at one time.
+pub spec fn agree(a: Odds, b: Odds, limit: Int, event: Event, ms: Int) -> Bool {
+  not is_in_time(event, ms, limit)
+    or same_share(a.curve(event).at(ms), b.curve(event).at(ms), a.total, b.total)
+}
+
+spec fn is_in_time(event: Event, ms: Int, limit: Int) -> Bool {
+  ms < limit or (ms == limit and event is :answered)
+}
+
+pub proof fn by_values(a: Odds, b: Odds, limit: Int) {
+  require a.total > 0, b.total > 0
+  require every ms: Size { all_agree(a, b, limit, ms) }
+  claim is_like(a, b, limit)
+
+  prove every ms in 0..=last_ms { all_agree(a, b, limit, ms) }
+}
+
+pub spec fn all_agree(a: Odds, b: Odds, limit: Int, ms: Int) -> Bool {
+  agree(a, b, limit, :answered, ms)
+    and agree(a, b, limit, :failed, ms)
+    and agree(a, b, limit, :first_calls, ms)
+    and agree(a, b, limit, :backup_calls, ms)
+}
+
+pub proof fn then(a: Odds, b: Odds, next_a: Odds, next_b: Odds, limit: Int) {
+  require is_like(a, b, limit), is_like(next_a, next_b, limit)
+  claim is_like(a.then(next_a), b.then(next_b), limit)
+
+  prove every ms: Size { all_agree(a.then(next_a), b.then(next_b), limit, ms) } by {
+    then_agrees(a, b, next_a, next_b, limit, :answered, ms)
+    then_agrees(a, b, next_a, next_b, limit, :failed, ms)
+    then_agrees(a, b, next_a, next_b, limit, :first_calls, ms)
+    then_agrees(a, b, next_a, next_b, limit, :backup_calls, ms)
+  }
+
+  by_values(a.then(next_a), b.then(next_b), limit)
+}
+
+proof fn then_agrees(a: Odds, b: Odds, c: Odds, d: Odds, limit: Int, event: Event, ms: Size) {
+  require is_like(a, b, limit), is_like(c, d, limit)
+  claim agree(a.then(c), b.then(d), limit, event, ms)
+
+  if is_in_time(event, ms, limit) {
+    (p, q, r, s) = (a.total, b.total, c.total, d.total)
+    after_a = c.curve(event).by_start(ms)
+    after_b = d.curve(event).by_start(ms)
+    prove keep_ratio(c.curve(event), d.curve(event), r, s, ms)
+    weighs_alike(a.answered, b.answered, p, q, after_a, after_b, r, s, ms)
+    shares_multiply(a.curve(event).at(ms), b.curve(event).at(ms), p, q, r, s, r, s)
+    cases event
+  }
+}
+
+pub proof fn with_backup(a: Odds, b: Odds, delay: Size, limit: Int) {
+  require is_like(a, b, limit)
+  claim is_like(a.with_backup(delay), b.with_backup(delay), limit)
+
+  prove every ms: Size {
+    all_agree(a.with_backup(delay), b.with_backup(delay), limit, ms)
+  } by {
+    if ms <= limit { pairs_answer_alike(a, b, delay, limit, ms) }
+    if ms < limit {
+      pairs_fail_alike(a, b, delay, limit, ms)
+      pairs_send_alike(a, b, delay, limit, :first_calls, ms)
+      pairs_send_alike(a, b, delay, limit, :backup_calls, ms)
+    }
+  }
+
+  by_values(a.with_backup(delay), b.with_backup(delay), limit)
+}
+
+proof fn pairs_answer_alike(a: Odds, b: Odds, delay: Size, limit: Int, ms: Size) {
+  require is_like(a, b, limit), ms <= limit
+
+  spec p = a.total
+  spec q = b.total
+  claim same_share(a.pair_answered(delay, ms), b.pair_answered(delay, ms), p * p, q * q)
+
+  shares_multiply(a.answered.at(ms), b.answered.at(ms), p, q, p, q, p, q)
+  if ms > delay {
+    (a_waits, b_waits) = (a.needs_duplicate(delay, ms), b.needs_duplicate(delay, ms))
+    age = ms - delay
+    shares_multiply(a_waits, b_waits, p, q, a.answered.at(age), b.answered.at(age), p, q)
+  }
+}
+
+proof fn pairs_fail_alike(a: Odds, b: Odds, delay: Size, limit: Int, ms: Size) {
+  require is_like(a, b, limit), ms < limit
+
+  spec p = a.total
+  spec q = b.total
+  claim same_share(a.pair_failed(delay, ms), b.pair_failed(delay, ms), p * p, q * q)
+
+  shares_multiply(a.failed.at(min(ms, delay)), b.failed.at(min(ms, delay)), p, q, p, q, p, q)
+  if ms > delay {
+    a_late = a.failed.at(ms) - a.failed.at(delay)
+    b_late = b.failed.at(ms) - b.failed.at(delay)
+    shares_multiply(a_late, b_late, p, q, a.failed.at(ms - delay), b.failed.at(ms - delay), p, q)
+  }
+}
+
+proof fn pairs_send_alike(a: Odds, b: Odds, delay: Size, limit: Int, event: Event, ms: Size) {
+  require is_like(a, b, limit), ms < limit
+
+  spec p = a.total
+  spec q = b.total
+  spec x = a.curve(event)
+  spec y = b.curve(event)
+  claim same_share(a.sent_by_original(x, delay, ms), b.sent_by_original(y, delay, ms), p * p, q * q)
+  claim same_share(
+    a.sent_by_duplicate(x, delay, ms),
+    b.sent_by_duplicate(y, delay, ms),
+    p * p,
+    q * q,
+  )
+
+  prove keep_ratio(x, y, p, q, ms)
+  weighs_alike(x, y, p, q, a.original_wanted(delay), b.original_wanted(delay), p, q, ms)
+  weighs_alike(x, y, p, q, a.duplicate_wanted(delay), b.duplicate_wanted(delay), p, q, ms - delay)
+}
+
+pub proof fn quorum(needed: Int, a: [Odds], b: [Odds], limit: Int) {
+  require are_alike(a, b, limit)
+  claim is_like(Odds.quorum(needed, a), Odds.quorum(needed, b), limit)
+
+  prove every ms: Size {
+    all_agree(Odds.quorum(needed, a), Odds.quorum(needed, b), limit, ms)
+  } by {
+    if ms <= limit { settle_alike(needed, a, b, limit, :answered, ms) }
+    if ms < limit {
+      settle_alike(a.size - needed + 1, a, b, limit, :failed, ms)
+      members_send_alike(a.size, needed, a, b, limit, :first_calls, ms)
+      members_send_alike(a.size, needed, a, b, limit, :backup_calls, ms)
+    }
+  }
+
+  odds.product_is_positive(a)
+  odds.product_is_positive(b)
+  by_values(Odds.quorum(needed, a), Odds.quorum(needed, b), limit)
+}
+
+proof fn settle_alike(count: Int, a: [Odds], b: [Odds], limit: Int, event: Event, ms: Size) {
+  require are_alike(a, b, limit), is_in_time(event, ms, limit)
+  claim same_share(
+    weight_of_some(count, a, event, ms),
+    weight_of_some(count, b, event, ms),
+    product(a),
+    product(b),
+  )
+
+  n = a.size - 1
+  if n >= 0 {
+    (p, q, r, s) = (product(a[..n]), product(b[..n]), a[n].total, b[n].total)
+    (x, y) = (a[n].curve(event).at(ms), b[n].curve(event).at(ms))
+    prove is_like(a[n], b[n], limit)
+    prove same_share(x, y, r, s)
+
+    settle_alike(count, a[..n], b[..n], limit, event, ms)
+    a_enough = weight_of_some(count, a[..n], event, ms)
+    b_enough = weight_of_some(count, b[..n], event, ms)
+    shares_multiply(a_enough, b_enough, p, q, r - x, s - y, r, s)
+
+    settle_alike(count - 1, a[..n], b[..n], limit, event, ms)
+    a_nearly = weight_of_some(count - 1, a[..n], event, ms)
+    b_nearly = weight_of_some(count - 1, b[..n], event, ms)
+    shares_multiply(a_nearly, b_nearly, p, q, x, y, r, s)
+  }
+}
+
+proof fn unsettled_alike(a: [Odds], b: [Odds], needed: Int, fatal: Int, limit: Int) {
+  require are_alike(a, b, limit)
+
+  spec x = unsettled(a, needed, fatal)
+  spec y = unsettled(b, needed, fatal)
+  claim keep_ratio(x, y, product(a), product(b), limit - 1)
+
+  prove every ms in 0..=last_ms {
+    if ms < limit { same_share(x.at(ms), y.at(ms), product(a), product(b)) }
+  } by {
+    settle_alike(needed, a, b, limit, :answered, ms)
+    settle_alike(fatal, a, b, limit, :failed, ms)
+  }
+}
+
+proof fn members_send_alike(
+  count: Int,
+  needed: Int,
+  a: [Odds],
+  b: [Odds],
+  limit: Int,
+  event: Event,
+  ms: Size,
+) {
+  require are_alike(a, b, limit), ms < limit, count <= a.size
+  claim same_share(
+    sent_by_members(count, needed, a, event, ms),
+    sent_by_members(count, needed, b, event, ms),
+    product(a),
+    product(b),
+  )
+
+  n = count - 1
+  if n >= 0 {
+    members_send_alike(n, needed, a, b, limit, event, ms)
+    fatal = a.size - needed + 1
+    (p, q, r, s) = (a[n].total, b[n].total, product(a.without(n)), product(b.without(n)))
+    a_wanted = unsettled(a.without(n), needed, fatal)
+    b_wanted = unsettled(b.without(n), needed, fatal)
+    unsettled_alike(a.without(n), b.without(n), needed, fatal, limit)
+    prove is_like(a[n], b[n], limit)
+    weighs_alike(a[n].curve(event), b[n].curve(event), p, q, a_wanted, b_wanted, r, s, ms)
+    odds.product_without(a, n)
+    odds.product_without(b, n)
+  }
+}
+
+pub proof fn sequence(a: [Odds], b: [Odds], limit: Int) {
+  require are_alike(a, b, limit)
+  claim is_like(Odds.sequence(a), Odds.sequence(b), limit)
+
+  n = a.size - 1
+  if n > 0 {
+    sequence(a[..n], b[..n], limit)
+    then(Odds.sequence(a[..n]), Odds.sequence(b[..n]), a[n], b[n], limit)
+  }
+}
+
+pub spec fn are_like_groups(a: [Group], b: [Group], limit: Int) -> Bool {
+  a.size == b.size and every i in 0..a.size {
+    a[i].copies == b[i].copies and is_like(a[i].odds, b[i].odds, limit)
+  }
+}
+
+pub proof fn copies(a: [Group], b: [Group], limit: Int) {
+  require are_like_groups(a, b, limit)
+  claim are_alike(each_copy(a), each_copy(b), limit)
+
+  n = a.size - 1
+  if n >= 0 {
+    copies(a[..n], b[..n], limit)
+    prove is_like(a[n].odds, b[n].odds, limit)
+  }
+}
