@@ -1,6 +1,8 @@
 // The tree of calls that makes up a request.
 
-import ./distribution { Copies, Distribution, Member, Millis }
+import ./distribution { Copies, Distribution, Member, Millis, groups_of }
+import ./likeness { are_like_groups, is_like, no_limit }
+import ./odds { Group, Odds, each_copy }
 
 pub type Call =
   | known(Distribution)  // a service, or anything else that has been worked out already
@@ -14,33 +16,126 @@ pub data Repeat { copies: Copies, call: Call }
 // An `auto` delay is left for the program to choose. All of those in a request share one value.
 pub type Delay = fixed(Size) | auto
 
-// If `auto_delay` is none, the `auto` backups aren't sent at all.
-//
-// `limit` is a deadline on the whole call. It's applied to each part too, which changes nothing
-// that happens before it, and saves working out what would have happened after it.
-pub fn Call.distribution(self, auto_delay: Size?, limit: Millis? = none) -> Distribution {
-  whole = match self {
-    :known(known) => known
-    :sequence(steps) => in_sequence(work_out(steps, auto_delay, limit), limit)
-    :quorum(needed, members) => Distribution.quorum(needed, work_out(members, auto_delay, limit))
-    :deadline(own, inner) => inner.distribution(auto_delay, earlier(own, limit))
-    :backup(:fixed(delay), inner) => inner.distribution(auto_delay, limit).with_backup(delay)
+// What the tree means, for claims. If `auto_delay` is none, the `auto` backups aren't sent at all.
+pub spec fn Call.odds(self, auto_delay: Size?) -> Odds {
+  match self {
+    :known(known) => known.odds()
+    :sequence(steps) => Odds.sequence(each_copy(groups(steps, auto_delay)))
+    :quorum(needed, members) => Odds.quorum(needed, each_copy(groups(members, auto_delay)))
+    :deadline(limit, inner) => inner.odds(auto_delay).with_deadline(limit)
+    :backup(:fixed(delay), inner) => inner.odds(auto_delay).with_backup(delay)
     :backup(:auto, inner) => {
-      single = inner.distribution(auto_delay, limit)
+      single = inner.odds(auto_delay)
       if auto_delay is some(delay) { single.with_backup(delay) } else { single }
     }
   }
+}
 
-  cut_off(whole, limit)
+spec fn groups(repeats: [Repeat], auto_delay: Size?) -> [Group] {
+  repeats.map(repeat => Group { copies: repeat.copies, odds: repeat.call.odds(auto_delay) })
+}
+
+spec fn until(limit: Millis?) -> Int {
+  if limit is some(ms) { ms } else { no_limit }
+}
+
+spec fn is_cut_off(call: Odds, limit: Millis?) -> Bool {
+  if limit is some(ms) { call.with_deadline(ms) == call } else { true }
+}
+
+// `limit` is a deadline on the whole call. It's applied to each part too, which changes nothing
+// that happens before it, and saves working out what would have happened after it.
+pub fn Call.distribution(self, auto_delay: Size?, limit: Millis? = none) -> Distribution {
+  claim if succeeds { is_like(result.odds(), @odds(auto_delay), until(limit)) }
+  claim if succeeds { is_cut_off(result.odds(), limit) }
+
+  whole = match self {
+    :known(known) => known
+    :sequence(steps) => {
+      parts = work_out(steps, auto_delay, limit)
+      in_order = in_sequence(parts, limit)
+      proof {
+        (worked, meant) = (groups_of(parts), groups(steps, auto_delay))
+        likeness.copies(worked, meant, until(limit))
+        likeness.sequence(each_copy(worked), each_copy(meant), until(limit))
+        likeness.chains(
+          in_order.odds(),
+          Odds.sequence(each_copy(worked)),
+          @odds(auto_delay),
+          until(limit),
+        )
+      }
+
+      in_order
+    }
+    :quorum(needed, members) => {
+      parts = work_out(members, auto_delay, limit)
+      proof {
+        (worked, meant) = (groups_of(parts), groups(members, auto_delay))
+        likeness.copies(worked, meant, until(limit))
+        likeness.quorum(needed, each_copy(worked), each_copy(meant), until(limit))
+      }
+
+      Distribution.quorum(needed, parts)
+    }
+    :deadline(own, inner) => {
+      timed = inner.distribution(auto_delay, earlier(own, limit))
+      proof early_deadline(timed.odds(), inner.odds(auto_delay), own, until(limit))
+      timed
+    }
+    :backup(wait, inner) => {
+      single = inner.distribution(auto_delay, limit)
+      chosen = if wait is :fixed(delay) { some(delay) } else { auto_delay }
+      if chosen is some(delay) {
+        proof likeness.with_backup(single.odds(), inner.odds(auto_delay), delay, until(limit))
+        single.with_backup(delay)
+      } else {
+        single
+      }
+    }
+  }
+
+  prove is_like(whole.odds(), @odds(auto_delay), until(limit))
+  spec uncut = whole.odds()
+  cut = cut_off(whole, limit)
+  proof likeness.chains(cut.odds(), uncut, @odds(auto_delay), until(limit))
+  cut
+}
+
+// Of two deadlines, it's enough to apply the earlier.
+proof fn early_deadline(worked: Odds, meant: Odds, own: Size, limit: Int) {
+  require is_like(worked, meant, min(own, limit)), worked.with_deadline(min(own, limit)) == worked
+  claim is_like(worked, meant.with_deadline(own), limit)
+
+  if own <= limit {
+    likeness.with_deadline(worked, meant, own, limit)
+  } else {
+    likeness.before_deadline(worked, meant, own, limit)
+  }
 }
 
 fn earlier(own: Millis, limit: Millis?) -> Millis { min(own, limit else own) }
 
 fn cut_off(take call: Distribution, limit: Millis?) -> Distribution {
-  if limit is some(ms) and call.longest() > ms { call.with_deadline(ms) } else { call }
+  claim is_like(result.odds(), call.odds(), until(limit)) and is_cut_off(result.odds(), limit)
+
+  ms = limit else return call
+  spec cut = call.odds().with_deadline(ms)
+  if call.longest() < ms {
+    proof cut.equals_by_values(call.odds())
+    return call
+  }
+
+  proof cut.with_deadline(ms).equals_by_values(cut)
+  proof likeness.before_deadline(call.odds(), call.odds(), ms, ms)
+  call.with_deadline(ms)
 }
 
 fn work_out(repeats: [Repeat], auto_delay: Size?, limit: Millis?) -> List<Member> {
+  claim if succeeds {
+    are_like_groups(groups_of(result), groups(repeats, auto_delay), until(limit))
+  }
+
   repeats.map(repeat => Member {
     copies: repeat.copies,
     call: repeat.call.distribution(auto_delay, limit),
@@ -49,14 +144,61 @@ fn work_out(repeats: [Repeat], auto_delay: Size?, limit: Millis?) -> List<Member
 
 fn in_sequence(steps: [Member], limit: Millis?) -> Distribution {
   require not steps.is_empty()
+  claim if succeeds { is_sequence(result, each_copy(groups_of(steps)), limit) }
 
   var so_far = steps[0].call
   for at, step in steps {
-    remaining = if at == 0 { step.copies - 1 } else { step.copies }
-    for _ in 0..remaining { so_far = cut_off(so_far.then(step.call), limit) }
+    invariant if at == 0 {
+      so_far.odds() == steps[0].call.odds()
+    } else {
+      is_sequence(so_far, each_copy(groups_of(steps)[..at]), limit)
+    }
+
+    spec before = each_copy(groups_of(steps)[..at])
+    included = if at == 0 { 1 } else { 0 }
+    for done in included..step.copies {
+      invariant is_sequence(so_far, before + odds.repeated(step.call.odds(), done), limit)
+
+      longer = cut_off(so_far.then(step.call), limit)
+      proof adds_step(
+        so_far,
+        before + odds.repeated(step.call.odds(), done),
+        step.call.odds(),
+        longer,
+        limit,
+      )
+      prove before + odds.repeated(step.call.odds(), done + 1)
+        == before + odds.repeated(step.call.odds(), done) + [step.call.odds()]
+      so_far = longer
+    }
   }
 
   so_far
+}
+
+spec fn is_sequence(whole: Distribution, steps: [Odds], limit: Millis?) -> Bool {
+  not steps.is_empty() and is_like(whole.odds(), Odds.sequence(steps), until(limit))
+}
+
+proof fn adds_step(
+  so_far: Distribution,
+  steps: [Odds],
+  next: Odds,
+  longer: Distribution,
+  limit: Millis?,
+) {
+  require is_sequence(so_far, steps, limit), next.total > 0
+  require is_like(longer.odds(), so_far.odds().then(next), until(limit))
+  claim is_sequence(longer, steps + [next], limit)
+
+  likeness.then(so_far.odds(), Odds.sequence(steps), next, next, until(limit))
+  likeness.chains(
+    longer.odds(),
+    so_far.odds().then(next),
+    Odds.sequence(steps).then(next),
+    until(limit),
+  )
+  prove (steps + [next])[..steps.size] == steps
 }
 
 // Returns the same request, with the parts that no `auto` delay affects worked out in advance.

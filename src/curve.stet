@@ -22,6 +22,10 @@ pub spec fn Curve.at(self, ms: Int) -> Int {
   @values.get(ms) else 0
 }
 
+pub spec fn Curve.is_flat_from(self, end: Int) -> Bool {
+  every ms in end..=last_ms { @at(ms) == @at(end) }
+}
+
 // Adds up the curve's rises through `ms`, each multiplied by the factor at its time.
 pub spec fn Curve.weighted_through(self, factor: Curve, ms: Int) -> Int {
   if ms < 0 { return 0 }

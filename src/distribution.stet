@@ -110,13 +110,14 @@ fn Distribution.in_either_step(self, own: Series, next: Series, next_total: Nat)
   own.scaled(next_total).plus(@answered.convolved(next))
 }
 
-// Returns the time by which the call has always ended.
+// Returns the time by which the call has always ended, and sent all that it sends.
 pub fn Distribution.longest(self) -> Size {
+  claim @odds().is_over_by(result)
   claim every ms: Int {
     if ms >= result { @has_ended_by(ms) }
   }
 
-  max(@answered.end(), @failed.end())
+  max(max(@answered.end(), @failed.end()), max(@first_calls.end(), @backup_calls.end()))
 }
 
 spec fn Distribution.has_ended_by(self, ms: Int) -> Bool {

@@ -23,6 +23,15 @@ pub spec fn Odds.curve(self, event: Event) -> Curve {
   }
 }
 
+// The call has always ended by `end`, and nothing happens after that.
+pub spec fn Odds.is_over_by(self, end: Int) -> Bool {
+  @answered.at(end) + @failed.at(end) == @total
+    and @answered.is_flat_from(end)
+    and @failed.is_flat_from(end)
+    and @first_calls.is_flat_from(end)
+    and @backup_calls.is_flat_from(end)
+}
+
 // From `limit` on, whatever wasn't answered by then has failed, and nothing more is sent.
 pub spec fn Odds.with_deadline(self, limit: Int) -> Odds {
   Odds {

@@ -260,6 +260,9 @@ pub fn Series.times(self) -> List<Size> { @points.map(point => point.ms) }
 // Returns the last time that has any weight, or 0 if none has.
 pub fn Series.end(self) -> Size {
   claim every point in @points { point.ms <= result }
+  claim every ms: Int {
+    if ms >= result { @mass_through(ms) == @mass() }
+  }
 
   @points.last()?.ms else 0
 }
