@@ -1,5 +1,7 @@
 // The tree of calls that makes up a request.
 
+part call_lemmas
+
 import ./distribution { Copies, Distribution, Member, Millis, groups_of }
 import ./likeness { are_like_groups, is_like, no_limit }
 import ./odds { Group, Odds, each_copy }
@@ -102,18 +104,6 @@ pub fn Call.distribution(self, auto_delay: Size?, limit: Millis? = none) -> Dist
   cut
 }
 
-// Of two deadlines, it's enough to apply the earlier.
-proof fn early_deadline(worked: Odds, meant: Odds, own: Size, limit: Int) {
-  require is_like(worked, meant, min(own, limit)), worked.with_deadline(min(own, limit)) == worked
-  claim is_like(worked, meant.with_deadline(own), limit)
-
-  if own <= limit {
-    likeness.with_deadline(worked, meant, own, limit)
-  } else {
-    likeness.before_deadline(worked, meant, own, limit)
-  }
-}
-
 fn earlier(own: Millis, limit: Millis?) -> Millis { min(own, limit else own) }
 
 fn cut_off(take call: Distribution, limit: Millis?) -> Distribution {
@@ -180,50 +170,93 @@ spec fn is_sequence(whole: Distribution, steps: [Odds], limit: Millis?) -> Bool 
   not steps.is_empty() and is_like(whole.odds(), Odds.sequence(steps), until(limit))
 }
 
-proof fn adds_step(
-  so_far: Distribution,
-  steps: [Odds],
-  next: Odds,
-  longer: Distribution,
-  limit: Millis?,
-) {
-  require is_sequence(so_far, steps, limit), next.total > 0
-  require is_like(longer.odds(), so_far.odds().then(next), until(limit))
-  claim is_sequence(longer, steps + [next], limit)
-
-  likeness.then(so_far.odds(), Odds.sequence(steps), next, next, until(limit))
-  likeness.chains(
-    longer.odds(),
-    so_far.odds().then(next),
-    Odds.sequence(steps).then(next),
-    until(limit),
-  )
-  prove (steps + [next])[..steps.size] == steps
-}
-
 // Returns the same request, with the parts that no `auto` delay affects worked out in advance.
 pub fn Call.prepared(self, limit: Millis? = none) -> Call {
-  if not @has_auto() { return :known(@distribution(none, limit)) }
+  claim if succeeds {
+    every delay: Size? { result.stands_for(self, delay, limit) }
+  }
+
+  if not @has_auto() {
+    prove every delay: Size? { @odds(delay) == @odds(none) } by { @ignores_delay(delay) }
+    return :known(@distribution(none, limit))
+  }
 
   match self {
     :known(_) => self
     :sequence(steps) => {
       fixed = steps.find_where(step => step.call.has_auto()) else steps.size
-      if fixed == 0 { return :sequence(prepare_each(steps, limit)) }
+      if fixed == 0 {
+        all = Call.sequence(prepare_each(steps, limit))
+        prove every delay: Size? { all.stands_for(self, delay, limit) } by {
+          all.has_like_parts(self, delay, limit)
+        }
+
+        return all
+      }
+
       start = Repeat { copies: 1, call: Call.sequence(copy steps[..fixed]).prepared(limit) }
-      :sequence([start] + prepare_each(steps[fixed..], limit))
+      rest = prepare_each(steps[fixed..], limit)
+      prove every delay: Size? {
+        is_like(sequence_odds([start] + rest, delay), sequence_odds(steps, delay), until(limit))
+      } by {
+        joins_start(start, rest, steps, fixed, delay, until(limit))
+      }
+
+      :sequence([start] + rest)
     }
-    :quorum(needed, members) => :quorum(needed, prepare_each(members, limit))
-    :deadline(own, inner) => :deadline(own, inner.prepared(earlier(own, limit)))
-    :backup(delay, inner) => :backup(delay, inner.prepared(limit))
+    :quorum(needed, members) => {
+      quorum = Call.quorum(needed, prepare_each(members, limit))
+      prove every delay: Size? { quorum.stands_for(self, delay, limit) } by {
+        quorum.has_like_parts(self, delay, limit)
+      }
+
+      quorum
+    }
+    :deadline(own, inner) => {
+      timed = Call.deadline(own, inner.prepared(earlier(own, limit)))
+      prove every delay: Size? { timed.stands_for(self, delay, limit) } by {
+        timed.has_like_parts(self, delay, limit)
+      }
+
+      timed
+    }
+    :backup(wait, inner) => {
+      pair = Call.backup(wait, inner.prepared(limit))
+      prove every delay: Size? { pair.stands_for(self, delay, limit) } by {
+        pair.has_like_parts(self, delay, limit)
+      }
+
+      pair
+    }
   }
 }
 
+pub spec fn Call.stands_for(self, other: Call, delay: Size?, limit: Millis?) -> Bool {
+  is_like(@odds(delay), other.odds(delay), until(limit))
+}
+
 fn prepare_each(repeats: [Repeat], limit: Millis?) -> List<Repeat> {
+  claim if succeeds {
+    every delay: Size? {
+      are_like_groups(groups(result, delay), groups(repeats, delay), until(limit))
+    }
+  }
+
   repeats.map(repeat => Repeat { copies: repeat.copies, call: repeat.call.prepared(limit) })
 }
 
+pub spec fn Call.is_tunable(self) -> Bool {
+  match self {
+    :known(_) => false
+    :sequence(repeats) | :quorum(_, repeats) => any repeat in repeats { repeat.call.is_tunable() }
+    :deadline(_, inner) => inner.is_tunable()
+    :backup(delay, inner) => delay is :auto or inner.is_tunable()
+  }
+}
+
 pub fn Call.has_auto(self) -> Bool {
+  claim result == @is_tunable()
+
   match self {
     :known(_) => false
     :sequence(repeats) | :quorum(_, repeats) => repeats.any(repeat => repeat.call.has_auto())

@@ -276,3 +276,15 @@ pub proof fn product_without(calls: [Odds], at: Int) {
     prove calls.without(at) == rest
   }
 }
+
+pub proof fn sequence_nests(early: [Odds], late: [Odds]) {
+  require not early.is_empty()
+  claim Odds.sequence(early + late) == Odds.sequence([Odds.sequence(early)] + late)
+
+  n = late.size - 1
+  if n >= 0 {
+    sequence_nests(early, late[..n])
+    prove (early + late)[..early.size + n] == early + late[..n]
+    prove ([Odds.sequence(early)] + late)[..1 + n] == [Odds.sequence(early)] + late[..n]
+  }
+}

@@ -1,0 +1,127 @@
+// Lemmas for the claims in calls.stet.
+part of calls
+
+// Of two deadlines, it's enough to apply the earlier.
+proof fn early_deadline(worked: Odds, meant: Odds, own: Size, limit: Int) {
+  require is_like(worked, meant, min(own, limit)), worked.with_deadline(min(own, limit)) == worked
+  claim is_like(worked, meant.with_deadline(own), limit)
+
+  if own <= limit {
+    likeness.with_deadline(worked, meant, own, limit)
+  } else {
+    likeness.before_deadline(worked, meant, own, limit)
+  }
+}
+
+proof fn adds_step(
+  so_far: Distribution,
+  steps: [Odds],
+  next: Odds,
+  longer: Distribution,
+  limit: Millis?,
+) {
+  require is_sequence(so_far, steps, limit), next.total > 0
+  require is_like(longer.odds(), so_far.odds().then(next), until(limit))
+  claim is_sequence(longer, steps + [next], limit)
+
+  likeness.then(so_far.odds(), Odds.sequence(steps), next, next, until(limit))
+  likeness.chains(
+    longer.odds(),
+    so_far.odds().then(next),
+    Odds.sequence(steps).then(next),
+    until(limit),
+  )
+  prove (steps + [next])[..steps.size] == steps
+}
+
+proof fn Call.ignores_delay(self, delay: Size?) {
+  require not @is_tunable()
+  claim @odds(delay) == @odds(none)
+
+  if self is :sequence(repeats) | :quorum(_, repeats) {
+    prove every repeat in repeats { repeat.call.odds(delay) == repeat.call.odds(none) } by {
+      repeat.call.ignores_delay(delay)
+    }
+
+    prove groups(repeats, delay) == groups(repeats, none)
+  }
+
+  if self is :deadline(_, inner) | :backup(_, inner) { inner.ignores_delay(delay) }
+}
+
+// The two calls differ only in their parts, and each part stands for the other's.
+spec fn Call.is_built_like(self, other: Call, delay: Size?, limit: Millis?) -> Bool {
+  match (self, other) {
+    (:sequence(a), :sequence(b)) =>
+      are_like_groups(groups(a, delay), groups(b, delay), until(limit))
+    (:quorum(m, a), :quorum(n, b)) =>
+      m == n and are_like_groups(groups(a, delay), groups(b, delay), until(limit))
+    (:deadline(m, a), :deadline(n, b)) =>
+      m == n and is_like(a.odds(delay), b.odds(delay), min(m, until(limit)))
+    (:backup(m, a), :backup(n, b)) => m == n and a.stands_for(b, delay, limit)
+    else => false
+  }
+}
+
+proof fn Call.has_like_parts(self, other: Call, delay: Size?, limit: Millis?) {
+  require @is_built_like(other, delay, limit)
+  claim @stands_for(other, delay, limit)
+
+  if (self, other) is (:sequence(a), :sequence(b)) {
+    likeness.copies(groups(a, delay), groups(b, delay), until(limit))
+    likeness.sequence(each_copy(groups(a, delay)), each_copy(groups(b, delay)), until(limit))
+  }
+
+  if (self, other) is (:quorum(needed, a), :quorum(_, b)) {
+    likeness.copies(groups(a, delay), groups(b, delay), until(limit))
+    likeness.quorum(needed, each_copy(groups(a, delay)), each_copy(groups(b, delay)), until(limit))
+  }
+
+  if (self, other) is (:deadline(own, a), :deadline(_, b)) {
+    likeness.with_deadline(a.odds(delay), b.odds(delay), own, until(limit))
+  }
+
+  if (self, other) is (:backup(wait, a), :backup(_, b)) and wait.chosen(delay) is some(ms) {
+    likeness.with_backup(a.odds(delay), b.odds(delay), ms, until(limit))
+  }
+}
+
+spec fn Delay.chosen(self, auto_delay: Size?) -> Size? {
+  if self is :fixed(ms) { ms } else { auto_delay }
+}
+
+spec fn sequence_odds(steps: [Repeat], delay: Size?) -> Odds {
+  Odds.sequence(each_copy(groups(steps, delay)))
+}
+
+// A sequence's first steps can be replaced by one step that stands for them all.
+proof fn joins_start(
+  start: Repeat,
+  rest: [Repeat],
+  steps: [Repeat],
+  fixed: Int,
+  delay: Size?,
+  limit: Int,
+) {
+  require 1 <= fixed <= steps.size, start.copies == 1
+  require is_like(start.call.odds(delay), sequence_odds(steps[..fixed], delay), limit)
+  require are_like_groups(groups(rest, delay), groups(steps[fixed..], delay), limit)
+  claim is_like(sequence_odds([start] + rest, delay), sequence_odds(steps, delay), limit)
+
+  (early, late) = (groups(steps[..fixed], delay), groups(steps[fixed..], delay))
+  prove groups(steps, delay) == early + late
+  odds.each_copy_of_both(early, late)
+  odds.sequence_nests(each_copy(early), each_copy(late))
+
+  first = Group { copies: 1, odds: start.call.odds(delay) }
+  prove groups([start] + rest, delay) == [first] + groups(rest, delay)
+  prove each_copy([first]) == [first.odds]
+  odds.each_copy_of_both([first], groups(rest, delay))
+
+  likeness.copies(groups(rest, delay), late, limit)
+  likeness.sequence(
+    [first.odds] + each_copy(groups(rest, delay)),
+    [Odds.sequence(each_copy(early))] + each_copy(late),
+    limit,
+  )
+}
