@@ -5,6 +5,7 @@ part call_lemmas
 import ./distribution { Copies, Distribution, Member, Millis, groups_of }
 import ./likeness { are_like_groups, is_like, no_limit }
 import ./odds { Group, Odds, each_copy }
+import ./ordering { is_behind }
 
 pub type Call =
   | known(Distribution)  // a service, or anything else that has been worked out already
@@ -283,11 +284,62 @@ pub fn Call.longest_auto_wait(self) -> Size {
 // Without one of these, a shorter `auto` delay never makes an answer later. With one it can, since
 // the inner backup may lead to an earlier failure, which stops the outer backup from being sent.
 pub fn Call.has_auto_inside_backup(self) -> Bool {
+  claim result == @duplicates_auto()
+
   match self {
     :known(_) => false
     :sequence(repeats) | :quorum(_, repeats) =>
       repeats.any(repeat => repeat.call.has_auto_inside_backup())
     :deadline(_, inner) => inner.has_auto_inside_backup()
     :backup(_, inner) => inner.has_auto()
+  }
+}
+
+pub spec fn Call.duplicates_auto(self) -> Bool {
+  match self {
+    :known(_) => false
+    :sequence(repeats) | :quorum(_, repeats) => any repeat in repeats {
+      repeat.call.duplicates_auto()
+    }
+    :deadline(_, inner) => inner.duplicates_auto()
+    :backup(_, inner) => inner.is_tunable()
+  }
+}
+
+// A longer `auto` delay never makes an answer come sooner, unless it's inside another backup.
+pub proof fn Call.is_slower_when_later(self, late: Size, early: Size) {
+  require early == late or (early < late and not @duplicates_auto())
+  claim is_behind(@odds(late), @odds(early))
+
+  if self is :sequence(repeats) | :quorum(_, repeats) {
+    prove every repeat in repeats {
+      is_behind(repeat.call.odds(late), repeat.call.odds(early))
+    } by {
+      repeat.call.is_slower_when_later(late, early)
+    }
+
+    (slow, fast) = (groups(repeats, late), groups(repeats, early))
+    ordering.copies(slow, fast)
+    ordering.sequence(each_copy(slow), each_copy(fast))
+    if self is :quorum(needed, _) { ordering.quorum(needed, each_copy(slow), each_copy(fast)) }
+  }
+
+  if self is :deadline(limit, inner) {
+    inner.is_slower_when_later(late, early)
+    ordering.with_deadline(inner.odds(late), inner.odds(early), limit)
+  }
+
+  if self is :backup(wait, inner) {
+    inner.is_slower_when_later(early, early)
+    if early < late {
+      inner.ignores_delay(early)
+      inner.ignores_delay(late)
+    }
+
+    if wait is :fixed(ms) {
+      ordering.with_backup(inner.odds(early), ms, ms)
+    } else {
+      ordering.with_backup(inner.odds(early), late, early)
+    }
   }
 }
