@@ -268,17 +268,55 @@ pub fn Call.has_auto(self) -> Bool {
 
 // Returns a delay from which on no `auto` backup would ever be sent.
 pub fn Call.longest_auto_wait(self) -> Size {
+  claim if succeeds { @is_idle_from(result) }
+
   match self {
     :known(_) => 0
     :sequence(repeats) | :quorum(_, repeats) => {
       var longest: Size = 0
-      for repeat in repeats { longest = max(longest, repeat.call.longest_auto_wait()) }
+      for at, repeat in repeats {
+        invariant every done in repeats[..at] { done.call.is_idle_from(longest) }
+
+        longest = max(longest, repeat.call.longest_auto_wait())
+      }
+
+      proof @idles_with_parts(longest)
       longest
     }
-    :deadline(limit, inner) => min(limit, inner.longest_auto_wait())
-    :backup(:fixed(_), inner) => inner.longest_auto_wait()
-    :backup(:auto, inner) => max(inner.distribution(none).longest(), inner.longest_auto_wait())
+    :deadline(limit, inner) => {
+      wait = min(limit, inner.longest_auto_wait())
+      proof @idles_with_parts(wait)
+      wait
+    }
+    :backup(:fixed(_), inner) => {
+      wait = inner.longest_auto_wait()
+      proof @idles_with_parts(wait)
+      wait
+    }
+    :backup(:auto, inner) => {
+      single = inner.distribution(none)
+      end = single.longest()
+      wait = max(end, inner.longest_auto_wait())
+      prove every delay: Size {
+        if delay >= wait { @is_idle(delay, no_limit) }
+      } by {
+        ends_before_backup(inner, single, end, delay)
+      }
+
+      wait
+    }
   }
+}
+
+// With any delay from `wait` on, the odds and the traffic are as they are with no `auto` backup.
+pub spec fn Call.is_idle_from(self, wait: Int) -> Bool {
+  every delay: Size {
+    if delay >= wait { @is_idle(delay, no_limit) }
+  }
+}
+
+pub spec fn Call.is_idle(self, delay: Size, limit: Int) -> Bool {
+  is_like(@odds(delay), @odds(none), limit)
 }
 
 // Without one of these, a shorter `auto` delay never makes an answer later. With one it can, since

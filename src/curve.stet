@@ -49,3 +49,11 @@ pub proof fn Curve.equals_by_values(self, other: Curve) {
     unfold other.at(ms)
   }
 }
+
+// A factor only matters where the curve moves.
+pub proof fn Curve.weighs_evenly(self, factor: Curve, value: Int, ms: Int) {
+  require every time in 0..=ms { factor.at(time) == value or @at(time) == @at(time - 1) }
+  claim @weighted_through(factor, ms) == @at(ms) * value
+
+  if ms >= 0 { @weighs_evenly(factor, value, ms - 1) }
+}
