@@ -1,10 +1,16 @@
 // Chooses the delay for a request's `auto` backups.
 
+part best_choice, tuning_lemmas
+
 import parallel
 import ./calls { Call }
+import ./curve { last_ms }
 import ./distribution { Distribution }
 import ./fraction { Percent, Percentile }
+import ./likeness { is_like, no_limit }
 import ./measures
+import ./odds { Odds }
+import ./ordering
 import ./series { TooLong }
 
 const batch_size = 16  // how many delays are tried side by side
@@ -23,6 +29,7 @@ pub data Trial { delay: Size?, request: Distribution }
 // Returns the best choice within the allowance, which may be to send no backup. It's none if the
 // plan's fixed backups leave no choice within the allowance.
 pub fn recommend(call: Call, goal: Goal) -> Trial? {
+  claim if succeeds { is_outcome(result, call, goal) }
   claim if succeeds and result is some(trial) { is_within(trial.request, goal.allowance) }
   claim if succeeds and result is some(trial) { is_trial_of(trial, call) }
 
@@ -36,30 +43,53 @@ pub fn recommend(call: Call, goal: Goal) -> Trial? {
   untuned = try_delay(call, none) else fail TooLong {}
   spec baseline = untuned.request
   var best: Trial? = none
+  spec first_trial = untuned
   consider(edit best, untuned, goal)
+  proof starts_search(first_trial, best, call, goal)
 
   is_sooner_faster = not call.has_auto_inside_backup()
   delay_count = call.longest_auto_wait().ceil_div(goal.step)
-  for first in 0..delay_count by batch_size {
+  prove call.is_idle_from(delay_count * goal.step)
+  var first = 0
+  while first < delay_count {
+    invariant 0 <= first <= delay_count
     invariant is_safe(best, call, baseline, goal)
+    invariant is_best_so_far(best, call, first, goal)
 
     trials = parallel.filled_by(min(batch_size, delay_count - first), at => {
       try_delay(call, (first + at) * goal.step)
     })
 
-    for tried in trials {
+    for at, tried in trials {
       invariant is_safe(best, call, baseline, goal)
+      invariant is_best_so_far(best, call, first + at, goal)
 
       trial = tried else fail TooLong {}
       if is_sooner_faster and best is some(leader) and is_too_late(trial, leader, goal) {
+        proof stops_early(leader, trial, call, first + at, goal)
         return best
       }
 
+      spec before = best
       consider(edit best, trial, goal)
+      proof stays_safe(before, trial, best, call, baseline, goal)
+      proof goes_on(before, trial, best, call, first + at, goal)
     }
+
+    first += trials.size
   }
 
+  proof ends_search(best, call, delay_count, goal)
   best
+}
+
+pub spec fn is_outcome(best: Trial?, call: Call, goal: Goal) -> Bool {
+  trial = best else return is_none_allowed(call, goal)
+  is_exact(trial, call) and is_best(call, trial.delay, goal)
+}
+
+spec fn is_exact(trial: Trial, call: Call) -> Bool {
+  is_like(trial.request.odds(), call.odds(trial.delay), no_limit)
 }
 
 spec fn is_trial_of(trial: Trial, call: Call) -> Bool {
@@ -89,19 +119,25 @@ spec fn is_safe(best: Trial?, call: Call, baseline: Distribution, goal: Goal) ->
 // Returns true if neither this trial nor any longer delay can beat the leader, given that a longer
 // delay never makes an answer come sooner.
 fn is_too_late(trial: Trial, leader: Trial, goal: Goal) -> Bool {
+  claim result == is_out_of_reach(leader, trial, goal)
+
   order = compare_help(trial.request, leader.request, goal)
   order > 0 or (order == 0 and leader.delay is none)
 }
 
 // Returns none if the times get too long to count. That matters only if the search gets this far.
 fn try_delay(call: Call, delay: Size?) -> Trial? {
-  claim if result is some(trial) { trial.delay == delay and is_trial_of(trial, call) }
+  claim if result is some(trial) {
+    trial.delay == delay and is_trial_of(trial, call) and is_exact(trial, call)
+  }
 
   request = call.distribution(delay) catch TooLong(_) { return none }
   Trial { delay, request }
 }
 
 fn consider(edit best: Trial?, take trial: Trial, goal: Goal) {
+  claim is_considered(old best, trial, best, goal)
+
   if measures.extra_traffic(trial.request).compare(goal.allowance.share) > 0 { return }
   if best is some(leader) and not is_better(trial, leader, goal) { return }
   best = trial
@@ -109,6 +145,8 @@ fn consider(edit best: Trial?, take trial: Trial, goal: Goal) {
 
 // Of two that help equally, one with no backup is better, and then the one with less traffic.
 fn is_better(trial: Trial, leader: Trial, goal: Goal) -> Bool {
+  claim result == outdoes(trial.request.odds(), leader.request.odds(), leader.delay, goal)
+
   order = compare_help(trial.request, leader.request, goal)
   if order != 0 { return order < 0 }
   leader.delay is not none
@@ -118,10 +156,17 @@ fn is_better(trial: Trial, leader: Trial, goal: Goal) -> Bool {
 // Returns -1 if `a` helps more, 1 if `b` does and 0 for a tie. The percentile decides first, and
 // then the failure odds.
 fn compare_help(a: Distribution, b: Distribution, goal: Goal) -> Int {
-  match (
-    measures.percentile(a, goal.percentile.share),
-    measures.percentile(b, goal.percentile.share),
-  ) {
+  claim (result <= 0) == helps_as_much(a.odds(), b.odds(), goal)
+  claim (result >= 0) == helps_as_much(b.odds(), a.odds(), goal)
+
+  a_time = measures.percentile(a, goal.percentile.share)
+  b_time = measures.percentile(b, goal.percentile.share)
+  proof times_decide(a, a_time, b, b_time, goal)
+  proof times_decide(b, b_time, a, a_time, goal)
+  proof failures_decide(a, b)
+  proof failures_decide(b, a)
+
+  match (a_time, b_time) {
     (some(a_ms), some(b_ms)) if a_ms != b_ms => (a_ms - b_ms).sign()
     (some(_), none) => -1
     (none, some(_)) => 1

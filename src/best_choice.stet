@@ -1,0 +1,60 @@
+// What it means for a choice of delay to be the best one. Only claims use this.
+part of tuning
+
+// The choice is within the allowance, and no other that's within it is better. That covers every
+// multiple of the step, and not just those that the search tries.
+pub spec fn is_best(call: Call, chosen: Size?, goal: Goal) -> Bool {
+  is_allowed(call, chosen, goal) and every other: Size? {
+    if is_allowed(call, other, goal) { is_as_good(call, chosen, other, goal) }
+  }
+}
+
+pub spec fn is_none_allowed(call: Call, goal: Goal) -> Bool {
+  every choice: Size? { not is_allowed(call, choice, goal) }
+}
+
+spec fn is_allowed(call: Call, choice: Size?, goal: Goal) -> Bool {
+  (choice else 0) % goal.step == 0 and fits(call.odds(choice), goal.allowance)
+}
+
+pub spec fn fits(request: Odds, allowance: Percent) -> Bool {
+  request.backup_calls.at(last_ms) * allowance.share.denominator.value()
+    <= allowance.share.numerator.value() * request.first_calls.at(last_ms)
+}
+
+// Of two that help equally, no backup is best, then less traffic, and then a shorter wait.
+spec fn is_as_good(call: Call, chosen: Size?, other: Size?, goal: Goal) -> Bool {
+  (a, b) = (call.odds(chosen), call.odds(other))
+  if not helps_as_much(a, b, goal) { return false }
+  if not helps_as_much(b, a, goal) { return true }
+  delay = chosen else return true
+  other_delay = other else return false
+  sends_no_more(a, b) and (delay <= other_delay or not sends_no_more(b, a))
+}
+
+// The percentile decides first, and then the odds of an answer at any time.
+spec fn helps_as_much(a: Odds, b: Odds, goal: Goal) -> Bool {
+  opaque
+
+  is_as_fast(a, b, goal) and (answers_as_often(a, b) or not is_as_fast(b, a, goal))
+}
+
+spec fn is_as_fast(a: Odds, b: Odds, goal: Goal) -> Bool {
+  every ms: Size {
+    if has_reached(b, goal, ms) { has_reached(a, goal, ms) }
+  }
+}
+
+spec fn has_reached(request: Odds, goal: Goal, ms: Int) -> Bool {
+  request.answered.at(ms) * goal.percentile.share.denominator.value()
+    >= goal.percentile.share.numerator.value() * request.total
+}
+
+spec fn answers_as_often(a: Odds, b: Odds) -> Bool {
+  b.answered.at(last_ms) * a.total <= a.answered.at(last_ms) * b.total
+}
+
+spec fn sends_no_more(a: Odds, b: Odds) -> Bool {
+  a.backup_calls.at(last_ms) * b.first_calls.at(last_ms)
+    <= b.backup_calls.at(last_ms) * a.first_calls.at(last_ms)
+}

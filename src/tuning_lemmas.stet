@@ -1,0 +1,386 @@
+// Lemmas for the claims in tuning.stet.
+part of tuning
+
+// Two fractions compare with a third in the same way if a/p = b/q and c/p = d/q.
+proof fn compares_alike(a: Int, b: Int, c: Int, d: Int, p: Int, q: Int, top: Int, bottom: Int) {
+  require p > 0, q > 0, a * q == b * p, c * q == d * p
+  claim (a * bottom <= top * c) == (b * bottom <= top * d)
+  claim (a * bottom >= top * c) == (b * bottom >= top * d)
+
+  prove (a * q) * bottom == (b * p) * bottom
+  prove (c * q) * top == (d * p) * top
+
+  has_same_sign(a * bottom - top * c, b * bottom - top * d, p, q)
+}
+
+proof fn has_same_sign(a: Int, b: Int, p: Int, q: Int) {
+  require p > 0, q > 0, a * q == b * p
+  claim (a <= 0) == (b <= 0) and (a >= 0) == (b >= 0)
+}
+
+// If a/p <= b/q <= c/r, then a/p <= c/r, and those are equal only if all three are.
+proof fn fractions_chain(a: Int, p: Int, b: Int, q: Int, c: Int, r: Int) {
+  require p > 0, q > 0, r > 0, a * q <= b * p, b * r <= c * q
+  claim a * r <= c * p
+  claim if a * q < b * p { a * r < c * p }
+
+  prove (b * p - a * q) * r >= 0 and (c * q - b * r) * p >= 0
+  prove if a * q < b * p { (b * p - a * q) * r > 0 }
+
+  has_same_sign(c * p - a * r, (b * p - a * q) * r + (c * q - b * r) * p, 1, q)
+}
+
+// Calls with the same odds are judged in the same way, by themselves and beside any other.
+proof fn judged_alike(a: Odds, b: Odds, other: Odds, goal: Goal) {
+  require is_like(a, b, no_limit)
+  claim fits(a, goal.allowance) == fits(b, goal.allowance)
+  claim sends_any(a) == sends_any(b)
+  claim helps_as_much(a, other, goal) == helps_as_much(b, other, goal)
+  claim helps_as_much(other, a, goal) == helps_as_much(other, b, goal)
+  claim sends_no_more(a, other) == sends_no_more(b, other)
+  claim sends_no_more(other, a) == sends_no_more(other, b)
+
+  send_alike(a, b, goal.allowance.share.numerator.value(), goal.allowance.share.denominator.value())
+  send_alike(a, b, other.backup_calls.at(last_ms), other.first_calls.at(last_ms))
+  has_same_sign(a.first_calls.at(last_ms), b.first_calls.at(last_ms), a.total, b.total)
+  help_alike(a, b, other, goal)
+}
+
+proof fn send_alike(a: Odds, b: Odds, top: Int, bottom: Int) {
+  require is_like(a, b, no_limit)
+
+  spec a_over = a.backup_calls.at(last_ms) * bottom - top * a.first_calls.at(last_ms)
+  spec b_over = b.backup_calls.at(last_ms) * bottom - top * b.first_calls.at(last_ms)
+  claim (a_over <= 0) == (b_over <= 0) and (a_over >= 0) == (b_over >= 0)
+
+  (a_extra, b_extra) = (a.backup_calls.at(last_ms), b.backup_calls.at(last_ms))
+  (a_first, b_first) = (a.first_calls.at(last_ms), b.first_calls.at(last_ms))
+  compares_alike(a_extra, b_extra, a_first, b_first, a.total, b.total, top, bottom)
+}
+
+proof fn answer_alike(a: Odds, b: Odds, ms: Size, top: Int, bottom: Int) {
+  require is_like(a, b, no_limit)
+
+  spec a_over = a.answered.at(ms) * bottom - top * a.total
+  spec b_over = b.answered.at(ms) * bottom - top * b.total
+  claim (a_over <= 0) == (b_over <= 0) and (a_over >= 0) == (b_over >= 0)
+
+  (p, q) = (a.total, b.total)
+  compares_alike(a.answered.at(ms), b.answered.at(ms), p, q, p, q, top, bottom)
+}
+
+proof fn help_alike(a: Odds, b: Odds, other: Odds, goal: Goal) {
+  require is_like(a, b, no_limit)
+  claim helps_as_much(a, other, goal) == helps_as_much(b, other, goal)
+  claim helps_as_much(other, a, goal) == helps_as_much(other, b, goal)
+
+  share = goal.percentile.share
+  prove every ms: Size { has_reached(a, goal, ms) == has_reached(b, goal, ms) } by {
+    answer_alike(a, b, ms, share.numerator.value(), share.denominator.value())
+  }
+
+  answer_alike(a, b, last_ms, other.answered.at(last_ms), other.total)
+  prove is_as_fast(a, other, goal) == is_as_fast(b, other, goal)
+  prove is_as_fast(other, a, goal) == is_as_fast(other, b, goal)
+}
+
+proof fn help_chains(a: Odds, b: Odds, c: Odds, goal: Goal) {
+  require a.total > 0, b.total > 0, c.total > 0
+  claim if helps_as_much(a, b, goal) and helps_as_much(b, c, goal) { helps_as_much(a, c, goal) }
+
+  if answers_as_often(a, b) and answers_as_often(b, c) {
+    (most, middle, least) = (a.answered.at(last_ms), b.answered.at(last_ms), c.answered.at(last_ms))
+    fractions_chain(least, c.total, middle, b.total, most, a.total)
+  }
+
+  prove if is_as_fast(a, b, goal) and is_as_fast(b, c, goal) { is_as_fast(a, c, goal) }
+  prove if is_as_fast(b, c, goal) and is_as_fast(c, a, goal) { is_as_fast(b, a, goal) }
+  prove if is_as_fast(c, a, goal) and is_as_fast(a, b, goal) { is_as_fast(c, b, goal) }
+}
+
+spec fn sends_any(request: Odds) -> Bool { request.first_calls.at(last_ms) > 0 }
+
+// The choice is to send no backup, or one of the first `count` delays.
+spec fn is_among(choice: Size?, count: Int, goal: Goal) -> Bool {
+  if choice is some(delay) { delay < count * goal.step } else { true }
+}
+
+spec fn leads(best: Trial?, call: Call, other: Size?, goal: Goal) -> Bool {
+  best is some(leader) and is_as_good(call, leader.delay, other, goal)
+}
+
+spec fn is_contender(call: Call, choice: Size?) -> Bool {
+  call.odds(choice).total > 0 and sends_any(call.odds(choice))
+}
+
+// What the search knows once it has tried no backup, and the first `count` delays.
+spec fn is_best_so_far(best: Trial?, call: Call, count: Int, goal: Goal) -> Bool {
+  opaque
+
+  is_sound = if best is some(leader) {
+    is_exact(leader, call)
+      and is_allowed(call, leader.delay, goal)
+      and is_among(leader.delay, count, goal)
+  } else {
+    true
+  }
+
+  is_sound and every other: Size? {
+    if is_among(other, count, goal) and is_allowed(call, other, goal) {
+      is_contender(call, other) and leads(best, call, other, goal)
+    }
+  }
+}
+
+// What `consider` does.
+spec fn is_considered(before: Trial?, trial: Trial, after: Trial?, goal: Goal) -> Bool {
+  wins = if before is some(leader) {
+    outdoes(trial.request.odds(), leader.request.odds(), leader.delay, goal)
+  } else {
+    true
+  }
+
+  sends_any(trial.request.odds())
+    and after
+      == (if fits(trial.request.odds(), goal.allowance) and wins { some(trial) } else { before })
+}
+
+spec fn outdoes(later: Odds, leader: Odds, leader_delay: Size?, goal: Goal) -> Bool {
+  not helps_as_much(leader, later, goal)
+    or (helps_as_much(later, leader, goal)
+      and leader_delay is not none
+      and not sends_no_more(leader, later))
+}
+
+proof fn starts_search(untuned: Trial, best: Trial?, call: Call, goal: Goal) {
+  require untuned.delay is none, is_exact(untuned, call), is_considered(none, untuned, best, goal)
+  claim is_best_so_far(best, call, 0, goal)
+
+  judged_alike(untuned.request.odds(), call.odds(none), call.odds(none), goal)
+  prove helps_as_much(call.odds(none), call.odds(none), goal)
+}
+
+proof fn is_next_multiple(delay: Size, count: Int, step: Step) {
+  claim if delay % step == 0 and count * step <= delay < (count + 1) * step {
+    delay == count * step
+  }
+
+  claim if delay == count * step { delay % step == 0 }
+}
+
+// Two trials compare as the tree's own odds for their delays do.
+proof fn trials_compare(a: Trial, b: Trial, call: Call, goal: Goal) {
+  require is_exact(a, call), is_exact(b, call)
+
+  spec x = call.odds(a.delay)
+  spec y = call.odds(b.delay)
+  claim helps_as_much(a.request.odds(), b.request.odds(), goal) == helps_as_much(x, y, goal)
+  claim helps_as_much(b.request.odds(), a.request.odds(), goal) == helps_as_much(y, x, goal)
+  claim sends_no_more(a.request.odds(), b.request.odds()) == sends_no_more(x, y)
+  claim helps_as_much(x, y, goal) or helps_as_much(y, x, goal)
+
+  judged_alike(a.request.odds(), x, b.request.odds(), goal)
+  judged_alike(b.request.odds(), y, x, goal)
+  one_helps_as_much(a.request, b.request, goal)
+}
+
+proof fn one_helps_as_much(a: Distribution, b: Distribution, goal: Goal) {
+  claim helps_as_much(a.odds(), b.odds(), goal) or helps_as_much(b.odds(), a.odds(), goal)
+
+  prove every ms: Size {
+    if has_reached(a.odds(), goal, ms) and not has_reached(b.odds(), goal, ms) {
+      is_as_fast(a.odds(), b.odds(), goal)
+    }
+  } by {
+    prove every time: Size {
+      if has_reached(b.odds(), goal, time) { has_reached(a.odds(), goal, time) }
+    } by {
+      stays_reached(a, ms, time, goal)
+      stays_reached(b, time, ms, goal)
+    }
+  }
+}
+
+proof fn stays_reached(request: Distribution, early: Size, late: Size, goal: Goal) {
+  claim if early <= late and has_reached(request.odds(), goal, early) {
+    has_reached(request.odds(), goal, late)
+  }
+}
+
+proof fn goes_on(before: Trial?, trial: Trial, after: Trial?, call: Call, count: Int, goal: Goal) {
+  require is_best_so_far(before, call, count, goal), is_considered(before, trial, after, goal)
+  require is_exact(trial, call), trial.delay is some(delay) and delay == count * goal.step
+  claim is_best_so_far(after, call, count + 1, goal)
+
+  unfold is_best_so_far(before, call, count, goal)
+  unfold is_best_so_far(after, call, count + 1, goal)
+  judged_alike(trial.request.odds(), call.odds(trial.delay), call.odds(none), goal)
+  is_next_multiple(trial.delay else 0, count, goal.step)
+  prove is_as_good(call, trial.delay, trial.delay, goal)
+  if before is some(leader) { trials_compare(leader, trial, call, goal) }
+  prove every other: Size? {
+    if is_among(other, count + 1, goal) and is_allowed(call, other, goal) {
+      is_contender(call, other) and leads(after, call, other, goal)
+    }
+  } by {
+    is_next_multiple(other else 0, count, goal.step)
+    if is_among(other, count, goal) {
+      prove is_contender(call, other) and leads(before, call, other, goal)
+      if before is some(leader) { takes_lead(call, trial.delay, leader.delay, other, goal) }
+    } else {
+      prove other == trial.delay
+    }
+  }
+}
+
+proof fn takes_lead(call: Call, next: Size?, leader: Size?, other: Size?, goal: Goal) {
+  require is_contender(call, next), is_contender(call, leader), is_contender(call, other)
+  require is_as_good(call, leader, other, goal)
+
+  spec a = call.odds(next)
+  spec b = call.odds(leader)
+  spec c = call.odds(other)
+  claim if outdoes(a, b, leader, goal) and helps_as_much(a, b, goal) {
+    is_as_good(call, next, other, goal)
+  }
+
+  help_chains(a, b, c, goal)
+  help_chains(b, c, a, goal)
+  help_chains(c, a, b, goal)
+  if sends_no_more(a, b) and sends_no_more(b, c) {
+    fractions_chain(
+      a.backup_calls.at(last_ms),
+      a.first_calls.at(last_ms),
+      b.backup_calls.at(last_ms),
+      b.first_calls.at(last_ms),
+      c.backup_calls.at(last_ms),
+      c.first_calls.at(last_ms),
+    )
+  }
+}
+
+proof fn sooner_helps(slow: Odds, fast: Odds, goal: Goal) {
+  require ordering.is_behind(slow, fast)
+  claim helps_as_much(fast, slow, goal)
+
+  prove is_as_fast(fast, slow, goal)
+  prove answers_as_often(fast, slow)
+}
+
+spec fn is_out_of_reach(leader: Trial, trial: Trial, goal: Goal) -> Bool {
+  (ahead, behind) = (leader.request.odds(), trial.request.odds())
+  helps_as_much(ahead, behind, goal)
+    and (leader.delay is none or not helps_as_much(behind, ahead, goal))
+}
+
+// No delay from the trial's on helps more than it does, so none of them can take the lead.
+proof fn stops_early(leader: Trial, trial: Trial, call: Call, count: Int, goal: Goal) {
+  require is_best_so_far(leader, call, count, goal), not call.duplicates_auto()
+  require is_exact(trial, call), trial.delay is some(delay) and delay == count * goal.step
+  require is_out_of_reach(leader, trial, goal)
+  claim is_outcome(leader, call, goal)
+
+  unfold is_best_so_far(leader, call, count, goal)
+  trials_compare(leader, trial, call, goal)
+  prove every other: Size? {
+    if is_allowed(call, other, goal) { is_as_good(call, leader.delay, other, goal) }
+  } by {
+    if other is some(late) and trial.delay is some(early) and early <= late {
+      call.is_slower_when_later(late, early)
+      sooner_helps(call.odds(late), call.odds(early), goal)
+      help_chains(call.odds(leader.delay), call.odds(early), call.odds(late), goal)
+      help_chains(call.odds(early), call.odds(late), call.odds(leader.delay), goal)
+    }
+  }
+}
+
+// The delays that weren't tried are no different from sending no backup.
+proof fn ends_search(best: Trial?, call: Call, count: Int, goal: Goal) {
+  require is_best_so_far(best, call, count, goal), call.is_idle_from(count * goal.step)
+  claim is_outcome(best, call, goal)
+
+  unfold is_best_so_far(best, call, count, goal)
+  prove every other: Size? {
+    if is_allowed(call, other, goal) { leads(best, call, other, goal) }
+  } by {
+    if other is some(late) and late >= count * goal.step {
+      prove call.is_idle(late, no_limit)
+      judged_alike(call.odds(late), call.odds(none), call.odds(best?.delay), goal)
+      prove is_allowed(call, none, goal)
+      prove leads(best, call, none, goal)
+    }
+  }
+}
+
+spec fn is_percentile(request: Distribution, time: Size?, goal: Goal) -> Bool {
+  every ms: Int {
+    measures.has_answered(request, goal.percentile.share, ms) == (time is some(at) and at <= ms)
+  }
+}
+
+proof fn times_decide(a: Distribution, a_time: Size?, b: Distribution, b_time: Size?, goal: Goal) {
+  require is_percentile(a, a_time, goal), is_percentile(b, b_time, goal)
+  claim is_as_fast(a.odds(), b.odds(), goal)
+    == (if b_time is some(late) { a_time is some(early) and early <= late } else { true })
+
+  prove every ms: Size {
+    has_reached(a.odds(), goal, ms) == (a_time is some(at) and at <= ms)
+  } by {
+    reaches_alike(a, ms, goal)
+  }
+
+  prove every ms: Size {
+    has_reached(b.odds(), goal, ms) == (b_time is some(at) and at <= ms)
+  } by {
+    reaches_alike(b, ms, goal)
+  }
+
+  if b_time is some(ms) { prove has_reached(b.odds(), goal, ms) }
+}
+
+proof fn reaches_alike(request: Distribution, ms: Int, goal: Goal) {
+  claim measures.has_answered(request, goal.percentile.share, ms)
+    == (ms >= 0 and has_reached(request.odds(), goal, min(ms, last_ms)))
+
+  prove request.answered.mass_through(ms) == request.odds().answered.at(min(ms, last_ms))
+}
+
+proof fn failures_decide(a: Distribution, b: Distribution) {
+  claim answers_as_often(a.odds(), b.odds())
+    == (a.failed.mass() * b.total.value() <= b.failed.mass() * a.total.value())
+}
+
+proof fn stays_safe(
+  before: Trial?,
+  trial: Trial,
+  after: Trial?,
+  call: Call,
+  baseline: Distribution,
+  goal: Goal,
+) {
+  require is_safe(before, call, baseline, goal),
+    is_trial_of(trial, call),
+    is_considered(before, trial, after, goal)
+  claim is_safe(after, call, baseline, goal)
+
+  prove fits(trial.request.odds(), goal.allowance) == is_within(trial.request, goal.allowance)
+
+  if before is some(leader)
+      and outdoes(trial.request.odds(), leader.request.odds(), leader.delay, goal) {
+    one_helps_as_much(trial.request, leader.request, goal)
+    help_is_no_slower(trial.request, leader.request, goal)
+  }
+}
+
+proof fn help_is_no_slower(a: Distribution, b: Distribution, goal: Goal) {
+  require helps_as_much(a.odds(), b.odds(), goal)
+  claim is_no_slower(a, b, goal)
+
+  share = goal.percentile.share
+  prove every ms: Int {
+    if measures.has_answered(b, share, ms) { measures.has_answered(a, share, ms) }
+  } by {
+    reaches_alike(a, ms, goal)
+    reaches_alike(b, ms, goal)
+  }
+}
