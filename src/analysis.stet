@@ -3,6 +3,7 @@
 import ./calls { Call }
 import ./distribution { Distribution }
 import ./fraction { Percent }
+import ./likeness { is_like, no_limit }
 import ./tuning { Goal }
 
 // `baseline` is the request without its `auto` backups.
@@ -14,12 +15,51 @@ pub type Advice =
   | no_backup
   | over_allowance
 
+// The figures are the odds of `call`, as it was written, and the advice is the best for it.
+pub spec fn Analysis.is_right_for(self, call: Call) -> Bool {
+  is_like(@baseline.odds(), call.odds(none), no_limit) and @advice.is_right_for(call, @goal)
+}
+
+spec fn Advice.is_right_for(self, call: Call, goal: Goal) -> Bool {
+  if not call.is_tunable() { return self is :not_asked }
+
+  match self {
+    :not_asked => false
+    :send_after(delay, request) => is_like(request.odds(), call.odds(delay), no_limit)
+      and tuning.fits(request.odds(), goal.allowance)
+      and tuning.is_best(call, delay, goal)
+    :no_backup => tuning.is_best(call, none, goal)
+    :over_allowance => tuning.is_none_allowed(call, goal)
+  }
+}
+
 pub fn of(call: Call, goal: Goal) -> Analysis {
+  claim if succeeds { result.goal == goal and result.is_right_for(call) }
+
   prepared = call.prepared()
-  Analysis { goal, baseline: prepared.distribution(none), advice: advise(prepared, goal) }
+  baseline = prepared.distribution(none)
+  advice = advise(prepared, goal)
+  proof likeness.chains(baseline.odds(), prepared.odds(none), call.odds(none), no_limit)
+  proof advice.carries_over(prepared, call, goal)
+  Analysis { goal, baseline, advice }
+}
+
+proof fn Advice.carries_over(self, prepared: Call, written: Call, goal: Goal) {
+  require every delay: Size? { prepared.stands_for(written, delay, none) }
+  require prepared.is_tunable() == written.is_tunable(), @is_right_for(prepared, goal)
+  claim @is_right_for(written, goal)
+
+  if self is :send_after(delay, request) {
+    tuning.choose_alike(prepared, written, delay, goal)
+    likeness.chains(request.odds(), prepared.odds(delay), written.odds(delay), no_limit)
+  } else {
+    tuning.choose_alike(prepared, written, none, goal)
+  }
 }
 
 fn advise(call: Call, goal: Goal) -> Advice {
+  claim if succeeds { result.is_right_for(call, goal) }
+
   if not call.has_auto() { return :not_asked }
   best = tuning.recommend(call, goal) else return :over_allowance
   if best.delay is some(delay) { :send_after(delay, best.request) } else { :no_backup }

@@ -173,6 +173,7 @@ spec fn is_sequence(whole: Distribution, steps: [Odds], limit: Millis?) -> Bool 
 
 // Returns the same request, with the parts that no `auto` delay affects worked out in advance.
 pub fn Call.prepared(self, limit: Millis? = none) -> Call {
+  claim if succeeds { result.is_tunable() == @is_tunable() }
   claim if succeeds {
     every delay: Size? { result.stands_for(self, delay, limit) }
   }
@@ -237,6 +238,11 @@ pub spec fn Call.stands_for(self, other: Call, delay: Size?, limit: Millis?) -> 
 }
 
 fn prepare_each(repeats: [Repeat], limit: Millis?) -> List<Repeat> {
+  claim if succeeds {
+    result.size == repeats.size
+      and every i, repeat in repeats { result[i].call.is_tunable() == repeat.call.is_tunable() }
+  }
+
   claim if succeeds {
     every delay: Size? {
       are_like_groups(groups(result, delay), groups(repeats, delay), until(limit))

@@ -28,7 +28,19 @@ Options is cli.Cli {
   step as "--step MS"
 }
 
+// The analysis is right for the tree that was read, and for the goal on the command line.
+spec fn is_as_asked(found: analysis.Analysis, options: Options) -> Bool {
+  found.goal.percentile == options.percentile
+    and found.goal.allowance == options.allowance
+    and found.goal.step == options.step
+    and any plan.parse(_) returned call { found.is_right_for(call) }
+}
+
 fn analyze(text: Str, options: Options) -> Text {
+  claim before report.summary(shown) { is_as_asked(shown, options) }
+  claim before report.outcomes(shown) { is_as_asked(shown, options) }
+  claim before export.to_json(shown, _) { is_as_asked(shown, options) }
+
   goal = tuning.Goal {
     percentile: options.percentile,
     allowance: options.allowance,

@@ -384,3 +384,21 @@ proof fn help_is_no_slower(a: Distribution, b: Distribution, goal: Goal) {
     reaches_alike(b, ms, goal)
   }
 }
+
+// Two trees that have the same odds for every delay have the same best choice.
+pub proof fn choose_alike(a: Call, b: Call, chosen: Size?, goal: Goal) {
+  require every delay: Size? { a.stands_for(b, delay, none) }
+  claim is_best(a, chosen, goal) == is_best(b, chosen, goal)
+  claim is_none_allowed(a, goal) == is_none_allowed(b, goal)
+
+  prove every other: Size? { is_allowed(a, other, goal) == is_allowed(b, other, goal) } by {
+    judged_alike(a.odds(other), b.odds(other), a.odds(chosen), goal)
+  }
+
+  prove every other: Size? {
+    is_as_good(a, chosen, other, goal) == is_as_good(b, chosen, other, goal)
+  } by {
+    judged_alike(a.odds(other), b.odds(other), a.odds(chosen), goal)
+    judged_alike(a.odds(chosen), b.odds(chosen), b.odds(other), goal)
+  }
+}
