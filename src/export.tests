@@ -1,0 +1,80 @@
+// The proofs stop at the tree that's read and the analysis that's printed. This test covers the way
+// from a plan's text to its JSON.
+import random
+import ./model { Run }
+import ./plan
+import ./tuning { Goal }
+
+fn lowest_terms(top: Int, bottom: Int) -> Text {
+  common = top.gcd(bottom)
+  "{top / common}/{bottom / common}"
+}
+
+fn model_figures(runs: [Run]) -> Figures {
+  answers = runs.filter(run => run.is_answered).map(run => run.end).sorted()
+  firsts = runs.sum(run => run.sends.count(send => not send.is_backup))
+  backups = runs.sum(run => run.sends.count(send => send.is_backup))
+  var ends = runs.map(run => run.end).sorted()
+  ends.dedup()
+
+  shares = [("50", 5000), ("75", 7500), ("90", 9000), ("99", 9900), ("99.9", 9990), ("99.99", 9999)]
+  var percentiles_ms = Map<Text, Size?>()
+  for (name, share) in shares {
+    rank = (runs.size * share).ceil_div(10_000)
+    percentiles_ms[name] = if rank <= answers.size { answers[rank - 1] } else { none }
+  }
+
+  Figures {
+    percentiles_ms,
+    answered: lowest_terms(answers.size, runs.size),
+    failed: lowest_terms(runs.size - answers.size, runs.size),
+    first_calls: lowest_terms(firsts, runs.size),
+    backup_calls: lowest_terms(backups, runs.size),
+    extra_traffic: lowest_terms(backups, firsts),
+    outcomes: ends.map(ms => Outcome {
+      ms,
+      answered: lowest_terms(runs.count(run => run.end == ms and run.is_answered), runs.size),
+      failed: lowest_terms(runs.count(run => run.end == ms and not run.is_answered), runs.size),
+    }),
+  }
+}
+
+test "the JSON for a plan has the model's figures, with every kind of advice" {
+  var kinds = Set<Text>()
+  for seed in 0..600 {
+    var rng = random.new(u64(seed))
+    tree = model.random_tree(edit rng, 1 + seed % 6)
+    text = model.plan_text(tree)
+    allowance = [10, 50, 400][rng.below(3)]
+    step = 1 + rng.below(3)
+    goal = Goal { percentile: Percent.of("75"), allowance: Percent.of("{allowance}"), step }
+    shown = json.decode<Export>(to_json(analysis.of(plan.parse(text), goal), true))
+
+    runs = model.runs(tree, none)
+    expect shown.baseline == model_figures(runs)
+    if shown.delay_ms is some(delay) {
+      expect shown.advice == "send_after" and delay % step == 0
+      expect shown.with_backup == model_figures(model.runs(tree, delay))
+      expect is_affordable(model.runs(tree, delay), allowance)
+    } else {
+      expect shown.with_backup is none
+      expect shown.advice
+        == if not text.contains("auto") {
+          "not_asked"
+        } else if is_affordable(runs, allowance) {
+          "no_backup"
+        } else {
+          "over_allowance"
+        }
+    }
+
+    kinds.add(shown.advice)
+  }
+
+  expect kinds.size == 4
+}
+
+fn is_affordable(runs: [Run], allowance: Int) -> Bool {
+  sends = runs.flat_map(run => run.sends)
+  sends.count(send => send.is_backup) * 100 <= sends.count(send => not send.is_backup) * allowance
+}
