@@ -116,3 +116,9 @@ test "the search goes on past its first batch of delays" {
     34,
   ) is not none
 }
+
+test "a time that gets too long during the search is refused, and not skipped" {
+  request = each("backup auto a", `sequence { a, backup auto a }`)
+  call = plan.parse("service a \{ 1ms: 9, {1 << 56}ms: 1 } request {request}")
+  expect recommend(call, goal_of("99", "100")) fails TooLong {}
+}
