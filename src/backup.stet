@@ -4,9 +4,7 @@ part of distribution
 // Sends an independent duplicate after `delay`, unless the call has ended by then. The first answer
 // wins, and the pair fails only when both have failed.
 pub fn Distribution.with_backup(self, delay: Size) -> Distribution {
-  claim if succeeds { result.odds() == @odds().with_backup(delay) } by {
-    result.odds().equals_by_values(@odds().with_backup(delay))
-  }
+  claim if succeeds { result.odds() == @odds().with_backup(delay) }
 
   claim if succeeds { result.total.value() == @total.value() * @total.value() }
 
@@ -19,13 +17,29 @@ pub fn Distribution.with_backup(self, delay: Size) -> Distribution {
   end = add_times(@longest(), delay)
   prove @has_ended_by(end) and @has_ended_by(end - delay)
 
+  first_calls = @until_backup_answers(@first_calls, delay)
+  backup_calls = @pair_backup_calls(delay)
+  proof @pair_sends_exactly(delay, first_calls, backup_calls)
+
   Distribution {
     total: @total.mul(@total),
     answered: @pair_answers(delay, end),
     failed: @pair_failures(delay, end),
-    first_calls: @until_backup_answers(@first_calls, delay),
-    backup_calls: @pair_backup_calls(delay),
+    first_calls,
+    backup_calls,
   }
+}
+
+proof fn Distribution.pair_sends_exactly(self, delay: Size, first: Series, extra: Series) {
+  spec pair = @odds().with_backup(delay)
+
+  require every ms: Size { first.mass_through(ms) == pair.first_calls.at(ms) }
+  require every ms: Size { extra.mass_through(ms) == pair.backup_calls.at(ms) }
+
+  claim first.curve() == pair.first_calls and extra.curve() == pair.backup_calls
+
+  first.curve().equals_by_values(pair.first_calls)
+  extra.curve().equals_by_values(pair.backup_calls)
 }
 
 fn Distribution.pair_answers(self, delay: Size, end: Size) -> Series {
@@ -33,6 +47,9 @@ fn Distribution.pair_answers(self, delay: Size, end: Size) -> Series {
   spec expected = @odds().with_backup(delay).answered
   claim if succeeds { result.curve() == expected }
   claim if succeeds { result.mass() == @odds().pair_answered(delay, end) }
+  claim if succeeds { result.mass_through(0) == 0 } by {
+    prove result.curve().at(0) == expected.at(0)
+  }
 
   times = times_of_both(@answered, delay)
   outcomes = Series.from_running(
