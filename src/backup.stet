@@ -15,7 +15,6 @@ pub fn Distribution.with_backup(self, delay: Size) -> Distribution {
   claim if succeeds { @is_counted_fairly(result.backup_calls, delay) }
 
   end = add_times(@longest(), delay)
-  prove @has_ended_by(end) and @has_ended_by(end - delay)
 
   first_calls = @until_backup_answers(@first_calls, delay)
   backup_calls = @pair_backup_calls(delay)
@@ -208,7 +207,6 @@ fn times_of_both(outcomes: Series, delay: Size) -> List<Size> {
       outcomes.is_flat(time) and outcomes.is_flat(time - delay)
     }
   } by {
-    outcomes.is_flat_at(time)
     outcomes.is_flat_at(time - delay)
   }
 

@@ -6,11 +6,7 @@ proof fn early_deadline(worked: Odds, meant: Odds, own: Size, limit: Int) {
   require is_like(worked, meant, min(own, limit)), worked.with_deadline(min(own, limit)) == worked
   claim is_like(worked, meant.with_deadline(own), limit)
 
-  if own <= limit {
-    likeness.with_deadline(worked, meant, own, limit)
-  } else {
-    likeness.before_deadline(worked, meant, own, limit)
-  }
+  if own <= limit { likeness.with_deadline(worked, meant, own, limit) }
 }
 
 proof fn adds_step(
@@ -31,7 +27,6 @@ proof fn adds_step(
     Odds.sequence(steps).then(next),
     until(limit),
   )
-  prove (steps + [next])[..steps.size] == steps
 }
 
 proof fn Call.ignores_delay(self, delay: Size?) {
@@ -73,7 +68,6 @@ proof fn Call.has_like_parts(self, other: Call, delay: Size?, limit: Millis?) {
   }
 
   if (self, other) is (:quorum(needed, a), :quorum(_, b)) {
-    likeness.copies(groups(a, delay), groups(b, delay), until(limit))
     likeness.quorum(needed, each_copy(groups(a, delay)), each_copy(groups(b, delay)), until(limit))
   }
 
@@ -115,7 +109,6 @@ proof fn joins_start(
 
   first = Group { copies: 1, odds: start.call.odds(delay) }
   prove groups([start] + rest, delay) == [first] + groups(rest, delay)
-  prove each_copy([first]) == [first.odds]
   odds.each_copy_of_both([first], groups(rest, delay))
 
   likeness.copies(groups(rest, delay), late, limit)
@@ -209,6 +202,4 @@ proof fn ends_before_backup(inner: Call, single: Distribution, end: Size, delay:
   likeness.chains(inner.odds(delay), inner.odds(none), single.odds(), no_limit)
   likeness.with_backup(inner.odds(delay), single.odds(), delay, no_limit)
   likeness.needless_backup(single.odds(), end, delay)
-  likeness.chains(pair, single.odds().with_backup(delay), single.odds(), no_limit)
-  likeness.chains(pair, single.odds(), inner.odds(none), no_limit)
 }

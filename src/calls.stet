@@ -75,7 +75,6 @@ pub fn Call.distribution(self, auto_delay: Size?, limit: Millis? = none) -> Dist
       parts = work_out(members, auto_delay, limit)
       proof {
         (worked, meant) = (groups_of(parts), groups(members, auto_delay))
-        likeness.copies(worked, meant, until(limit))
         likeness.quorum(needed, each_copy(worked), each_copy(meant), until(limit))
       }
 
@@ -98,11 +97,7 @@ pub fn Call.distribution(self, auto_delay: Size?, limit: Millis? = none) -> Dist
     }
   }
 
-  prove is_like(whole.odds(), @odds(auto_delay), until(limit))
-  spec uncut = whole.odds()
-  cut = cut_off(whole, limit)
-  proof likeness.chains(cut.odds(), uncut, @odds(auto_delay), until(limit))
-  cut
+  cut_off(whole, limit)
 }
 
 fn earlier(own: Millis, limit: Millis?) -> Millis { min(own, limit else own) }
@@ -158,8 +153,6 @@ fn in_sequence(steps: [Member], limit: Millis?) -> Distribution {
         longer,
         limit,
       )
-      prove before + odds.repeated(step.call.odds(), done + 1)
-        == before + odds.repeated(step.call.odds(), done) + [step.call.odds()]
       so_far = longer
     }
   }
@@ -206,30 +199,9 @@ pub fn Call.prepared(self, limit: Millis? = none) -> Call {
 
       :sequence([start] + rest)
     }
-    :quorum(needed, members) => {
-      quorum = Call.quorum(needed, prepare_each(members, limit))
-      prove every delay: Size? { quorum.stands_for(self, delay, limit) } by {
-        quorum.has_like_parts(self, delay, limit)
-      }
-
-      quorum
-    }
-    :deadline(own, inner) => {
-      timed = Call.deadline(own, inner.prepared(earlier(own, limit)))
-      prove every delay: Size? { timed.stands_for(self, delay, limit) } by {
-        timed.has_like_parts(self, delay, limit)
-      }
-
-      timed
-    }
-    :backup(wait, inner) => {
-      pair = Call.backup(wait, inner.prepared(limit))
-      prove every delay: Size? { pair.stands_for(self, delay, limit) } by {
-        pair.has_like_parts(self, delay, limit)
-      }
-
-      pair
-    }
+    :quorum(needed, members) => :quorum(needed, prepare_each(members, limit))
+    :deadline(own, inner) => :deadline(own, inner.prepared(earlier(own, limit)))
+    :backup(wait, inner) => :backup(wait, inner.prepared(limit))
   }
 }
 
@@ -280,25 +252,17 @@ pub fn Call.longest_auto_wait(self) -> Size {
     :known(_) => 0
     :sequence(repeats) | :quorum(_, repeats) => {
       var longest: Size = 0
-      for at, repeat in repeats {
-        invariant every done in repeats[..at] { done.call.is_idle_from(longest) }
-
-        longest = max(longest, repeat.call.longest_auto_wait())
-      }
+      for repeat in repeats { longest = max(longest, repeat.call.longest_auto_wait()) }
 
       proof @idles_with_parts(longest)
       longest
     }
     :deadline(limit, inner) => {
       wait = min(limit, inner.longest_auto_wait())
-      proof @idles_with_parts(wait)
+      proof @idles_with_parts(wait)  // A backup that's due at the deadline or later isn't sent.
       wait
     }
-    :backup(:fixed(_), inner) => {
-      wait = inner.longest_auto_wait()
-      proof @idles_with_parts(wait)
-      wait
-    }
+    :backup(:fixed(_), inner) => inner.longest_auto_wait()
     :backup(:auto, inner) => {
       single = inner.distribution(none)
       end = single.longest()
@@ -375,10 +339,7 @@ pub proof fn Call.is_slower_when_later(self, late: Size, early: Size) {
 
   if self is :backup(wait, inner) {
     inner.is_slower_when_later(early, early)
-    if early < late {
-      inner.ignores_delay(early)
-      inner.ignores_delay(late)
-    }
+    if early < late { inner.ignores_delay(early) }
 
     if wait is :fixed(ms) {
       ordering.with_backup(inner.odds(early), ms, ms)

@@ -43,11 +43,6 @@ pub spec fn Curve.followed_by(self, next: Curve, ms: Int) -> Int {
 pub proof fn Curve.equals_by_values(self, other: Curve) {
   require every ms in 0..=last_ms { @at(ms) == other.at(ms) }
   claim self == other
-
-  prove every ms in 0..=last_ms { @values[ms] == other.values[ms] } by {
-    unfold @at(ms)
-    unfold other.at(ms)
-  }
 }
 
 // A factor only matters where the curve moves.

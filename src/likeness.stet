@@ -36,38 +36,11 @@ pub spec fn same_share(a: Int, b: Int, a_total: Int, b_total: Int) -> Bool {
 proof fn shares_multiply(a: Int, b: Int, p: Int, q: Int, c: Int, d: Int, r: Int, s: Int) {
   require same_share(a, b, p, q), same_share(c, d, r, s)
   claim same_share(a * c, b * d, p * r, q * s)
-
-  prove (a * q) * (c * s) == (b * p) * (d * r)
-}
-
-proof fn shares_chain(a: Int, b: Int, c: Int, p: Int, q: Int, r: Int) {
-  require q > 0, same_share(a, b, p, q), same_share(b, c, q, r)
-  claim same_share(a, c, p, r)
-
-  prove (a * q) * r == (b * p) * r
-  prove (b * r) * p == (c * q) * p
-  prove q * (a * r - c * p) == 0
-}
-
-proof fn ratios_chain(a: Curve, b: Curve, c: Curve, p: Int, q: Int, r: Int, through: Int) {
-  require q > 0, keep_ratio(a, b, p, q, through), keep_ratio(b, c, q, r, through)
-  claim keep_ratio(a, c, p, r, through)
-
-  prove every ms in 0..=last_ms {
-    if ms <= through { same_share(a.at(ms), c.at(ms), p, r) }
-  } by {
-    shares_chain(a.at(ms), b.at(ms), c.at(ms), p, q, r)
-  }
 }
 
 pub proof fn chains(a: Odds, b: Odds, c: Odds, limit: Int) {
   require is_like(a, b, limit), is_like(b, c, limit)
   claim is_like(a, c, limit)
-
-  ratios_chain(a.answered, b.answered, c.answered, a.total, b.total, c.total, limit)
-  ratios_chain(a.failed, b.failed, c.failed, a.total, b.total, c.total, limit - 1)
-  ratios_chain(a.first_calls, b.first_calls, c.first_calls, a.total, b.total, c.total, limit - 1)
-  ratios_chain(a.backup_calls, b.backup_calls, c.backup_calls, a.total, b.total, c.total, limit - 1)
 }
 
 // Like `shares_multiply`, for curves and their factors.
@@ -85,19 +58,7 @@ proof fn weighs_alike(
   require ms <= last_ms, keep_ratio(a, b, p, q, ms), keep_ratio(c, d, r, s, ms)
   claim same_share(a.weighted_through(c, ms), b.weighted_through(d, ms), p * r, q * s)
 
-  if ms >= 0 {
-    weighs_alike(a, b, p, q, c, d, r, s, ms - 1)
-    shares_multiply(
-      a.at(ms) - a.at(ms - 1),
-      b.at(ms) - b.at(ms - 1),
-      p,
-      q,
-      c.at(ms),
-      d.at(ms),
-      r,
-      s,
-    )
-  }
+  if ms >= 0 { weighs_alike(a, b, p, q, c, d, r, s, ms - 1) }
 }
 
 pub proof fn before_deadline(a: Odds, b: Odds, deadline: Int, limit: Int) {
@@ -158,10 +119,8 @@ proof fn then_agrees(a: Odds, b: Odds, c: Odds, d: Odds, limit: Int, event: Even
     (p, q, r, s) = (a.total, b.total, c.total, d.total)
     after_a = c.curve(event).by_start(ms)
     after_b = d.curve(event).by_start(ms)
-    prove keep_ratio(c.curve(event), d.curve(event), r, s, ms)
     weighs_alike(a.answered, b.answered, p, q, after_a, after_b, r, s, ms)
     shares_multiply(a.curve(event).at(ms), b.curve(event).at(ms), p, q, r, s, r, s)
-    cases event
   }
 }
 
@@ -190,7 +149,6 @@ proof fn pairs_answer_alike(a: Odds, b: Odds, delay: Size, limit: Int, ms: Size)
   spec q = b.total
   claim same_share(a.pair_answered(delay, ms), b.pair_answered(delay, ms), p * p, q * q)
 
-  shares_multiply(a.answered.at(ms), b.answered.at(ms), p, q, p, q, p, q)
   if ms > delay {
     (a_waits, b_waits) = (a.needs_duplicate(delay, ms), b.needs_duplicate(delay, ms))
     age = ms - delay
@@ -204,13 +162,6 @@ proof fn pairs_fail_alike(a: Odds, b: Odds, delay: Size, limit: Int, ms: Size) {
   spec p = a.total
   spec q = b.total
   claim same_share(a.pair_failed(delay, ms), b.pair_failed(delay, ms), p * p, q * q)
-
-  shares_multiply(a.failed.at(min(ms, delay)), b.failed.at(min(ms, delay)), p, q, p, q, p, q)
-  if ms > delay {
-    a_late = a.failed.at(ms) - a.failed.at(delay)
-    b_late = b.failed.at(ms) - b.failed.at(delay)
-    shares_multiply(a_late, b_late, p, q, a.failed.at(ms - delay), b.failed.at(ms - delay), p, q)
-  }
 }
 
 proof fn pairs_send_alike(a: Odds, b: Odds, delay: Size, limit: Int, event: Event, ms: Size) {
@@ -228,7 +179,6 @@ proof fn pairs_send_alike(a: Odds, b: Odds, delay: Size, limit: Int, event: Even
     q * q,
   )
 
-  prove keep_ratio(x, y, p, q, ms)
   weighs_alike(x, y, p, q, a.original_wanted(delay), b.original_wanted(delay), p, q, ms)
   weighs_alike(x, y, p, q, a.duplicate_wanted(delay), b.duplicate_wanted(delay), p, q, ms - delay)
 }
@@ -296,7 +246,6 @@ proof fn settle_alike(count: Int, a: [Odds], b: [Odds], limit: Int, event: Event
   if n >= 0 {
     (p, q, r, s) = (product(a[..n]), product(b[..n]), a[n].total, b[n].total)
     (x, y) = (a[n].curve(event).at(ms), b[n].curve(event).at(ms))
-    prove is_like(a[n], b[n], limit)
     prove same_share(x, y, r, s)
 
     settle_alike(count, a[..n], b[..n], limit, event, ms)
@@ -351,7 +300,6 @@ proof fn members_send_alike(
     a_wanted = unsettled(a.without(n), needed, fatal)
     b_wanted = unsettled(b.without(n), needed, fatal)
     unsettled_alike(a.without(n), b.without(n), needed, fatal, limit)
-    prove is_like(a[n], b[n], limit)
     weighs_alike(a[n].curve(event), b[n].curve(event), p, q, a_wanted, b_wanted, r, s, ms)
     odds.product_without(a, n)
     odds.product_without(b, n)
@@ -380,8 +328,5 @@ pub proof fn copies(a: [Group], b: [Group], limit: Int) {
   claim are_alike(each_copy(a), each_copy(b), limit)
 
   n = a.size - 1
-  if n >= 0 {
-    copies(a[..n], b[..n], limit)
-    prove is_like(a[n].odds, b[n].odds, limit)
-  }
+  if n >= 0 { copies(a[..n], b[..n], limit) }
 }

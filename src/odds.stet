@@ -182,10 +182,7 @@ pub spec fn repeated(odds: Odds, copies: Int) -> [Odds] {
 pub proof fn each_copy_of_both(a: [Group], b: [Group]) {
   claim each_copy(a + b) == each_copy(a) + each_copy(b)
 
-  if not b.is_empty() {
-    each_copy_of_both(a, b[..b.size - 1])
-    prove (a + b)[..a.size + b.size - 1] == a + b[..b.size - 1]
-  }
+  if not b.is_empty() { each_copy_of_both(a, b[..b.size - 1]) }
 }
 
 // A quorum's weight moves only when that of one of its calls does.
@@ -226,11 +223,6 @@ pub proof fn copies_are_adjacent(groups: [Group], at: Int) {
   spec first = each_copy(groups[..at]).size
   claim first + groups[at].copies <= each_copy(groups).size
   claim every i in first..first + groups[at].copies { each_copy(groups)[i] == groups[at].odds }
-
-  each_copy_of_both(groups[..at + 1], groups[at + 1..])
-  prove groups[..at + 1] + groups[at + 1..] == groups
-  prove each_copy(groups[..at + 1])
-    == each_copy(groups[..at]) + repeated(groups[at].odds, groups[at].copies)
 }
 
 // Each of some adjacent copies sends what the first of them does.
@@ -252,7 +244,6 @@ pub proof fn copies_send_alike(
 
   if copies > 0 {
     copies_send_alike(first, copies - 1, needed, calls, event, ms)
-    prove calls.without(first + copies - 1) == calls.without(first)
   }
 }
 
@@ -268,13 +259,7 @@ pub proof fn product_without(calls: [Odds], at: Int) {
   claim product(calls) == calls[at].total * product(calls.without(at))
 
   rest = calls[..calls.size - 1]
-  if at < rest.size {
-    product_without(rest, at)
-    prove calls.without(at)[..rest.size - 1] == rest.without(at)
-    prove product(calls.without(at)) == product(rest.without(at)) * calls[rest.size].total
-  } else {
-    prove calls.without(at) == rest
-  }
+  if at < rest.size { product_without(rest, at) }
 }
 
 pub proof fn sequence_nests(early: [Odds], late: [Odds]) {
@@ -282,9 +267,5 @@ pub proof fn sequence_nests(early: [Odds], late: [Odds]) {
   claim Odds.sequence(early + late) == Odds.sequence([Odds.sequence(early)] + late)
 
   n = late.size - 1
-  if n >= 0 {
-    sequence_nests(early, late[..n])
-    prove (early + late)[..early.size + n] == early + late[..n]
-    prove ([Odds.sequence(early)] + late)[..1 + n] == [Odds.sequence(early)] + late[..n]
-  }
+  if n >= 0 { sequence_nests(early, late[..n]) }
 }

@@ -48,11 +48,7 @@ proof fn grows_with_factor(one: Curve, low: Curve, high: Curve, ms: Int) {
     every time in 0..=last_ms { 0 <= low.at(time) <= high.at(time) }
   claim 0 <= one.weighted_through(low, ms) <= one.weighted_through(high, ms)
 
-  if ms >= 0 {
-    grows_with_factor(one, low, high, ms - 1)
-    rise = one.at(ms) - one.at(ms - 1)
-    product_grows(rise, rise, low.at(ms), high.at(ms))
-  }
+  if ms >= 0 { grows_with_factor(one, low, high, ms - 1) }
 }
 
 // A factor that falls gives more to a curve that rises sooner.
@@ -62,21 +58,14 @@ proof fn grows_with_curve(low: Curve, high: Curve, factor: Curve, ms: Int) {
   claim high.weighted_through(factor, ms) - low.weighted_through(factor, ms)
     >= (high.at(ms) - low.at(ms)) * factor.at(ms)
 
-  if ms > 0 {
-    grows_with_curve(low, high, factor, ms - 1)
-    product_grows(0, high.at(ms - 1) - low.at(ms - 1), 0, factor.at(ms - 1) - factor.at(ms))
-  }
+  if ms > 0 { grows_with_curve(low, high, factor, ms - 1) }
 }
 
 proof fn factors_add_up(one: Curve, a: Curve, b: Curve, most: Int, ms: Int) {
   require ms <= last_ms, rises(one), every time in 0..=last_ms { a.at(time) + b.at(time) <= most }
   claim one.weighted_through(a, ms) + one.weighted_through(b, ms) <= one.at(ms) * most
 
-  if ms >= 0 {
-    factors_add_up(one, a, b, most, ms - 1)
-    rise = one.at(ms) - one.at(ms - 1)
-    product_grows(0, rise, 0, most - a.at(ms) - b.at(ms))
-  }
+  if ms >= 0 { factors_add_up(one, a, b, most, ms - 1) }
 }
 
 proof fn follower_rises(first: Curve, next: Curve, ms: Int) {
@@ -84,12 +73,8 @@ proof fn follower_rises(first: Curve, next: Curve, ms: Int) {
   claim 0 <= first.followed_by(next, ms - 1) <= first.followed_by(next, ms)
 
   (early, late) = (next.by_start(ms - 1), next.by_start(ms))
-  prove every time in 0..=last_ms { 0 <= early.at(time) <= late.at(time) } by {
-    prove rises_at(next, ms - time)
-  }
 
   grows_with_factor(first, early, late, ms)
-  prove early.at(ms) == 0
 }
 
 proof fn then_is_sound(first: Odds, next: Odds) {
@@ -97,7 +82,6 @@ proof fn then_is_sound(first: Odds, next: Odds) {
   claim is_sound(first.then(next))
 
   prove every ms in 0..=last_ms { is_sound_at(first.then(next), ms) } by {
-    prove is_sound_at(first, ms)
     follower_rises(first.answered, next.answered, ms)
     follower_rises(first.answered, next.failed, ms)
     factors_add_up(
@@ -107,8 +91,6 @@ proof fn then_is_sound(first: Odds, next: Odds) {
       next.total,
       ms,
     )
-    product_grows(first.failed.at(ms - 1), first.failed.at(ms), next.total, next.total)
-    product_grows(first.answered.at(ms) + first.failed.at(ms), first.total, next.total, next.total)
   }
 }
 
@@ -117,7 +99,6 @@ proof fn then(slow: Odds, fast: Odds, next_slow: Odds, next_fast: Odds) {
   claim is_behind(slow.then(next_slow), fast.then(next_fast))
 
   then_is_sound(slow, next_slow)
-  then_is_sound(fast, next_fast)
   prove every ms in 0..=last_ms {
     slow.answered.followed_by(next_slow.answered, ms)
       <= fast.answered.followed_by(next_fast.answered, ms)
@@ -132,17 +113,9 @@ proof fn follower_grows(low: Curve, high: Curve, next_low: Curve, next_high: Cur
   claim low.followed_by(next_low, ms) <= high.followed_by(next_high, ms)
 
   (less, more) = (next_low.by_start(ms), next_high.by_start(ms))
-  prove every time in 0..=last_ms { 0 <= less.at(time) <= more.at(time) } by {
-    prove rises_at(next_low, ms - time)
-  }
-
-  prove every time in 1..=last_ms { more.at(time) <= more.at(time - 1) } by {
-    prove rises_at(next_high, ms - time + 1)
-  }
 
   grows_with_factor(low, less, more, ms)
   grows_with_curve(low, high, more, ms)
-  product_grows(0, high.at(ms) - low.at(ms), 0, more.at(ms))
 }
 
 pub proof fn sequence(slow: [Odds], fast: [Odds]) {
@@ -156,31 +129,9 @@ pub proof fn sequence(slow: [Odds], fast: [Odds]) {
   }
 }
 
-proof fn deadline_is_sound(call: Odds, limit: Size) {
-  require is_sound(call)
-  claim is_sound(call.with_deadline(limit))
-
-  prove every ms in 0..=last_ms { is_sound_at(call.with_deadline(limit), ms) } by {
-    prove is_sound_at(call, ms) and is_sound_at(call, limit)
-  }
-}
-
 pub proof fn with_deadline(slow: Odds, fast: Odds, limit: Size) {
   require is_behind(slow, fast)
   claim is_behind(slow.with_deadline(limit), fast.with_deadline(limit))
-
-  deadline_is_sound(slow, limit)
-  deadline_is_sound(fast, limit)
-}
-
-proof fn keeps_rising(one: Curve, early: Int, late: Int) {
-  require rises(one), early <= late <= last_ms
-  claim 0 <= one.at(early) <= one.at(late)
-  decreases late - early
-
-  prove rises_at(one, late)
-
-  if early < late { keeps_rising(one, early, late - 1) }
 }
 
 proof fn is_sound_between(call: Odds, early: Int, late: Int) {
@@ -188,9 +139,6 @@ proof fn is_sound_between(call: Odds, early: Int, late: Int) {
   claim 0 <= call.answered.at(early) <= call.answered.at(late)
   claim 0 <= call.failed.at(early) <= call.failed.at(late)
   claim call.answered.at(late) + call.failed.at(late) <= call.total
-
-  keeps_rising(call.answered, early, late)
-  keeps_rising(call.failed, early, late)
 }
 
 proof fn backup_is_sound(call: Odds, delay: Size, ms: Int) {
@@ -198,20 +146,12 @@ proof fn backup_is_sound(call: Odds, delay: Size, ms: Int) {
   claim is_sound_at(call.with_backup(delay), ms)
 
   (total, answered, failed) = (call.total, call.answered, call.failed)
-  is_sound_between(call, ms - 1, ms)
-  product_grows(answered.at(ms - 1), answered.at(ms), total, total)
-  if ms <= delay {
-    product_grows(failed.at(ms - 1), failed.at(ms), total, total)
-    product_grows(answered.at(ms) + failed.at(ms), total, total, total)
-  } else {
+  if ms > delay {
     age = ms - delay
-    is_sound_between(call, age - 1, age)
     is_sound_between(call, delay, ms - 1)
     (waits, waited) = (call.needs_duplicate(delay, ms), call.needs_duplicate(delay, ms - 1))
     late = failed.at(ms) - failed.at(delay)
-    product_grows(0, waited, 0, answered.at(age - 1))
     product_grows(waits, waited, total - answered.at(age), total - answered.at(age - 1))
-    product_grows(0, failed.at(delay), 0, total)
     product_grows(failed.at(ms - 1) - failed.at(delay), late, failed.at(age - 1), failed.at(age))
     product_grows(late, waits, failed.at(age), total - answered.at(age))
   }
@@ -226,9 +166,7 @@ pub proof fn with_backup(call: Odds, late: Size, early: Size) {
     backup_is_sound(call, late, ms)
   }
 
-  prove every ms in 0..=last_ms { is_sound_at(call.with_backup(early), ms) } by {
-    backup_is_sound(call, early, ms)
-  }
+  prove every ms in 0..=last_ms { is_sound_at(call.with_backup(early), ms) }
 
   prove every ms in 0..=last_ms {
     call.pair_answered(late, ms) <= call.pair_answered(early, ms)
@@ -237,12 +175,6 @@ pub proof fn with_backup(call: Odds, late: Size, early: Size) {
       is_sound_between(call, early, min(late, ms))
       is_sound_between(call, min(late, ms), ms)
       is_sound_between(call, ms - late, ms - early)
-      product_grows(
-        call.needs_duplicate(min(late, ms), ms),
-        call.needs_duplicate(early, ms),
-        call.answered.at(ms - late),
-        call.answered.at(ms - early),
-      )
     }
   }
 }
@@ -290,10 +222,6 @@ proof fn some_grow(
 proof fn blend_grows(a: Int, b: Int, c: Int, d: Int, x: Int, y: Int, total: Int) {
   require 0 <= a <= b <= d, 0 <= c <= d, 0 <= x <= y <= total
   claim 0 <= a * (total - x) + c * x <= b * (total - y) + d * y
-
-  product_grows(a, b, total - x, total - x)
-  product_grows(c, d, x, x)
-  product_grows(b, d, y - x, y - x)
 }
 
 // There aren't enough calls for both `answers` and `failures`.
@@ -307,14 +235,6 @@ proof fn outcomes_exclude(answers: Int, failures: Int, calls: [Odds], ms: Int) {
     outcomes_exclude(answers, failures, rest, ms)
     outcomes_exclude(answers - 1, failures, rest, ms)
     outcomes_exclude(answers, failures - 1, rest, ms)
-    (answered, failed) = (last.answered.at(ms), last.failed.at(ms))
-    enough = weight_of_some(answers, rest, :answered, ms)
-    fatal = weight_of_some(failures, rest, :failed, ms)
-    nearly_enough = weight_of_some(answers - 1, rest, :answered, ms)
-    nearly_fatal = weight_of_some(failures - 1, rest, :failed, ms)
-    product_grows(0, product(rest) - enough - fatal, 0, last.total - answered - failed)
-    product_grows(0, product(rest) - nearly_enough - fatal, 0, answered)
-    product_grows(0, product(rest) - enough - nearly_fatal, 0, failed)
   }
 }
 
@@ -322,10 +242,8 @@ proof fn quorum_is_sound(needed: Int, calls: [Odds]) {
   require every call in calls { is_sound(call) }
   claim is_sound(Odds.quorum(needed, calls))
 
-  odds.product_is_positive(calls)
   fatal = calls.size - needed + 1
   prove every ms in 0..=last_ms { is_sound_at(Odds.quorum(needed, calls), ms) } by {
-    prove every call in calls { is_sound_at(call, ms) }
     some_grow(needed, calls, ms - 1, needed, calls, ms, :answered)
     some_grow(fatal, calls, ms - 1, fatal, calls, ms, :failed)
     outcomes_exclude(needed, fatal, calls, ms)
@@ -337,12 +255,10 @@ pub proof fn quorum(needed: Int, slow: [Odds], fast: [Odds]) {
   claim is_behind(Odds.quorum(needed, slow), Odds.quorum(needed, fast))
 
   quorum_is_sound(needed, slow)
-  quorum_is_sound(needed, fast)
   same_product(slow, fast)
   prove every ms in 0..=last_ms {
     weight_of_some(needed, slow, :answered, ms) <= weight_of_some(needed, fast, :answered, ms)
   } by {
-    prove every i in 0..slow.size { is_sound_at(slow[i], ms) and is_sound_at(fast[i], ms) }
     some_grow(needed, slow, ms, needed, fast, ms, :answered)
   }
 }
@@ -363,8 +279,5 @@ pub proof fn copies(slow: [Group], fast: [Group]) {
   claim are_behind(each_copy(slow), each_copy(fast))
 
   n = slow.size - 1
-  if n >= 0 {
-    copies(slow[..n], fast[..n])
-    prove is_behind(slow[n].odds, fast[n].odds)
-  }
+  if n >= 0 { copies(slow[..n], fast[..n]) }
 }

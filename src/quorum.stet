@@ -53,12 +53,9 @@ fn each_call(members: [Member]) -> List<read Distribution> {
 
   var calls = List<read Distribution>()
   for at, member in members {
-    invariant calls.size == members[..at].sum(earlier => earlier.copies)
     invariant odds_of(calls) == odds.each_copy(groups_of(members)[..at])
 
-    spec before = odds_of(calls)
     calls.grow_by(member.copies, member.call)
-    prove odds_of(calls) == before + odds.repeated(member.call.odds(), member.copies)
   }
 
   calls
@@ -132,11 +129,6 @@ fn times_of(members: [Member], event: Event) -> List<Size> {
 
     own = member.call.series(event)
     times.append(own.times())
-    prove every ms: Size {
-      if not times.has(ms) { own.is_flat(ms) }
-    } by {
-      own.is_flat_at(ms)
-    }
   }
 
   times

@@ -102,7 +102,6 @@ pub fn Series.of(points: [Point]) -> Series {
 
   var weights = Map<Size, Nat>()
   for at, point in points {
-    invariant mass_in(weights) == mass_of(points[..at])
     invariant every ms: Int {
       mass_in_through(weights, ms) == mass_of_through(points[..at], ms)
     }
@@ -175,11 +174,8 @@ pub proof fn Series.follows(self, expected: Curve, times: [Size], end: Size) {
 
   prove every ms: Size {
     if ms < end and not times.has(ms) { @is_flat(ms) }
-  } by {
-    @is_flat_at(ms)
   }
 
-  prove every ms: Size { @keeps_up(expected, ms) }
   prove every ms: Size { @mass_through(ms) == expected.at(ms) } by {
     @follows_through(expected, ms)
   }
@@ -195,10 +191,7 @@ proof fn Series.follows_through(self, expected: Curve, ms: Int) {
   require ms <= last_ms, every time: Size { @keeps_up(expected, time) }
   claim @mass_through(ms) == expected.at(ms)
 
-  if ms >= 0 {
-    @follows_through(expected, ms - 1)
-    prove @keeps_up(expected, ms)
-  }
+  if ms >= 0 { @follows_through(expected, ms - 1) }
 }
 
 pub proof fn Series.is_flat_at(self, ms: Int) {
@@ -421,9 +414,6 @@ pub fn Series.convolved(self, other: Series) -> Series {
   var weights = Map<Size, Nat>()
   for i, first in @points {
     invariant mass_in(weights) == mass_of(@points[..i]) * other.mass()
-    invariant every ms: Int {
-      mass_in_through(weights, ms) == mass_of_pairs(@points[..i], other, ms)
-    }
 
     for j, second in other.points {
       invariant mass_in(weights)
@@ -452,6 +442,4 @@ proof fn Series.pairs_like_curve(self, other: Series, ms: Size) {
 
   factor = other.curve().by_start(ms)
   @weighs_like_curve(factor, ms)
-  prove every point in @points { factor.at(point.ms) == other.mass_through(ms - point.ms) }
-  prove mass_of_pairs(@points, other, ms) == weighted_mass(@points, factor, ms)
 }

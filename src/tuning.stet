@@ -49,19 +49,17 @@ pub fn recommend(call: Call, goal: Goal) -> Trial? {
 
   is_sooner_faster = not call.has_auto_inside_backup()
   delay_count = call.longest_auto_wait().ceil_div(goal.step)
-  prove call.is_idle_from(delay_count * goal.step)
   var first = 0
   while first < delay_count {
     invariant 0 <= first <= delay_count
     invariant is_safe(best, call, baseline, goal)
-    invariant is_best_so_far(best, call, first, goal)
+    invariant is_best_so_far(best, call, first, goal)  // No choice that's been tried beats `best`.
 
     trials = parallel.filled_by(min(batch_size, delay_count - first), at => {
       try_delay(call, (first + at) * goal.step)
     })
 
     for at, tried in trials {
-      invariant is_safe(best, call, baseline, goal)
       invariant is_best_so_far(best, call, first + at, goal)
 
       trial = tried else fail TooLong {}
@@ -163,8 +161,6 @@ fn compare_help(a: Distribution, b: Distribution, goal: Goal) -> Int {
   b_time = measures.percentile(b, goal.percentile.share)
   proof times_decide(a, a_time, b, b_time, goal)
   proof times_decide(b, b_time, a, a_time, goal)
-  proof failures_decide(a, b)
-  proof failures_decide(b, a)
 
   match (a_time, b_time) {
     (some(a_ms), some(b_ms)) if a_ms != b_ms => (a_ms - b_ms).sign()

@@ -6,28 +6,6 @@ proof fn compares_alike(a: Int, b: Int, c: Int, d: Int, p: Int, q: Int, top: Int
   require p > 0, q > 0, a * q == b * p, c * q == d * p
   claim (a * bottom <= top * c) == (b * bottom <= top * d)
   claim (a * bottom >= top * c) == (b * bottom >= top * d)
-
-  prove (a * q) * bottom == (b * p) * bottom
-  prove (c * q) * top == (d * p) * top
-
-  has_same_sign(a * bottom - top * c, b * bottom - top * d, p, q)
-}
-
-proof fn has_same_sign(a: Int, b: Int, p: Int, q: Int) {
-  require p > 0, q > 0, a * q == b * p
-  claim (a <= 0) == (b <= 0) and (a >= 0) == (b >= 0)
-}
-
-// If a/p <= b/q <= c/r, then a/p <= c/r, and those are equal only if all three are.
-proof fn fractions_chain(a: Int, p: Int, b: Int, q: Int, c: Int, r: Int) {
-  require p > 0, q > 0, r > 0, a * q <= b * p, b * r <= c * q
-  claim a * r <= c * p
-  claim if a * q < b * p { a * r < c * p }
-
-  prove (b * p - a * q) * r >= 0 and (c * q - b * r) * p >= 0
-  prove if a * q < b * p { (b * p - a * q) * r > 0 }
-
-  has_same_sign(c * p - a * r, (b * p - a * q) * r + (c * q - b * r) * p, 1, q)
 }
 
 // Calls with the same odds are judged in the same way, by themselves and beside any other.
@@ -40,9 +18,7 @@ proof fn judged_alike(a: Odds, b: Odds, other: Odds, goal: Goal) {
   claim sends_no_more(a, other) == sends_no_more(b, other)
   claim sends_no_more(other, a) == sends_no_more(other, b)
 
-  send_alike(a, b, goal.allowance.share.numerator.value(), goal.allowance.share.denominator.value())
   send_alike(a, b, other.backup_calls.at(last_ms), other.first_calls.at(last_ms))
-  has_same_sign(a.first_calls.at(last_ms), b.first_calls.at(last_ms), a.total, b.total)
   help_alike(a, b, other, goal)
 }
 
@@ -64,9 +40,6 @@ proof fn answer_alike(a: Odds, b: Odds, ms: Size, top: Int, bottom: Int) {
   spec a_over = a.answered.at(ms) * bottom - top * a.total
   spec b_over = b.answered.at(ms) * bottom - top * b.total
   claim (a_over <= 0) == (b_over <= 0) and (a_over >= 0) == (b_over >= 0)
-
-  (p, q) = (a.total, b.total)
-  compares_alike(a.answered.at(ms), b.answered.at(ms), p, q, p, q, top, bottom)
 }
 
 proof fn help_alike(a: Odds, b: Odds, other: Odds, goal: Goal) {
@@ -80,22 +53,11 @@ proof fn help_alike(a: Odds, b: Odds, other: Odds, goal: Goal) {
   }
 
   answer_alike(a, b, last_ms, other.answered.at(last_ms), other.total)
-  prove is_as_fast(a, other, goal) == is_as_fast(b, other, goal)
-  prove is_as_fast(other, a, goal) == is_as_fast(other, b, goal)
 }
 
 proof fn help_chains(a: Odds, b: Odds, c: Odds, goal: Goal) {
   require a.total > 0, b.total > 0, c.total > 0
   claim if helps_as_much(a, b, goal) and helps_as_much(b, c, goal) { helps_as_much(a, c, goal) }
-
-  if answers_as_often(a, b) and answers_as_often(b, c) {
-    (most, middle, least) = (a.answered.at(last_ms), b.answered.at(last_ms), c.answered.at(last_ms))
-    fractions_chain(least, c.total, middle, b.total, most, a.total)
-  }
-
-  prove if is_as_fast(a, b, goal) and is_as_fast(b, c, goal) { is_as_fast(a, c, goal) }
-  prove if is_as_fast(b, c, goal) and is_as_fast(c, a, goal) { is_as_fast(b, a, goal) }
-  prove if is_as_fast(c, a, goal) and is_as_fast(a, b, goal) { is_as_fast(c, b, goal) }
 }
 
 spec fn sends_any(request: Odds) -> Bool { request.first_calls.at(last_ms) > 0 }
@@ -157,15 +119,6 @@ proof fn starts_search(untuned: Trial, best: Trial?, call: Call, goal: Goal) {
   claim is_best_so_far(best, call, 0, goal)
 
   judged_alike(untuned.request.odds(), call.odds(none), call.odds(none), goal)
-  prove helps_as_much(call.odds(none), call.odds(none), goal)
-}
-
-proof fn is_next_multiple(delay: Size, count: Int, step: Step) {
-  claim if delay % step == 0 and count * step <= delay < (count + 1) * step {
-    delay == count * step
-  }
-
-  claim if delay == count * step { delay % step == 0 }
 }
 
 // Two trials compare as the tree's own odds for their delays do.
@@ -191,19 +144,6 @@ proof fn one_helps_as_much(a: Distribution, b: Distribution, goal: Goal) {
     if has_reached(a.odds(), goal, ms) and not has_reached(b.odds(), goal, ms) {
       is_as_fast(a.odds(), b.odds(), goal)
     }
-  } by {
-    prove every time: Size {
-      if has_reached(b.odds(), goal, time) { has_reached(a.odds(), goal, time) }
-    } by {
-      stays_reached(a, ms, time, goal)
-      stays_reached(b, time, ms, goal)
-    }
-  }
-}
-
-proof fn stays_reached(request: Distribution, early: Size, late: Size, goal: Goal) {
-  claim if early <= late and has_reached(request.odds(), goal, early) {
-    has_reached(request.odds(), goal, late)
   }
 }
 
@@ -213,22 +153,15 @@ proof fn goes_on(before: Trial?, trial: Trial, after: Trial?, call: Call, count:
   claim is_best_so_far(after, call, count + 1, goal)
 
   unfold is_best_so_far(before, call, count, goal)
-  unfold is_best_so_far(after, call, count + 1, goal)
   judged_alike(trial.request.odds(), call.odds(trial.delay), call.odds(none), goal)
-  is_next_multiple(trial.delay else 0, count, goal.step)
-  prove is_as_good(call, trial.delay, trial.delay, goal)
   if before is some(leader) { trials_compare(leader, trial, call, goal) }
   prove every other: Size? {
     if is_among(other, count + 1, goal) and is_allowed(call, other, goal) {
       is_contender(call, other) and leads(after, call, other, goal)
     }
   } by {
-    is_next_multiple(other else 0, count, goal.step)
     if is_among(other, count, goal) {
-      prove is_contender(call, other) and leads(before, call, other, goal)
       if before is some(leader) { takes_lead(call, trial.delay, leader.delay, other, goal) }
-    } else {
-      prove other == trial.delay
     }
   }
 }
@@ -245,26 +178,11 @@ proof fn takes_lead(call: Call, next: Size?, leader: Size?, other: Size?, goal: 
   }
 
   help_chains(a, b, c, goal)
-  help_chains(b, c, a, goal)
-  help_chains(c, a, b, goal)
-  if sends_no_more(a, b) and sends_no_more(b, c) {
-    fractions_chain(
-      a.backup_calls.at(last_ms),
-      a.first_calls.at(last_ms),
-      b.backup_calls.at(last_ms),
-      b.first_calls.at(last_ms),
-      c.backup_calls.at(last_ms),
-      c.first_calls.at(last_ms),
-    )
-  }
 }
 
 proof fn sooner_helps(slow: Odds, fast: Odds, goal: Goal) {
   require ordering.is_behind(slow, fast)
   claim helps_as_much(fast, slow, goal)
-
-  prove is_as_fast(fast, slow, goal)
-  prove answers_as_often(fast, slow)
 }
 
 spec fn is_out_of_reach(leader: Trial, trial: Trial, goal: Goal) -> Bool {
@@ -280,7 +198,6 @@ proof fn stops_early(leader: Trial, trial: Trial, call: Call, count: Int, goal: 
   require is_out_of_reach(leader, trial, goal)
   claim is_outcome(leader, call, goal)
 
-  unfold is_best_so_far(leader, call, count, goal)
   trials_compare(leader, trial, call, goal)
   prove every other: Size? {
     if is_allowed(call, other, goal) { is_as_good(call, leader.delay, other, goal) }
@@ -289,7 +206,6 @@ proof fn stops_early(leader: Trial, trial: Trial, call: Call, count: Int, goal: 
       call.is_slower_when_later(late, early)
       sooner_helps(call.odds(late), call.odds(early), goal)
       help_chains(call.odds(leader.delay), call.odds(early), call.odds(late), goal)
-      help_chains(call.odds(early), call.odds(late), call.odds(leader.delay), goal)
     }
   }
 }
@@ -299,14 +215,11 @@ proof fn ends_search(best: Trial?, call: Call, count: Int, goal: Goal) {
   require is_best_so_far(best, call, count, goal), call.is_idle_from(count * goal.step)
   claim is_outcome(best, call, goal)
 
-  unfold is_best_so_far(best, call, count, goal)
   prove every other: Size? {
     if is_allowed(call, other, goal) { leads(best, call, other, goal) }
   } by {
     if other is some(late) and late >= count * goal.step {
-      prove call.is_idle(late, no_limit)
       judged_alike(call.odds(late), call.odds(none), call.odds(best?.delay), goal)
-      prove is_allowed(call, none, goal)
       prove leads(best, call, none, goal)
     }
   }
@@ -325,14 +238,10 @@ proof fn times_decide(a: Distribution, a_time: Size?, b: Distribution, b_time: S
 
   prove every ms: Size {
     has_reached(a.odds(), goal, ms) == (a_time is some(at) and at <= ms)
-  } by {
-    reaches_alike(a, ms, goal)
   }
 
   prove every ms: Size {
     has_reached(b.odds(), goal, ms) == (b_time is some(at) and at <= ms)
-  } by {
-    reaches_alike(b, ms, goal)
   }
 
   if b_time is some(ms) { prove has_reached(b.odds(), goal, ms) }
@@ -341,13 +250,6 @@ proof fn times_decide(a: Distribution, a_time: Size?, b: Distribution, b_time: S
 proof fn reaches_alike(request: Distribution, ms: Int, goal: Goal) {
   claim measures.has_answered(request, goal.percentile.share, ms)
     == (ms >= 0 and has_reached(request.odds(), goal, min(ms, last_ms)))
-
-  prove request.answered.mass_through(ms) == request.odds().answered.at(min(ms, last_ms))
-}
-
-proof fn failures_decide(a: Distribution, b: Distribution) {
-  claim answers_as_often(a.odds(), b.odds())
-    == (a.failed.mass() * b.total.value() <= b.failed.mass() * a.total.value())
 }
 
 proof fn stays_safe(
@@ -380,7 +282,6 @@ proof fn help_is_no_slower(a: Distribution, b: Distribution, goal: Goal) {
   prove every ms: Int {
     if measures.has_answered(b, share, ms) { measures.has_answered(a, share, ms) }
   } by {
-    reaches_alike(a, ms, goal)
     reaches_alike(b, ms, goal)
   }
 }
@@ -398,7 +299,6 @@ pub proof fn choose_alike(a: Call, b: Call, chosen: Size?, goal: Goal) {
   prove every other: Size? {
     is_as_good(a, chosen, other, goal) == is_as_good(b, chosen, other, goal)
   } by {
-    judged_alike(a.odds(other), b.odds(other), a.odds(chosen), goal)
     judged_alike(a.odds(chosen), b.odds(chosen), b.odds(other), goal)
   }
 }
