@@ -39,14 +39,32 @@ pub spec fn Distribution.odds(self) -> Odds {
 
 pub data Bucket { ms: Millis, count: Nat, is_failure: Bool = false }
 
+// How many of a histogram's failures, or else of its answers, took at most `ms`.
+spec fn samples_through(buckets: [Bucket], is_failure: Bool, ms: Int) -> Int {
+  buckets.sum(bucket => {
+    if bucket.is_failure == is_failure and bucket.ms <= ms { bucket.count.value() } else { 0 }
+  })
+}
+
 // Returns the distribution of one call to a service, or none if its histogram has no samples.
 pub fn Distribution.from_histogram(buckets: [Bucket]) -> Distribution? {
   claim if result is some(call) { call.is_single_call() }
+  claim (result is none) == (buckets.sum(bucket => bucket.count.value()) == 0)
+  claim if result is some(call) {
+    every ms: Size {
+      call.answered.mass_through(ms) == samples_through(buckets, false, ms)
+        and call.failed.mass_through(ms) == samples_through(buckets, true, ms)
+    }
+  }
 
   var answers = List<Point>(), failures = List<Point>(), total = Nat.zero()
-  for bucket in buckets {
+  for at, bucket in buckets {
     invariant mass_of(answers) + mass_of(failures) == total.value()
     invariant mass_of_through(answers, 0) == 0
+    invariant every ms: Size {
+      mass_of_through(answers, ms) == samples_through(buckets[..at], false, ms)
+        and mass_of_through(failures, ms) == samples_through(buckets[..at], true, ms)
+    }
 
     point = Point { ms: bucket.ms, weight: bucket.count }
     if bucket.is_failure { failures.push(point) } else { answers.push(point) }
