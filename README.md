@@ -75,31 +75,49 @@ The plan is a file, or `-` for standard input.
 The best delay has the lowest percentile, then the lowest failure odds, then the least traffic, and
 then the shortest wait. If none improves on the first two, the advice is to send no backup.
 
-The exit code is 0 with any report, 1 for a mistake in the plan, 2 for a bad option or an unreadable
-file, and 3 if output was lost.
+The exit code is 0 with any report, 1 for a plan that has a mistake or is too large, 2 for a bad
+option or an unreadable file, and 3 if output was lost.
 
 On four cores, tuning forty different services in parallel, between two more in sequence, took under
 a second with 30 buckets each and 10 s with 1,000. Long sequences cost the most: forty backed-up
 calls in a row, with 30 buckets each and a 3 s deadline, took about 45 s. A shorter deadline or a
 larger `--step` cuts that down.
 
+Time grows with the square of a fan-out: 50,000 copies of a small histogram took 2 s, and 150,000
+took 17 s. A request with too many calls is refused, and NOTES.md has that limit. There's no limit
+on the number of different times at which a request can end, so a long sequence whose times add up
+in tens of millions of ways can still run out of memory. A deadline prevents that.
+
 ## What's proved, and what's tested
-Proved, for every run that finishes:
+Proved, for every run that gets as far as a report:
 - The odds of all answers and failures add up to exactly one.
+- A service's odds are those of its histogram's buckets.
 - A deadline keeps the odds of an answer in time, and turns all the rest into failures.
 - One service's call is counted as duplicated with exactly the odds that it's still unanswered at
   the delay. For a larger call, no more than that share of its calls is.
+- At every millisecond, the odds of an answer and of a failure, and the expected first and backup
+  calls, are what the formulas in src/odds.stet give for the whole tree as it was read. That holds
+  both with the recommended backup and without it.
 - A percentile is the earliest time by which that share of all requests, including those that fail,
   has been answered.
-- The expected traffic that's worked out for the recommended delay is within the allowance.
-- If the plan is within the allowance without its `auto` backups, the recommended choice doesn't
-  make the target percentile worse.
+- By those formulas, the recommended choice is within the allowance, and is the best that is, ties
+  included. It's compared with no backup and with every multiple of `--step`, even those that the
+  search skips. Nothing is recommended only if no choice fits, or the plan has no `auto` backup.
+- The search may skip those delays for two reasons. A longer delay never makes an answer come
+  sooner, unless an `auto` backup is inside another backup. And from the search's bound on, a delay
+  has the odds and the traffic of sending no backup.
+- The reports are given those odds and that advice, for the allowance, percentile and step in the
+  options.
+
+The proofs start at the tree and the options that were read, and stop at what the reports are given.
 
 Only tested:
-- That the odds at each time are right, and the traffic of a whole tree. Thousands of small random
-  plans are compared with a model that plays out every combination of delays, and one of forty
-  services with a calculation in Python.
-- That no other delay helps more, against the same model trying every delay.
-- Reading plans, putting a tree's calls together, and rounding and printing the reports.
+- That the formulas describe real runs. The program that's proved to follow them is compared, on
+  thousands of small random plans, with a model that plays out every combination of delays. One plan
+  of forty services is compared with a calculation in Python.
+- Reading plans and options, and refusing a plan that's too large.
+- That a valid plan gets a report, and not a refusal or a crash.
+- Turning the odds into the reports' figures, and rounding and printing them, so that a rare failure
+  is never hidden. Every figure in the JSON is compared with the model's, on 600 random plans.
 
-Checked as it runs: no odds are ever negative.
+Checked as it runs: no weight that's worked out is negative, and every request sends a first call.
