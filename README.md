@@ -86,7 +86,7 @@ larger `--step` cuts that down.
 Time grows with the square of a fan-out: 50,000 copies of a small histogram took 2 s, and 150,000
 took 17 s. A request with too many calls is refused, and NOTES.md has that limit. There's no limit
 on the number of different times at which a request can end, so a long sequence whose times add up
-in tens of millions of ways can still run out of memory. A deadline prevents that.
+in tens of millions of ways can still run out of memory. A short deadline prevents that.
 
 ## What's proved, and what's tested
 Proved, for every run that gets as far as a report:
