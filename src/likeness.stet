@@ -148,12 +148,6 @@ proof fn pairs_answer_alike(a: Odds, b: Odds, delay: Size, limit: Int, ms: Size)
   spec p = a.total
   spec q = b.total
   claim same_share(a.pair_answered(delay, ms), b.pair_answered(delay, ms), p * p, q * q)
-
-  if ms > delay {
-    (a_waits, b_waits) = (a.needs_duplicate(delay, ms), b.needs_duplicate(delay, ms))
-    age = ms - delay
-    shares_multiply(a_waits, b_waits, p, q, a.answered.at(age), b.answered.at(age), p, q)
-  }
 }
 
 proof fn pairs_fail_alike(a: Odds, b: Odds, delay: Size, limit: Int, ms: Size) {

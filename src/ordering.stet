@@ -148,7 +148,6 @@ proof fn backup_is_sound(call: Odds, delay: Size, ms: Int) {
   (total, answered, failed) = (call.total, call.answered, call.failed)
   if ms > delay {
     age = ms - delay
-    is_sound_between(call, delay, ms - 1)
     (waits, waited) = (call.needs_duplicate(delay, ms), call.needs_duplicate(delay, ms - 1))
     late = failed.at(ms) - failed.at(delay)
     product_grows(waits, waited, total - answered.at(age), total - answered.at(age - 1))

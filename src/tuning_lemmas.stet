@@ -47,10 +47,7 @@ proof fn help_alike(a: Odds, b: Odds, other: Odds, goal: Goal) {
   claim helps_as_much(a, other, goal) == helps_as_much(b, other, goal)
   claim helps_as_much(other, a, goal) == helps_as_much(other, b, goal)
 
-  share = goal.percentile.share
-  prove every ms: Size { has_reached(a, goal, ms) == has_reached(b, goal, ms) } by {
-    answer_alike(a, b, ms, share.numerator.value(), share.denominator.value())
-  }
+  prove every ms: Size { has_reached(a, goal, ms) == has_reached(b, goal, ms) }
 
   answer_alike(a, b, last_ms, other.answered.at(last_ms), other.total)
 }
@@ -243,8 +240,6 @@ proof fn times_decide(a: Distribution, a_time: Size?, b: Distribution, b_time: S
   prove every ms: Size {
     has_reached(b.odds(), goal, ms) == (b_time is some(at) and at <= ms)
   }
-
-  if b_time is some(ms) { prove has_reached(b.odds(), goal, ms) }
 }
 
 proof fn reaches_alike(request: Distribution, ms: Int, goal: Goal) {
