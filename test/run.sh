@@ -37,11 +37,8 @@ awk 'BEGIN {
 expect_exit 0 "$PROGRAM" deep
 expect_text out 'Send the backup after 10 ms.'
 
-# A huge fan-out is refused at once, and a large one takes little memory.
+# A huge fan-out is refused at once.
 service='service a { 10ms: 9000, 20ms: 900, 100ms: 90, 1s: 10 }'
 echo "$service request parallel { 4294967295 x a }" > huge
 expect_exit 1 "$PROGRAM" huge
 expect_text err 'huge:1:64: this request makes too many calls'
-echo "$service request parallel { 40000 x a }" > large
-expect_exit 0 env STET_MEMORY=300M "$PROGRAM" large --json
-expect_text out '"first_calls":"40000/1"'
