@@ -126,7 +126,7 @@ spec fn Call.has_idle_parts(self, delay: Size, limit: Int) -> Bool {
       repeat.call.is_idle(delay, limit)
     }
     :deadline(own, inner) => inner.is_idle(delay, min(own, limit))
-    :backup(wait, inner) => inner.is_idle(delay, limit) and (wait is :fixed(_) or limit <= delay)
+    :backup(wait, inner) => wait is :fixed(_) and inner.is_idle(delay, limit)
   }
 }
 
@@ -150,56 +150,30 @@ proof fn Call.is_idle_by_parts(self, delay: Size, limit: Int) {
   if self is :backup(:fixed(ms), inner) {
     likeness.with_backup(inner.odds(delay), inner.odds(none), ms, limit)
   }
-
-  if self is :backup(:auto, inner) {
-    likeness.before_backup(inner.odds(delay), delay, limit)
-    likeness.chains(@odds(delay), inner.odds(delay), inner.odds(none), limit)
-  }
 }
 
-proof fn Call.is_idle_until_due(self, delay: Size, limit: Int) {
-  require limit <= delay
-  claim @is_idle(delay, limit)
-
-  if self is :sequence(repeats) | :quorum(_, repeats) {
-    prove every repeat in repeats { repeat.call.is_idle(delay, limit) } by {
-      repeat.call.is_idle_until_due(delay, limit)
-    }
+proof fn Call.idles_with_parts(self, wait: Size, limit: Int) {
+  require every delay: Size {
+    if delay >= wait { @has_idle_parts(delay, limit) }
   }
 
-  if self is :deadline(own, inner) { inner.is_idle_until_due(delay, min(own, limit)) }
-  if self is :backup(_, inner) { inner.is_idle_until_due(delay, limit) }
-  @is_idle_by_parts(delay, limit)
-}
-
-proof fn Call.idles_with_parts(self, wait: Size) {
-  require match self {
-    :known(_) => true
-    :sequence(repeats) | :quorum(_, repeats) => every repeat in repeats {
-      repeat.call.is_idle_from(wait)
-    }
-    :deadline(own, inner) => own <= wait or inner.is_idle_from(wait)
-    :backup(own, inner) => own is :fixed(_) and inner.is_idle_from(wait)
-  }
-
-  claim @is_idle_from(wait)
+  claim @is_idle_from(wait, limit)
 
   prove every delay: Size {
-    if delay >= wait { @is_idle(delay, no_limit) }
+    if delay >= wait { @is_idle(delay, limit) }
   } by {
-    if self is :deadline(own, inner) and own <= wait { inner.is_idle_until_due(delay, own) }
-    @is_idle_by_parts(delay, no_limit)
+    @is_idle_by_parts(delay, limit)
   }
 }
 
-proof fn ends_before_backup(inner: Call, single: Distribution, end: Size, delay: Size) {
-  require inner.is_idle(delay, no_limit), is_like(single.odds(), inner.odds(none), no_limit)
+proof fn ends_before_backup(inner: Call, single: Distribution, end: Size, delay: Size, limit: Int) {
+  require inner.is_idle(delay, limit), is_like(single.odds(), inner.odds(none), limit)
   require single.odds().is_over_by(end), end <= delay
 
   spec pair = inner.odds(delay).with_backup(delay)
-  claim is_like(pair, inner.odds(none), no_limit)
+  claim is_like(pair, inner.odds(none), limit)
 
-  likeness.chains(inner.odds(delay), inner.odds(none), single.odds(), no_limit)
-  likeness.with_backup(inner.odds(delay), single.odds(), delay, no_limit)
+  likeness.chains(inner.odds(delay), inner.odds(none), single.odds(), limit)
+  likeness.with_backup(inner.odds(delay), single.odds(), delay, limit)
   likeness.needless_backup(single.odds(), end, delay)
 }

@@ -244,33 +244,38 @@ pub fn Call.has_auto(self) -> Bool {
   }
 }
 
-// Returns a delay from which on no `auto` backup would ever be sent.
-pub fn Call.longest_auto_wait(self) -> Size {
-  claim if succeeds { @is_idle_from(result) }
+// Returns a delay from which on no `auto` backup would ever be sent. `limit` is a deadline on the
+// whole call.
+pub fn Call.longest_auto_wait(self, limit: Millis? = none) -> Size {
+  claim if succeeds { @is_idle_from(result, until(limit)) }
 
   match self {
     :known(_) => 0
     :sequence(repeats) | :quorum(_, repeats) => {
       var longest: Size = 0
-      for repeat in repeats { longest = max(longest, repeat.call.longest_auto_wait()) }
+      for repeat in repeats { longest = max(longest, repeat.call.longest_auto_wait(limit)) }
 
-      proof @idles_with_parts(longest)
+      proof @idles_with_parts(longest, until(limit))
       longest
     }
-    :deadline(limit, inner) => {
-      wait = min(limit, inner.longest_auto_wait())
-      proof @idles_with_parts(wait)  // A backup that's due at the deadline or later isn't sent.
+    :deadline(own, inner) => {
+      wait = inner.longest_auto_wait(earlier(own, limit))
+      proof @idles_with_parts(wait, until(limit))
       wait
     }
-    :backup(:fixed(_), inner) => inner.longest_auto_wait()
+    :backup(:fixed(_), inner) => {
+      wait = inner.longest_auto_wait(limit)
+      proof @idles_with_parts(wait, until(limit))
+      wait
+    }
     :backup(:auto, inner) => {
-      single = inner.distribution(none)
+      single = inner.distribution(none, limit)
       end = single.longest()
-      wait = max(end, inner.longest_auto_wait())
+      wait = max(end, inner.longest_auto_wait(limit))
       prove every delay: Size {
-        if delay >= wait { @is_idle(delay, no_limit) }
+        if delay >= wait { @is_idle(delay, until(limit)) }
       } by {
-        ends_before_backup(inner, single, end, delay)
+        ends_before_backup(inner, single, end, delay, until(limit))
       }
 
       wait
@@ -278,10 +283,11 @@ pub fn Call.longest_auto_wait(self) -> Size {
   }
 }
 
-// With any delay from `wait` on, the odds and the traffic are as they are with no `auto` backup.
-pub spec fn Call.is_idle_from(self, wait: Int) -> Bool {
+// With any delay from `wait` on, the odds and the traffic until `limit` are as they are with no
+// `auto` backup.
+pub spec fn Call.is_idle_from(self, wait: Int, limit: Int) -> Bool {
   every delay: Size {
-    if delay >= wait { @is_idle(delay, no_limit) }
+    if delay >= wait { @is_idle(delay, limit) }
   }
 }
 

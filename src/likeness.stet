@@ -177,21 +177,6 @@ proof fn pairs_send_alike(a: Odds, b: Odds, delay: Size, limit: Int, event: Even
   weighs_alike(x, y, p, q, a.duplicate_wanted(delay), b.duplicate_wanted(delay), p, q, ms - delay)
 }
 
-// A backup changes nothing until it's due.
-pub proof fn before_backup(call: Odds, delay: Size, limit: Int) {
-  require call.total > 0, limit <= delay
-  claim is_like(call.with_backup(delay), call, limit)
-
-  prove every ms: Size { all_agree(call.with_backup(delay), call, limit, ms) } by {
-    if ms < limit {
-      call.first_calls.weighs_evenly(call.original_wanted(delay), call.total, ms)
-      call.backup_calls.weighs_evenly(call.original_wanted(delay), call.total, ms)
-    }
-  }
-
-  by_values(call.with_backup(delay), call, limit)
-}
-
 // A backup that's due once the call is over changes nothing at all.
 pub proof fn needless_backup(call: Odds, end: Size, delay: Size) {
   require call.total > 0, call.answered.at(0) == 0, call.is_over_by(end), end <= delay

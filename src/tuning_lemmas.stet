@@ -209,7 +209,7 @@ proof fn stops_early(leader: Trial, trial: Trial, call: Call, count: Int, goal: 
 
 // The delays that weren't tried are no different from sending no backup.
 proof fn ends_search(best: Trial?, call: Call, count: Int, goal: Goal) {
-  require is_best_so_far(best, call, count, goal), call.is_idle_from(count * goal.step)
+  require is_best_so_far(best, call, count, goal), call.is_idle_from(count * goal.step, no_limit)
   claim is_outcome(best, call, goal)
 
   prove every other: Size? {
