@@ -92,6 +92,30 @@ test "it says when no backup helps, or nothing fits" with scenarios {
   })
 }
 
+test "it doesn't deny that a delay lowers the failure odds, when one does" with scenarios {
+  with_tool(() => {
+    plan = [
+      `service lookup { 2ms: 1, 20ms: 1 } service flaky { 1ms: 1, 1ms: 1 failed }`,
+      `service login { 1ms: 1, 3ms: 1 failed } service archive { 100ms: 1 }`,
+      `request quorum 1 {`,
+      `  backup 6ms sequence { backup auto lookup, flaky }`,
+      `  sequence { backup auto login, archive }`,
+      `}`,
+    ].join("\n")
+
+    // A delay of 2 ms is within the allowance. It cuts the failures, but p62 goes up from 27 ms.
+    tried = run_command("- --percentile 62 --json", input: plan.replace("auto", "2ms")).stdout
+    expect tried.contains(`"62":101,`) and tried.contains(`"failed":"7/64"`)
+    expect tried.contains(`"extra_traffic":"51/115"`)
+
+    advised = run_command("- --percentile 62 --allowance 50", input: plan).stdout
+    expect advised.contains(" 27 ms\n") and advised.contains(" 18.75%\n")
+    expect advised.ends_with(
+      "no delay lowers p62, and none lowers the failure odds without raising p62.\n"
+    )
+  })
+}
+
 test "options are checked" with scenarios {
   with_tool(() => {
     option =
