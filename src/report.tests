@@ -1,0 +1,88 @@
+// The claims cover the advice, but not the sentence that gives it. This reads each sentence as a
+// user would, and asks the model whether it's true.
+import random
+import ./model { Group, Sample, Tree }
+import ./plan
+import ./tuning { Goal }
+
+// What the model makes of one choice. `time` is the goal's percentile.
+data Choice { delay: Int?, time: Int, failure: F64, is_allowed: Bool }
+
+fn choice(tree: Tree, delay: Int?, percentile: Int, allowance: Int) -> Choice {
+  runs = model.runs(tree, delay)
+  times = runs.map(run => if run.is_answered { run.end } else { Int.max_value() }).sorted()
+  backups = runs.sum(run => run.sends.count(send => send.is_backup))
+  firsts = runs.sum(run => run.sends.count(send => not send.is_backup))
+  Choice {
+    delay,
+    time: times[(runs.size * percentile).ceil_div(100) - 1],
+    failure: F64(runs.count(run => not run.is_answered)) / F64(runs.size),
+    is_allowed: backups * 100 <= allowance * firsts,
+  }
+}
+
+// Returns true if the advice was to send no backup, though one would have cut the failures.
+fn expect_true_verdict(tree: Tree, percentile: Int, allowance: Int) -> Bool {
+  goal = Goal { percentile: Percent.of("{percentile}"), allowance: Percent.of("{allowance}") }
+  said = verdict(analysis.of(plan.parse(model.plan_text(tree)), goal)) else return false
+
+  // Nothing that these tests back up takes as long as 22 ms.
+  plain = choice(tree, none, percentile, allowance)
+  allowed = List
+    .filled_by(22, delay => choice(tree, delay, percentile, allowance))
+    .filter(one => one.is_allowed)
+  start = "Within {allowance}% extra traffic, no delay"
+
+  if said.starts_with("Nothing can be recommended") {
+    expect not plain.is_allowed and allowed.is_empty()
+    return false
+  }
+
+  if said.starts_with("Send no auto backup.") {
+    expect said.ends_with("{start} lowers p{percentile} or the failure odds.")
+    expect allowed.all(one => one.time >= plain.time)
+    expect allowed.all(one => one.failure >= plain.failure)
+    return allowed.any(one => one.failure < plain.failure)
+  }
+
+  chosen = allowed.first_where(
+    one => said.starts_with("Send the backup after {one.delay else 0} ms")
+  ) else panic("not an allowed delay: {said}")
+  expect said.ends_with("{start} does more for p{percentile}.")
+  expect allowed.all(one => one.time >= chosen.time)
+  false
+}
+
+test "the verdict on a random tree is true" {
+  for seed in 0..500 {
+    var rng = random.new(u64(seed))
+    tree = model.random_tree(edit rng, 2 + seed % 4)
+    _ = expect_true_verdict(tree, 1 + rng.below(100), [0, 30, 80, 400][rng.below(4)])
+  }
+}
+
+fn coin(heads_ms: Int, tails_ms: Int, is_tails_answered: Bool) -> Tree {
+  :service([
+    Sample { ms: heads_ms, is_answered: true },
+    Sample { ms: tails_ms, is_answered: is_tails_answered },
+  ])
+}
+
+fn both(a: Tree, b: Tree) -> Group { Group { trees: [(1, a), (1, b)] } }
+
+// Small random trees don't do this. A short delay here costs the quick route some answers, by
+// meeting a failure before the outer backup is due, and saves more of them on the slow route.
+test "the verdict is true where a delay trades the percentile for fewer failures" {
+  var trades = 0
+  for seed in 0..40 {
+    var rng = random.new(u64(seed))
+    lookup = Tree.backup(none, coin(1 + rng.below(3), 12 + rng.below(9), true))
+    quick = Tree.backup(5 + rng.below(4), :sequence(both(lookup, coin(1, 1, false))))
+    login = Tree.backup(none, coin(1, 2 + rng.below(3), false))
+    slow = Tree.sequence(both(login, :service([Sample { ms: 30, is_answered: true }])))
+    tree = Tree.quorum(1, both(quick, slow))
+    if expect_true_verdict(tree, 55 + rng.below(10), [50, 400][rng.below(2)]) { trades += 1 }
+  }
+
+  expect trades > 0
+}
