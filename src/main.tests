@@ -83,7 +83,8 @@ test "it recommends a delay, and shows what that changes" with scenarios {
 test "it says when no backup helps, or nothing fits" with scenarios {
   with_tool(() => {
     expect run_command("- --allowance 0.5", input: "{lookup} backup auto db").stdout.ends_with(
-      "\nSend no auto backup. Within 0.5% extra traffic, no delay lowers p99 or the failure odds.\n"
+      "\nSend no auto backup. Within 0.5% extra traffic, no delay lowers p99, "
+        + "and none lowers the failure odds without raising p99.\n"
     )
 
     expect run_command("-", input: "{lookup} backup auto backup 0ms db").stdout.ends_with(

@@ -28,8 +28,8 @@ fn verdict(analysis: Analysis) -> Text? {
     :not_asked => none
     :send_after(ms, _) =>
       "Send the backup after {ms} ms. Within {allowance}, no {delay} does more for {target}."
-    :no_backup =>
-      "Send no auto backup. Within {allowance}, no {delay} lowers {target} or the failure odds."
+    :no_backup => "Send no auto backup. Within {allowance}, no {delay} lowers {target}, "
+      + "and none lowers the failure odds without raising {target}."
     :over_allowance =>
       "Nothing can be recommended: the plan's fixed backups already exceed {allowance}."
   }

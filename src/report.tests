@@ -39,9 +39,10 @@ fn expect_true_verdict(tree: Tree, percentile: Int, allowance: Int) -> Bool {
   }
 
   if said.starts_with("Send no auto backup.") {
-    expect said.ends_with("{start} lowers p{percentile} or the failure odds.")
+    expect said.contains("{start} lowers p{percentile}, and ")
     expect allowed.all(one => one.time >= plain.time)
-    expect allowed.all(one => one.failure >= plain.failure)
+    expect said.ends_with("none lowers the failure odds without raising p{percentile}.")
+    expect allowed.all(one => one.failure >= plain.failure or one.time > plain.time)
     return allowed.any(one => one.failure < plain.failure)
   }
 
