@@ -73,28 +73,38 @@ The plan is a file, or `-` for standard input.
 | `--json` | Prints JSON, with exact fractions such as `"99/100"`. Its `advice` is `send_after`, `no_backup`, `over_allowance`, or `not_asked` if the plan has no `auto` backup. |
 
 The best delay has the lowest percentile, then the lowest failure odds, then the least traffic, and
-then the shortest wait. If none improves on the first two, the advice is to send no backup.
+then the shortest wait. If none improves on the first two, the advice is to send no backup, provided
+that's within the allowance.
 
 The exit code is 0 with any report, 1 for a plan that has a mistake or is too large, 2 for a bad
-option or an unreadable file, and 3 if output was lost.
+option or an unreadable file, and 3 if output was lost. If memory runs out, it's 102 with a stack
+trace, unless the system kills the program first.
 
 On four cores, tuning forty different services in parallel, between two more in sequence, took under
 a second with 30 buckets each and 10 s with 1,000. Long sequences cost the most: forty backed-up
 calls in a row, with 30 buckets each and a 3 s deadline, took about 45 s. A shorter deadline or a
 larger `--step` cuts that down.
 
-Time grows with the square of a fan-out: 50,000 copies of a small histogram took 2 s, and 150,000
-took 17 s. A request with too many calls is refused, and NOTES.md has that limit. There's no limit
-on the number of different times at which a request can end, so a long sequence whose times add up
-in tens of millions of ways can still run out of memory. A short deadline prevents that.
+The search may try every millisecond up to the slowest bucket or the deadline. It can when no delay
+fits the allowance, when the delay makes no difference to the percentile, or when an `auto` backup is
+inside another backup. Forty services with 12 buckets and 30 s timeouts then took 17 s, or 2 s with
+`--step 10`. With hundreds of buckets it can take minutes, so use `--step` there.
+
+Time grows with the square of a `parallel` fan-out: 50,000 copies of a small histogram took 2 s, and
+150,000 took 17 s. It grows with the cube for a majority quorum, where 4,000 copies took 15 s, and
+for calls that are listed one by one, where 2,000 took 5 s. A request with too many calls is refused,
+and NOTES.md has that limit. There's no limit on the number of different times at which a request
+can end, so a long sequence whose times add up in tens of millions of ways can still run out of
+memory. A short deadline prevents that.
 
 ## What's proved, and what's tested
 Proved, for every run that gets as far as a report:
 - The odds of all answers and failures add up to exactly one.
 - A service's odds are those of its histogram's buckets.
 - A deadline keeps the odds of an answer in time, and turns all the rest into failures.
-- One service's call is counted as duplicated with exactly the odds that it's still unanswered at
-  the delay. For a larger call, no more than that share of its calls is.
+- One service's call is counted as duplicated with exactly the odds that it hasn't ended at the
+  delay, unless the call around it ends first. For a larger call, no more than that share of its
+  calls is.
 - At every millisecond, the odds of an answer and of a failure, and the expected first and backup
   calls, are what the formulas in src/odds.stet give for the whole tree as it was read. That holds
   both with the recommended backup and without it.
@@ -116,8 +126,9 @@ Only tested:
   thousands of small random plans, with a model that plays out every combination of delays. One plan
   of forty services is compared with a calculation in Python.
 - Reading plans and options, and refusing a plan that's too large.
-- That a valid plan gets a report, and not a refusal or a crash.
+- That a valid plan gets a report, and not a refusal or a crash, and that a deadline bounds the work.
 - Turning the odds into the reports' figures, and rounding and printing them, so that a rare failure
   is never hidden. Every figure in the JSON is compared with the model's, on 600 random plans.
+  What the report's last sentence says is checked against the model too.
 
 Checked as it runs: no weight that's worked out is negative, and every request sends a first call.
