@@ -258,16 +258,8 @@ pub fn Call.longest_auto_wait(self, limit: Millis? = none) -> Size {
       proof @idles_with_parts(longest, until(limit))
       longest
     }
-    :deadline(own, inner) => {
-      wait = inner.longest_auto_wait(earlier(own, limit))
-      proof @idles_with_parts(wait, until(limit))
-      wait
-    }
-    :backup(:fixed(_), inner) => {
-      wait = inner.longest_auto_wait(limit)
-      proof @idles_with_parts(wait, until(limit))
-      wait
-    }
+    :deadline(own, inner) => inner.longest_auto_wait(earlier(own, limit))
+    :backup(:fixed(_), inner) => inner.longest_auto_wait(limit)
     :backup(:auto, inner) => {
       single = inner.distribution(none, limit)
       end = single.longest()
