@@ -167,3 +167,17 @@ test "README.md shows the example and its real report" with scenarios {
     }
   })
 }
+
+const flaky_auth = `service auth { 2ms: 98, 3ms: 2 failed }`
+const forty_shards = `request sequence { auth parallel { 40 x backup auto shard } }`
+const timing_out = `service shard { 10ms: 90, 250ms: 8, 10s: 1, 30s: 1 failed }`
+const sometimes_slow = `service shard { 10ms: 97, 20ms: 2, 250ms: 1 }`
+
+test "when p99 is never, the advice still speeds up the requests that are answered" with scenarios {
+  set_time_limit(120s)
+  with_tool(() => {
+    (shard, delay) = each((timing_out, 250), (sometimes_slow, 10))
+    report = run_command("-", input: "{flaky_auth} {shard} {forty_shards}").stdout
+    expect report.contains("Send the backup after {delay} ms.")
+  })
+}
