@@ -32,11 +32,16 @@ spec fn is_as_good(call: Call, chosen: Size?, other: Size?, goal: Goal) -> Bool 
   sends_no_more(a, b) and (delay <= other_delay or not sends_no_more(b, a))
 }
 
-// The percentile decides first, and then the odds of an answer at any time.
+// The percentile decides first, and then the odds of an answer at any time. Last, and only if the
+// percentile is never reached, comes that of the answered requests.
 spec fn helps_as_much(a: Odds, b: Odds, goal: Goal) -> Bool {
   opaque
 
-  is_as_fast(a, b, goal) and (answers_as_often(a, b) or not is_as_fast(b, a, goal))
+  if not is_as_fast(a, b, goal) { return false }
+  if not is_as_fast(b, a, goal) { return true }
+  if not answers_as_often(a, b) { return false }
+  if not answers_as_often(b, a) { return true }
+  has_reached(a, goal, last_ms) or is_as_fast_when_answered(a, b, goal)
 }
 
 spec fn is_as_fast(a: Odds, b: Odds, goal: Goal) -> Bool {
@@ -48,6 +53,20 @@ spec fn is_as_fast(a: Odds, b: Odds, goal: Goal) -> Bool {
 spec fn has_reached(request: Odds, goal: Goal, ms: Int) -> Bool {
   request.answered.at(ms) * goal.percentile.share.denominator.value()
     >= goal.percentile.share.numerator.value() * request.total
+}
+
+spec fn is_as_fast_when_answered(a: Odds, b: Odds, goal: Goal) -> Bool {
+  every ms: Size {
+    if have_answers_reached(b, goal, ms) { have_answers_reached(a, goal, ms) }
+  }
+}
+
+// Of the requests that ever get an answer, the percentile's share have theirs by `ms`.
+spec fn have_answers_reached(request: Odds, goal: Goal, ms: Int) -> Bool {
+  ever = request.answered.at(last_ms)
+  ever > 0
+    and request.answered.at(ms) * goal.percentile.share.denominator.value()
+      >= goal.percentile.share.numerator.value() * ever
 }
 
 spec fn answers_as_often(a: Odds, b: Odds) -> Bool {

@@ -42,7 +42,23 @@ test "delays are multiples of the step" {
 }
 
 // What the model makes of one choice. Lower is better, field by field.
-data Score { time: Int, failure: F64, has_backup: Bool, traffic: F64, delay: Int? }
+data Score {
+  time: Int,
+  failure: F64,
+  answered_time: Int,  // 0 unless `time` is never
+  has_backup: Bool,
+  traffic: F64,
+  delay: Int?,
+}
+
+const never_ms = Int.max_value()
+
+// Returns the percentile of these runs, of which those that fail are never answered.
+fn model_time(runs: [model.Run], percentile: Int) -> Int {
+  if runs.is_empty() { return never_ms }
+  times = runs.map(run => if run.is_answered { run.end } else { never_ms }).sorted()
+  times[(runs.size * percentile).ceil_div(100) - 1]
+}
 
 // Returns none if the choice is over the allowance. The counts are small enough for floats to
 // order their quotients exactly.
@@ -52,10 +68,12 @@ fn model_score(tree: Tree, delay: Int?, percentile: Int, allowance: Int) -> Scor
   firsts = runs.sum(run => run.sends.count(send => not send.is_backup))
   if backups * 100 > allowance * firsts { return none }
 
-  times = runs.map(run => if run.is_answered { run.end } else { Int.max_value() }).sorted()
+  time = model_time(runs, percentile)
+  answered = runs.filter(run => run.is_answered)
   Score {
-    time: times[(runs.size * percentile).ceil_div(100) - 1],
-    failure: F64(runs.count(run => not run.is_answered)) / F64(runs.size),
+    time,
+    failure: F64(runs.size - answered.size) / F64(runs.size),
+    answered_time: if time == never_ms { model_time(answered, percentile) } else { 0 },
     has_backup: delay is not none,
     traffic: F64(backups) / F64(firsts),
     delay,
@@ -67,7 +85,10 @@ fn checked_delay(tree: Tree, percentile: Int, allowance: Int) -> Size? {
   // Nothing that these tests back up takes as long as 45 ms.
   choices: List<Int?> = List.filled_by(46, at => if at == 0 { none } else { at - 1 })
   scores = choices.filter_map(delay => model_score(tree, delay, percentile, allowance))
-  best = scores.min_by(score => (score.time, score.failure, score.has_backup, score.traffic))
+  best = scores.min_by(score => {
+    (score.time, score.failure, score.answered_time, score.has_backup, score.traffic)
+  })
+
   call = plan.parse(model.plan_text(tree)).prepared()
   actual = recommend(call, goal_of("{percentile}", "{allowance}"))
   expect (actual is none) == (best is none)
@@ -94,6 +115,22 @@ fn coin(heads_ms: Int, tails_ms: Int, is_tails_answered: Bool = true) -> Tree {
     Sample { ms: heads_ms, is_answered: true },
     Sample { ms: tails_ms, is_answered: is_tails_answered },
   ])
+}
+
+// No backup can rescue a request whose first step fails, so many delays tie on the failure odds.
+test "the recommendation is the best of all delays when half of the requests fail at once" {
+  set_time_limit(120s)
+  var recommended = 0
+  for seed in 0..1_000 {
+    var rng = random.new(u64(seed))
+    rest = model.random_tree(edit rng, 2 + seed % 4)
+    tree = Tree.sequence(Group { trees: [(1, coin(1, 1, false)), (1, rest)] })
+    percentile = [40, 51, 60, 75, 90][rng.below(5)]
+    allowance = [10, 30, 400][rng.below(3)]
+    if checked_delay(tree, percentile, allowance) is not none { recommended += 1 }
+  }
+
+  expect recommended > 50
 }
 
 test "inside another backup, a longer delay can win after a shorter one has done harm" {
