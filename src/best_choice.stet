@@ -13,6 +13,15 @@ pub spec fn is_none_allowed(call: Call, goal: Goal) -> Bool {
   every choice: Size? { not is_allowed(call, choice, goal) }
 }
 
+// No allowed choice that reaches the percentile as soon has fewer failures.
+spec fn fails_least(call: Call, chosen: Size?, goal: Goal) -> Bool {
+  every other: Size? {
+    if is_allowed(call, other, goal) and is_as_fast(call.odds(other), call.odds(chosen), goal) {
+      answers_as_often(call.odds(chosen), call.odds(other))
+    }
+  }
+}
+
 spec fn is_allowed(call: Call, choice: Size?, goal: Goal) -> Bool {
   (choice else 0) % goal.step == 0 and fits(call.odds(choice), goal.allowance)
 }

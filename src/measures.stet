@@ -20,6 +20,26 @@ pub spec fn has_answered(request: Distribution, share: Fraction, ms: Int) -> Boo
     >= share.numerator.value() * request.total.value()
 }
 
+// Returns the earliest time by which this share of the requests that ever get an answer have
+// theirs. It's none if none does.
+pub fn answered_percentile(request: Distribution, share: Fraction) -> Size? {
+  require not share.numerator.is_zero()
+  claim every ms: Int {
+    has_share_of_answers(request, share, ms) == (result is some(time) and time <= ms)
+  }
+
+  ever = request.answered.sum()
+  if ever.is_zero() { return none }
+  request.answered.time_to_reach(share.numerator.mul(ever), share.denominator)
+}
+
+// Returns true if there are answers, and this share of them has come by `ms`.
+pub spec fn has_share_of_answers(request: Distribution, share: Fraction, ms: Int) -> Bool {
+  request.answered.mass() > 0
+    and request.answered.mass_through(ms) * share.denominator.value()
+      >= share.numerator.value() * request.answered.mass()
+}
+
 pub fn answer_odds(request: Distribution) -> Fraction {
   Fraction { numerator: request.answered.sum(), denominator: request.total }
 }

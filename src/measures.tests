@@ -26,6 +26,13 @@ test "failures never make a percentile look better" {
   expect at(service([], [(1, 1)]), "1") is none
 }
 
+test "a percentile of answered leaves out the failures, early or late" {
+  call = service([(10, 9), (50, 1)], [(1, 70), (900, 20)])
+  expect answered_percentile(call, Percent.of("90").share) == 10
+  expect answered_percentile(call, Percent.of(each("90.0001", "100")).share) == 50
+  expect answered_percentile(service([], [(1, 1)]), Percent.of("1").share) is none
+}
+
 test "extra traffic is backup calls over first calls" {
   request = service([(1, 1)]).then(service([(10, 9), (100, 1)]).with_backup(10))
   expect first_calls(request).to_fixed(2) == "2.00"

@@ -40,6 +40,11 @@ pub fn recommend(call: Call, goal: Goal) -> Trial? {
     result is some(trial) and is_no_slower(trial.request, baseline, goal)
   }
 
+  // Faster answers are never bought with more failures, unless they lower the percentile itself.
+  claim if succeeds and result is some(trial) { fails_least(call, trial.delay, goal) } by {
+    best_fails_least(call, result?.delay, goal)
+  }
+
   untuned = try_delay(call, none) else fail TooLong {}
   spec baseline = untuned.request
   var best: Trial? = none
@@ -151,8 +156,8 @@ fn is_better(trial: Trial, leader: Trial, goal: Goal) -> Bool {
     and measures.extra_traffic(trial.request).compare(measures.extra_traffic(leader.request)) < 0
 }
 
-// Returns -1 if `a` helps more, 1 if `b` does and 0 for a tie. The percentile decides first, and
-// then the failure odds.
+// Returns -1 if `a` helps more, 1 if `b` does and 0 for a tie. The percentile decides first, then
+// the failure odds, and then, if the percentile is never reached, that of the answered requests.
 fn compare_help(a: Distribution, b: Distribution, goal: Goal) -> Int {
   claim (result <= 0) == helps_as_much(a.odds(), b.odds(), goal)
   claim (result >= 0) == helps_as_much(b.odds(), a.odds(), goal)
@@ -161,11 +166,24 @@ fn compare_help(a: Distribution, b: Distribution, goal: Goal) -> Int {
   b_time = measures.percentile(b, goal.percentile.share)
   proof times_decide(a, a_time, b, b_time, goal)
   proof times_decide(b, b_time, a, a_time, goal)
+  if a_time != b_time { return compare_times(a_time, b_time) }
 
-  match (a_time, b_time) {
-    (some(a_ms), some(b_ms)) if a_ms != b_ms => (a_ms - b_ms).sign()
+  by_failures = measures.failure_odds(a).compare(measures.failure_odds(b))
+  if by_failures != 0 or a_time is not none { return by_failures }
+
+  a_answered = measures.answered_percentile(a, goal.percentile.share)
+  b_answered = measures.answered_percentile(b, goal.percentile.share)
+  proof answered_times_decide(a, a_answered, b, b_answered, goal)
+  proof answered_times_decide(b, b_answered, a, a_answered, goal)
+  compare_times(a_answered, b_answered)
+}
+
+// A time of none is never, which comes after all others.
+fn compare_times(a: Size?, b: Size?) -> Int {
+  match (a, b) {
+    (some(a_ms), some(b_ms)) => (a_ms - b_ms).sign()
     (some(_), none) => -1
     (none, some(_)) => 1
-    else => measures.failure_odds(a).compare(measures.failure_odds(b))
+    (none, none) => 0
   }
 }

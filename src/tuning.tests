@@ -29,6 +29,15 @@ test "when the percentile is out of reach, the failure odds decide" {
   expect advice("deadline 55ms backup auto db", goal_of("100", "3")) == "40ms"
 }
 
+test "faster answers don't win at the cost of more failures" {
+  // With no backup, the answers are all quick only because the slow ones time out.
+  call = plan.parse(`service a { 10ms: 90, 900ms: 10 } request deadline 500ms backup auto a`)
+  goal = goal_of("99.9", "10")
+  expect measures.answered_percentile(call.distribution(none), goal.percentile.share) == 10
+  expect measures.answered_percentile(call.distribution(10), goal.percentile.share) == 20
+  expect recommend(call, goal)?.delay == 10
+}
+
 test "fixed backups count toward the allowance" {
   request = `sequence { backup 10ms db, backup auto db }`
   expect advice(request, goal_of("99", "10")) == "10ms"

@@ -48,6 +48,21 @@ proof fn help_alike(a: Odds, b: Odds, other: Odds, goal: Goal) {
   claim helps_as_much(other, a, goal) == helps_as_much(other, b, goal)
 
   prove every ms: Size { has_reached(a, goal, ms) == has_reached(b, goal, ms) }
+  prove every ms: Size {
+    have_answers_reached(a, goal, ms) == have_answers_reached(b, goal, ms)
+  } by {
+    share = goal.percentile.share
+    compares_alike(
+      a.answered.at(ms),
+      b.answered.at(ms),
+      a.answered.at(last_ms),
+      b.answered.at(last_ms),
+      a.total,
+      b.total,
+      share.numerator.value(),
+      share.denominator.value(),
+    )
+  }
 
   answer_alike(a, b, last_ms, other.answered.at(last_ms), other.total)
 }
@@ -142,6 +157,12 @@ proof fn one_helps_as_much(a: Distribution, b: Distribution, goal: Goal) {
       is_as_fast(a.odds(), b.odds(), goal)
     }
   }
+
+  prove every ms: Size {
+    if have_answers_reached(a.odds(), goal, ms) and not have_answers_reached(b.odds(), goal, ms) {
+      is_as_fast_when_answered(a.odds(), b.odds(), goal)
+    }
+  }
 }
 
 proof fn goes_on(before: Trial?, trial: Trial, after: Trial?, call: Call, count: Int, goal: Goal) {
@@ -228,10 +249,14 @@ spec fn is_percentile(request: Distribution, time: Size?, goal: Goal) -> Bool {
   }
 }
 
+spec fn is_no_later(a: Size?, b: Size?) -> Bool {
+  if b is some(late) { a is some(early) and early <= late } else { true }
+}
+
 proof fn times_decide(a: Distribution, a_time: Size?, b: Distribution, b_time: Size?, goal: Goal) {
   require is_percentile(a, a_time, goal), is_percentile(b, b_time, goal)
-  claim is_as_fast(a.odds(), b.odds(), goal)
-    == (if b_time is some(late) { a_time is some(early) and early <= late } else { true })
+  claim is_as_fast(a.odds(), b.odds(), goal) == is_no_later(a_time, b_time)
+  claim has_reached(a.odds(), goal, last_ms) == (a_time is not none)
 
   prove every ms: Size {
     has_reached(a.odds(), goal, ms) == (a_time is some(at) and at <= ms)
@@ -240,6 +265,37 @@ proof fn times_decide(a: Distribution, a_time: Size?, b: Distribution, b_time: S
   prove every ms: Size {
     has_reached(b.odds(), goal, ms) == (b_time is some(at) and at <= ms)
   }
+}
+
+spec fn is_answered_percentile(request: Distribution, time: Size?, goal: Goal) -> Bool {
+  every ms: Int {
+    measures.has_share_of_answers(request, goal.percentile.share, ms)
+      == (time is some(at) and at <= ms)
+  }
+}
+
+proof fn answered_times_decide(
+  a: Distribution,
+  a_time: Size?,
+  b: Distribution,
+  b_time: Size?,
+  goal: Goal,
+) {
+  require is_answered_percentile(a, a_time, goal), is_answered_percentile(b, b_time, goal)
+  claim is_as_fast_when_answered(a.odds(), b.odds(), goal) == is_no_later(a_time, b_time)
+
+  prove every ms: Size {
+    have_answers_reached(a.odds(), goal, ms) == (a_time is some(at) and at <= ms)
+  }
+
+  prove every ms: Size {
+    have_answers_reached(b.odds(), goal, ms) == (b_time is some(at) and at <= ms)
+  }
+}
+
+proof fn best_fails_least(call: Call, chosen: Size?, goal: Goal) {
+  require is_best(call, chosen, goal)
+  claim fails_least(call, chosen, goal)
 }
 
 proof fn reaches_alike(request: Distribution, ms: Int, goal: Goal) {
