@@ -4,6 +4,7 @@ import ./calls { Call }
 import ./distribution { Distribution }
 import ./fraction { Percent }
 import ./likeness { is_like, no_limit }
+import ./measures
 import ./tuning { Goal }
 
 // `baseline` is the request without its `auto` backups.
@@ -68,6 +69,12 @@ fn advise(call: Call, goal: Goal) -> Advice {
 // Returns the request as it would be if the advice were taken.
 pub fn Analysis.advised(self) -> read Distribution {
   if @advice is :send_after(_, request) { request } else { @baseline }
+}
+
+// Returns true if the goal's percentile is never reached, even if the advice is taken. The reports
+// then give that percentile of the answered requests too.
+pub fn Analysis.is_percentile_never(self) -> Bool {
+  measures.percentile(@advised(), @goal.percentile.share) is none
 }
 
 // Returns the percentiles to report, in order: the usual ones, and the goal's.

@@ -3,13 +3,13 @@
 import json { Json }
 import ./analysis { Advice, Analysis }
 import ./distribution { Distribution }
-import ./fraction { Percent }
 import ./measures
 
 data Export { advice: Text, delay_ms: Size?, baseline: Figures, with_backup: Figures? }
 
 data Figures {
   percentiles_ms: Map<Text, Size?>,
+  answered_percentiles_ms: Map<Text, Size?>?,
   answered: Text,
   failed: Text,
   first_calls: Text,
@@ -23,17 +23,16 @@ data Outcome { ms: Size, answered: Text, failed: Text }
 Export is Json
 
 pub fn to_json(analysis: Analysis, with_outcomes: Bool) -> Text {
-  percentiles = analysis.percentiles()
   var export = Export {
     advice: advice_name(analysis.advice),
     delay_ms: none,
-    baseline: figures(analysis.baseline, percentiles, with_outcomes),
+    baseline: figures(analysis.baseline, analysis, with_outcomes),
     with_backup: none,
   }
 
   if analysis.advice is :send_after(delay, request) {
     export.delay_ms = delay
-    export.with_backup = figures(request, percentiles, with_outcomes)
+    export.with_backup = figures(request, analysis, with_outcomes)
   }
 
   "{json.encode(export)}\n"
@@ -46,11 +45,17 @@ table advice_name(advice: Advice) -> Str {
   :over_allowance   => "over_allowance"
 }
 
-fn figures(request: Distribution, percentiles: [Percent], with_outcomes: Bool) -> Figures {
+fn figures(request: Distribution, analysis: Analysis, with_outcomes: Bool) -> Figures {
+  target = analysis.goal.percentile
   Figures {
-    percentiles_ms: Map.of(percentiles, percent => {
+    percentiles_ms: Map.of(analysis.percentiles(), percent => {
       (percent.digits, measures.percentile(request, percent.share))
     }),
+    answered_percentiles_ms: if analysis.is_percentile_never() {
+      Map.of_pairs([(target.digits, measures.answered_percentile(request, target.share))])
+    } else {
+      none
+    },
     answered: measures.answer_odds(request).exact_text(),
     failed: measures.failure_odds(request).exact_text(),
     first_calls: measures.first_calls(request).exact_text(),

@@ -1,6 +1,7 @@
 // The proofs stop at the tree that's read and the analysis that's printed. This test covers the way
 // from a plan's text to its JSON.
 import random
+import ./fraction { Percent }
 import ./model { Run }
 import ./plan
 import ./tuning { Goal }
@@ -10,7 +11,8 @@ fn lowest_terms(top: Int, bottom: Int) -> Text {
   "{top / common}/{bottom / common}"
 }
 
-fn model_figures(runs: [Run]) -> Figures {
+// `advised` has the runs of the report's last column.
+fn model_figures(runs: [Run], advised: [Run]) -> Figures {
   answers = runs.filter(run => run.is_answered).map(run => run.end).sorted()
   firsts = runs.sum(run => run.sends.count(send => not send.is_backup))
   backups = runs.sum(run => run.sends.count(send => send.is_backup))
@@ -24,8 +26,18 @@ fn model_figures(runs: [Run]) -> Figures {
     percentiles_ms[name] = if rank <= answers.size { answers[rank - 1] } else { none }
   }
 
+  var of_answered = Map<Text, Size?>()
+  of_answered["75"] = if answers.is_empty() {
+    none
+  } else {
+    answers[(answers.size * 3).ceil_div(4) - 1]
+  }
+
+  is_never = advised.count(run => run.is_answered) * 4 < advised.size * 3
+
   Figures {
     percentiles_ms,
+    answered_percentiles_ms: if is_never { of_answered } else { none },
     answered: lowest_terms(answers.size, runs.size),
     failed: lowest_terms(runs.size - answers.size, runs.size),
     first_calls: lowest_terms(firsts, runs.size),
@@ -40,7 +52,7 @@ fn model_figures(runs: [Run]) -> Figures {
 }
 
 test "the JSON for a plan has the model's figures, with every kind of advice" {
-  var kinds = Set<Text>()
+  var kinds = Set<(Text, Bool)>()
   for seed in 0..600 {
     var rng = random.new(u64(seed))
     tree = model.random_tree(edit rng, 1 + seed % 6)
@@ -51,11 +63,12 @@ test "the JSON for a plan has the model's figures, with every kind of advice" {
     shown = json.decode<Export>(to_json(analysis.of(plan.parse(text), goal), true))
 
     runs = model.runs(tree, none)
-    expect shown.baseline == model_figures(runs)
+    advised = model.runs(tree, shown.delay_ms)
+    expect shown.baseline == model_figures(runs, advised)
     if shown.delay_ms is some(delay) {
       expect shown.advice == "send_after" and delay % step == 0
-      expect shown.with_backup == model_figures(model.runs(tree, delay))
-      expect is_affordable(model.runs(tree, delay), allowance)
+      expect shown.with_backup == model_figures(advised, advised)
+      expect is_affordable(advised, allowance)
     } else {
       expect shown.with_backup is none
       expect shown.advice
@@ -68,10 +81,11 @@ test "the JSON for a plan has the model's figures, with every kind of advice" {
         }
     }
 
-    kinds.add(shown.advice)
+    kinds.add((shown.advice, shown.baseline.answered_percentiles_ms is none))
   }
 
-  expect kinds.size == 4
+  // Each comes both with and without the percentile of answered.
+  expect kinds.size == 8
 }
 
 fn is_affordable(runs: [Run], allowance: Int) -> Bool {

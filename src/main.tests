@@ -170,14 +170,130 @@ test "README.md shows the example and its real report" with scenarios {
 
 const flaky_auth = `service auth { 2ms: 98, 3ms: 2 failed }`
 const forty_shards = `request sequence { auth parallel { 40 x backup auto shard } }`
-const timing_out = `service shard { 10ms: 90, 250ms: 8, 10s: 1, 30s: 1 failed }`
-const sometimes_slow = `service shard { 10ms: 97, 20ms: 2, 250ms: 1 }`
 
-test "when p99 is never, the advice still speeds up the requests that are answered" with scenarios {
+test "when p99 is never, it doesn't wait longer just to save traffic" with scenarios {
   set_time_limit(120s)
   with_tool(() => {
-    (shard, delay) = each((timing_out, 250), (sometimes_slow, 10))
-    report = run_command("-", input: "{flaky_auth} {shard} {forty_shards}").stdout
-    expect report.contains("Send the backup after {delay} ms.")
+    shard = `service shard { 10ms: 90, 250ms: 8, 10s: 1, 30s: 1 failed }`
+    expect run_command("-", input: "{flaky_auth} {shard} {forty_shards}").stdout == """
+                           no auto backup  backup after 250 ms
+      p50                        10002 ms               262 ms
+      p90                           never               262 ms
+      p99                           never                never
+      p99.9                         never                never
+      p99.99                        never                never
+      p99 of answered            10002 ms             10002 ms
+      answered                     65.56%               97.61%
+      failed or timed out          34.44%                2.39%
+      first calls                  40.200               40.200
+      backup calls                  0.000                0.784
+      extra traffic                    0%                1.95%
+
+      Send the backup after 250 ms. Within 5% extra traffic, p99 is never for every delay, so the failure odds decide, and then p99 of answered.
+
+      """
+  })
+}
+
+test "when p99 is never, it sends a backup that speeds up the answers" with scenarios {
+  with_tool(() => {
+    shard = `service shard { 10ms: 97, 20ms: 2, 250ms: 1 }`
+    expect run_command("-", input: "{flaky_auth} {shard} {forty_shards}").stdout == """
+                           no auto backup  backup after 10 ms
+      p50                           22 ms               22 ms
+      p90                          252 ms               22 ms
+      p99                           never               never
+      p99.9                         never               never
+      p99.99                        never               never
+      p99 of answered              252 ms               32 ms
+      answered                     98.00%              98.00%
+      failed or timed out           2.00%               2.00%
+      first calls                  40.200              40.200
+      backup calls                  0.000               1.176
+      extra traffic                    0%               2.93%
+
+      Send the backup after 10 ms. Within 5% extra traffic, p99 is never for every delay, so the failure odds decide, and then p99 of answered.
+
+      """
+  })
+}
+
+test "when the percentile is never, no backup is advised in the goal's own terms" with scenarios {
+  with_tool(() => {
+    plan = `service a { 10ms: 97, 1ms: 3 failed } request backup auto a`
+    expect run_command("- --percentile 99.9 --step 5", input: plan).stdout == """
+                           no auto backup
+      p50                           10 ms
+      p90                           10 ms
+      p99                           never
+      p99.9                         never
+      p99.99                        never
+      p99.9 of answered             10 ms
+      answered                     97.00%
+      failed or timed out           3.00%
+      first calls                   1.000
+      backup calls                  0.000
+      extra traffic                    0%
+
+      Send no auto backup. Within 5% extra traffic, p99.9 is never for every multiple of 5 ms, so the failure odds decide, and then p99.9 of answered.
+
+      """
+  })
+}
+
+test "when p99 is never and nothing fits, only the table changes" with scenarios {
+  with_tool(() => {
+    plan = `service a { 10ms: 97, 1ms: 3 failed } request backup auto backup 0ms a`
+    report = run_command("- --percentile 100", input: plan).stdout
+    expect report.contains("\np100 of answered              10 ms\nanswered ")
+    expect report.ends_with("the plan's fixed backups already exceed 5% extra traffic.\n")
+  })
+}
+
+test "there's no p99 of answered when the backup brings p99 within reach" with scenarios {
+  with_tool(() => {
+    plan = `service a { 10ms: 97, 100ms: 3 } request deadline 50ms backup auto a`
+    expect run_command("-", input: plan).stdout == """
+                           no auto backup  backup after 10 ms
+      p50                           10 ms               10 ms
+      p90                           10 ms               10 ms
+      p99                           never               20 ms
+      p99.9                         never               20 ms
+      p99.99                        never               never
+      answered                     97.00%            99.9100%
+      failed or timed out           3.00%             0.0900%
+      first calls                   1.000               1.000
+      backup calls                  0.000               0.030
+      extra traffic                    0%               3.00%
+
+      Send the backup after 10 ms. Within 5% extra traffic, no delay does more for p99.
+
+      """
+  })
+}
+
+test "when p99 is never, the JSON has that of the answered requests" with scenarios {
+  with_tool(() => {
+    tuned = `service a { 10ms: 77, 100ms: 3, 1ms: 20 failed } request backup auto a`
+    expect run_command("- --json", input: tuned).stdout
+      == [
+        `{"advice":"send_after","delay_ms":10,"baseline":{`,
+        `"percentiles_ms":{"50":10,"90":null,"99":null,"99.9":null,"99.99":null},`,
+        `"answered_percentiles_ms":{"99":100},"answered":"4/5","failed":"1/5",`,
+        `"first_calls":"1/1","backup_calls":"0/1","extra_traffic":"0/1"},"with_backup":{`,
+        `"percentiles_ms":{"50":10,"90":null,"99":null,"99.9":null,"99.99":null},`,
+        `"answered_percentiles_ms":{"99":20},"answered":"4/5","failed":"1/5",`,
+        `"first_calls":"1/1","backup_calls":"3/100","extra_traffic":"3/100"}}`,
+        "\n",
+      ].join("")
+
+    expect run_command("- --json", input: `service a { 10ms: 1 } request deadline 5ms a`).stdout
+      == [
+        `{"advice":"not_asked","baseline":{`,
+        `"percentiles_ms":{"50":null,"90":null,"99":null,"99.9":null,"99.99":null},`,
+        `"answered_percentiles_ms":{"99":null},"answered":"0/1","failed":"1/1",`,
+        `"first_calls":"1/1","backup_calls":"0/1","extra_traffic":"0/1"}}`,
+        "\n",
+      ].join("")
   })
 }

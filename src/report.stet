@@ -3,7 +3,6 @@
 import unicode
 import ./analysis { Analysis }
 import ./distribution { Distribution }
-import ./fraction { Percent }
 import ./measures
 
 // One way to run the request, which gets a column in the summary.
@@ -16,7 +15,7 @@ pub fn summary(analysis: Analysis) -> Text {
     columns.push(Column { title: "backup after {delay} ms", request })
   }
 
-  figures = figure_table(columns, analysis.percentiles())
+  figures = figure_table(columns, analysis)
   if verdict(analysis) is some(sentence) { "{figures}\n{sentence}\n" } else { figures }
 }
 
@@ -24,8 +23,13 @@ fn verdict(analysis: Analysis) -> Text? {
   target = "p{analysis.goal.percentile.digits}"
   allowance = "{analysis.goal.allowance} extra traffic"
   delay = if analysis.goal.step == 1 { "delay" } else { "multiple of {analysis.goal.step} ms" }
+  never_reason = "Within {allowance}, {target} is never for every {delay}, "
+    + "so the failure odds decide, and then {target} of answered."
   match analysis.advice {
     :not_asked => none
+    :send_after(ms, _) if analysis.is_percentile_never() =>
+      "Send the backup after {ms} ms. {never_reason}"
+    :no_backup if analysis.is_percentile_never() => "Send no auto backup. {never_reason}"
     :send_after(ms, _) =>
       "Send the backup after {ms} ms. Within {allowance}, no {delay} does more for {target}."
     :no_backup => "Send no auto backup. Within {allowance}, no {delay} lowers {target}, "
@@ -35,12 +39,19 @@ fn verdict(analysis: Analysis) -> Text? {
   }
 }
 
-fn figure_table(columns: [Column], percentiles: [Percent]) -> Text {
+fn figure_table(columns: [Column], analysis: Analysis) -> Text {
   var rows = List<List<Text>>()
   rows.push([""] + columns.map(column => column.title))
-  for percent in percentiles {
+  for percent in analysis.percentiles() {
     rows.push(row("p{percent.digits}", columns, request => {
       time_text(measures.percentile(request, percent.share))
+    }))
+  }
+
+  if analysis.is_percentile_never() {
+    target = analysis.goal.percentile
+    rows.push(row("p{target.digits} of answered", columns, request => {
+      time_text(measures.answered_percentile(request, target.share))
     }))
   }
 

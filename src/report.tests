@@ -4,18 +4,22 @@ import random
 import ./model { Group, Sample, Tree }
 import ./plan
 import ./tuning { Goal }
+import ./fraction { Percent }
 
-// What the model makes of one choice. `time` is the goal's percentile.
-data Choice { delay: Int?, time: Int, failure: F64, is_allowed: Bool }
+// What the model makes of one choice. The times are the goal's percentile, of all requests and of
+// those that are answered.
+data Choice { delay: Int?, time: Int, answered_time: Int, failure: F64, is_allowed: Bool }
 
 fn choice(tree: Tree, delay: Int?, percentile: Int, allowance: Int) -> Choice {
   runs = model.runs(tree, delay)
   times = runs.map(run => if run.is_answered { run.end } else { Int.max_value() }).sorted()
+  answers = runs.count(run => run.is_answered)
   backups = runs.sum(run => run.sends.count(send => send.is_backup))
   firsts = runs.sum(run => run.sends.count(send => not send.is_backup))
   Choice {
     delay,
     time: times[(runs.size * percentile).ceil_div(100) - 1],
+    answered_time: times[max((answers * percentile).ceil_div(100), 1) - 1],
     failure: F64(runs.count(run => not run.is_answered)) / F64(runs.size),
     is_allowed: backups * 100 <= allowance * firsts,
   }
@@ -38,7 +42,27 @@ fn expect_true_verdict(tree: Tree, percentile: Int, allowance: Int) -> Bool {
     return false
   }
 
-  if said.starts_with("Send no auto backup.") {
+  chosen = if said.starts_with("Send no auto backup.") {
+    plain
+  } else {
+    allowed.first_where(one => said.starts_with("Send the backup after {one.delay else 0} ms"))
+      else panic("not an allowed delay: {said}")
+  }
+
+  if chosen.time == Int.max_value() {
+    expect said.ends_with(
+      ". Within {allowance}% extra traffic, p{percentile} is never for every delay, "
+        + "so the failure odds decide, and then p{percentile} of answered."
+    )
+
+    expect allowed.all(one => one.time == Int.max_value() and one.failure >= chosen.failure)
+    expect allowed.all(
+      one => one.failure > chosen.failure or one.answered_time >= chosen.answered_time
+    )
+    return false
+  }
+
+  if chosen.delay is none {
     expect said.contains("{start} lowers p{percentile}, and ")
     expect allowed.all(one => one.time >= plain.time)
     expect said.ends_with("none lowers the failure odds without raising p{percentile}.")
@@ -46,9 +70,6 @@ fn expect_true_verdict(tree: Tree, percentile: Int, allowance: Int) -> Bool {
     return allowed.any(one => one.failure < plain.failure)
   }
 
-  chosen = allowed.first_where(
-    one => said.starts_with("Send the backup after {one.delay else 0} ms")
-  ) else panic("not an allowed delay: {said}")
   expect said.ends_with("{start} does more for p{percentile}.")
   expect allowed.all(one => one.time >= chosen.time)
   false
