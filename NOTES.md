@@ -1,30 +1,14 @@
 # Notes
 
-## Open questions about the spec
-- **What does "helps most" mean?** We take the lowest 99th percentile, or another that the user
-  names, and then the lowest failure odds. No other percentile counts. So where p99 is `never` for
-  every delay, the least traffic can decide: one plan is told to wait 10 s, for a p50 of 10 s, though
-  a wait of 250 ms also fits and gives a p50 under a second. Should lower percentiles break that tie?
-- **What is the traffic allowance a share of?** We take expected backup calls over expected first
-  calls, in the whole request. So one service among forty may see its traffic doubled, as 2.5%. The
-  later calls of a request that a backup rescues are first calls, so all calls together may also
-  rise by more than the allowance: by 4% within an allowance of 0.5%, in one plan. Should it apply
-  to each service, or to the rise in all calls?
-- **Are calls canceled once nobody needs them?** We assume so. A client that goes on sending after a
-  deadline or a quorum has the same response times, but more traffic than we report. That can be
-  50% where we report 1%, for a slow call in a quorum that a quick one usually settles.
-- **Is an error an answer?** For a backup, yes: a call that has already failed isn't sent again.
-- **May the command trade exactness for time or memory?** We assume not, so the search can be slow
-  and a huge sequence can run out of memory, as README.md says. The alternatives are a coarser
-  default `--step`, and a limit on the number of different end times.
-
 ## Rules that must always hold
 1. All outcomes add up to exactly one. A request that times out stays in the totals, as a failure.
 2. The odds are exact. They're what you'd get by playing out every combination of delays.
 3. A backup is counted only when the first call is still unanswered.
 4. The recommended delay never exceeds the allowance for expected extra traffic.
-5. No other delay within the allowance helps more than the recommended one.
-6. Failures never make a percentile look better, and rounding never hides a rare failure.
+5. No choice within the allowance is better than the recommended one, by README.md's rule.
+6. The ordinary percentiles count every request, so failures never make one look better. Rounding
+   never hides a rare failure.
+7. A lower percentile of answered never wins at the cost of more failures.
 
 ## Other rules
 - Within one millisecond, replies come first, then deadlines, and then new calls. So an answer on

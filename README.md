@@ -40,8 +40,18 @@ And its report:
     Send the backup after 20 ms. Within 5% extra traffic, no delay does more for p99.
 
 Percentiles are of all requests, and a failed one is never answered. So with 1.98% failures, p99 is
-`never`. First calls and backup calls are the expected numbers in one request. Extra traffic is the
-second over the first, across all services together.
+`never`. When it's `never` in the last column, the table also has a row `p99 of answered`. That's the
+earliest time by which 99% of the requests that ever get an answer have theirs, or `never` if none
+does. In the JSON, it's `answered_percentiles_ms`. With `--percentile`, that one takes p99's place.
+
+First calls and backup calls are the expected numbers in one request. Extra traffic is the second
+over the first, across all services together, and that's what the allowance limits. So one service
+among forty may see its traffic doubled, as 2.5%. The later calls of a request that a backup rescues
+are first calls, so all calls together can rise by more than the allowance.
+
+The traffic assumes that calls are canceled once nobody needs them. A client that goes on sending
+after a deadline, a quorum or a backup's answer has the same response times, but can have far more
+traffic than is reported.
 
 ## Plans
 A plan declares its services, and then one request. Commas are optional, and `#` starts a comment.
@@ -57,7 +67,7 @@ to be cautious. Times are whole numbers of `ms` or `s`. Only a backup's delay ca
 | `parallel { … }` | Starts calls together, waits for them all, and fails at the first failure. |
 | `quorum 2 { … }` | Starts calls together, waits for 2 answers, and fails once that's out of reach. |
 | `deadline 400ms CALL` | Fails at 400 ms, unless the call has ended by then. |
-| `backup 20ms CALL` | Sends a duplicate at 20 ms, unless the call has ended by then. The first answer wins, and it fails only if both do. |
+| `backup 20ms CALL` | Sends a duplicate at 20 ms, unless the call has been answered or has failed by then. The first answer wins, and it fails only if both do. |
 | `backup auto CALL` | The same, with a delay for the command to choose. All of a plan's `auto` backups share one. |
 | `40 x CALL` | Inside braces, stands for 40 independent copies. |
 
@@ -72,9 +82,10 @@ The plan is a file, or `-` for standard input.
 | `--distribution` | Also lists the odds of each time at which the request can end, with the recommended backup if there is one. |
 | `--json` | Prints JSON, with exact fractions such as `"99/100"`. Its `advice` is `send_after`, `no_backup`, `over_allowance`, or `not_asked` if the plan has no `auto` backup. |
 
-The best delay has the lowest percentile, then the lowest failure odds, then the least traffic, and
-then the shortest wait. If none improves on the first two, the advice is to send no backup, provided
-that's within the allowance.
+The best choice within the allowance has the lowest percentile, and then the lowest failure odds.
+Next, only if the percentile is `never`, it has the lowest percentile of answered. Any tie after that
+goes to no backup, then to the least traffic, and then to the shortest wait. The odds are always
+exact, however long they take to work out.
 
 The exit code is 0 with any report, 1 for a plan that has a mistake or is too large, 2 for a bad
 option or an unreadable file, and 3 if output was lost. If memory runs out, it's 102 with a stack
@@ -109,10 +120,11 @@ Proved, for every run that gets as far as a report:
   calls, are what the formulas in src/odds.stet give for the whole tree as it was read. That holds
   both with the recommended backup and without it.
 - A percentile is the earliest time by which that share of all requests, including those that fail,
-  has been answered.
+  has been answered. A percentile of answered is the same, for the requests that get an answer.
 - By those formulas, the recommended choice is within the allowance, and is the best that is, ties
   included. It's compared with no backup and with every multiple of `--step`, even those that the
   search skips. Nothing is recommended only if no choice fits, or the plan has no `auto` backup.
+- No allowed choice with as low a percentile has lower failure odds than the recommended one.
 - The search may skip those delays for two reasons. A longer delay never makes an answer come
   sooner, unless an `auto` backup is inside another backup. And from the search's bound on, a delay
   has the odds and the traffic of sending no backup.
@@ -129,6 +141,7 @@ Only tested:
 - That a valid plan gets a report, and not a refusal or a crash, and that a deadline bounds the work.
 - Turning the odds into the reports' figures, and rounding and printing them, so that a rare failure
   is never hidden. Every figure in the JSON is compared with the model's, on 600 random plans.
-  What the report's last sentence says is checked against the model too.
+  That includes when the percentile of answered is shown. What the report's last sentence says is
+  checked against the model too.
 
 Checked as it runs: no weight that's worked out is negative, and every request sends a first call.

@@ -1,10 +1,10 @@
 // The claims cover the advice, but not the sentence that gives it. This reads each sentence as a
 // user would, and asks the model whether it's true.
 import random
+import ./fraction { Percent }
 import ./model { Group, Sample, Tree }
 import ./plan
 import ./tuning { Goal }
-import ./fraction { Percent }
 
 // What the model makes of one choice. The times are the goal's percentile, of all requests and of
 // those that are answered.
