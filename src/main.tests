@@ -297,3 +297,19 @@ test "when p99 is never, the JSON has that of the answered requests" with scenar
       ].join("")
   })
 }
+
+const too_many_ends = "-: the request, or a part of it, can end at more than 1,000,000 different "
+  + "times. A deadline would help: one of 1000s or less on the request is always enough"
+
+// Each step doubles the number of times at which the sequence can end.
+fn doubling_plan(steps: Size, deadline: Str = "") -> Text {
+  services = List.filled_by(steps, n => "service s{n} \{ 1ms: 1, {(1 << n) + 1}ms: 1 }")
+  names = List.filled_by(steps, n => "s{n}")
+  "{services.join("\n")}\nrequest {deadline} sequence \{ {names.join(" ")} }"
+}
+
+test "a short plan with too many end times is refused" with scenarios {
+  with_tool(() => {
+    expect run_command("-", input: doubling_plan(20)) == refusal(1, too_many_ends)
+  })
+}
