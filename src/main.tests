@@ -1,5 +1,7 @@
 // These tests run the real main on a simulated machine.
+import random
 import server/scenarios { CommandResult, run_command, write_file }
+import ./model { Group, Sample, Tree }
 
 const lookup = `service db { 10ms: 90, 40ms: 9, 900ms: 1 } request deadline 100ms `
 
@@ -311,5 +313,49 @@ fn doubling_plan(steps: Size, deadline: Str = "") -> Text {
 test "a short plan with too many end times is refused" with scenarios {
   with_tool(() => {
     expect run_command("-", input: doubling_plan(20)) == refusal(1, too_many_ends)
+  })
+}
+
+// Each step is one digit of the end time, so no two runs end together, and there are over a
+// million.
+fn sprawling_sequence(edit rng: random.Rng) -> Tree {
+  unit = [1, 7, 1_000][rng.below(3)]
+  var steps = List<(Int, Tree)>(), ends = 1
+  while ends <= 1_000_000 {
+    digits = min(2 + rng.below(40), 1_000_000 / ends + 1)
+    samples = List.filled_by(digits, n => Sample { ms: 1 + n * ends * unit, is_answered: true })
+    steps.push((1, :service(samples)))
+    ends *= digits
+  }
+
+  rng.shuffle(edit steps)
+  :sequence(Group { trees: steps })
+}
+
+// Makes the tree a part of a larger one, which may hide its times but doesn't cut them short.
+fn buried(edit rng: random.Rng, tree: Tree) -> Tree {
+  var pair: List<(Int, Tree)> = [(1, tree), (1, model.random_tree(edit rng, 2))]
+  rng.shuffle(edit pair)
+  match rng.below(5) {
+    0 => :sequence(Group { trees: pair })
+    1 => :quorum(1 + rng.below(2), Group { trees: pair })
+    2 => :deadline(1 << 40, tree)
+    3 => :backup(rng.below(7), tree)
+    else => :backup(none, tree)
+  }
+}
+
+test "too many end times are refused anywhere in a plan, unless a deadline cuts them"
+    with scenarios {
+  set_time_limit(120s)
+  with_tool(() => {
+    for seed in 0..30 {
+      var rng = random.new(u64(seed))
+      var tree = sprawling_sequence(edit rng)
+      for _ in 0..seed % 4 { tree = buried(edit rng, tree) }
+
+      expect run_command("-", input: model.plan_text(tree)) == refusal(1, too_many_ends)
+      expect run_command("-", input: model.plan_text(:deadline(50, tree))).exit_code == 0
+    }
   })
 }
