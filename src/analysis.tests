@@ -1,28 +1,13 @@
 import random
-import ./model { Group, Sample, Tree }
+import ./model { Tree }
 import ./plan
 
 fn goal_of(percentile: Int, allowance: Int, step: tuning.Step = 1) -> Goal {
   Goal { percentile: Percent.of("{percentile}"), allowance: Percent.of("{allowance}"), step }
 }
 
-// Multiplies every time in the tree by `unit`.
-fn stretched(tree: Tree, unit: Int) -> Tree {
-  match tree {
-    :service(samples) => :service(samples.map(sample => Sample { ..sample, ms: sample.ms * unit }))
-    :sequence(group) => :sequence(stretched_group(group, unit))
-    :quorum(needed, group) => :quorum(needed, stretched_group(group, unit))
-    :deadline(limit, inner) => :deadline(limit * unit, stretched(inner, unit))
-    :backup(delay, inner) => :backup(delay.map(ms => ms * unit), stretched(inner, unit))
-  }
-}
-
-fn stretched_group(group: Group, unit: Int) -> Group {
-  Group { trees: group.trees.map(((copies, tree)) => (copies, stretched(tree, unit))) }
-}
-
 fn advised_delay(tree: Tree, unit: tuning.Step) -> Int? {
-  call = plan.parse(model.plan_text(stretched(tree, unit)))
+  call = plan.parse(model.plan_text(model.stretched(tree, unit)))
   if of(call, goal_of(50, 400, step: unit)).advice is :send_after(delay, _) { delay } else { none }
 }
 

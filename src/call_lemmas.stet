@@ -80,10 +80,6 @@ proof fn Call.has_like_parts(self, other: Call, delay: Size?, limit: Millis?) {
   }
 }
 
-spec fn Delay.chosen(self, auto_delay: Size?) -> Size? {
-  if self is :fixed(ms) { ms } else { auto_delay }
-}
-
 spec fn sequence_odds(steps: [Repeat], delay: Size?) -> Odds {
   Odds.sequence(each_copy(groups(steps, delay)))
 }

@@ -19,6 +19,11 @@ pub data Repeat { copies: Copies, call: Call }
 // An `auto` delay is left for the program to choose. All of those in a request share one value.
 pub type Delay = fixed(Size) | auto
 
+// Returns how long the backup waits, or none if it's never sent.
+pub fn Delay.chosen(self, auto_delay: Size?) -> Size? {
+  if self is :fixed(ms) { ms } else { auto_delay }
+}
+
 // What the tree means, for claims. If `auto_delay` is none, the `auto` backups aren't sent at all.
 pub spec fn Call.odds(self, auto_delay: Size?) -> Odds {
   match self {
@@ -87,8 +92,7 @@ pub fn Call.distribution(self, auto_delay: Size?, limit: Millis? = none) -> Dist
     }
     :backup(wait, inner) => {
       single = inner.distribution(auto_delay, limit)
-      chosen = if wait is :fixed(delay) { some(delay) } else { auto_delay }
-      if chosen is some(delay) {
+      if wait.chosen(auto_delay) is some(delay) {
         proof likeness.with_backup(single.odds(), inner.odds(auto_delay), delay, until(limit))
         single.with_backup(delay)
       } else {

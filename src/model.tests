@@ -121,6 +121,21 @@ fn random_group(edit rng: random.Rng, budget: Int) -> Group {
   Group { trees }
 }
 
+// Multiplies every time in the tree by `unit`.
+pub fn stretched(tree: Tree, unit: Int) -> Tree {
+  match tree {
+    :service(samples) => :service(samples.map(sample => Sample { ..sample, ms: sample.ms * unit }))
+    :sequence(group) => :sequence(stretched_group(group, unit))
+    :quorum(needed, group) => :quorum(needed, stretched_group(group, unit))
+    :deadline(limit, inner) => :deadline(limit * unit, stretched(inner, unit))
+    :backup(delay, inner) => :backup(delay.map(ms => ms * unit), stretched(inner, unit))
+  }
+}
+
+fn stretched_group(group: Group, unit: Int) -> Group {
+  Group { trees: group.trees.map(((copies, tree)) => (copies, stretched(tree, unit))) }
+}
+
 // Writes a tree as a user would.
 pub fn plan_text(tree: Tree) -> Text {
   var services = List<Text>()

@@ -1,0 +1,56 @@
+import random
+import ./model { Group, Tree }
+import ./plan
+
+fn model_times(tree: Tree, delay: Int?, is_answered: Bool) -> Times {
+  runs = model.runs(tree, delay)
+  Times.of(runs.filter(run => run.is_answered == is_answered).map(run => run.end))
+}
+
+test "the end times are those of every run, played out" {
+  for seed in 0..3_000 {
+    var rng = random.new(u64(seed))
+    tree = model.random_tree(edit rng, 1 + seed % 7)
+    delay: Size? = if seed % 5 == 0 { none } else { rng.below(8) }
+    counter = Counter { auto_delay: delay, most: max_end_times, unit: 1 }
+    ends = counter.ends_of(plan.parse(model.plan_text(tree)), last_ms)
+    expect ends.answered == model_times(tree, delay, true)
+    expect ends.failed == model_times(tree, delay, false)
+  }
+}
+
+// Returns the most different times, through `limit`, at which the tree or a part of it can end.
+fn most_ends(tree: Tree, delay: Int?, limit: Int) -> Int {
+  ends = model.runs(tree, delay).map(run => run.end).filter(ms => ms <= limit)
+  parts: List<Tree> = match tree {
+    :service(_) => []
+    :sequence(group) => {
+      steps = group.trees.flat_map(((copies, step)) => List.filled(copies, (1, step)))
+      before = Group { trees: copy steps[..steps.size - 1] }
+      last = steps[steps.size - 1].1
+      if steps.size == 1 { [last] } else { [:sequence(before), last] }
+    }
+    :quorum(_, group) => group.trees.map(((_, member)) => member)
+    :deadline(_, inner) | :backup(_, inner) => [inner]
+  }
+
+  inner_limit = if tree is :deadline(own, _) { min(own, limit) } else { limit }
+  max(Set.of(ends).size, parts.map(part => most_ends(part, delay, inner_limit)).max() else 0)
+}
+
+test "a request is refused just when a part has more end times than the limit" {
+  set_time_limit(120s)
+  for seed in 0..3_000 {
+    var rng = random.new(u64(seed))
+    var tree = model.random_tree(edit rng, 1 + seed % 6)
+    if seed % 4 == 0 { tree = :deadline(1 + rng.below(12), tree) }
+    unit = [1, 1, 10][rng.below(3)]
+    tree = model.stretched(tree, unit)
+    delay: Size? = if seed % 5 == 0 { none } else { rng.below(8) * [1, unit][rng.below(2)] }
+
+    call = plan.parse(model.plan_text(tree))
+    most = most_ends(tree, delay, last_ms)
+    check(call, delay, most)
+    expect check(call, delay, most - 1) fails TooManyEnds {}
+  }
+}
