@@ -2,6 +2,7 @@
 
 import ./calls { Call }
 import ./distribution { Distribution }
+import ./end_times
 import ./fraction { Percent }
 import ./likeness { is_like, no_limit }
 import ./measures
@@ -37,6 +38,7 @@ spec fn Advice.is_right_for(self, call: Call, goal: Goal) -> Bool {
 pub fn of(call: Call, goal: Goal) -> Analysis {
   claim if succeeds { result.goal == goal and result.is_right_for(call) }
 
+  end_times.check(call, none)
   prepared = call.prepared()
   baseline = prepared.distribution(none)
   advice = advise(prepared, goal)

@@ -177,7 +177,9 @@ pub fn Call.prepared(self, limit: Millis? = none) -> Call {
 
   if not @has_auto() {
     prove every delay: Size? { @odds(delay) == @odds(none) } by { @ignores_delay(delay) }
-    return :known(@distribution(none, limit))
+
+    // It's cut off just after the deadline, so that its timeouts aren't counted as end times.
+    return :known(@distribution(none, if limit is some(ms) { Millis.of(ms + 1) } else { none }))
   }
 
   match self {

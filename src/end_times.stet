@@ -106,7 +106,7 @@ fn Counter.sequence(self, steps: [Repeat], limit: Int) -> Ends {
   so_far
 }
 
-fn Counter.then(self, first: Ends, next: Ends, limit: Int) -> Ends {
+fn Counter.then(self, take first: Ends, next: Ends, limit: Int) -> Ends {
   start = first.answered.last() else return first
   answered = first.answered.sums(next.answered, limit, @most) else fail TooManyEnds {}
   failed_next = first.answered.sums(next.failed, limit, @most) else fail TooManyEnds {}

@@ -38,6 +38,12 @@ fn most_ends(tree: Tree, delay: Int?, limit: Int) -> Int {
   max(Set.of(ends).size, parts.map(part => most_ends(part, delay, inner_limit)).max() else 0)
 }
 
+// Checks what the analysis does: the tree as it's written, and then a delay on the prepared one.
+fn check_as_analyzed(call: Call, delay: Size?, most: Size) {
+  check(call, none, most)
+  check(call.prepared(), delay, most)
+}
+
 test "a request is refused just when a part has more end times than the limit" {
   set_time_limit(120s)
   for seed in 0..3_000 {
@@ -52,5 +58,9 @@ test "a request is refused just when a part has more end times than the limit" {
     most = most_ends(tree, delay, last_ms)
     check(call, delay, most)
     expect check(call, delay, most - 1) fails TooManyEnds {}
+
+    overall = max(most, most_ends(tree, none, last_ms))
+    check_as_analyzed(call, delay, overall)
+    expect check_as_analyzed(call, delay, overall - 1) fails TooManyEnds {}
   }
 }

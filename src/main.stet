@@ -3,6 +3,7 @@ import io
 import scan
 import system
 import ./analysis
+import ./end_times { TooManyEnds, max_end_times }
 import ./export
 import ./fraction { Percent, Percentile }
 import ./plan
@@ -70,6 +71,12 @@ fn main() -> u8 {
         io.report(1, "slowest: {options.plan}:{mistake.line}:{mistake.column}: {message}")
       }
       TooLong(_) => io.report(1, "slowest: {options.plan}: its times add up to more than 2^56 ms")
+      TooManyEnds(_) => {
+        message = "the request, or a part of it, can end at more than "
+          + "{max_end_times.with_commas()} different times. A deadline would help: one of "
+          + "{max_end_times / 1_000}s or less on the request is always enough"
+        io.report(1, "slowest: {options.plan}: {system.unquoted_line(message)}")
+      }
     }
   }
 

@@ -312,7 +312,27 @@ fn doubling_plan(steps: Size, deadline: Str = "") -> Text {
 
 test "a short plan with too many end times is refused" with scenarios {
   with_tool(() => {
-    expect run_command("-", input: doubling_plan(20)) == refusal(1, too_many_ends)
+    expect run_command("-", input: doubling_plan(each(20, 30))) == refusal(1, too_many_ends)
+  })
+}
+
+test "times after a deadline don't count toward the limit" with scenarios {
+  with_tool(() => {
+    expect run_command("-", input: doubling_plan(30, "deadline 100ms")).stdout == """
+                             as planned
+      p50                         never
+      p90                         never
+      p99                         never
+      p99.9                       never
+      p99.99                      never
+      p99 of answered            100 ms
+      answered              0.00000661%
+      failed or timed out  99.99999339%
+      first calls                 8.437
+      backup calls                0.000
+      extra traffic                  0%
+
+      """
   })
 }
 

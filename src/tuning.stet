@@ -6,6 +6,7 @@ import parallel
 import ./calls { Call }
 import ./curve { last_ms }
 import ./distribution { Distribution }
+import ./end_times { TooManyEnds }
 import ./fraction { Percent, Percentile }
 import ./likeness { is_like, no_limit }
 import ./measures
@@ -45,7 +46,7 @@ pub fn recommend(call: Call, goal: Goal) -> Trial? {
     best_fails_least(call, result?.delay, goal)
   }
 
-  untuned = try_delay(call, none) else fail TooLong {}
+  untuned = try_delay(call, none).trial()
   spec baseline = untuned.request
   var best: Trial? = none
   spec first_trial = untuned
@@ -60,14 +61,14 @@ pub fn recommend(call: Call, goal: Goal) -> Trial? {
     invariant is_safe(best, call, baseline, goal)
     invariant is_best_so_far(best, call, first, goal)  // No choice that's been tried beats `best`.
 
-    trials = parallel.filled_by(min(batch_size, delay_count - first), at => {
+    attempts = parallel.filled_by(min(batch_size, delay_count - first), at => {
       try_delay(call, (first + at) * goal.step)
     })
 
-    for at, tried in trials {
+    for at, attempt in attempts {
       invariant is_best_so_far(best, call, first + at, goal)
 
-      trial = tried else fail TooLong {}
+      trial = attempt.trial()
       if is_sooner_faster and best is some(leader) and is_too_late(trial, leader, goal) {
         proof stops_early(leader, trial, call, first + at, goal)
         return best
@@ -79,7 +80,7 @@ pub fn recommend(call: Call, goal: Goal) -> Trial? {
       proof goes_on(before, trial, best, call, first + at, goal)
     }
 
-    first += trials.size
+    first += attempts.size
   }
 
   proof ends_search(best, call, delay_count, goal)
@@ -128,14 +129,25 @@ fn is_too_late(trial: Trial, leader: Trial, goal: Goal) -> Bool {
   order > 0 or (order == 0 and leader.delay is none)
 }
 
-// Returns none if the times get too long to count. That matters only if the search gets this far.
-fn try_delay(call: Call, delay: Size?) -> Trial? {
-  claim if result is some(trial) {
+// A delay that can't be worked out matters only if the search gets that far.
+type Attempt = done(Trial) | too_long | too_many_ends
+
+fn Attempt.trial(self) -> read Trial {
+  match self {
+    :done(trial) => trial
+    :too_long => fail TooLong {}
+    :too_many_ends => fail TooManyEnds {}
+  }
+}
+
+fn try_delay(call: Call, delay: Size?) -> Attempt {
+  claim if result is :done(trial) {
     trial.delay == delay and is_trial_of(trial, call) and is_exact(trial, call)
   }
 
-  request = call.distribution(delay) catch TooLong(_) { return none }
-  Trial { delay, request }
+  end_times.check(call, delay) catch TooManyEnds(_) { return :too_many_ends }
+  request = call.distribution(delay) catch TooLong(_) { return :too_long }
+  :done(Trial { delay, request })
 }
 
 fn consider(edit best: Trial?, take trial: Trial, goal: Goal) {
