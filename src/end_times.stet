@@ -100,10 +100,21 @@ fn Counter.sequence(self, steps: [Repeat], limit: Int) -> Ends {
   var so_far = Ends { answered: Times.of([0]), failed: Times.of([]) }
   for step in steps {
     next = @ends_of(step.call, limit)
+    if fewest_answers(so_far, next, step.copies, limit) > @most { fail TooManyEnds {} }
     for _ in 0..step.copies { so_far = @counted(@then(so_far, next, limit), limit) }
   }
 
   so_far
+}
+
+// Returns a number of answer times that's sure to be reached as the copies are added. It saves
+// adding a million of them one by one.
+fn fewest_answers(first: Ends, next: Ends, copies: Int, limit: Int) -> Int {
+  (some(start), some(slowest)) = (first.answered.last(), next.answered.last()) else return 0
+
+  // Any copy that's always in time adds all of its answer times but one.
+  in_time = min(copies, (limit - start) / slowest)
+  first.answered.count() + in_time * (next.answered.count() - 1)
 }
 
 fn Counter.then(self, take first: Ends, next: Ends, limit: Int) -> Ends {

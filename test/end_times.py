@@ -45,6 +45,7 @@ expect_refusal(*doubling(30))
 expect_refusal(*doubling(30, count=10**4000))
 expect_refusal(service("a", [n * n for n in range(1, 50_000)]), "sequence { a a }")
 expect_refusal(service("a", [10, 20, 100, 1000]), "sequence { 40000 x a }")
+expect_refusal(service("a", [10, 250]), "sequence { 1000000 x a }")
 expect_peak_below(300)
 
 # These two end at exactly a million times, of which the last is 1,001,000 ms.
