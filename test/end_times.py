@@ -48,6 +48,11 @@ expect_refusal(service("a", [10, 20, 100, 1000]), "sequence { 40000 x a }")
 expect_refusal(service("a", [10, 250]), "sequence { 1000000 x a }")
 expect_peak_below(300)
 
+# Nor do the sums that come after a deadline take any, since those don't count toward the limit.
+late = service("a", [1] + [10**9 + n**3 % 10**8 for n in range(3000)])
+assert report(late, "deadline 1500000s sequence { a a }")["baseline"]["answered"] == f"6001/{3001**2}"
+expect_peak_below(300)
+
 # These two end at exactly a million times, of which the last is 1,001,000 ms.
 pair = service("a", range(1, 1001)) + service("b", range(1000, 1_000_001, 1000))
 assert report(pair, "sequence { a b }")["baseline"]["answered"] == "1/1"
