@@ -1,5 +1,5 @@
 import random
-import ./model { Tree }
+import ./model { Group, Tree }
 import ./plan
 
 fn goal_of(percentile: Int, allowance: Int, step: tuning.Step = 1) -> Goal {
@@ -25,4 +25,20 @@ test "no part of the analysis runs on past a deadline" {
   }
 
   expect recommended > 20
+}
+
+// Here the deadline is so late that there's no room to add two times that are within it. Trees with
+// a backup are left out, since that does look past the deadline, for just one more copy of its
+// call.
+test "no step of a sequence adds up times past a deadline" {
+  for seed in 0..400 {
+    var rng = random.new(u64(seed))
+    tree = Tree.deadline(15, :sequence(Group { trees: [(3, model.random_tree(edit rng, 2))] }))
+    if model.plan_text(tree).contains("backup") { continue }
+    expect failure_odds(model.stretched(tree, 1 << 52)) == failure_odds(tree)
+  }
+}
+
+fn failure_odds(tree: Tree) -> Text {
+  measures.failure_odds(of(plan.parse(model.plan_text(tree)), goal_of(50, 5)).baseline).exact_text()
 }
