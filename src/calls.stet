@@ -2,6 +2,7 @@
 
 part call_lemmas
 
+import ./curve { last_ms }
 import ./distribution { Copies, Distribution, Member, Millis, groups_of }
 import ./likeness { are_like_groups, is_like, no_limit }
 import ./odds { Group, Odds, each_copy }
@@ -149,7 +150,15 @@ fn in_sequence(steps: [Member], limit: Millis?) -> Distribution {
     for done in included..step.copies {
       invariant is_sequence(so_far, before + odds.repeated(step.call.odds(), done), limit)
 
-      longer = cut_off(so_far.then(step.call), limit)
+      both = so_far.then(step.call, limit else last_ms)
+      spec uncut = both.odds()
+      longer = cut_off(both, limit)
+      proof likeness.chains(
+        longer.odds(),
+        uncut,
+        so_far.odds().then(step.call.odds()),
+        until(limit),
+      )
       proof adds_step(
         so_far,
         before + odds.repeated(step.call.odds(), done),

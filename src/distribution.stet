@@ -103,10 +103,11 @@ pub fn Distribution.with_deadline(self, limit: Millis) -> Distribution {
   }
 }
 
-// Starts `next` when this call is answered. If this call fails, `next` is never sent.
-pub fn Distribution.then(self, next: Distribution) -> Distribution {
-  claim if succeeds { result.odds() == @odds().then(next.odds()) } by {
-    result.odds().equals_by_values(@odds().then(next.odds()))
+// Starts `next` when this call is answered. If this call fails, `next` is never sent. The odds are
+// only right through `limit`, which is for a deadline that the caller goes on to apply.
+pub fn Distribution.then(self, next: Distribution, limit: Size = last_ms) -> Distribution {
+  claim if succeeds {
+    result.odds().equals_through(@odds().then(next.odds()), limit)
   }
 
   claim if succeeds { result.total.value() == @total.value() * next.total.value() }
@@ -116,16 +117,22 @@ pub fn Distribution.then(self, next: Distribution) -> Distribution {
 
   Distribution {
     total: @total.mul(next.total),
-    answered: @answered.convolved(next.answered),
-    failed: @in_either_step(@failed, next.failed, next.total),
-    first_calls: @in_either_step(@first_calls, next.first_calls, next.total),
-    backup_calls: @in_either_step(@backup_calls, next.backup_calls, next.total),
+    answered: @answered.convolved(next.answered, limit),
+    failed: @in_either_step(@failed, next.failed, next.total, limit),
+    first_calls: @in_either_step(@first_calls, next.first_calls, next.total, limit),
+    backup_calls: @in_either_step(@backup_calls, next.backup_calls, next.total, limit),
   }
 }
 
 // Combines what happens during this call with what happens during the one that follows its answer.
-fn Distribution.in_either_step(self, own: Series, next: Series, next_total: Nat) -> Series {
-  own.scaled(next_total).plus(@answered.convolved(next))
+fn Distribution.in_either_step(
+  self,
+  own: Series,
+  next: Series,
+  next_total: Nat,
+  limit: Size,
+) -> Series {
+  own.scaled(next_total).plus(@answered.convolved(next, limit))
 }
 
 // Returns the time by which the call has always ended, and sent all that it sends.

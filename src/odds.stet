@@ -34,6 +34,15 @@ pub spec fn Odds.is_over_by(self, end: Int) -> Bool {
     and @backup_calls.is_flat_from(end)
 }
 
+pub spec fn Odds.equals_through(self, other: Odds, limit: Int) -> Bool {
+  @total == other.total and every ms in 0..=limit {
+    @answered.at(ms) == other.answered.at(ms)
+      and @failed.at(ms) == other.failed.at(ms)
+      and @first_calls.at(ms) == other.first_calls.at(ms)
+      and @backup_calls.at(ms) == other.backup_calls.at(ms)
+  }
+}
+
 // From `limit` on, whatever wasn't answered by then has failed, and nothing more is sent.
 pub spec fn Odds.with_deadline(self, limit: Int) -> Odds {
   Odds {

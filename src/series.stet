@@ -327,29 +327,27 @@ pub fn Series.weighted(self, factor_at: fn(Size) -> Nat) -> Series {
 }
 
 // Pairs every point with every point of `other`, adding their times and multiplying their weights.
-pub fn Series.convolved(self, other: Series) -> Series {
+// The pairs that come after `limit` may be very many, so their weight is all put just after it.
+pub fn Series.convolved(self, other: Series, limit: Size = last_ms) -> Series {
   claim if succeeds { result.mass() == @mass() * other.mass() }
   claim if succeeds {
     every ms: Size {
-      result.mass_through(ms) == @curve().followed_by(other.curve(), ms)
+      if ms <= limit {
+        result.mass_through(ms) == @curve().followed_by(other.curve(), ms)
+      }
     }
   }
 
   var weights = Map<Size, Nat>()
   for i, first in @points {
     invariant mass_in(weights) == mass_of(@points[..i]) * other.mass()
-
-    for j, second in other.points {
-      invariant mass_in(weights)
-        == mass_of(@points[..i]) * other.mass() + first.weight.value() * mass_of(other.points[..j])
-      invariant every ms: Int {
-        mass_in_through(weights, ms)
-          == mass_of_pairs(@points[..i], other, ms)
-            + first.weight.value() * mass_of_through(other.points[..j], ms - first.ms)
+    invariant every ms: Int {
+      if ms <= limit {
+        mass_in_through(weights, ms) == mass_of_pairs(@points[..i], other, ms)
       }
-
-      add_weight(edit weights, add_times(first.ms, second.ms), first.weight.mul(second.weight))
     }
+
+    add_pairs(edit weights, first, other, limit)
   }
 
   prove every ms: Size {
@@ -359,4 +357,44 @@ pub fn Series.convolved(self, other: Series) -> Series {
   }
 
   from_weights(weights)
+}
+
+fn add_pairs(edit weights: Map<Size, Nat>, first: Point, other: Series, limit: Size) {
+  claim if succeeds {
+    mass_in(weights) == mass_in(old weights) + first.weight.value() * other.mass()
+  }
+
+  claim every ms: Int {
+    if succeeds and ms <= limit {
+      mass_in_through(weights, ms)
+        == mass_in_through(old weights, ms)
+          + first.weight.value() * other.mass_through(ms - first.ms)
+    }
+  }
+
+  for j, second in other.points {
+    invariant mass_in(weights)
+      == mass_in(old weights) + first.weight.value() * mass_of(other.points[..j])
+    invariant every ms: Int {
+      mass_in_through(weights, ms)
+        == mass_in_through(old weights, ms)
+          + first.weight.value() * mass_of_through(other.points[..j], ms - first.ms)
+    }
+
+    if first.ms + second.ms > limit {
+      prove every ms: Int {
+        if ms <= limit {
+          other.mass_through(ms - first.ms) == mass_of_through(other.points[..j], ms - first.ms)
+        }
+      } by {
+        other.ignores_later_points(j, ms - first.ms)
+      }
+
+      late = minus(other.sum(), other.running[j])
+      add_weight(edit weights, add_times(limit, 1), first.weight.mul(late))
+      return
+    }
+
+    add_weight(edit weights, first.ms + second.ms, first.weight.mul(second.weight))
+  }
 }

@@ -26,6 +26,11 @@ test "convolving adds times and multiplies weights" {
     == series([(11, 10), (12, 29), (13, 21)])
 }
 
+test "convolving puts all that's too late just after the limit" {
+  expect series([(1, 2), (2, 3), (50, 1)]).convolved(series([(10, 5), (11, 7), (30, 1)]), 12)
+    == series([(11, 10), (12, 29), (13, 39)])
+}
+
 test "a time that's too long to count is refused" {
   long = series([(1 << 56, 1)])
   expect long.convolved(long) fails TooLong {}
