@@ -1,5 +1,11 @@
 # Notes
 
+## Open questions about the spec
+- **Should anything but end times limit the memory?** We assume not. But a plan with few end times
+  can send its calls at a vast number, as when a step with 30,000 end times is followed by a long
+  sequence in parallel with one slower call. And a million end times whose odds have thousands of
+  digits don't fit either. Neither is refused, and both can run out of memory.
+
 ## Rules that must always hold
 1. All outcomes add up to exactly one. A request that times out stays in the totals, as a failure.
 2. The odds are exact. They're what you'd get by playing out every combination of delays.
@@ -9,6 +15,7 @@
 6. The ordinary percentiles count every request, so failures never make one look better. Rounding
    never hides a rare failure.
 7. A lower percentile of answered never wins at the cost of more failures.
+8. A plan with too many end times gets a refusal, and never a crash or rounded odds.
 
 ## Other rules
 - Within one millisecond, replies come first, then deadlines, and then new calls. So an answer on
@@ -28,3 +35,6 @@
 - So is a request whose exact odds could need over 10,000,000 bits. Each call that it could make,
   counting copies and backups, needs the bits of its service's number of samples. That's 14 for
   10,000 samples, which allows about 700,000 calls.
+- For the limit on end times, a time counts once, whether it has answers, failures or both. A part
+  is any call in the plan, or the first steps of a sequence. Its times count from its own start, and
+  so does an enclosing deadline, even if the part starts late or is never reached.

@@ -97,16 +97,25 @@ calls in a row, with 30 buckets each and a 3 s deadline, took about 45 s. A shor
 larger `--step` cuts that down.
 
 The search may try every millisecond up to the slowest bucket or the deadline. It can when no delay
-fits the allowance, when the delay makes no difference to the percentile, or when an `auto` backup is
-inside another backup. Forty services with 12 buckets and 30 s timeouts then took 17 s, or 2 s with
-`--step 10`. With hundreds of buckets it can take minutes, so use `--step` there.
+fits the allowance, when the delay makes no difference to the percentile (or to that of answered,
+where it decides), or when an `auto` backup is inside another backup. Forty services with 12 buckets
+and 30 s timeouts then took 17 s, or 2 s with `--step 10`. With hundreds of buckets it can take
+minutes, so use `--step` there.
 
 Time grows with the square of a `parallel` fan-out: 50,000 copies of a small histogram took 2 s, and
 150,000 took 17 s. It grows with the cube for a majority quorum, where 4,000 copies took 15 s, and
 for calls that are listed one by one, where 2,000 took 5 s. A request with too many calls is refused,
-and NOTES.md has that limit. There's no limit on the number of different times at which a request
-can end, so a long sequence whose times add up in tens of millions of ways can still run out of
-memory. A short deadline prevents that.
+and NOTES.md has that limit.
+
+A plan is also refused if the request, or a part of it, can end at more than 1,000,000 different
+times, with no `auto` backup or with a delay that the search tries. Times after an enclosing deadline
+don't count, so a request under a deadline of 1,000 s or less is never refused for this. The times
+are counted before any odds are worked out, which usually takes under a second. It can take many
+minutes if one step of a sequence has 100,000 copies or more, and it holds up to 16 MB for each call
+that's listed in a `parallel` or a `quorum`.
+
+A plan within the limits can still run out of memory, if it has many end times and very long odds,
+or if its calls can be sent at far more times than it can end. A short deadline prevents both.
 
 ## What's proved, and what's tested
 Proved, for every run that gets as far as a report:
@@ -137,7 +146,8 @@ Only tested:
 - That the formulas describe real runs. The program that's proved to follow them is compared, on
   thousands of small random plans, with a model that plays out every combination of delays. One plan
   of forty services is compared with a calculation in Python.
-- Reading plans and options, and refusing a plan that's too large.
+- Reading plans and options, and refusing a plan that's too large. The count of end times is compared
+  with the model's on thousands of small plans, and tried on both sides of 1,000,000.
 - That a valid plan gets a report, and not a refusal or a crash, and that a deadline bounds the work.
 - Turning the odds into the reports' figures, and rounding and printing them, so that a rare failure
   is never hidden. Every figure in the JSON is compared with the model's, on 600 random plans.
