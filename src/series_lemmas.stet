@@ -89,7 +89,4 @@ proof fn Series.pairs_like_curve(self, other: Series, ms: Size) {
 proof fn Series.ignores_later_points(self, at: Int, ms: Int) {
   require 0 <= at < @points.size, ms < @points[at].ms
   claim @mass_through(ms) == mass_of_through(@points[..at], ms)
-
-  prove mass_of_through(@points[at..], ms) == 0
-  prove @points == @points[..at] + @points[at..]
 }

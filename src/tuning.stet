@@ -57,7 +57,6 @@ pub fn recommend(call: Call, goal: Goal) -> Trial? {
   delay_count = call.longest_auto_wait().ceil_div(goal.step)
   var first = 0
   while first < delay_count {
-    invariant 0 <= first <= delay_count
     invariant is_safe(best, call, baseline, goal)
     invariant is_best_so_far(best, call, first, goal)  // No choice that's been tried beats `best`.
 
@@ -186,7 +185,7 @@ fn compare_help(a: Distribution, b: Distribution, goal: Goal) -> Int {
   a_answered = measures.answered_percentile(a, goal.percentile.share)
   b_answered = measures.answered_percentile(b, goal.percentile.share)
   proof answered_times_decide(a, a_answered, b, b_answered, goal)
-  proof answered_times_decide(b, b_answered, a, a_answered, goal)
+  proof answered_times_decide(b, b_answered, a, a_answered, goal)  // one for each claim
   compare_times(a_answered, b_answered)
 }
 

@@ -50,18 +50,6 @@ proof fn help_alike(a: Odds, b: Odds, other: Odds, goal: Goal) {
   prove every ms: Size { has_reached(a, goal, ms) == has_reached(b, goal, ms) }
   prove every ms: Size {
     have_answers_reached(a, goal, ms) == have_answers_reached(b, goal, ms)
-  } by {
-    share = goal.percentile.share
-    compares_alike(
-      a.answered.at(ms),
-      b.answered.at(ms),
-      a.answered.at(last_ms),
-      b.answered.at(last_ms),
-      a.total,
-      b.total,
-      share.numerator.value(),
-      share.denominator.value(),
-    )
   }
 
   answer_alike(a, b, last_ms, other.answered.at(last_ms), other.total)
