@@ -111,8 +111,7 @@ A plan is also refused if the request, or a part of it, can end at more than 1,0
 times, with no `auto` backup or with a delay that the search tries. Times after an enclosing deadline
 don't count, so a request under a deadline of 1,000 s or less is never refused for this. The times
 are counted before any odds are worked out, which usually takes under a second. It can take many
-minutes if one step of a sequence has 100,000 copies or more, and it holds up to 16 MB for each call
-that's listed in a `parallel` or a `quorum`.
+minutes if one step of a sequence has 100,000 copies or more.
 
 A plan within the limits can still run out of memory, if it has many end times and very long odds,
 or if its calls can be sent at far more times than it can end. A short deadline prevents both.

@@ -60,7 +60,12 @@ fn gcd_of(numbers: [Int]) -> Int {
 data Ends { answered: Times, failed: Times }
 
 // Its times and limits are all in units of `unit` ms.
-data Counter { auto_delay: Size?, most: Size, unit: Int }
+data Counter {
+  auto_delay: Size?,
+  most: Size,
+  unit: Int,
+  spans_to_keep: Int = 8_000_000,  // for one quorum, which is 128 MB
+}
 
 // Whatever ends after `limit` is given as a failure just after it.
 fn Counter.ends_of(self, call: Call, limit: Int) -> Ends {
@@ -70,13 +75,7 @@ fn Counter.ends_of(self, call: Call, limit: Int) -> Ends {
       failed: Times.of(known.failed.times().map(ms => ms / @unit)),
     }
     :sequence(steps) => @sequence(steps, limit)
-    :quorum(needed, members) => {
-      parts =
-        members.map(member => Member { copies: member.copies, ends: @ends_of(member.call, limit) })
-
-      fatal = members.sum(member => member.copies) - needed + 1
-      Ends { answered: settled(needed, parts, :answered), failed: settled(fatal, parts, :failed) }
-    }
+    :quorum(needed, members) => @quorum(needed, members, limit)
     :deadline(ms, inner) => {
       own = ms / @unit
       @ends_of(inner, min(own, limit)).cut(own, own)
@@ -161,7 +160,39 @@ fn Ends.with_backup(self, delay: Int) -> Ends {
   }
 }
 
-data Member { copies: Int, ends: Ends }
+// `outline` has just the first and last times of the member's answers, and of its failures.
+data Member { copies: Int, outline: Ends, kept: Ends? }
+
+// Which of the members' times can settle a quorum is known only once all have been seen. Those that
+// there's no room to keep until then are found again.
+fn Counter.quorum(self, needed: Int, members: [Repeat], limit: Int) -> Ends {
+  var seen = List<Member>(), spans = 0
+  for member in members {
+    ends = @ends_of(member.call, limit)
+    spans += ends.answered.span_count() + ends.failed.span_count()
+    seen.push(Member {
+      copies: member.copies,
+      outline: Ends {
+        answered: ends.answered.first_and_last(),
+        failed: ends.failed.first_and_last(),
+      },
+      kept: if spans <= @spans_to_keep { ends } else { none },
+    })
+  }
+
+  fatal = members.sum(member => member.copies) - needed + 1
+  (first_answer, last_answer) = settling_range(needed, seen, :answered)
+  (first_failure, last_failure) = settling_range(fatal, seen, :failed)
+  var whole = Ends { answered: Times.of([]), failed: Times.of([]) }
+  for at, member in take seen {
+    ends = member.kept else @ends_of(members[at].call, limit)
+    answered = Times.union([whole.answered, ends.answered.between(first_answer, last_answer)])
+    failed = Times.union([whole.failed, ends.failed.between(first_failure, last_failure)])
+    whole = @counted(Ends { answered, failed }, limit)
+  }
+
+  whole
+}
 
 type Outcome = answered | failed
 
@@ -169,22 +200,23 @@ fn Ends.times(self, outcome: Outcome) -> read Times {
   if outcome is :answered { @answered } else { @failed }
 }
 
-// Returns the times at which the members can have this outcome for the `count`th time. That's any
-// of their own, from when so many can have had it until so many must have.
-fn settled(count: Int, members: [Member], outcome: Outcome) -> Times {
+// Returns when `count` of the members can first have had this outcome, and when so many must have.
+// Any member's own time in that range can be the one that settles the quorum.
+fn settling_range(count: Int, members: [Member], outcome: Outcome) -> (Int, Int) {
   other: Outcome = if outcome is :answered { :failed } else { :answered }
   from = nth_time(count, members, ends => ends.times(outcome).first())
   until = nth_time(count, members, ends => {
     if ends.times(other).first() is none { ends.last() } else { none }
   })
 
-  Times.union(members.map(member => member.ends.times(outcome).between(from, until)))
+  (from, until)
 }
 
 // Returns the `n`th earliest of the times that the members have, counting each copy.
 fn nth_time(n: Int, members: [Member], time_of: fn(Ends) -> Int?) -> Int {
   var left = n
-  for (time, copies) in members.map(one => (time_of(one.ends) else endless, one.copies)).sorted() {
+  times = members.map(member => (time_of(member.outline) else endless, member.copies))
+  for (time, copies) in times.sorted() {
     left -= copies
     if left <= 0 { return time }
   }

@@ -12,7 +12,8 @@ test "the end times are those of every run, played out" {
     var rng = random.new(u64(seed))
     tree = model.random_tree(edit rng, 1 + seed % 7)
     delay: Size? = if seed % 5 == 0 { none } else { rng.below(8) }
-    counter = Counter { auto_delay: delay, most: max_end_times, unit: 1 }
+    spans_to_keep = [0, 3, 1_000][rng.below(3)]
+    counter = Counter { auto_delay: delay, most: max_end_times, unit: 1, spans_to_keep }
     ends = counter.ends_of(plan.parse(model.plan_text(tree)), last_ms)
     expect ends.answered == model_times(tree, delay, true)
     expect ends.failed == model_times(tree, delay, false)

@@ -28,9 +28,15 @@ fn merged(take spans: List<Span>) -> Times {
 
 pub fn Times.count(self) -> Int { @spans.sum(span => span.last - span.first + 1) }
 
+pub fn Times.span_count(self) -> Size { @spans.size }
+
 pub fn Times.first(self) -> Int? { @spans.first()?.first }
 
 pub fn Times.last(self) -> Int? { @spans.last()?.last }
+
+pub fn Times.first_and_last(self) -> Times {
+  Times.of([@first(), @last()].filter_map(time => time))
+}
 
 // Returns the times from `low` to `high`, both included.
 pub fn Times.between(self, low: Int, high: Int) -> Times {

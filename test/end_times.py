@@ -53,6 +53,11 @@ late = service("a", [1] + [10**9 + n**3 % 10**8 for n in range(3000)])
 assert report(late, "deadline 1500000s sequence { a a }")["baseline"]["answered"] == f"6001/{3001**2}"
 expect_peak_below(300)
 
+# Each of these members is within the limit, and they aren't all held at once.
+digits = service("a", range(2, 2001, 2)) + service("b", range(2000, 2_000_001, 2000))
+expect_refusal(digits + service("c", [1]), f"parallel {{ {'sequence { a b } sequence { a b c } ' * 20}}}")
+expect_peak_below(400)
+
 # These two end at exactly a million times, of which the last is 1,001,000 ms.
 pair = service("a", range(1, 1001)) + service("b", range(1000, 1_000_001, 1000))
 assert report(pair, "sequence { a b }")["baseline"]["answered"] == "1/1"
