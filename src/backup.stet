@@ -18,7 +18,8 @@ pub fn Distribution.with_backup(self, delay: Size) -> Distribution {
 
   first_calls = @until_backup_answers(@first_calls, delay)
   backup_calls = @pair_backup_calls(delay)
-  proof @pair_sends_exactly(delay, first_calls, backup_calls)
+  retry_calls = @until_backup_answers(@retry_calls, delay)
+  proof @pair_sends_exactly(delay, first_calls, backup_calls, retry_calls)
 
   Distribution {
     total: @total.mul(@total),
@@ -26,19 +27,29 @@ pub fn Distribution.with_backup(self, delay: Size) -> Distribution {
     failed: @pair_failures(delay, end),
     first_calls,
     backup_calls,
+    retry_calls,
   }
 }
 
-proof fn Distribution.pair_sends_exactly(self, delay: Size, first: Series, extra: Series) {
+proof fn Distribution.pair_sends_exactly(
+  self,
+  delay: Size,
+  first: Series,
+  backup: Series,
+  retry: Series,
+) {
   spec pair = @odds().with_backup(delay)
 
   require every ms: Size { first.mass_through(ms) == pair.first_calls.at(ms) }
-  require every ms: Size { extra.mass_through(ms) == pair.backup_calls.at(ms) }
+  require every ms: Size { backup.mass_through(ms) == pair.backup_calls.at(ms) }
+  require every ms: Size { retry.mass_through(ms) == pair.retry_calls.at(ms) }
 
-  claim first.curve() == pair.first_calls and extra.curve() == pair.backup_calls
+  claim first.curve() == pair.first_calls and backup.curve() == pair.backup_calls
+  claim retry.curve() == pair.retry_calls
 
   first.curve().equals_by_values(pair.first_calls)
-  extra.curve().equals_by_values(pair.backup_calls)
+  backup.curve().equals_by_values(pair.backup_calls)
+  retry.curve().equals_by_values(pair.retry_calls)
 }
 
 fn Distribution.pair_answers(self, delay: Size, end: Size) -> Series {
@@ -102,13 +113,16 @@ fn Distribution.pair_backup_calls(self, delay: Size) -> Series {
   }
 
   own = @until_backup_answers(@backup_calls, delay)
-  own.plus(@duplicate_calls(@first_calls, delay)).plus(@duplicate_calls(@backup_calls, delay))
+  own
+    .plus(@duplicate_calls(@first_calls, delay))
+    .plus(@duplicate_calls(@backup_calls, delay))
+    .plus(@duplicate_calls(@retry_calls, delay))
 }
 
 // A single call is duplicated with exactly the odds that it's still unanswered at `delay`. Of a
 // larger one, no more than that share of its calls is.
 spec fn Distribution.is_counted_fairly(self, backup_calls: Series, delay: Int) -> Bool {
-  calls = @first_calls.mass() + @backup_calls.mass()
+  calls = @first_calls.mass() + @backup_calls.mass() + @retry_calls.mass()
   most = @backup_calls.mass() * @total.value() + calls * @unanswered_at(delay)
   if @is_single_call() { backup_calls.mass() == most } else { backup_calls.mass() <= most }
 }
@@ -118,10 +132,13 @@ spec fn Distribution.unanswered_at(self, ms: Int) -> Int {
 }
 
 spec fn Distribution.is_single_call(self) -> Bool {
-  @first_calls.is_all_at(0) and @first_calls.mass() == @total.value() and @backup_calls.mass() == 0
+  @first_calls.is_all_at(0)
+    and @first_calls.mass() == @total.value()
+    and @backup_calls.mass() == 0
+    and @retry_calls.mass() == 0
 }
 
-// Returns the duplicate's share of `calls`. All of those are extra, even its own first calls.
+// Returns the duplicate's share of `calls`. All of those are backup calls, whatever they were.
 fn Distribution.duplicate_calls(self, calls: Series, delay: Size) -> Series {
   claim if succeeds { result.mass() <= calls.mass() * @unanswered_at(delay) }
   claim if succeeds and calls.is_all_at(0) { result.mass() == calls.mass() * @unanswered_at(delay) }

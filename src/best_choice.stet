@@ -27,7 +27,7 @@ spec fn is_allowed(call: Call, choice: Size?, goal: Goal) -> Bool {
 }
 
 pub spec fn fits(request: Odds, allowance: Percent) -> Bool {
-  request.backup_calls.at(last_ms) * allowance.share.denominator.value()
+  request.extra_calls() * allowance.share.denominator.value()
     <= allowance.share.numerator.value() * request.first_calls.at(last_ms)
 }
 
@@ -83,6 +83,5 @@ spec fn answers_as_often(a: Odds, b: Odds) -> Bool {
 }
 
 spec fn sends_no_more(a: Odds, b: Odds) -> Bool {
-  a.backup_calls.at(last_ms) * b.first_calls.at(last_ms)
-    <= b.backup_calls.at(last_ms) * a.first_calls.at(last_ms)
+  a.extra_calls() * b.first_calls.at(last_ms) <= b.extra_calls() * a.first_calls.at(last_ms)
 }

@@ -21,6 +21,7 @@ pub type Distribution {
   pub readonly failed: Series,
   pub readonly first_calls: Series,
   pub readonly backup_calls: Series,
+  pub readonly retry_calls: Series,
 } where not total.is_zero()
   // All outcomes add up to exactly one.
   claim @answered.mass() + @failed.mass() == @total.value()
@@ -34,6 +35,7 @@ pub spec fn Distribution.odds(self) -> Odds {
     failed: @failed.curve(),
     first_calls: @first_calls.curve(),
     backup_calls: @backup_calls.curve(),
+    retry_calls: @retry_calls.curve(),
   }
 }
 
@@ -79,6 +81,7 @@ pub fn Distribution.from_histogram(buckets: [Bucket]) -> Distribution? {
     failed: Series.of(failures),
     first_calls: Series.at(0, total),
     backup_calls: Series.empty(),
+    retry_calls: Series.empty(),
   }
 }
 
@@ -100,6 +103,7 @@ pub fn Distribution.with_deadline(self, limit: Millis) -> Distribution {
     failed: @failed.through(limit).plus(Series.at(limit, timed_out)),
     first_calls: @first_calls.through(limit - 1),
     backup_calls: @backup_calls.through(limit - 1),
+    retry_calls: @retry_calls.through(limit - 1),
   }
 }
 
@@ -121,6 +125,7 @@ pub fn Distribution.then(self, next: Distribution, limit: Size = last_ms) -> Dis
     failed: @in_either_step(@failed, next.failed, next.total, limit),
     first_calls: @in_either_step(@first_calls, next.first_calls, next.total, limit),
     backup_calls: @in_either_step(@backup_calls, next.backup_calls, next.total, limit),
+    retry_calls: @in_either_step(@retry_calls, next.retry_calls, next.total, limit),
   }
 }
 
@@ -142,7 +147,8 @@ pub fn Distribution.longest(self) -> Size {
     if ms >= result { @has_ended_by(ms) }
   }
 
-  max(max(@answered.end(), @failed.end()), max(@first_calls.end(), @backup_calls.end()))
+  last_send = max(@first_calls.end(), max(@backup_calls.end(), @retry_calls.end()))
+  max(max(@answered.end(), @failed.end()), last_send)
 }
 
 spec fn Distribution.has_ended_by(self, ms: Int) -> Bool {

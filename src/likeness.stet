@@ -16,6 +16,7 @@ pub spec fn is_like(a: Odds, b: Odds, limit: Int) -> Bool {
     and keep_ratio(a.failed, b.failed, a.total, b.total, limit - 1)
     and keep_ratio(a.first_calls, b.first_calls, a.total, b.total, limit - 1)
     and keep_ratio(a.backup_calls, b.backup_calls, a.total, b.total, limit - 1)
+    and keep_ratio(a.retry_calls, b.retry_calls, a.total, b.total, limit - 1)
 }
 
 pub spec fn are_alike(a: [Odds], b: [Odds], limit: Int) -> Bool {
@@ -95,6 +96,7 @@ pub spec fn all_agree(a: Odds, b: Odds, limit: Int, ms: Int) -> Bool {
     and agree(a, b, limit, :failed, ms)
     and agree(a, b, limit, :first_calls, ms)
     and agree(a, b, limit, :backup_calls, ms)
+    and agree(a, b, limit, :retry_calls, ms)
 }
 
 pub proof fn then(a: Odds, b: Odds, next_a: Odds, next_b: Odds, limit: Int) {
@@ -106,6 +108,7 @@ pub proof fn then(a: Odds, b: Odds, next_a: Odds, next_b: Odds, limit: Int) {
     then_agrees(a, b, next_a, next_b, limit, :failed, ms)
     then_agrees(a, b, next_a, next_b, limit, :first_calls, ms)
     then_agrees(a, b, next_a, next_b, limit, :backup_calls, ms)
+    then_agrees(a, b, next_a, next_b, limit, :retry_calls, ms)
   }
 
   by_values(a.then(next_a), b.then(next_b), limit)
@@ -136,6 +139,7 @@ pub proof fn with_backup(a: Odds, b: Odds, delay: Size, limit: Int) {
       pairs_fail_alike(a, b, delay, limit, ms)
       pairs_send_alike(a, b, delay, limit, :first_calls, ms)
       pairs_send_alike(a, b, delay, limit, :backup_calls, ms)
+      pairs_send_alike(a, b, delay, limit, :retry_calls, ms)
     }
   }
 
@@ -185,8 +189,10 @@ pub proof fn needless_backup(call: Odds, end: Size, delay: Size) {
   prove every ms: Size { all_agree(call.with_backup(delay), call, no_limit, ms) } by {
     call.first_calls.weighs_evenly(call.original_wanted(delay), call.total, ms)
     call.backup_calls.weighs_evenly(call.original_wanted(delay), call.total, ms)
+    call.retry_calls.weighs_evenly(call.original_wanted(delay), call.total, ms)
     call.first_calls.weighs_evenly(call.duplicate_wanted(delay), 0, ms - delay)
     call.backup_calls.weighs_evenly(call.duplicate_wanted(delay), 0, ms - delay)
+    call.retry_calls.weighs_evenly(call.duplicate_wanted(delay), 0, ms - delay)
   }
 
   by_values(call.with_backup(delay), call, no_limit)
@@ -204,6 +210,7 @@ pub proof fn quorum(needed: Int, a: [Odds], b: [Odds], limit: Int) {
       settle_alike(a.size - needed + 1, a, b, limit, :failed, ms)
       members_send_alike(a.size, needed, a, b, limit, :first_calls, ms)
       members_send_alike(a.size, needed, a, b, limit, :backup_calls, ms)
+      members_send_alike(a.size, needed, a, b, limit, :retry_calls, ms)
     }
   }
 

@@ -16,7 +16,7 @@ import ./tuning
 data Options {
   plan: cli.FileOrDash,
   percentile: Percentile = Percent.of("99"),  // the percentile that backups should bring down
-  allowance: Percent = Percent.of("5"),       // the most backup calls for every 100 first calls
+  allowance: Percent = Percent.of("5"),       // the most extra calls for every 100 first calls
   step: tuning.Step = 1,                      // try only delays that are multiples of MS
   distribution: Bool,                         // also list the odds of each time that it can end
   json: Bool,                                 // print JSON, with exact fractions

@@ -48,7 +48,7 @@ pub fn failure_odds(request: Distribution) -> Fraction {
   Fraction { numerator: request.failed.sum(), denominator: request.total }
 }
 
-// Returns the expected number of calls to services in one request, leaving out those of backups.
+// Returns the expected number of calls to services in one request that aren't extra.
 pub fn first_calls(request: Distribution) -> Fraction {
   Fraction { numerator: request.first_calls.sum(), denominator: request.total }
 }
@@ -58,9 +58,16 @@ pub fn backup_calls(request: Distribution) -> Fraction {
   Fraction { numerator: request.backup_calls.sum(), denominator: request.total }
 }
 
-// Returns the backup calls for each first call. Every request sends a first call as it starts.
+// Returns the expected number of calls to services that one request's retries make.
+pub fn retry_calls(request: Distribution) -> Fraction {
+  Fraction { numerator: request.retry_calls.sum(), denominator: request.total }
+}
+
+// Returns the backup and retry calls for each first call. Every request sends a first call as it
+// starts.
 pub fn extra_traffic(request: Distribution) -> Fraction {
-  Fraction { numerator: request.backup_calls.sum(), denominator: request.first_calls.sum() }
+  extra = request.backup_calls.sum().add(request.retry_calls.sum())
+  Fraction { numerator: extra, denominator: request.first_calls.sum() }
 }
 
 pub data Outcome { ms: Size, answered: Fraction, failed: Fraction, answered_by_then: Fraction }

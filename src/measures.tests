@@ -37,5 +37,6 @@ test "extra traffic is backup calls over first calls" {
   request = service([(1, 1)]).then(service([(10, 9), (100, 1)]).with_backup(10))
   expect first_calls(request).to_fixed(2) == "2.00"
   expect backup_calls(request).to_fixed(2) == "0.10"
+  expect retry_calls(request).to_fixed(2) == "0.00"
   expect extra_traffic(request).percent_text() == "5.00%"
 }

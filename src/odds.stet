@@ -12,9 +12,10 @@ pub spec data Odds {
   failed: Curve,
   first_calls: Curve,
   backup_calls: Curve,
+  retry_calls: Curve,
 }
 
-pub type Event = answered | failed | first_calls | backup_calls
+pub type Event = answered | failed | first_calls | backup_calls | retry_calls
 
 pub spec fn Odds.curve(self, event: Event) -> Curve {
   match event {
@@ -22,8 +23,12 @@ pub spec fn Odds.curve(self, event: Event) -> Curve {
     :failed => @failed
     :first_calls => @first_calls
     :backup_calls => @backup_calls
+    :retry_calls => @retry_calls
   }
 }
+
+// All the calls that count as extra traffic.
+pub spec fn Odds.extra_calls(self) -> Int { @backup_calls.at(last_ms) + @retry_calls.at(last_ms) }
 
 // The call has always ended by `end`, and nothing happens after that.
 pub spec fn Odds.is_over_by(self, end: Int) -> Bool {
@@ -32,6 +37,7 @@ pub spec fn Odds.is_over_by(self, end: Int) -> Bool {
     and @failed.is_flat_from(end)
     and @first_calls.is_flat_from(end)
     and @backup_calls.is_flat_from(end)
+    and @retry_calls.is_flat_from(end)
 }
 
 pub spec fn Odds.equals_through(self, other: Odds, limit: Int) -> Bool {
@@ -40,6 +46,7 @@ pub spec fn Odds.equals_through(self, other: Odds, limit: Int) -> Bool {
       and @failed.at(ms) == other.failed.at(ms)
       and @first_calls.at(ms) == other.first_calls.at(ms)
       and @backup_calls.at(ms) == other.backup_calls.at(ms)
+      and @retry_calls.at(ms) == other.retry_calls.at(ms)
   }
 }
 
@@ -51,6 +58,7 @@ pub spec fn Odds.with_deadline(self, limit: Int) -> Odds {
     failed: Curve.of(ms => if ms < limit { @failed.at(ms) } else { @total - @answered.at(limit) }),
     first_calls: Curve.of(ms => @first_calls.at(min(ms, limit - 1))),
     backup_calls: Curve.of(ms => @backup_calls.at(min(ms, limit - 1))),
+    retry_calls: Curve.of(ms => @retry_calls.at(min(ms, limit - 1))),
   }
 }
 
@@ -62,6 +70,7 @@ pub spec fn Odds.then(self, next: Odds) -> Odds {
     failed: @in_either_step(@failed, next.failed, next.total),
     first_calls: @in_either_step(@first_calls, next.first_calls, next.total),
     backup_calls: @in_either_step(@backup_calls, next.backup_calls, next.total),
+    retry_calls: @in_either_step(@retry_calls, next.retry_calls, next.total),
   }
 }
 
@@ -77,11 +86,18 @@ pub spec fn Odds.sequence(steps: [Odds]) -> Odds {
 
   if steps.size == 1 { return steps[0] }
   zero = Curve.of(_ => 0)
-  Odds { total: 1, answered: zero, failed: zero, first_calls: zero, backup_calls: zero }
+  Odds {
+    total: 1,
+    answered: zero,
+    failed: zero,
+    first_calls: zero,
+    backup_calls: zero,
+    retry_calls: zero,
+  }
 }
 
 // A duplicate starts at `delay`, unless the call has ended by then. The first answer ends both, and
-// all that the duplicate sends is extra.
+// all that the duplicate sends is a backup call.
 pub spec fn Odds.with_backup(self, delay: Int) -> Odds {
   Odds {
     total: @total * @total,
@@ -92,7 +108,9 @@ pub spec fn Odds.with_backup(self, delay: Int) -> Odds {
       @sent_by_original(@backup_calls, delay, ms)
         + @sent_by_duplicate(@first_calls, delay, ms)
         + @sent_by_duplicate(@backup_calls, delay, ms)
+        + @sent_by_duplicate(@retry_calls, delay, ms)
     }),
+    retry_calls: Curve.of(ms => @sent_by_original(@retry_calls, delay, ms)),
   }
 }
 
@@ -140,6 +158,7 @@ pub spec fn Odds.quorum(needed: Int, calls: [Odds]) -> Odds {
     failed: Curve.of(ms => weight_of_some(calls.size - needed + 1, calls, :failed, ms)),
     first_calls: Curve.of(ms => sent_by_members(calls.size, needed, calls, :first_calls, ms)),
     backup_calls: Curve.of(ms => sent_by_members(calls.size, needed, calls, :backup_calls, ms)),
+    retry_calls: Curve.of(ms => sent_by_members(calls.size, needed, calls, :retry_calls, ms)),
   }
 }
 

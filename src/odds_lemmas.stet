@@ -31,12 +31,14 @@ pub proof fn Odds.equals_by_values(self, other: Odds) {
   require every ms in 0..=last_ms { @failed.at(ms) == other.failed.at(ms) }
   require every ms in 0..=last_ms { @first_calls.at(ms) == other.first_calls.at(ms) }
   require every ms in 0..=last_ms { @backup_calls.at(ms) == other.backup_calls.at(ms) }
+  require every ms in 0..=last_ms { @retry_calls.at(ms) == other.retry_calls.at(ms) }
   claim self == other
 
   @answered.equals_by_values(other.answered)
   @failed.equals_by_values(other.failed)
   @first_calls.equals_by_values(other.first_calls)
   @backup_calls.equals_by_values(other.backup_calls)
+  @retry_calls.equals_by_values(other.retry_calls)
 }
 
 pub proof fn copies_are_adjacent(groups: [Group], at: Int) {

@@ -35,6 +35,7 @@ pub fn Distribution.quorum(needed: Int, members: [Member]) -> Distribution {
     failed: settled_by(fatal, :failed, members, calls, end),
     first_calls: sent_by_all(needed, :first_calls, members, calls),
     backup_calls: sent_by_all(needed, :backup_calls, members, calls),
+    retry_calls: sent_by_all(needed, :retry_calls, members, calls),
   }
 
   proof whole.odds().equals_by_values(Odds.quorum(needed, odds_of(calls)))
@@ -69,6 +70,7 @@ fn Distribution.series(self, event: Event) -> read Series {
     :failed => @failed
     :first_calls => @first_calls
     :backup_calls => @backup_calls
+    :retry_calls => @retry_calls
   }
 }
 

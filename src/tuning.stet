@@ -28,7 +28,7 @@ pub data Goal {
 pub data Trial { delay: Size?, request: Distribution }
 
 // Returns the best choice within the allowance, which may be to send no backup. It's none if the
-// plan's fixed backups leave no choice within the allowance.
+// plan's retries and fixed backups leave no choice within the allowance.
 pub fn recommend(call: Call, goal: Goal) -> Trial? {
   claim if succeeds { is_outcome(result, call, goal) }
   claim if succeeds and result is some(trial) { is_within(trial.request, goal.allowance) }
@@ -100,7 +100,7 @@ spec fn is_trial_of(trial: Trial, call: Call) -> Bool {
 }
 
 spec fn is_within(request: Distribution, allowance: Percent) -> Bool {
-  request.backup_calls.mass() * allowance.share.denominator.value()
+  (request.backup_calls.mass() + request.retry_calls.mass()) * allowance.share.denominator.value()
     <= allowance.share.numerator.value() * request.first_calls.mass()
 }
 

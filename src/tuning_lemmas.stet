@@ -18,18 +18,18 @@ proof fn judged_alike(a: Odds, b: Odds, other: Odds, goal: Goal) {
   claim sends_no_more(a, other) == sends_no_more(b, other)
   claim sends_no_more(other, a) == sends_no_more(other, b)
 
-  send_alike(a, b, other.backup_calls.at(last_ms), other.first_calls.at(last_ms))
+  send_alike(a, b, other.extra_calls(), other.first_calls.at(last_ms))
   help_alike(a, b, other, goal)
 }
 
 proof fn send_alike(a: Odds, b: Odds, top: Int, bottom: Int) {
   require is_like(a, b, no_limit)
 
-  spec a_over = a.backup_calls.at(last_ms) * bottom - top * a.first_calls.at(last_ms)
-  spec b_over = b.backup_calls.at(last_ms) * bottom - top * b.first_calls.at(last_ms)
+  spec a_over = a.extra_calls() * bottom - top * a.first_calls.at(last_ms)
+  spec b_over = b.extra_calls() * bottom - top * b.first_calls.at(last_ms)
   claim (a_over <= 0) == (b_over <= 0) and (a_over >= 0) == (b_over >= 0)
 
-  (a_extra, b_extra) = (a.backup_calls.at(last_ms), b.backup_calls.at(last_ms))
+  (a_extra, b_extra) = (a.extra_calls(), b.extra_calls())
   (a_first, b_first) = (a.first_calls.at(last_ms), b.first_calls.at(last_ms))
   compares_alike(a_extra, b_extra, a_first, b_first, a.total, b.total, top, bottom)
 }
