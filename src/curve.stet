@@ -26,6 +26,8 @@ pub spec fn Curve.is_flat_from(self, end: Int) -> Bool {
   every ms in end..=last_ms { @at(ms) == @at(end) }
 }
 
+pub spec fn Curve.later_by(self, wait: Int) -> Curve { Curve.of(ms => @at(ms - wait)) }
+
 // Adds up the curve's rises through `ms`, each multiplied by the factor at its time.
 pub spec fn Curve.weighted_through(self, factor: Curve, ms: Int) -> Int {
   if ms < 0 { return 0 }

@@ -3,12 +3,12 @@
 // Within one millisecond, replies arrive first, then deadlines pass, and then new calls are sent. A
 // call that has ended sends nothing more, as if the work below it had been canceled.
 
-part backup, quorum
+part backup, quorum, retry
 
 import big { Nat }
 import ./curve { Curve, last_ms }
 import ./odds { Event, Group, Odds }
-import ./series { Point, Series, add_times, mass_of, mass_of_through, minus, weighted_mass }
+import ./series { Point, Series, Wait, add_times, mass_of, mass_of_through, minus, weighted_mass }
 
 // A length of time that can't be zero, so that a reply always comes after its call.
 pub type Millis = Size where it >= 1

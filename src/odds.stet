@@ -149,6 +149,38 @@ pub spec fn Odds.duplicate_wanted(self, delay: Int) -> Curve {
   Curve.of(ms => @needs_duplicate(delay, min(delay + ms, last_ms)))
 }
 
+// The call is tried again after each failure, at most `most` times.
+pub spec fn Odds.with_retries(self, most: Int, first_wait: Int, is_doubling: Bool) -> Odds {
+  if most <= 0 { return self }
+  wait = if is_doubling { first_wait * (1 << (most - 1)) } else { first_wait }
+  @with_retries(most - 1, first_wait, is_doubling).or_else(wait, self)
+}
+
+// `next` starts `wait` after this call's failure, and the pair fails only when it does too. Its
+// backup calls stay backup calls, and all else that it sends is a retry call.
+pub spec fn Odds.or_else(self, wait: Int, next: Odds) -> Odds {
+  starts = @failed.later_by(wait)
+  Odds {
+    total: @total * next.total,
+    answered: Curve.of(ms => @answered.at(ms) * next.total + next.answered_after(starts, ms)),
+    failed: Curve.of(ms => starts.followed_by(next.failed, ms)),
+    first_calls: Curve.of(ms => @first_calls.at(ms) * next.total),
+    backup_calls: Curve.of(ms => {
+      @backup_calls.at(ms) * next.total + starts.followed_by(next.backup_calls, ms)
+    }),
+    retry_calls: Curve.of(ms => {
+      @retry_calls.at(ms) * next.total
+        + starts.followed_by(next.first_calls, ms)
+        + starts.followed_by(next.retry_calls, ms)
+    }),
+  }
+}
+
+// An answer takes time, so only a call that starts before `ms` can have one by then.
+pub spec fn Odds.answered_after(self, starts: Curve, ms: Int) -> Int {
+  starts.weighted_through(@answered.by_start(ms), ms - 1)
+}
+
 // The calls start together. They're answered once `needed` of them are, and fail once too few are
 // left for that. Each goes on sending until the others have settled the matter.
 pub spec fn Odds.quorum(needed: Int, calls: [Odds]) -> Odds {

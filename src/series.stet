@@ -290,6 +290,25 @@ pub fn Series.scaled(self, factor: Nat) -> Series {
   from_sorted(points)
 }
 
+// A length of time that may be too long for a Size.
+pub type Wait = i128 where it >= 0
+
+// Moves every point `wait` later. Those that then come after `limit` are put just after it.
+pub fn Series.later_by(self, wait: Wait, limit: Size) -> Series {
+  claim if succeeds { result.mass() == @mass() }
+  claim every ms: Int {
+    if succeeds and ms <= limit { result.mass_through(ms) == @mass_through(ms - wait) }
+  }
+
+  var moved = List<Point>()
+  for point in @points {
+    ms = if wait <= limit - point.ms { point.ms + Int(wait) } else { add_times(limit, 1) }
+    moved.push(Point { ms, weight: point.weight })
+  }
+
+  Series.of(moved)
+}
+
 // The weight of the pairs of a point and one of `other` whose times add up to at most `ms`.
 spec fn mass_of_pairs(points: [Point], other: Series, ms: Int) -> Int {
   points.sum(point => point.weight.value() * other.mass_through(ms - point.ms))

@@ -31,6 +31,11 @@ test "convolving puts all that's too late just after the limit" {
     == series([(11, 10), (12, 29), (13, 39)])
 }
 
+test "a series is moved later, with all that's too late just after the limit" {
+  expect series([(1, 2), (2, 3), (3, 4), (50, 1)]).later_by(10, 12)
+    == series([(11, 2), (12, 3), (13, 5)])
+}
+
 test "a time that's too long to count is refused" {
   long = series([(1 << 56, 1)])
   expect long.convolved(long) fails TooLong {}
