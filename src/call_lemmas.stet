@@ -123,6 +123,7 @@ spec fn Call.has_idle_parts(self, delay: Size, limit: Int) -> Bool {
     }
     :deadline(own, inner) => inner.is_idle(delay, min(own, limit))
     :backup(wait, inner) => wait is :fixed(_) and inner.is_idle(delay, limit)
+    :retry(_, inner) => inner.is_idle(delay, limit)
   }
 }
 

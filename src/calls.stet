@@ -3,7 +3,7 @@
 part call_lemmas
 
 import ./curve { last_ms }
-import ./distribution { Copies, Distribution, Member, Millis, groups_of }
+import ./distribution { Copies, Distribution, Member, Millis, Retries, groups_of }
 import ./likeness { are_like_groups, is_like, no_limit }
 import ./odds { Group, Odds, each_copy }
 import ./ordering { is_behind }
@@ -14,6 +14,7 @@ pub type Call =
   | quorum(needed: Int, members: List<Repeat>)
   | deadline(limit: Millis, inner: Call)
   | backup(delay: Delay, inner: Call)
+  | retry(retries: Retries, inner: Call)
 
 pub data Repeat { copies: Copies, call: Call }
 
@@ -37,6 +38,7 @@ pub spec fn Call.odds(self, auto_delay: Size?) -> Odds {
       single = inner.odds(auto_delay)
       if auto_delay is some(delay) { single.with_backup(delay) } else { single }
     }
+    :retry(retries, inner) => retries.applied_to(inner.odds(auto_delay))
   }
 }
 
@@ -99,6 +101,10 @@ pub fn Call.distribution(self, auto_delay: Size?, limit: Millis? = none) -> Dist
       } else {
         single
       }
+    }
+    :retry(retries, inner) => {
+      single = inner.distribution(auto_delay, limit)
+      single.with_retries(retries, limit else last_ms)
     }
   }
 
@@ -217,6 +223,7 @@ pub fn Call.prepared(self, limit: Millis? = none) -> Call {
     :quorum(needed, members) => :quorum(needed, prepare_each(members, limit))
     :deadline(own, inner) => :deadline(own, inner.prepared(earlier(own, limit)))
     :backup(wait, inner) => :backup(wait, inner.prepared(limit))
+    :retry(retries, inner) => :retry(retries, inner.prepared(limit))
   }
 }
 
@@ -243,7 +250,7 @@ pub spec fn Call.is_tunable(self) -> Bool {
   match self {
     :known(_) => false
     :sequence(repeats) | :quorum(_, repeats) => any repeat in repeats { repeat.call.is_tunable() }
-    :deadline(_, inner) => inner.is_tunable()
+    :deadline(_, inner) | :retry(_, inner) => inner.is_tunable()
     :backup(delay, inner) => delay is :auto or inner.is_tunable()
   }
 }
@@ -255,7 +262,7 @@ pub fn Call.has_auto(self) -> Bool {
     :known(_) => false
     :sequence(repeats) | :quorum(_, repeats) => repeats.any(repeat => repeat.call.has_auto())
     :backup(:auto, _) => true
-    :deadline(_, inner) | :backup(:fixed(_), inner) => inner.has_auto()
+    :deadline(_, inner) | :backup(:fixed(_), inner) | :retry(_, inner) => inner.has_auto()
   }
 }
 
@@ -274,7 +281,7 @@ pub fn Call.longest_auto_wait(self, limit: Millis? = none) -> Size {
       longest
     }
     :deadline(own, inner) => inner.longest_auto_wait(earlier(own, limit))
-    :backup(:fixed(_), inner) => inner.longest_auto_wait(limit)
+    :backup(:fixed(_), inner) | :retry(_, inner) => inner.longest_auto_wait(limit)
     :backup(:auto, inner) => {
       single = inner.distribution(none, limit)
       end = single.longest()
@@ -302,34 +309,32 @@ pub spec fn Call.is_idle(self, delay: Size, limit: Int) -> Bool {
   is_like(@odds(delay), @odds(none), limit)
 }
 
-// Without one of these, a shorter `auto` delay never makes an answer later. With one it can, since
-// the inner backup may lead to an earlier failure, which stops the outer backup from being sent.
-pub fn Call.has_auto_inside_backup(self) -> Bool {
-  claim result == @duplicates_auto()
+// Returns true if an `auto` backup is inside another backup or a retry. Only then can a shorter
+// delay make an answer later, by moving a failure. An earlier failure can stop the outer backup
+// from being sent, and a later one holds up the retry.
+pub fn Call.has_resent_auto(self) -> Bool {
+  claim result == @resends_auto()
 
   match self {
     :known(_) => false
-    :sequence(repeats) | :quorum(_, repeats) =>
-      repeats.any(repeat => repeat.call.has_auto_inside_backup())
-    :deadline(_, inner) => inner.has_auto_inside_backup()
-    :backup(_, inner) => inner.has_auto()
+    :sequence(repeats) | :quorum(_, repeats) => repeats.any(repeat => repeat.call.has_resent_auto())
+    :deadline(_, inner) => inner.has_resent_auto()
+    :backup(_, inner) | :retry(_, inner) => inner.has_auto()
   }
 }
 
-pub spec fn Call.duplicates_auto(self) -> Bool {
+pub spec fn Call.resends_auto(self) -> Bool {
   match self {
     :known(_) => false
-    :sequence(repeats) | :quorum(_, repeats) => any repeat in repeats {
-      repeat.call.duplicates_auto()
-    }
-    :deadline(_, inner) => inner.duplicates_auto()
-    :backup(_, inner) => inner.is_tunable()
+    :sequence(repeats) | :quorum(_, repeats) => any repeat in repeats { repeat.call.resends_auto() }
+    :deadline(_, inner) => inner.resends_auto()
+    :backup(_, inner) | :retry(_, inner) => inner.is_tunable()
   }
 }
 
-// A longer `auto` delay never makes an answer come sooner, unless it's inside another backup.
+// A longer `auto` delay never makes an answer come sooner, unless it's inside a backup or a retry.
 pub proof fn Call.is_slower_when_later(self, late: Size, early: Size) {
-  require early == late or (early < late and not @duplicates_auto())
+  require early == late or (early < late and not @resends_auto())
   claim is_behind(@odds(late), @odds(early))
 
   if self is :sequence(repeats) | :quorum(_, repeats) {

@@ -5,6 +5,7 @@
 
 import ./calls { Call, Repeat }
 import ./curve { last_ms }
+import ./distribution { Retries }
 import ./times { Times }
 
 pub const max_end_times = 1_000_000
@@ -33,6 +34,12 @@ fn latest_end(call: Call, auto_delay: Size?, cap: Int) -> Int {
       else panic("a quorum has no members")
     :deadline(limit, inner) => min(limit, latest_end(inner, auto_delay, cap))
     :backup(wait, inner) => latest_end(inner, auto_delay, cap) + (wait.chosen(auto_delay) else 0)
+    :retry(retries, inner) => {
+      one_try = latest_end(inner, auto_delay, cap)
+      var all_tries: i128 = one_try
+      for retry in 1..=retries.most { all_tries += retries.wait_before(retry) + one_try }
+      all_tries
+    }
   }
 
   Int(min(latest, cap))
@@ -47,6 +54,7 @@ fn common_unit(call: Call, auto_delay: Size?) -> Int {
       gcd_of(repeats.map(repeat => common_unit(repeat.call, auto_delay)))
     :deadline(limit, inner) => common_unit(inner, auto_delay).gcd(limit)
     :backup(wait, inner) => common_unit(inner, auto_delay).gcd(wait.chosen(auto_delay) else 0)
+    :retry(retries, inner) => common_unit(inner, auto_delay).gcd(retries.first_wait)
   }
 }
 
@@ -84,6 +92,7 @@ fn Counter.ends_of(self, call: Call, limit: Int) -> Ends {
       single = @ends_of(inner, limit)
       if wait.chosen(@auto_delay) is some(ms) { single.with_backup(ms / @unit) } else { single }
     }
+    :retry(retries, inner) => @retry(retries, @ends_of(inner, limit), limit)
   }
 
   @counted(ends, limit)
@@ -117,14 +126,35 @@ fn fewest_answers(first: Ends, next: Ends, copies: Int, limit: Int) -> Int {
 }
 
 fn Counter.then(self, take first: Ends, next: Ends, limit: Int) -> Ends {
-  start = first.answered.last() else return first
-  answered = first.answered.sums(next.answered, limit, @most) else fail TooManyEnds {}
-  failed_next = first.answered.sums(next.failed, limit, @most) else fail TooManyEnds {}
+  if first.answered.last() is none { return first }
+  second = @started_at(first.answered, next, limit)
+  Ends { answered: second.answered, failed: Times.union([first.failed, second.failed]) }
+}
+
+// The tries so far count as a part, each time that one is added.
+fn Counter.retry(self, retries: Retries, one_try: Ends, limit: Int) -> Ends {
+  var so_far = one_try
+  for retry in 1..=retries.most {
+    // A wait as long as the limit already puts the whole try past it.
+    wait = Int(min(retries.wait_before(retry) / @unit, limit))
+    next = @started_at(so_far.failed.later_by(wait), one_try, limit)
+    answered = Times.union([so_far.answered, next.answered])
+    so_far = @counted(Ends { answered, failed: next.failed }, limit)
+  }
+
+  so_far
+}
+
+// Returns when `next` can end, if it starts at one of these times.
+fn Counter.started_at(self, starts: Times, next: Ends, limit: Int) -> Ends {
+  start = starts.last() else return Ends { answered: Times.of([]), failed: Times.of([]) }
+  answered = starts.sums(next.answered, limit, @most) else fail TooManyEnds {}
+  failed = starts.sums(next.failed, limit, @most) else fail TooManyEnds {}
 
   // The sums leave out what's past the limit, so the last of those stands for them all.
   last = start + next.last()
   overrun = if last > limit { Times.of([last]) } else { Times.of([]) }
-  Ends { answered, failed: Times.union([first.failed, failed_next, overrun]) }
+  Ends { answered, failed: Times.union([failed, overrun]) }
 }
 
 fn Ends.all(self) -> Times { Times.union([@answered, @failed]) }

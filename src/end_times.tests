@@ -65,3 +65,13 @@ test "a request is refused just when a part has more end times than the limit" {
     expect check_as_analyzed(call, delay, overall - 1) fails TooManyEnds {}
   }
 }
+
+test "every try counts toward the limit, even if the next one comes too late to end" {
+  // The first two tries can fail at 13, 14 and 15 ms, and the request only at its deadline.
+  call = plan.parse(
+    `service a { 1ms: 1 failed, 2ms: 1 failed } request deadline 30ms retry 2 after 11ms doubling a`
+  )
+
+  check(call, none, 3)
+  expect check(call, none, 2) fails TooManyEnds {}
+}

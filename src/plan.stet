@@ -4,7 +4,7 @@
 import big { Nat }
 import scan { Scanner }
 import ./calls { Call, Delay, Repeat }
-import ./distribution { Bucket, Copies, Distribution, Millis }
+import ./distribution { Bucket, Copies, Distribution, Millis, Retries, RetryCount, max_retries }
 
 const name_bytes = ascii_set_where(c => c is 'a'..='z' | 'A'..='Z' | '0'..='9' | '_' | '-' | '.')
 
@@ -14,7 +14,17 @@ const max_odds_bits = 10_000_000
 
 type OddsBits = Int where 0 <= it <= max_odds_bits
 
-type Keyword = service | request | sequence | parallel | quorum | deadline | backup
+type Keyword =
+  | service
+  | request
+  | sequence
+  | parallel
+  | quorum
+  | deadline
+  | backup
+  | retry
+  | after
+  | doubling
 
 type Parser { input: Scanner, services: Map<Text, Distribution> }
 
@@ -63,6 +73,7 @@ fn odds_bits(call: Call) -> OddsBits? {
     }
     :deadline(_, inner) => odds_bits(inner)
     :backup(_, inner) => OddsBits.of(2 * (try odds_bits(inner)))
+    :retry(retries, inner) => OddsBits.of((1 + retries.most) * (try odds_bits(inner)))
   }
 }
 
@@ -130,15 +141,39 @@ fn Parser.call(edit self) -> Call {
       delay: Delay = if @input.eat_keyword("auto", name_bytes) { :auto } else { :fixed(@time()) }
       :backup(delay, @call())
     }
+    some(:retry) => {
+      retries = @retries()
+      :retry(retries, @call())
+    }
     none if word.get(0) is some(first) and first.is_letter() => :known(
       @services.get(word)
         else fail @input.error_at(start, "no service named `{word}` is declared above")
     )
     else => fail @input.error_at(
       start,
-      "expected a service's name, `sequence`, `parallel`, `quorum`, `deadline` or `backup`",
+      "expected a service's name, `sequence`, `parallel`, `quorum`, `deadline`, `backup` or `retry`",
     )
   }
+}
+
+// Reads the `3 after 10ms doubling` between `retry` and its call.
+fn Parser.retries(edit self) -> Retries {
+  (start, digits) = @word()
+  count = if digits.to_int() is some(number) { RetryCount.of(number) } else { none }
+  most = count
+    else fail @input.error_at(start, "expected the number of retries, from 1 to {max_retries}")
+  if @input.eat_keyword("after", name_bytes) {
+    first_wait = @time()
+    return Retries { most, first_wait, is_doubling: @input.eat_keyword("doubling", name_bytes) }
+  }
+
+  _ = @input.skip_to_token()
+  next = @input.offset()
+  if @input.eat_keyword("doubling", name_bytes) {
+    fail @input.error_at(next, "`doubling` needs a wait before it, as in `after 10ms doubling`")
+  }
+
+  Retries { most }
 }
 
 fn count_calls(members: [Repeat]) -> Int { members.sum(member => member.copies) }

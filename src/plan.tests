@@ -31,6 +31,34 @@ test "a plan has services, comments and a tree of calls" {
   ]))
 }
 
+test "a retry has a count, and may have a wait that may double" {
+  a = Call.known(service([(1, 1)]))
+  text = `service a { 1ms: 1 } service after-hours { 1ms: 1 } request `
+  expect parse("{text} retry 1 {each("a", "after 0ms a", "after-hours")}")
+    == :retry(Retries { most: 1 }, a)
+  expect parse("{text} retry 20 after 2s a") == :retry(Retries { most: 20, first_wait: 2000 }, a)
+
+  doubling = Retries { most: 3, first_wait: 10, is_doubling: true }
+  expect parse("{text} sequence \{ 4 x retry 3 after 10ms doubling retry 2 a }")
+    == :sequence([Repeat { copies: 4, call: :retry(doubling, :retry(Retries { most: 2 }, a)) }])
+}
+
+test "a mistake in a retry is named, with its place" {
+  expect problem_in_request(
+    "retry {each("0", "21", "-1", "1.5", "9".repeat(30), "a", "after 1ms")} a"
+  ) == "3:7: expected the number of retries, from 1 to 20"
+  expect problem_in_request("retry 2 {each("doubling", "doubling after 1ms")} a")
+    == "3:9: `doubling` needs a wait before it, as in `after 10ms doubling`"
+  expect problem_in_request("retry 2 after {each("", "auto", "doubling", "10", "-1ms")} a")
+    .ends_with(": expected a whole number and its unit, as in `250ms` or `2s`")
+  expect problem_in_request("retry 2 after 1ms {each("", "after 1ms a", "2 x a")}")
+    .starts_with("3:19: expected a service's name")
+
+  keyword = each("retry", "after", "doubling")
+  expect problem("service {keyword} \{ 1ms: 1 }")
+    == "1:9: `{keyword}` is a keyword, so it can't name a service"
+}
+
 test "a mistake in a service is named, with its place" {
   expect problem("") == "1:1: expected `service` or `request`"
   expect problem(`service 9 {}`) == "1:9: expected a service's name, which starts with a letter"
@@ -68,6 +96,14 @@ test "a plan with any one word changed is refused, or can be worked out" {
   expect call.distribution(1).answered.sum() == call.distribution(1).total
 }
 
+test "a retry with any one word changed is refused, or can be worked out" {
+  var words = `service a { 1ms : 1 failed } request retry 2 after 3ms doubling a`.words().list()
+  words[each(0..words.size)] = each("", "a", "0", "20", "0ms", "auto", "retry", "after", "doubling")
+  call = parse(words.join(" ")) catch _ { return }
+  request = call.distribution(none)
+  expect request.answered.sum().add(request.failed.sum()) == request.total
+}
+
 test "a request is refused if its odds could need too many bits, however its calls multiply" {
   too_many = each(
     `parallel { 4294967295 x a }`,
@@ -75,6 +111,9 @@ test "a request is refused if its odds could need too many bits, however its cal
     `deadline 1s quorum 1 { 10000000 x a, a }`,
     `parallel { 4000 x sequence { 4000 x a } }`,
     `backup auto parallel { 5000001 x a }`,
+    `retry 1 parallel { 5000001 x a }`,
+    `parallel { 476191 x retry 20 a }`,
+    "{"retry 20 ".repeat(6)} a",
     "{"backup 1ms ".repeat(24)} a",
     "{"backup auto ".repeat(900)} a",
   )
@@ -86,6 +125,7 @@ test "a request is refused if its odds could need too many bits, however its cal
 test "a request may need exactly the most bits, and larger counts need more" {
   expect problem_in_request(`parallel { 10000000 x a }`) == "none"
   expect problem_in_request(`backup auto parallel { 5000000 x a }`) == "none"
+  expect problem_in_request(`retry 19 parallel { 500000 x a }`) == "none"
   expect problem(`service a { 1ms: 1023 } request parallel { 1000000 x a }`) == "none"
   expect problem(`service a { 1ms: 1024 } request parallel { 1000000 x a }`)
     .contains("too many calls")

@@ -13,14 +13,15 @@ pub fn Retries.wait_before(self, retry: RetryCount) -> Wait {
   if @is_doubling { i128(@first_wait) << (retry - 1) } else { @first_wait }
 }
 
+pub spec fn Retries.applied_to(self, call: Odds) -> Odds {
+  call.with_retries(@most, @first_wait, @is_doubling)
+}
+
 // Ends at the first answer, or fails when the last try does. As with `then`, the odds are only
 // right through `limit`.
 pub fn Distribution.with_retries(self, retries: Retries, limit: Size = last_ms) -> Distribution {
   claim if succeeds {
-    result.odds().equals_through(
-      @odds().with_retries(retries.most, retries.first_wait, retries.is_doubling),
-      limit,
-    )
+    result.odds().equals_through(retries.applied_to(@odds()), limit)
   }
 
   var so_far = self

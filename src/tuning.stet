@@ -53,7 +53,7 @@ pub fn recommend(call: Call, goal: Goal) -> Trial? {
   consider(edit best, untuned, goal)
   proof starts_search(first_trial, best, call, goal)
 
-  is_sooner_faster = not call.has_auto_inside_backup()
+  is_sooner_faster = not call.has_resent_auto()
   delay_count = call.longest_auto_wait().ceil_div(goal.step)
   var first = 0
   while first < delay_count {

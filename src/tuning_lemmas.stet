@@ -199,7 +199,7 @@ spec fn is_out_of_reach(leader: Trial, trial: Trial, goal: Goal) -> Bool {
 
 // No delay from the trial's on helps more than it does, so none of them can take the lead.
 proof fn stops_early(leader: Trial, trial: Trial, call: Call, count: Int, goal: Goal) {
-  require is_best_so_far(leader, call, count, goal), not call.duplicates_auto()
+  require is_best_so_far(leader, call, count, goal), not call.resends_auto()
   require is_exact(trial, call), trial.delay is some(delay) and delay == count * goal.step
   require is_out_of_reach(leader, trial, goal)
   claim is_outcome(leader, call, goal)
