@@ -8,8 +8,9 @@ import ./likeness { is_like, no_limit }
 import ./measures
 import ./tuning { Goal }
 
-// `baseline` is the request without its `auto` backups.
-pub data Analysis { goal: Goal, baseline: Distribution, advice: Advice }
+// `baseline` is the request without its `auto` backups. `has_retry` is true if the plan has one,
+// even if it's never sent.
+pub data Analysis { goal: Goal, baseline: Distribution, advice: Advice, has_retry: Bool }
 
 pub type Advice =
   | not_asked  // The plan has no `auto` backup.
@@ -44,7 +45,7 @@ pub fn of(call: Call, goal: Goal) -> Analysis {
   advice = advise(prepared, goal)
   proof likeness.chains(baseline.odds(), prepared.odds(none), call.odds(none), no_limit)
   proof advice.carries_over(prepared, call, goal)
-  Analysis { goal, baseline, advice }
+  Analysis { goal, baseline, advice, has_retry: call.has_retry() }
 }
 
 proof fn Advice.carries_over(self, prepared: Call, written: Call, goal: Goal) {

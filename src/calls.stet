@@ -266,6 +266,15 @@ pub fn Call.has_auto(self) -> Bool {
   }
 }
 
+pub fn Call.has_retry(self) -> Bool {
+  match self {
+    :known(_) => false
+    :sequence(repeats) | :quorum(_, repeats) => repeats.any(repeat => repeat.call.has_retry())
+    :deadline(_, inner) | :backup(_, inner) => inner.has_retry()
+    :retry(_, _) => true
+  }
+}
+
 // Returns a delay from which on no `auto` backup would ever be sent. `limit` is a deadline on the
 // whole call.
 pub fn Call.longest_auto_wait(self, limit: Millis? = none) -> Size {

@@ -14,6 +14,7 @@ data Figures {
   failed: Text,
   first_calls: Text,
   backup_calls: Text,
+  retry_calls: Text?,
   extra_traffic: Text,
   outcomes: List<Outcome>?,
 }
@@ -60,6 +61,7 @@ fn figures(request: Distribution, analysis: Analysis, with_outcomes: Bool) -> Fi
     failed: measures.failure_odds(request).exact_text(),
     first_calls: measures.first_calls(request).exact_text(),
     backup_calls: measures.backup_calls(request).exact_text(),
+    retry_calls: if analysis.has_retry { measures.retry_calls(request).exact_text() } else { none },
     extra_traffic: measures.extra_traffic(request).exact_text(),
     outcomes: if with_outcomes { outcomes(request) } else { none },
   }

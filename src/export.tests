@@ -42,6 +42,7 @@ fn model_figures(runs: [Run], advised: [Run]) -> Figures {
     failed: lowest_terms(runs.size - answers.size, runs.size),
     first_calls: lowest_terms(firsts, runs.size),
     backup_calls: lowest_terms(backups, runs.size),
+    retry_calls: none,
     extra_traffic: lowest_terms(backups, firsts),
     outcomes: ends.map(ms => Outcome {
       ms,

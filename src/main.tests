@@ -379,3 +379,171 @@ test "too many end times are refused anywhere in a plan, unless a deadline cuts 
     }
   })
 }
+
+test "one retry brings the p99 of forty shards within reach" with scenarios {
+  with_tool(() => {
+    plan = [
+      `service shard { 10ms: 9000, 15ms: 600, 20ms: 200, 40ms: 100, 250ms: 70, 1s: 5, 3ms: 25 failed }`,
+      `request parallel { 40 x retry 1 after 5ms deadline 300ms backup auto shard }`,
+    ].join("\n")
+
+    expect run_command("-", input: plan).stdout == """
+                           no auto backup  backup after 20 ms
+      p50                           40 ms               30 ms
+      p90                          250 ms               30 ms
+      p99                          315 ms               40 ms
+      p99.9                        325 ms              250 ms
+      p99.99                        never               never
+      answered                   99.9640%            99.9750%
+      failed or timed out         0.0360%             0.0250%
+      first calls                  40.000              40.000
+      backup calls                  0.000               0.702
+      retry calls                   0.120               0.100
+      extra traffic                0.300%               2.00%
+
+      Send the backup after 20 ms. Within 5% extra traffic, no delay does more for p99.
+
+      """
+  })
+}
+
+test "a deadline around a retry covers all its tries and waits" with scenarios {
+  with_tool(() => {
+    plan = [
+      `service a { 5ms: 1, 5ms: 1 failed }`,
+      `request deadline 85ms retry 5 after 10ms doubling a`,
+    ].join("\n")
+
+    expect run_command("- --json", input: plan).stdout
+      == [
+        `{"advice":"not_asked","baseline":{`,
+        `"percentiles_ms":{"50":5,"90":null,"99":null,"99.9":null,"99.99":null},`,
+        `"answered_percentiles_ms":{"99":45},"answered":"7/8","failed":"1/8",`,
+        `"first_calls":"1/1","backup_calls":"0/1","retry_calls":"3/4","extra_traffic":"3/4"}}`,
+        "\n",
+      ].join("")
+  })
+}
+
+test "a retry isn't sent once a quorum is settled" with scenarios {
+  with_tool(() => {
+    plan = [
+      `service a { 2ms: 1 }`,
+      `service b { 3ms: 3, 1ms: 1 failed }`,
+      `service c { 3ms: 1, 4ms: 1, 50ms: 2 }`,
+      `request quorum 1 { retry 2 sequence { a b } c }`,
+    ].join("\n")
+
+    expect run_command("- --json", input: plan).stdout
+      == [
+        `{"advice":"not_asked","baseline":{`,
+        `"percentiles_ms":{"50":4,"90":8,"99":11,"99.9":50,"99.99":50},`,
+        `"answered":"1/1","failed":"0/1",`,
+        `"first_calls":"3/1","backup_calls":"0/1","retry_calls":"3/8","extra_traffic":"1/8"}}`,
+        "\n",
+      ].join("")
+  })
+}
+
+test "a duplicate's retries are backup calls" with scenarios {
+  with_tool(() => {
+    plan = `service a { 10ms: 1, 1ms: 1 failed } request backup 2ms retry 1 after 3ms a`
+    expect run_command("- --json", input: plan).stdout
+      == [
+        `{"advice":"not_asked","baseline":{`,
+        `"percentiles_ms":{"50":10,"90":16,"99":null,"99.9":null,"99.99":null},`,
+        `"answered_percentiles_ms":{"99":16},"answered":"15/16","failed":"1/16",`,
+        `"first_calls":"1/1","backup_calls":"3/2","retry_calls":"1/2","extra_traffic":"2/1"}}`,
+        "\n",
+      ].join("")
+  })
+}
+
+test "the allowance covers both the retries and the backups inside them" with scenarios {
+  with_tool(() => {
+    plan = `service a { 2ms: 75, 40ms: 20, 5ms: 5 failed } request retry 1 backup auto a`
+    expect run_command("- --allowance 50", input: plan).stdout == """
+                           no auto backup  backup after 5 ms
+      p50                            2 ms               2 ms
+      p90                           40 ms               7 ms
+      p99                           45 ms              40 ms
+      p99.9                         never              never
+      p99.99                        never              never
+      answered                    99.750%            99.750%
+      failed or timed out          0.250%             0.250%
+      first calls                   1.000              1.000
+      backup calls                  0.000              0.210
+      retry calls                   0.050              0.050
+      extra traffic                 5.00%             26.00%
+
+      Send the backup after 5 ms. Within 50% extra traffic, no delay does more for p99.
+
+      """
+  })
+}
+
+test "a backup that prevents retries can fit the allowance when no backup doesn't" with scenarios {
+  with_tool(() => {
+    plan = [
+      `service c { 1ms: 1 }`,
+      `service db { 10ms: 92, 500ms: 8 }`,
+      `request retry 1 deadline 100ms sequence { 9 x c, backup auto db }`,
+    ].join("\n")
+
+    expect run_command("-", input: plan).stdout == """
+                           no auto backup  backup after 10 ms
+      p50                           19 ms               19 ms
+      p90                           19 ms               19 ms
+      p99                          119 ms               29 ms
+      p99.9                         never              119 ms
+      p99.99                        never              129 ms
+      answered                    99.360%           99.99590%
+      failed or timed out          0.640%            0.00410%
+      first calls                  10.000              10.000
+      backup calls                  0.000               0.081
+      retry calls                   0.800               0.064
+      extra traffic                 8.00%               1.45%
+
+      Send the backup after 10 ms. Within 5% extra traffic, no delay does more for p99.
+
+      """
+  })
+}
+
+test "it says when the retries leave nothing within the allowance" with scenarios {
+  with_tool(() => {
+    plan = `service a { 10ms: 88, 100ms: 2, 1ms: 10 failed } request retry 2 backup auto a`
+    expect run_command("-", input: plan).stdout == """
+                           no auto backup
+      p50                           10 ms
+      p90                           11 ms
+      p99                          100 ms
+      p99.9                        102 ms
+      p99.99                        never
+      answered                    99.900%
+      failed or timed out          0.100%
+      first calls                   1.000
+      backup calls                  0.000
+      retry calls                   0.110
+      extra traffic                11.00%
+
+      Nothing can be recommended: the plan's retries and any fixed backups already exceed 5% extra traffic.
+
+      """
+  })
+}
+
+test "too many retries are told the range" with scenarios {
+  with_tool(() => {
+    expect run_command("-", input: "service a \{ 10ms: 97, 1ms: 3 failed }\nrequest retry 21 a\n")
+      == refusal(1, "-:2:15: expected the number of retries, from 1 to 20")
+  })
+}
+
+test "retry calls are reported even if the plan's retry is never sent" with scenarios {
+  with_tool(() => {
+    plan = `service a { 10ms: 1 } request sequence { retry 1 a, backup auto a }`
+    expect run_command("-", input: plan).stdout.contains("\nretry calls                   0.000\n")
+    expect run_command("- --json", input: plan).stdout.contains(`"retry_calls":"0/1"`)
+  })
+}

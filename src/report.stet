@@ -34,6 +34,8 @@ fn verdict(analysis: Analysis) -> Text? {
       "Send the backup after {ms} ms. Within {allowance}, no {delay} does more for {target}."
     :no_backup => "Send no auto backup. Within {allowance}, no {delay} lowers {target}, "
       + "and none lowers the failure odds without raising {target}."
+    :over_allowance if analysis.has_retry => "Nothing can be recommended: "
+      + "the plan's retries and any fixed backups already exceed {allowance}."
     :over_allowance =>
       "Nothing can be recommended: the plan's fixed backups already exceed {allowance}."
   }
@@ -60,9 +62,15 @@ fn figure_table(columns: [Column], analysis: Analysis) -> Text {
     row("failed or timed out", columns, request => measures.failure_odds(request).percent_text()),
     row("first calls", columns, request => measures.first_calls(request).to_fixed(3)),
     row("backup calls", columns, request => measures.backup_calls(request).to_fixed(3)),
-    row("extra traffic", columns, request => measures.extra_traffic(request).percent_text()),
   ])
 
+  if analysis.has_retry {
+    rows.push(row("retry calls", columns, request => measures.retry_calls(request).to_fixed(3)))
+  }
+
+  rows.push(
+    row("extra traffic", columns, request => measures.extra_traffic(request).percent_text())
+  )
   unicode.format_table(rows, [:left, :right, :right])
 }
 
