@@ -24,9 +24,11 @@ fn expect_same_as_model(tree: Tree, auto_delay: Size?) {
   expect spelled_out(actual.failed)
     == runs.filter(run => not run.is_answered).map(run => run.end).sorted()
   expect spelled_out(actual.first_calls)
-    == sends.filter(send => not send.is_backup).map(send => send.ms).sorted()
+    == sends.filter(send => send.kind is :first).map(send => send.ms).sorted()
   expect spelled_out(actual.backup_calls)
-    == sends.filter(send => send.is_backup).map(send => send.ms).sorted()
+    == sends.filter(send => send.kind is :backup).map(send => send.ms).sorted()
+  expect spelled_out(actual.retry_calls)
+    == sends.filter(send => send.kind is :retry).map(send => send.ms).sorted()
 }
 
 test "outcomes and traffic match those of every run, played out" {

@@ -1,5 +1,5 @@
 import random
-import ./model { Group, Tree }
+import ./model { Group, Policy, Tree }
 import ./plan
 
 fn model_times(tree: Tree, delay: Int?, is_answered: Bool) -> Times {
@@ -33,6 +33,8 @@ fn most_ends(tree: Tree, delay: Int?, limit: Int) -> Int {
     }
     :quorum(_, group) => group.trees.map(((_, member)) => member)
     :deadline(_, inner) | :backup(_, inner) => [inner]
+    :retry(policy, inner) if policy.retries == 1 => [inner]
+    :retry(policy, inner) => [:retry(Policy { ..policy, retries: policy.retries - 1 }, inner)]
   }
 
   inner_limit = if tree is :deadline(own, _) { min(own, limit) } else { limit }

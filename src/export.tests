@@ -12,10 +12,11 @@ fn lowest_terms(top: Int, bottom: Int) -> Text {
 }
 
 // `advised` has the runs of the report's last column.
-fn model_figures(runs: [Run], advised: [Run]) -> Figures {
+fn model_figures(runs: [Run], advised: [Run], has_retry: Bool) -> Figures {
   answers = runs.filter(run => run.is_answered).map(run => run.end).sorted()
-  firsts = runs.sum(run => run.sends.count(send => not send.is_backup))
-  backups = runs.sum(run => run.sends.count(send => send.is_backup))
+  firsts = model.count_sent(runs, :first)
+  backups = model.count_sent(runs, :backup)
+  retries = model.count_sent(runs, :retry)
   var ends = runs.map(run => run.end).sorted()
   ends.dedup()
 
@@ -42,8 +43,8 @@ fn model_figures(runs: [Run], advised: [Run]) -> Figures {
     failed: lowest_terms(runs.size - answers.size, runs.size),
     first_calls: lowest_terms(firsts, runs.size),
     backup_calls: lowest_terms(backups, runs.size),
-    retry_calls: none,
-    extra_traffic: lowest_terms(backups, firsts),
+    retry_calls: if has_retry { lowest_terms(retries, runs.size) } else { none },
+    extra_traffic: lowest_terms(backups + retries, firsts),
     outcomes: ends.map(ms => Outcome {
       ms,
       answered: lowest_terms(runs.count(run => run.end == ms and run.is_answered), runs.size),
@@ -65,10 +66,10 @@ test "the JSON for a plan has the model's figures, with every kind of advice" {
 
     runs = model.runs(tree, none)
     advised = model.runs(tree, shown.delay_ms)
-    expect shown.baseline == model_figures(runs, advised)
+    expect shown.baseline == model_figures(runs, advised, text.contains("retry"))
     if shown.delay_ms is some(delay) {
       expect shown.advice == "send_after" and delay % step == 0
-      expect shown.with_backup == model_figures(advised, advised)
+      expect shown.with_backup == model_figures(advised, advised, text.contains("retry"))
       expect is_affordable(advised, allowance)
     } else {
       expect shown.with_backup is none
@@ -90,6 +91,5 @@ test "the JSON for a plan has the model's figures, with every kind of advice" {
 }
 
 fn is_affordable(runs: [Run], allowance: Int) -> Bool {
-  sends = runs.flat_map(run => run.sends)
-  sends.count(send => send.is_backup) * 100 <= sends.count(send => not send.is_backup) * allowance
+  model.count_extra(runs) * 100 <= model.count_sent(runs, :first) * allowance
 }

@@ -1,7 +1,7 @@
 // These tests run the real main on a simulated machine.
 import random
 import server/scenarios { CommandResult, run_command, write_file }
-import ./model { Group, Sample, Tree }
+import ./model { Group, Policy, Sample, Tree }
 
 const lookup = `service db { 10ms: 90, 40ms: 9, 900ms: 1 } request deadline 100ms `
 
@@ -356,12 +356,13 @@ fn sprawling_sequence(edit rng: random.Rng) -> Tree {
 fn buried(edit rng: random.Rng, tree: Tree) -> Tree {
   var pair: List<(Int, Tree)> = [(1, tree), (1, model.random_tree(edit rng, 2))]
   rng.shuffle(edit pair)
-  match rng.below(5) {
+  match rng.below(6) {
     0 => :sequence(Group { trees: pair })
     1 => :quorum(1 + rng.below(2), Group { trees: pair })
     2 => :deadline(1 << 40, tree)
     3 => :backup(rng.below(7), tree)
-    else => :backup(none, tree)
+    4 => :backup(none, tree)
+    else => :retry(Policy { retries: 1 + rng.below(3), wait: rng.below(7) }, tree)
   }
 }
 

@@ -11,11 +11,16 @@ pub type Tree =
   | quorum(Int, Group)
   | deadline(Int, Tree)
   | backup(Int?, Tree)  // A delay of none stands for `auto`.
+  | retry(Policy, Tree)
+
+pub data Policy { retries: Int, wait: Int = 0, is_doubling: Bool = false }
 
 // Each tree comes with its number of copies.
 pub data Group { trees: List<(Int, Tree)> }
 
-pub data Send { ms: Int, is_backup: Bool }
+pub type Kind = first | backup | retry
+
+pub data Send { ms: Int, kind: Kind }
 
 // One way that a call can go. All of a tree's runs are equally likely.
 pub data Run { end: Int, is_answered: Bool, sends: List<Send> }
@@ -25,7 +30,7 @@ pub fn runs(tree: Tree, auto_delay: Int?) -> List<Run> {
     :service(samples) => samples.map(sample => Run {
       end: sample.ms,
       is_answered: sample.is_answered,
-      sends: [Send { ms: 0, is_backup: false }],
+      sends: [Send { ms: 0, kind: :first }],
     })
     :sequence(group) => combinations(group, auto_delay).map(steps => one_by_one(steps))
     :quorum(needed, group) => combinations(group, auto_delay).map(all => race(needed, all))
@@ -35,11 +40,26 @@ pub fn runs(tree: Tree, auto_delay: Int?) -> List<Run> {
     :backup(fixed_delay, inner) => {
       delay = (fixed_delay else auto_delay) else return runs(inner, auto_delay)
       combinations(Group { trees: [(2, inner)] }, auto_delay).map(pair => {
-        if pair[0].end <= delay { pair[0] } else { race(1, [pair[0], later(pair[1], delay, true)]) }
+        if pair[0].end <= delay {
+          pair[0]
+        } else {
+          race(1, [pair[0], later(pair[1], delay, :backup)])
+        }
       })
+    }
+    :retry(policy, inner) => {
+      every_try = Group { trees: [(1 + policy.retries, inner)] }
+      combinations(every_try, auto_delay).map(tries => until_answered(policy, tries))
     }
   }
 }
+
+// Returns how many calls of one kind these runs send in all.
+pub fn count_sent(all: [Run], kind: Kind) -> Int {
+  all.sum(run => run.sends.count(send => send.kind == kind))
+}
+
+pub fn count_extra(all: [Run]) -> Int { count_sent(all, :backup) + count_sent(all, :retry) }
 
 fn combinations(group: Group, auto_delay: Int?) -> List<List<Run>> {
   var all: List<List<Run>> = [[]]
@@ -57,8 +77,17 @@ fn ended(end: Int, is_answered: Bool, sends: [Send]) -> Run {
   Run { end, is_answered, sends: sends.filter(send => send.ms < end) }
 }
 
-fn later(run: Run, wait: Int, is_backup: Bool) -> Run {
-  sends = run.sends.map(send => Send { ms: send.ms + wait, is_backup: is_backup or send.is_backup })
+// What a call counts as, if it's made by a duplicate, by a later try, or by neither.
+table kind_within(outer: Kind, own: Kind) -> Kind {
+  :backup | _       => :backup
+  _       | :backup => :backup
+  :retry  | _       => :retry
+  _       | :retry  => :retry
+  :first  | :first  => :first
+}
+
+fn later(run: Run, wait: Int, kind: Kind) -> Run {
+  sends = run.sends.map(send => Send { ms: send.ms + wait, kind: kind_within(kind, send.kind) })
   Run { end: run.end + wait, is_answered: run.is_answered, sends }
 }
 
@@ -66,8 +95,20 @@ fn one_by_one(steps: [Run]) -> Run {
   var whole = Run { end: 0, is_answered: true, sends: [] }
   for step in steps {
     if not whole.is_answered { break }
-    next = later(step, whole.end, false)
+    next = later(step, whole.end, :first)
     whole = Run { ..next, sends: whole.sends + next.sends }
+  }
+
+  whole
+}
+
+fn until_answered(policy: Policy, tries: [Run]) -> Run {
+  var whole = tries[0], wait = policy.wait
+  for one_try in tries[1..] {
+    if whole.is_answered { break }
+    next = later(one_try, whole.end + wait, :retry)
+    whole = Run { ..next, sends: whole.sends + next.sends }
+    if policy.is_doubling { wait *= 2 }
   }
 
   whole
@@ -98,14 +139,19 @@ pub fn random_tree(edit rng: random.Rng, budget: Int) -> Tree {
     }))
   }
 
-  match rng.below(4) {
+  match rng.below(5) {
     0 => :sequence(random_group(edit rng, budget))
     1 => {
       group = random_group(edit rng, budget)
       :quorum(1 + rng.below(group.trees.sum(((copies, _)) => copies)), group)
     }
     2 => :backup(rng.below(7), random_tree(edit rng, budget / 2))
-    else => :backup(none, random_tree(edit rng, budget / 2))
+    3 => :backup(none, random_tree(edit rng, budget / 2))
+    else => {
+      retries = 1 + rng.below(min(budget - 1, 1 + rng.below(4)))
+      policy = Policy { retries, wait: rng.below(4), is_doubling: rng.below(2) == 0 }
+      :retry(policy, random_tree(edit rng, budget / (1 + retries)))
+    }
   }
 }
 
@@ -129,6 +175,8 @@ pub fn stretched(tree: Tree, unit: Int) -> Tree {
     :quorum(needed, group) => :quorum(needed, stretched_group(group, unit))
     :deadline(limit, inner) => :deadline(limit * unit, stretched(inner, unit))
     :backup(delay, inner) => :backup(delay.map(ms => ms * unit), stretched(inner, unit))
+    :retry(policy, inner) =>
+      :retry(Policy { ..policy, wait: policy.wait * unit }, stretched(inner, unit))
   }
 }
 
@@ -156,6 +204,10 @@ fn call_text(tree: Tree, edit services: List<Text>) -> Text {
     :deadline(limit, inner) => "deadline {limit}ms {call_text(inner, edit services)}"
     :backup(some(delay), inner) => "backup {delay}ms {call_text(inner, edit services)}"
     :backup(none, inner) => "backup auto {call_text(inner, edit services)}"
+    :retry(policy, inner) => {
+      doubling = if policy.is_doubling { " doubling" } else { "" }
+      "retry {policy.retries} after {policy.wait}ms{doubling} {call_text(inner, edit services)}"
+    }
   }
 }
 

@@ -14,14 +14,14 @@ fn choice(tree: Tree, delay: Int?, percentile: Int, allowance: Int) -> Choice {
   runs = model.runs(tree, delay)
   times = runs.map(run => if run.is_answered { run.end } else { Int.max_value() }).sorted()
   answers = runs.count(run => run.is_answered)
-  backups = runs.sum(run => run.sends.count(send => send.is_backup))
-  firsts = runs.sum(run => run.sends.count(send => not send.is_backup))
+  extra = model.count_extra(runs)
+  firsts = model.count_sent(runs, :first)
   Choice {
     delay,
     time: times[(runs.size * percentile).ceil_div(100) - 1],
     answered_time: times[max((answers * percentile).ceil_div(100), 1) - 1],
     failure: F64(runs.count(run => not run.is_answered)) / F64(runs.size),
-    is_allowed: backups * 100 <= allowance * firsts,
+    is_allowed: extra * 100 <= allowance * firsts,
   }
 }
 
@@ -39,6 +39,7 @@ fn expect_true_verdict(tree: Tree, percentile: Int, allowance: Int) -> Bool {
 
   if said.starts_with("Nothing can be recommended") {
     expect not plain.is_allowed and allowed.is_empty()
+    expect said.contains("retries") == model.plan_text(tree).contains("retry")
     return false
   }
 

@@ -1,6 +1,6 @@
 import random
 import ./fraction { Percent }
-import ./model { Group, Sample, Tree }
+import ./model { Group, Policy, Sample, Tree }
 import ./plan
 
 fn goal_of(percentile: Str, allowance: Str, step: Step = 1) -> Goal {
@@ -73,9 +73,9 @@ fn model_time(runs: [model.Run], percentile: Int) -> Int {
 // order their quotients exactly.
 fn model_score(tree: Tree, delay: Int?, percentile: Int, allowance: Int) -> Score? {
   runs = model.runs(tree, delay)
-  backups = runs.sum(run => run.sends.count(send => send.is_backup))
-  firsts = runs.sum(run => run.sends.count(send => not send.is_backup))
-  if backups * 100 > allowance * firsts { return none }
+  extra = model.count_extra(runs)
+  firsts = model.count_sent(runs, :first)
+  if extra * 100 > allowance * firsts { return none }
 
   time = model_time(runs, percentile)
   answered = runs.filter(run => run.is_answered)
@@ -84,7 +84,7 @@ fn model_score(tree: Tree, delay: Int?, percentile: Int, allowance: Int) -> Scor
     failure: F64(runs.size - answered.size) / F64(runs.size),
     answered_time: if time == never_ms { model_time(answered, percentile) } else { 0 },
     has_backup: delay is not none,
-    traffic: F64(backups) / F64(firsts),
+    traffic: F64(extra) / F64(firsts),
     delay,
   }
 }
@@ -149,6 +149,45 @@ test "inside another backup, a longer delay can win after a shorter one has done
   call = plan.parse(model.plan_text(tree))
   expect compare_help(call.distribution(0), call.distribution(none), goal_of("45", "400")) > 0
   expect checked_delay(tree, 45, 400) is not none
+}
+
+test "the recommendation is the best of all delays, with a backup inside or around a retry" {
+  set_time_limit(120s)
+  var recommended = 0, only_with_backup = 0
+  for seed in 0..600 {
+    var rng = random.new(u64(seed))
+    policy = Policy { retries: 1, wait: rng.below(4) }
+    call = model.random_tree(edit rng, 1)
+    tree: Tree = match seed % 3 {
+      0 => :retry(policy, :backup(none, call))
+      1 => :backup(none, :retry(policy, call))
+      else => :retry(policy, :deadline(10, :sequence(Group {
+        trees: [(4, :service([Sample { ms: 1, is_answered: true }])), (1, :backup(none, call))],
+      })))
+    }
+
+    (percentile, allowance) = (1 + rng.below(100), rng.below([50, 400][rng.below(2)]))
+    if checked_delay(tree, percentile, allowance) is none { continue }
+    recommended += 1
+    if model_score(tree, none, percentile, allowance) is none { only_with_backup += 1 }
+  }
+
+  expect recommended > 50 and only_with_backup > 0
+}
+
+test "inside a retry, a longer delay can win after a shorter one has done harm" {
+  // A backup at 1 ms makes the quick failure wait for it, and one at 2 ms doesn't.
+  flaky = Tree.service([
+    Sample { ms: 2, is_answered: false },
+    Sample { ms: 3, is_answered: true },
+    Sample { ms: 10, is_answered: false },
+    Sample { ms: 20, is_answered: true },
+  ])
+
+  tree = Tree.retry(Policy { retries: 2 }, :backup(none, flaky))
+  call = plan.parse(model.plan_text(tree))
+  expect compare_help(call.distribution(1), call.distribution(0), goal_of("49", "400")) > 0
+  expect checked_delay(tree, 49, 400) == 2
 }
 
 test "the search goes on past its first batch of delays" {
