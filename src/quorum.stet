@@ -153,6 +153,9 @@ fn sent_by_all(
     result.mass_through(ms) == odds.sent_by_members(all.size, needed, all, event, ms)
   }
 
+  // Most plans have no retry calls, and listing the others would take long in a wide quorum.
+  if members.all(member => member.call.series(event).points.is_empty()) { return Series.empty() }
+
   var points = List<Point>(), own = 0
   for at, member in members {
     invariant own == odds.each_copy(groups_of(members)[..at]).size

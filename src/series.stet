@@ -264,12 +264,13 @@ pub fn Series.through(self, ms: Int) -> Series {
   from_sorted(@points.filter(point => point.ms <= ms))
 }
 
-pub fn Series.plus(self, other: Series) -> Series {
+pub fn Series.plus(take self, other: Series) -> Series {
   claim result.mass() == @mass() + other.mass()
   claim every ms: Int {
     result.mass_through(ms) == @mass_through(ms) + other.mass_through(ms)
   }
 
+  if other.points.is_empty() { return self }
   Series.of(@points + other.points)
 }
 
