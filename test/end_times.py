@@ -75,3 +75,9 @@ expect_refusal(full, "deadline 1000001ms sequence { b a }")
 even = service("a", range(2, 2001, 2)) + service("b", range(2000, 1_020_001, 2000))
 expect_refusal(even, "backup auto sequence { a b }")
 assert report(even, "backup auto sequence { a b }", "--percentile", "100")["advice"] == "no_backup"
+
+# Two tries of this can end at every millisecond but the 1,000th, when only the first can fail.
+flaky = service("a", range(1, 1000), range(1000, 2_000_000, 1000))
+assert report(flaky, "deadline 1000001ms retry 1 a")["advice"] == "not_asked"
+expect_refusal(flaky, "deadline 1000002ms retry 1 a")
+expect_refusal(service("a", [1], [3**n for n in range(20)]), "retry 20 after 1s doubling a")
