@@ -29,6 +29,13 @@ proof fn adds_step(
   )
 }
 
+proof fn like_retries(a: Odds, b: Odds, retries: Retries, limit: Int) {
+  require is_like(a, b, limit)
+  claim is_like(retries.applied_to(a), retries.applied_to(b), limit)
+
+  likeness.with_retries(a, b, retries.most, retries.first_wait, retries.is_doubling, limit)
+}
+
 proof fn Call.ignores_delay(self, delay: Size?) {
   require not @is_tunable()
   claim @odds(delay) == @odds(none)
@@ -41,7 +48,9 @@ proof fn Call.ignores_delay(self, delay: Size?) {
     prove groups(repeats, delay) == groups(repeats, none)
   }
 
-  if self is :deadline(_, inner) | :backup(_, inner) { inner.ignores_delay(delay) }
+  if self is :deadline(_, inner) | :backup(_, inner) | :retry(_, inner) {
+    inner.ignores_delay(delay)
+  }
 }
 
 // The two calls differ only in their parts, and each part stands for the other's.
@@ -54,6 +63,7 @@ spec fn Call.is_built_like(self, other: Call, delay: Size?, limit: Millis?) -> B
     (:deadline(m, a), :deadline(n, b)) =>
       m == n and is_like(a.odds(delay), b.odds(delay), min(m, until(limit)))
     (:backup(m, a), :backup(n, b)) => m == n and a.stands_for(b, delay, limit)
+    (:retry(m, a), :retry(n, b)) => m == n and a.stands_for(b, delay, limit)
     else => false
   }
 }
@@ -77,6 +87,10 @@ proof fn Call.has_like_parts(self, other: Call, delay: Size?, limit: Millis?) {
 
   if (self, other) is (:backup(wait, a), :backup(_, b)) and wait.chosen(delay) is some(ms) {
     likeness.with_backup(a.odds(delay), b.odds(delay), ms, until(limit))
+  }
+
+  if (self, other) is (:retry(retries, a), :retry(_, b)) {
+    like_retries(a.odds(delay), b.odds(delay), retries, until(limit))
   }
 }
 
@@ -146,6 +160,10 @@ proof fn Call.is_idle_by_parts(self, delay: Size, limit: Int) {
 
   if self is :backup(:fixed(ms), inner) {
     likeness.with_backup(inner.odds(delay), inner.odds(none), ms, limit)
+  }
+
+  if self is :retry(retries, inner) {
+    like_retries(inner.odds(delay), inner.odds(none), retries, limit)
   }
 }
 

@@ -104,7 +104,18 @@ pub fn Call.distribution(self, auto_delay: Size?, limit: Millis? = none) -> Dist
     }
     :retry(retries, inner) => {
       single = inner.distribution(auto_delay, limit)
-      single.with_retries(retries, limit else last_ms)
+      tried = single.with_retries(retries, limit else last_ms)
+      proof {
+        like_retries(single.odds(), inner.odds(auto_delay), retries, until(limit))
+        likeness.chains(
+          tried.odds(),
+          retries.applied_to(single.odds()),
+          @odds(auto_delay),
+          until(limit),
+        )
+      }
+
+      tried
     }
   }
 
@@ -373,5 +384,20 @@ pub proof fn Call.is_slower_when_later(self, late: Size, early: Size) {
     } else {
       ordering.with_backup(inner.odds(early), late, early)
     }
+  }
+
+  if self is :retry(retries, inner) {
+    inner.is_slower_when_later(early, early)
+    if early < late {
+      inner.ignores_delay(early)
+      inner.ignores_delay(late)
+    }
+
+    ordering.retries_are_sound(
+      inner.odds(early),
+      retries.most,
+      retries.first_wait,
+      retries.is_doubling,
+    )
   }
 }

@@ -54,3 +54,11 @@ pub proof fn Curve.weighs_evenly(self, factor: Curve, value: Int, ms: Int) {
 
   if ms >= 0 { @weighs_evenly(factor, value, ms - 1) }
 }
+
+// What a curve does after `ms` makes no difference until then.
+pub proof fn Curve.weighs_the_same(self, other: Curve, factor: Curve, ms: Int) {
+  require every time in 0..=ms { @at(time) == other.at(time) }
+  claim @weighted_through(factor, ms) == other.weighted_through(factor, ms)
+
+  if ms >= 0 { @weighs_the_same(other, factor, ms - 1) }
+}

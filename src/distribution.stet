@@ -119,9 +119,14 @@ pub fn Distribution.then(self, next: Distribution, limit: Size = last_ms) -> Dis
     result.answered.mass() == @answered.mass() * next.answered.mass()
   }
 
+  answered = @answered.convolved(next.answered, limit)
+  prove answered.mass_through(0) == 0 by {
+    unfold @answered.curve().weighted_through(next.answered.curve().by_start(0), 0) 2
+  }
+
   Distribution {
     total: @total.mul(next.total),
-    answered: @answered.convolved(next.answered, limit),
+    answered,
     failed: @in_either_step(@failed, next.failed, next.total, limit),
     first_calls: @in_either_step(@first_calls, next.first_calls, next.total, limit),
     backup_calls: @in_either_step(@backup_calls, next.backup_calls, next.total, limit),
@@ -137,6 +142,18 @@ fn Distribution.in_either_step(
   next_total: Nat,
   limit: Size,
 ) -> Series {
+  claim if succeeds {
+    result.mass() == own.mass() * next_total.value() + @answered.mass() * next.mass()
+  }
+
+  claim every ms: Size {
+    if succeeds and ms <= limit {
+      result.mass_through(ms)
+        == own.mass_through(ms) * next_total.value()
+          + @answered.curve().followed_by(next.curve(), ms)
+    }
+  }
+
   own.scaled(next_total).plus(@answered.convolved(next, limit))
 }
 

@@ -124,6 +124,7 @@ proof fn then_agrees(a: Odds, b: Odds, c: Odds, d: Odds, limit: Int, event: Even
     after_b = d.curve(event).by_start(ms)
     weighs_alike(a.answered, b.answered, p, q, after_a, after_b, r, s, ms)
     shares_multiply(a.curve(event).at(ms), b.curve(event).at(ms), p, q, r, s, r, s)
+    prove agree(a.then(c), b.then(d), limit, event, ms) by { cases event }
   }
 }
 
@@ -196,6 +197,99 @@ pub proof fn needless_backup(call: Odds, end: Size, delay: Size) {
   }
 
   by_values(call.with_backup(delay), call, no_limit)
+}
+
+pub proof fn with_retries(
+  a: Odds,
+  b: Odds,
+  most: Int,
+  first_wait: Size,
+  is_doubling: Bool,
+  limit: Int,
+) {
+  require is_like(a, b, limit)
+  claim is_like(
+    a.with_retries(most, first_wait, is_doubling),
+    b.with_retries(most, first_wait, is_doubling),
+    limit,
+  )
+
+  if most > 0 {
+    with_retries(a, b, most - 1, first_wait, is_doubling, limit)
+    a_so_far = a.with_retries(most - 1, first_wait, is_doubling)
+    b_so_far = b.with_retries(most - 1, first_wait, is_doubling)
+    or_else(a_so_far, b_so_far, odds.nth_wait(most, first_wait, is_doubling), a, b, limit)
+  }
+}
+
+proof fn or_else(a: Odds, b: Odds, wait: Int, next_a: Odds, next_b: Odds, limit: Int) {
+  require wait >= 0, is_like(a, b, limit), is_like(next_a, next_b, limit)
+  claim is_like(a.or_else(wait, next_a), b.or_else(wait, next_b), limit)
+
+  prove every ms: Size {
+    all_agree(a.or_else(wait, next_a), b.or_else(wait, next_b), limit, ms)
+  } by {
+    if ms <= limit { retries_answer_alike(a, b, wait, next_a, next_b, limit, ms) }
+    if ms < limit {
+      retries_go_alike(a, b, wait, next_a, next_b, limit, :failed, ms)
+      retries_go_alike(a, b, wait, next_a, next_b, limit, :first_calls, ms)
+      retries_go_alike(a, b, wait, next_a, next_b, limit, :backup_calls, ms)
+      retries_go_alike(a, b, wait, next_a, next_b, limit, :retry_calls, ms)
+    }
+  }
+
+  by_values(a.or_else(wait, next_a), b.or_else(wait, next_b), limit)
+}
+
+proof fn retries_answer_alike(a: Odds, b: Odds, wait: Int, c: Odds, d: Odds, limit: Int, ms: Size) {
+  require wait >= 0, is_like(a, b, limit), is_like(c, d, limit), ms <= limit
+  claim agree(a.or_else(wait, c), b.or_else(wait, d), limit, :answered, ms)
+
+  (p, q, r, s) = (a.total, b.total, c.total, d.total)
+  (a_starts, b_starts) = (a.failed.later_by(wait), b.failed.later_by(wait))
+  weighs_alike(
+    a_starts,
+    b_starts,
+    p,
+    q,
+    c.answered.by_start(ms),
+    d.answered.by_start(ms),
+    r,
+    s,
+    ms - 1,
+  )
+  shares_multiply(a.answered.at(ms), b.answered.at(ms), p, q, r, s, r, s)
+}
+
+// Both the tries so far and the next one have this event alike.
+proof fn retries_go_alike(
+  a: Odds,
+  b: Odds,
+  wait: Int,
+  c: Odds,
+  d: Odds,
+  limit: Int,
+  event: Event,
+  ms: Size,
+) {
+  require wait >= 0, is_like(a, b, limit), is_like(c, d, limit), ms < limit
+
+  spec p = a.total * c.total
+  spec q = b.total * d.total
+  spec a_starts = a.failed.later_by(wait)
+  spec b_starts = b.failed.later_by(wait)
+  claim same_share(a.curve(event).at(ms) * c.total, b.curve(event).at(ms) * d.total, p, q)
+  claim same_share(
+    a_starts.followed_by(c.curve(event), ms),
+    b_starts.followed_by(d.curve(event), ms),
+    p,
+    q,
+  )
+
+  (after_a, after_b) = (c.curve(event).by_start(ms), d.curve(event).by_start(ms))
+  weighs_alike(a_starts, b_starts, a.total, b.total, after_a, after_b, c.total, d.total, ms)
+  (r, s) = (c.total, d.total)
+  shares_multiply(a.curve(event).at(ms), b.curve(event).at(ms), a.total, b.total, r, s, r, s)
 }
 
 pub proof fn quorum(needed: Int, a: [Odds], b: [Odds], limit: Int) {

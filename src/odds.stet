@@ -150,10 +150,17 @@ pub spec fn Odds.duplicate_wanted(self, delay: Int) -> Curve {
 }
 
 // The call is tried again after each failure, at most `most` times.
-pub spec fn Odds.with_retries(self, most: Int, first_wait: Int, is_doubling: Bool) -> Odds {
+pub spec fn Odds.with_retries(self, most: Int, first_wait: Size, is_doubling: Bool) -> Odds {
   if most <= 0 { return self }
-  wait = if is_doubling { first_wait * (1 << (most - 1)) } else { first_wait }
+  wait = nth_wait(most, first_wait, is_doubling)
   @with_retries(most - 1, first_wait, is_doubling).or_else(wait, self)
+}
+
+// The wait before the `n`th retry.
+pub spec fn nth_wait(n: Int, first_wait: Size, is_doubling: Bool) -> Int {
+  claim result >= first_wait
+
+  if n > 1 and is_doubling { 2 * nth_wait(n - 1, first_wait, is_doubling) } else { first_wait }
 }
 
 // `next` starts `wait` after this call's failure, and the pair fails only when it does too. Its

@@ -93,3 +93,40 @@ pub proof fn sequence_nests(early: [Odds], late: [Odds]) {
   n = late.size - 1
   if n >= 0 { sequence_nests(early, late[..n]) }
 }
+
+// What a call does after `limit` makes no difference to its retry until then.
+pub proof fn Odds.retries_the_same(self, other: Odds, wait: Int, next: Odds, limit: Size) {
+  require wait >= 0, @equals_through(other, limit)
+  claim @or_else(wait, next).equals_through(other.or_else(wait, next), limit)
+
+  (a, b) = (@or_else(wait, next), other.or_else(wait, next))
+  (a_starts, b_starts) = (@failed.later_by(wait), other.failed.later_by(wait))
+  prove every ms in 0..=limit { a_starts.at(ms) == b_starts.at(ms) }
+  prove every ms in 0..=limit {
+    a.answered.at(ms) == b.answered.at(ms)
+      and a.failed.at(ms) == b.failed.at(ms)
+      and a.backup_calls.at(ms) == b.backup_calls.at(ms)
+      and a.retry_calls.at(ms) == b.retry_calls.at(ms)
+  } by {
+    a_starts.weighs_the_same(b_starts, next.answered.by_start(ms), ms - 1)
+    a_starts.weighs_the_same(b_starts, next.failed.by_start(ms), ms)
+    a_starts.weighs_the_same(b_starts, next.first_calls.by_start(ms), ms)
+    a_starts.weighs_the_same(b_starts, next.backup_calls.by_start(ms), ms)
+    a_starts.weighs_the_same(b_starts, next.retry_calls.by_start(ms), ms)
+  }
+}
+
+// A quorum sends nothing of a kind that none of its calls does.
+pub proof fn sends_none(count: Int, needed: Int, calls: [Odds], event: Event, ms: Size) {
+  require every time: Size {
+    every call in calls { call.curve(event).at(time - 1) == call.curve(event).at(time) }
+  }
+
+  claim sent_by_members(count, needed, calls, event, ms) == 0
+
+  if 0 < count <= calls.size {
+    sends_none(count - 1, needed, calls, event, ms)
+    wanted = unsettled(calls.without(count - 1), needed, calls.size - needed + 1)
+    calls[count - 1].curve(event).weighs_evenly(wanted, 0, ms)
+  }
+}

@@ -178,6 +178,37 @@ pub proof fn with_backup(call: Odds, late: Size, early: Size) {
   }
 }
 
+pub proof fn retries_are_sound(call: Odds, most: Int, first_wait: Size, is_doubling: Bool) {
+  require is_sound(call)
+  claim is_sound(call.with_retries(most, first_wait, is_doubling))
+
+  if most > 0 {
+    retries_are_sound(call, most - 1, first_wait, is_doubling)
+    so_far = call.with_retries(most - 1, first_wait, is_doubling)
+    wait = odds.nth_wait(most, first_wait, is_doubling)
+    prove every ms in 0..=last_ms { is_sound_at(so_far.or_else(wait, call), ms) } by {
+      or_else_is_sound(so_far, wait, call, ms)
+    }
+  }
+}
+
+proof fn or_else_is_sound(first: Odds, wait: Int, next: Odds, ms: Int) {
+  require is_sound(first), is_sound(next), wait >= 0, 0 <= ms <= last_ms
+  claim is_sound_at(first.or_else(wait, next), ms)
+
+  starts = first.failed.later_by(wait)
+  (answers, failures) = (next.answered.by_start(ms), next.failed.by_start(ms))
+  prove rises(starts)
+  follower_rises(starts, next.failed, ms)
+  grows_with_factor(starts, next.answered.by_start(ms - 1), answers, ms - 2)
+  prove 0 <= next.answered_after(starts, ms - 1) <= next.answered_after(starts, ms)
+  prove next.answered_after(starts, ms) <= starts.followed_by(next.answered, ms)
+  factors_add_up(starts, answers, failures, next.total, ms)
+  is_sound_between(first, ms - wait, ms)
+  product_grows(first.answered.at(ms) + starts.at(ms), first.total, next.total, next.total)
+  product_grows(first.answered.at(ms - 1), first.answered.at(ms), next.total, next.total)
+}
+
 // By `late`, each of `fast` is at least as likely to have had the event as each of `slow` by
 // `early`.
 spec fn are_less_likely(slow: [Odds], early: Int, fast: [Odds], late: Int, event: Event) -> Bool {

@@ -154,7 +154,13 @@ fn sent_by_all(
   }
 
   // Most plans have no retry calls, and listing the others would take long in a wide quorum.
-  if members.all(member => member.call.series(event).points.is_empty()) { return Series.empty() }
+  if times_of(members, event).is_empty() {
+    prove every ms: Size { odds.sent_by_members(all.size, needed, all, event, ms) == 0 } by {
+      odds.sends_none(all.size, needed, all, event, ms)
+    }
+
+    return Series.empty()
+  }
 
   var points = List<Point>(), own = 0
   for at, member in members {

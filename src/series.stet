@@ -302,7 +302,14 @@ pub fn Series.later_by(self, wait: Wait, limit: Size) -> Series {
   }
 
   var moved = List<Point>()
-  for point in @points {
+  for at, point in @points {
+    invariant mass_of(moved) == mass_of(@points[..at])
+    invariant every time: Int {
+      if time <= limit {
+        mass_of_through(moved, time) == mass_of_through(@points[..at], time - wait)
+      }
+    }
+
     ms = if wait <= limit - point.ms { point.ms + Int(wait) } else { add_times(limit, 1) }
     moved.push(Point { ms, weight: point.weight })
   }

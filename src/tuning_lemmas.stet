@@ -19,6 +19,7 @@ proof fn judged_alike(a: Odds, b: Odds, other: Odds, goal: Goal) {
   claim sends_no_more(other, a) == sends_no_more(other, b)
 
   send_alike(a, b, other.extra_calls(), other.first_calls.at(last_ms))
+  send_alike(a, b, goal.allowance.share.numerator.value(), goal.allowance.share.denominator.value())
   help_alike(a, b, other, goal)
 }
 
