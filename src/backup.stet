@@ -122,8 +122,7 @@ fn Distribution.pair_backup_calls(self, delay: Size) -> Series {
 // A single call is duplicated with exactly the odds that it's still unanswered at `delay`. Of a
 // larger one, no more than that share of its calls is.
 spec fn Distribution.is_counted_fairly(self, backup_calls: Series, delay: Int) -> Bool {
-  calls = @first_calls.mass() + @backup_calls.mass() + @retry_calls.mass()
-  most = @backup_calls.mass() * @total.value() + calls * @unanswered_at(delay)
+  most = @backup_calls.mass() * @total.value() + @all_calls() * @unanswered_at(delay)
   if @is_single_call() { backup_calls.mass() == most } else { backup_calls.mass() <= most }
 }
 

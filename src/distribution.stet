@@ -39,6 +39,10 @@ pub spec fn Distribution.odds(self) -> Odds {
   }
 }
 
+spec fn Distribution.all_calls(self) -> Int {
+  @first_calls.mass() + @backup_calls.mass() + @retry_calls.mass()
+}
+
 pub data Bucket { ms: Millis, count: Nat, is_failure: Bool = false }
 
 // How many of a histogram's failures, or else of its answers, took at most `ms`.
@@ -95,6 +99,7 @@ pub fn Distribution.with_deadline(self, limit: Millis) -> Distribution {
   claim result.answered.mass() == @answered.mass_through(limit)
   claim result.failed.mass() == @total.value() - @answered.mass_through(limit)
   claim every point in result.answered.points { point.ms <= limit }
+  claim every point in result.retry_calls.points { point.ms < limit }
 
   timed_out = @answered.sum_after(limit).add(@failed.sum_after(limit))
   Distribution {

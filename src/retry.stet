@@ -26,24 +26,75 @@ pub fn Distribution.with_retries(self, retries: Retries, limit: Size = last_ms) 
     result.odds().equals_through(retries.applied_to(@odds()), limit)
   }
 
+  // It fails only if every try that the plan allows does, and no more tries than those are sent.
+  claim if succeeds {
+    result.total.value() == @total.value().power(1 + retries.most)
+  }
+
+  claim if succeeds {
+    result.failed.mass() == @failed.mass().power(1 + retries.most)
+  }
+
+  claim if succeeds { @sends_at_most(result, 1 + retries.most) }
+
   var so_far = self
   for done in 0..retries.most {
     spec meant = @odds().with_retries(done, retries.first_wait, retries.is_doubling)
 
     invariant so_far.odds().equals_through(meant, limit)
+    invariant so_far.total.value() == @total.value().power(1 + done)
+    invariant so_far.failed.mass() == @failed.mass().power(1 + done)
+    invariant @sends_at_most(so_far, 1 + done)
 
     wait = retries.wait_before(done + 1)
     proof so_far.odds().retries_the_same(meant, wait, @odds(), limit)
-    so_far = so_far.or_else(wait, self, limit)
+    longer = so_far.or_else(wait, self, limit)
+    proof @adds_try(so_far, longer, 1 + done)
+    so_far = longer
   }
 
   so_far
+}
+
+// On average, `whole` sends no more calls than so many tries of this call do.
+spec fn Distribution.sends_at_most(self, whole: Distribution, tries: Int) -> Bool {
+  whole.all_calls() * @total.value() <= tries * @all_calls() * whole.total.value()
+}
+
+proof fn Distribution.adds_try(self, so_far: Distribution, longer: Distribution, tries: Int) {
+  require @sends_at_most(so_far, tries),
+    longer.total.value() == so_far.total.value() * @total.value()
+  require longer.all_calls()
+    == so_far.all_calls() * @total.value() + so_far.failed.mass() * @all_calls()
+  claim @sends_at_most(longer, tries + 1)
+
+  prove so_far.failed.mass() * @all_calls() <= so_far.total.value() * @all_calls()
+  prove longer.all_calls() <= (tries + 1) * @all_calls() * so_far.total.value()
 }
 
 // Starts `next` when `wait` has passed since this call failed. If it's answered, `next` isn't sent.
 fn Distribution.or_else(self, wait: Wait, next: Distribution, limit: Size) -> Distribution {
   claim if succeeds {
     result.odds().equals_through(@odds().or_else(wait, next.odds()), limit)
+  }
+
+  claim if succeeds { result.total.value() == @total.value() * next.total.value() }
+  claim if succeeds { result.failed.mass() == @failed.mass() * next.failed.mass() }
+
+  // Each call of `next` is counted once, with the odds of this failure, and never as a first call.
+  claim if succeeds {
+    result.all_calls() == @all_calls() * next.total.value() + @failed.mass() * next.all_calls()
+      and result.first_calls.mass() == @first_calls.mass() * next.total.value()
+  }
+
+  // Until this call can have failed, and the wait has passed, no retry is added.
+  claim every ms: Size {
+    if succeeds and ms <= limit and @failed.mass_through(ms - wait) == 0 {
+      result.retry_calls.mass_through(ms) == @retry_calls.mass_through(ms) * next.total.value()
+    }
+  } by {
+    @waits_for_failure(wait, next.first_calls, ms)
+    @waits_for_failure(wait, next.retry_calls, ms)
   }
 
   answered = @in_either_try(@answered, wait, next.answered, next.total, limit)
@@ -67,6 +118,19 @@ fn Distribution.or_else(self, wait: Wait, next: Distribution, limit: Size) -> Di
     backup_calls,
     retry_calls,
   }
+}
+
+proof fn Distribution.waits_for_failure(self, wait: Wait, events: Series, ms: Size) {
+  require @failed.mass_through(ms - wait) == 0
+
+  spec starts = @odds().failed.later_by(wait)
+  claim starts.followed_by(events.curve(), ms) == 0
+
+  prove every time in 0..=ms { starts.at(time) == 0 } by {
+    @failed.never_falls(time - wait, ms - wait)
+  }
+
+  starts.weighs_evenly(events.curve().by_start(ms), 0, ms)
 }
 
 // Combines what happens during this call with what happens during the try that follows its failure.
