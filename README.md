@@ -44,10 +44,11 @@ Percentiles are of all requests, and a failed one is never answered. So with 1.9
 earliest time by which 99% of the requests that ever get an answer have theirs, or `never` if none
 does. In the JSON, it's `answered_percentiles_ms`. With `--percentile`, that one takes p99's place.
 
-First calls and backup calls are the expected numbers in one request. Extra traffic is the second
-over the first, across all services together, and that's what the allowance limits. So one service
-among forty may see its traffic doubled, as 2.5%. The later calls of a request that a backup rescues
-are first calls, so all calls together can rise by more than the allowance.
+First calls and backup calls are the expected numbers in one request, as are retry calls if the plan
+has a retry. Extra traffic is backup and retry calls over first calls, across all services together,
+and that's what the allowance limits. So one service among forty may see its traffic doubled, as
+2.5%. The later calls of a request that a backup or a retry rescues are first calls, so all calls
+together can rise by more than the allowance.
 
 The traffic assumes that calls are canceled once nobody needs them. A client that goes on sending
 after a deadline, a quorum or a backup's answer has the same response times, but can have far more
@@ -58,7 +59,8 @@ A plan declares its services, and then one request. Commas are optional, and `#`
 
 A bucket is a time and a count, with `failed` after it if those calls ended in an error or a timeout.
 Counts aren't cumulative, and all of a bucket's calls take exactly its time, so give its upper edge
-to be cautious. Times are whole numbers of `ms` or `s`. Only a backup's delay can be zero.
+to be cautious. Times are whole numbers of `ms` or `s`. Only a backup's delay and a retry's wait
+can be zero.
 
 | A call | What it does |
 |-|-|
@@ -69,14 +71,32 @@ to be cautious. Times are whole numbers of `ms` or `s`. Only a backup's delay ca
 | `deadline 400ms CALL` | Fails at 400 ms, unless the call has ended by then. |
 | `backup 20ms CALL` | Sends a duplicate at 20 ms, unless the call has been answered or has failed by then. The first answer wins, and it fails only if both do. |
 | `backup auto CALL` | The same, with a delay for the command to choose. All of a plan's `auto` backups share one. |
+| `retry 2 CALL` | Tries again after an error or a timeout, at most twice, so it makes up to three tries. It ends at the first answer, or fails when the last try does. The number is from 1 to 20. |
+| `retry 2 after 10ms CALL` | The same, but waits 10 ms from each failure to the next try. |
+| `retry 3 after 10ms doubling CALL` | The same, with waits of 10, 20 and 40 ms. |
 | `40 x CALL` | Inside braces, stands for 40 independent copies. |
+
+## Retries
+A retry runs all of its call again from the start, independently of the earlier tries. **Real
+failures often come together,** as when a service is down or overloaded, so retries may help less
+than is reported.
+
+- A deadline inside a retry is for each try, as in `retry 1 deadline 300ms shard`. One outside covers
+  all tries and waits, and fails at its own time, even if no further try could have been sent by then.
+- A call that's waiting to retry hasn't ended. So a sequence, a `parallel` or a quorum doesn't yet
+  count it as failed, and a backup around it is still sent. A retry that nobody needs isn't sent.
+- Every call that a duplicate makes is a backup call. Any other call made by a second or later try is
+  a retry call. Just when the plan has a retry, the table has a row `retry calls`, and the JSON has
+  `retry_calls`.
+- Retries use up the allowance too. A backup can prevent retries, so a delay may fit the allowance
+  when sending no backup doesn't.
 
 ## Options
 The plan is a file, or `-` for standard input.
 
 | Option | Meaning |
 |-|-|
-| `--allowance 5%` | The most extra traffic, including that of fixed backups. The default is 5%. |
+| `--allowance 5%` | The most extra traffic, including that of retries and fixed backups. The default is 5%. |
 | `--percentile 99.9` | The percentile that backups should bring down. The default is 99. |
 | `--step 10` | Tries only multiples of 10 ms, which is quicker. The default is every millisecond. |
 | `--distribution` | Also lists the odds of each time at which the request can end, with the recommended backup if there is one. |
@@ -98,14 +118,19 @@ larger `--step` cuts that down.
 
 The search may try every millisecond up to the slowest bucket or the deadline. It can when no delay
 fits the allowance, when the delay makes no difference to the percentile (or to that of answered,
-where it decides), or when an `auto` backup is inside another backup. Forty services with 12 buckets
-and 30 s timeouts then took 17 s, or 2 s with `--step 10`. With hundreds of buckets it can take
-minutes, so use `--step` there.
+where it decides), or when an `auto` backup is inside another backup or a retry. Forty services with
+12 buckets and 30 s timeouts then took 17 s, or 2 s with `--step 10`. With hundreds of buckets it can
+take minutes, so use `--step` there. For a backup around a retry, it may go on to the end of the last
+try, which doubling waits can put hours away.
+
+Each retry adds end times and lengthens the odds. Tuning forty shards with 7 buckets and a 300 ms
+deadline on each try took 0.2 s with 3 retries, and 27 s with 20. With 30 buckets each, and two
+retries around all forty, it took 36 s.
 
 Time grows with the square of a `parallel` fan-out: 50,000 copies of a small histogram took 2 s, and
 150,000 took 17 s. It grows with the cube for a majority quorum, where 4,000 copies took 15 s, and
 for calls that are listed one by one, where 2,000 took 5 s. A request with too many calls is refused,
-and NOTES.md has that limit.
+counting every try, and NOTES.md has that limit.
 
 A plan is also refused if the request, or a part of it, can end at more than 1,000,000 different
 times, with no `auto` backup or with a delay that the search tries. Times after an enclosing deadline
@@ -124,33 +149,39 @@ Proved, for every run that gets as far as a report:
 - One service's call is counted as duplicated with exactly the odds that it hasn't ended at the
   delay, unless the call around it ends first. For a larger call, no more than that share of its
   calls is.
-- At every millisecond, the odds of an answer and of a failure, and the expected first and backup
-  calls, are what the formulas in src/odds.stet give for the whole tree as it was read. That holds
-  both with the recommended backup and without it.
+- A retry's call fails only with the odds that all its tries do, and on average it sends no more
+  calls than so many tries would. No try adds a retry call before the one ahead of it can have failed
+  and the wait has passed, and none is counted from a deadline on. A later try's calls are each
+  counted once, and never as first calls.
+- At every millisecond, the odds of an answer and of a failure, and the expected first, backup and
+  retry calls, are what the formulas in src/odds.stet give for the whole tree as it was read. That
+  holds both with the recommended backup and without it.
 - A percentile is the earliest time by which that share of all requests, including those that fail,
   has been answered. A percentile of answered is the same, for the requests that get an answer.
-- By those formulas, the recommended choice is within the allowance, and is the best that is, ties
-  included. It's compared with no backup and with every multiple of `--step`, even those that the
-  search skips. Nothing is recommended only if no choice fits, or the plan has no `auto` backup.
+- By those formulas, the recommended choice is within the allowance, counting retries, and is the
+  best that is, ties included. It's compared with no backup and with every multiple of `--step`, even
+  those that the search skips. Nothing is recommended only if no choice fits, or the plan has no
+  `auto` backup.
 - No allowed choice with as low a percentile has lower failure odds than the recommended one.
 - The search may skip those delays for two reasons. A longer delay never makes an answer come
-  sooner, unless an `auto` backup is inside another backup. And from the search's bound on, a delay
-  has the odds and the traffic of sending no backup.
+  sooner, unless an `auto` backup is inside another backup or a retry. And from the search's bound on,
+  a delay has the odds and the traffic of sending no backup.
 - The reports are given those odds and that advice, for the allowance, percentile and step in the
   options.
 
 The proofs start at the tree and the options that were read, and stop at what the reports are given.
 
 Only tested:
-- That the formulas describe real runs. The program that's proved to follow them is compared, on
-  thousands of small random plans, with a model that plays out every combination of delays. One plan
-  of forty services is compared with a calculation in Python.
+- That the formulas describe real runs, including that a retry stops once a quorum or a backup has
+  no need of it. The program that's proved to follow them is compared, on thousands of small random
+  plans, with a model that plays out every combination of delays. Two plans of forty services, one
+  with 20 retries, are compared with calculations in Python.
 - Reading plans and options, and refusing a plan that's too large. The count of end times is compared
   with the model's on thousands of small plans, and tried on both sides of 1,000,000.
 - That a valid plan gets a report, and not a refusal or a crash, and that a deadline bounds the work.
 - Turning the odds into the reports' figures, and rounding and printing them, so that a rare failure
   is never hidden. Every figure in the JSON is compared with the model's, on 600 random plans.
-  That includes when the percentile of answered is shown. What the report's last sentence says is
-  checked against the model too.
+  That includes when the percentile of answered and the retry calls are shown. What the report's last
+  sentence says is checked against the model too.
 
 Checked as it runs: no weight that's worked out is negative, and every request sends a first call.
