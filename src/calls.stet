@@ -388,6 +388,8 @@ pub proof fn Call.is_slower_when_later(self, late: Size, early: Size) {
 
   if self is :retry(retries, inner) {
     inner.is_slower_when_later(early, early)
+
+    // The delay can't matter to a retry that has no `auto` backup inside it.
     if early < late {
       inner.ignores_delay(early)
       inner.ignores_delay(late)

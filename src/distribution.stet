@@ -125,9 +125,7 @@ pub fn Distribution.then(self, next: Distribution, limit: Size = last_ms) -> Dis
   }
 
   answered = @answered.convolved(next.answered, limit)
-  prove answered.mass_through(0) == 0 by {
-    unfold @answered.curve().weighted_through(next.answered.curve().by_start(0), 0) 2
-  }
+  prove answered.mass_through(0) == 0
 
   Distribution {
     total: @total.mul(next.total),

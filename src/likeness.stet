@@ -258,7 +258,6 @@ proof fn retries_answer_alike(a: Odds, b: Odds, wait: Int, c: Odds, d: Odds, lim
     s,
     ms - 1,
   )
-  shares_multiply(a.answered.at(ms), b.answered.at(ms), p, q, r, s, r, s)
 }
 
 // Both the tries so far and the next one have this event alike.

@@ -101,7 +101,6 @@ pub proof fn Odds.retries_the_same(self, other: Odds, wait: Int, next: Odds, lim
 
   (a, b) = (@or_else(wait, next), other.or_else(wait, next))
   (a_starts, b_starts) = (@failed.later_by(wait), other.failed.later_by(wait))
-  prove every ms in 0..=limit { a_starts.at(ms) == b_starts.at(ms) }
   prove every ms in 0..=limit {
     a.answered.at(ms) == b.answered.at(ms)
       and a.failed.at(ms) == b.failed.at(ms)
@@ -124,9 +123,5 @@ pub proof fn sends_none(count: Int, needed: Int, calls: [Odds], event: Event, ms
 
   claim sent_by_members(count, needed, calls, event, ms) == 0
 
-  if 0 < count <= calls.size {
-    sends_none(count - 1, needed, calls, event, ms)
-    wanted = unsettled(calls.without(count - 1), needed, calls.size - needed + 1)
-    calls[count - 1].curve(event).weighs_evenly(wanted, 0, ms)
-  }
+  if 0 < count <= calls.size { sends_none(count - 1, needed, calls, event, ms) }
 }

@@ -198,15 +198,12 @@ proof fn or_else_is_sound(first: Odds, wait: Int, next: Odds, ms: Int) {
 
   starts = first.failed.later_by(wait)
   (answers, failures) = (next.answered.by_start(ms), next.failed.by_start(ms))
-  prove rises(starts)
   follower_rises(starts, next.failed, ms)
   grows_with_factor(starts, next.answered.by_start(ms - 1), answers, ms - 2)
   prove 0 <= next.answered_after(starts, ms - 1) <= next.answered_after(starts, ms)
-  prove next.answered_after(starts, ms) <= starts.followed_by(next.answered, ms)
   factors_add_up(starts, answers, failures, next.total, ms)
   is_sound_between(first, ms - wait, ms)
   product_grows(first.answered.at(ms) + starts.at(ms), first.total, next.total, next.total)
-  product_grows(first.answered.at(ms - 1), first.answered.at(ms), next.total, next.total)
 }
 
 // By `late`, each of `fast` is at least as likely to have had the event as each of `slow` by

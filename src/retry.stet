@@ -44,7 +44,7 @@ pub fn Distribution.with_retries(self, retries: Retries, limit: Size = last_ms) 
     invariant so_far.odds().equals_through(meant, limit)
     invariant so_far.total.value() == @total.value().power(1 + done)
     invariant so_far.failed.mass() == @failed.mass().power(1 + done)
-    invariant @sends_at_most(so_far, 1 + done)
+    invariant @sends_at_most(so_far, 1 + done)  // Each pass adds at most one try's calls.
 
     wait = retries.wait_before(done + 1)
     proof so_far.odds().retries_the_same(meant, wait, @odds(), limit)
@@ -68,7 +68,6 @@ proof fn Distribution.adds_try(self, so_far: Distribution, longer: Distribution,
     == so_far.all_calls() * @total.value() + so_far.failed.mass() * @all_calls()
   claim @sends_at_most(longer, tries + 1)
 
-  prove so_far.failed.mass() * @all_calls() <= so_far.total.value() * @all_calls()
   prove longer.all_calls() <= (tries + 1) * @all_calls() * so_far.total.value()
 }
 

@@ -303,7 +303,6 @@ pub fn Series.later_by(self, wait: Wait, limit: Size) -> Series {
 
   var moved = List<Point>()
   for at, point in @points {
-    invariant mass_of(moved) == mass_of(@points[..at])
     invariant every time: Int {
       if time <= limit {
         mass_of_through(moved, time) == mass_of_through(@points[..at], time - wait)
