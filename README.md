@@ -121,7 +121,7 @@ fits the allowance, when the delay makes no difference to the percentile (or to 
 where it decides), or when an `auto` backup is inside another backup or a retry. Forty services with
 12 buckets and 30 s timeouts then took 17 s, or 2 s with `--step 10`. With hundreds of buckets it can
 take minutes, so use `--step` there. For a backup around a retry, it may go on to the end of the last
-try, which doubling waits can put hours away.
+try. Doubling waits can put that hours away, so use `--step` or a deadline there too.
 
 Each retry adds end times and lengthens the odds. Tuning forty shards with 7 buckets and a 300 ms
 deadline on each try took 0.2 s with 3 retries, and 27 s with 20. With 30 buckets each, and two
@@ -149,8 +149,8 @@ Proved, for every run that gets as far as a report:
 - One service's call is counted as duplicated with exactly the odds that it hasn't ended at the
   delay, unless the call around it ends first. For a larger call, no more than that share of its
   calls is.
-- A retry's call fails only with the odds that all its tries do, and on average it sends no more
-  calls than so many tries would. No try adds a retry call before the one ahead of it can have failed
+- A retried call fails with just the odds that all its tries do, and on average it sends no more
+  calls than so many tries would. No try adds a retry call until the one before it can have failed
   and the wait has passed, and none is counted from a deadline on. A later try's calls are each
   counted once, and never as first calls.
 - At every millisecond, the odds of an answer and of a failure, and the expected first, backup and
