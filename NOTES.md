@@ -1,7 +1,11 @@
 # Notes
 
 ## Open questions about the spec
-None.
+- What should become of calls that only `+Inf` counts, as in `cumulative { 1s: 96, +Inf: 100 }`? The
+  ticket says to accept `+Inf`, and that it adds no bucket. Here that would drop the four slowest
+  calls and make the percentiles look better, against rules 1, 6 and 11. The plan doesn't say when
+  they ended, so for now it's refused, with a message that asks for their time. They could instead
+  count as timeouts at the last time, but that would report failures that nobody measured.
 
 ## Rules that must always hold
 1. All outcomes add up to exactly one. A request that times out stays in the totals, as a failure.
@@ -16,6 +20,8 @@ None.
 9. A retry is sent, and counted, only after the try before it has failed and while its answer is
    still needed, and never more often than the plan allows.
 10. Each call is counted as exactly one kind: a first call, a backup call or a retry call.
+11. A cumulative histogram gives exactly the reports of the same calls written bucket by bucket.
+12. A plan with no cumulative service is read just as it would be if there were no such form.
 
 ## Other rules
 - Within one millisecond, replies come first, then deadlines, and then new calls. So an answer on
@@ -31,7 +37,13 @@ None.
 - `--percentile` is named as it was typed, in place of a usual one of the same value. So with
   `--percentile 99.0`, the JSON has `"99.0"` and no `"99"`.
 - The `%` of an option may be left out, so `--allowance 0.05` means 0.05%.
-- Buckets may come in any order, and those with the same time are added together.
+- Buckets may come in any order. Those with the same time are added together, unless the service is
+  `cumulative`.
+- In a cumulative series, `1s` and `1000ms` are the same time, and the one that's written second is
+  the repeat. `+Inf` comes after every time, so a second one is a mistake, and so is a lower count.
+  In a series with no times, it has to be 0.
+- If a cumulative service's counts have several mistakes, the one at the earliest time is reported,
+  looking at the answers before the failures.
 - A service's name starts with an ASCII letter, and may also have digits, `_`, `-` and `.`. It
   can't be `service`, `request`, `after`, `doubling` or a word that starts a call, such as `retry`.
 - Calls nest at most 1,000 deep, a call has at most 2^32 - 1 copies, a number has at most 5,000
