@@ -4,6 +4,7 @@
 import big { Nat }
 import scan { Scanner }
 import ./calls { Call, Delay, Repeat }
+import ./cumulative { Entry }
 import ./distribution { Bucket, Copies, Distribution, Millis, Retries, RetryCount, max_retries }
 
 const name_bytes = ascii_set_where(c => c is 'a'..='z' | 'A'..='Z' | '0'..='9' | '_' | '-' | '.')
@@ -89,24 +90,45 @@ fn Parser.service(edit self) {
 
   if @services.has(name) { fail @input.error_at(start, "`{name}` is declared twice") }
 
-  var buckets = List<Bucket>()
+  is_cumulative = @input.eat_keyword("cumulative", name_bytes)
   @input.expect_token("\{")
-  while @has_next_item() {
-    buckets.push(@bucket())
-    _ = @input.eat_token(",")
-  }
-
+  buckets = if is_cumulative { @cumulative_buckets() } else { @buckets() }
   @services[name] =
     Distribution.from_histogram(buckets) else fail @input.error_at(start, "`{name}` has no samples")
 }
 
-fn Parser.bucket(edit self) -> Bucket {
-  ms = @positive_time("a response time")
+fn Parser.buckets(edit self) -> List<Bucket> {
+  var buckets = List<Bucket>()
+  while @has_next_item() {
+    ms = @positive_time("a response time")
+    (count, is_failure) = @samples()
+    buckets.push(Bucket { ms, count, is_failure })
+    _ = @input.eat_token(",")
+  }
+
+  buckets
+}
+
+fn Parser.cumulative_buckets(edit self) -> List<Bucket> {
+  var entries = List<Entry>()
+  while @has_next_item() {
+    start = @input.offset()
+    ms = @positive_time("a response time")
+    (count, is_failure) = @samples()
+    entries.push(Entry { start, ms, count, is_failure })
+    _ = @input.eat_token(",")
+  }
+
+  cumulative.to_buckets(entries) catch e { fail @input.error_at(e.start, e.problem.message) }
+}
+
+// Reads the `: 3 failed` after a bucket's time. Returns the count, and whether it's of failures.
+fn Parser.samples(edit self) -> (Nat, Bool) {
   @input.expect_token(":")
   (start, digits) = @word()
   count =
     Nat.parse_decimal(digits) else fail @input.error_at(start, "expected a whole number of samples")
-  Bucket { ms, count, is_failure: @input.eat_keyword("failed", name_bytes) }
+  (count, @input.eat_keyword("failed", name_bytes))
 }
 
 fn Parser.call(edit self) -> Call {

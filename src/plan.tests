@@ -74,6 +74,48 @@ test "a mistake in a service is named, with its place" {
   expect problem(`service a { 99999999999999999s: 1 }`) == "1:13: this time is too long"
 }
 
+fn cumulative_plan(entries: Str) -> Text { "service a cumulative \{\n{entries}\n}\nrequest a" }
+
+test "a cumulative bucket holds its count less that of the time before it, in any order" {
+  entries = each("5ms: 0, 10ms: 7, 15ms: 7, 1s: 9", "1s: 9 10ms: 7 5ms: 0 15ms: 7,")
+  expect parse(cumulative_plan(entries)) == :known(service([(10, 7), (1000, 2)]))
+
+  huge = "1{"0".repeat(30)}"
+  expect parse(cumulative_plan("1ms: {"9".repeat(30)}, 2ms: {huge}"))
+    == parse("service a \{ 1ms: {"9".repeat(30)}, 2ms: 1 } request a")
+}
+
+test "failures are a cumulative series of their own" {
+  expect parse(cumulative_plan("5ms: 60, 1s: 4 failed, 25ms: 90, 5ms: 3 failed"))
+    == :known(service([(5, 60), (25, 30)], [(5, 3), (1000, 1)]))
+  expect parse(cumulative_plan("5ms: 2 failed")) == :known(service([], [(5, 2)]))
+}
+
+test "`cumulative` is special only just after a service's name" {
+  expect parse(`service cumulative { 1ms: 1, 2ms: 1 } request cumulative`)
+    == :known(service([(1, 1), (2, 1)]))
+  expect parse(`service cumulative cumulative{ 1ms: 1, 2ms: 1 } request cumulative`)
+    == :known(service([(1, 1)]))
+  expect problem("service a {each("Cumulative", "cumulatively")} \{ 1ms: 1 }").starts_with("1:11:")
+}
+
+test "a repeated time or a lower count in a cumulative series is named, with its place" {
+  repeated = "this cumulative series already has a count for that time"
+  expect problem(cumulative_plan("1s: 5, 2ms: 1\n  1000ms: {each(4, 5, 6)}")) == "3:3: {repeated}"
+  expect problem(cumulative_plan("1s: 0 failed, 1s: 5, 1s: 0 failed")) == "2:22: {repeated}"
+
+  lower = "a cumulative count can't be lower than that of an earlier time"
+  expect problem(cumulative_plan("1ms: 9, # a comment\n 2ms: 8")) == "3:2: {lower}"
+  expect problem(cumulative_plan("3ms: 1, 2ms: 0, 1ms: 9")) == "2:9: {lower}"
+  expect problem(cumulative_plan("1ms: 9 failed, 2ms: 9, 3ms: 8 failed")) == "2:24: {lower}"
+  expect problem(cumulative_plan("1ms: 9 failed, 2ms: 8 failed, 3ms: 2, 4ms: 1")) == "2:39: {lower}"
+}
+
+test "a cumulative service needs samples, and times above zero" {
+  expect problem(cumulative_plan(each("", "1ms: 0, 1ms: 0 failed"))) == "1:9: `a` has no samples"
+  expect problem(cumulative_plan("0ms: 0, 1ms: 1")) == "2:1: a response time has to be at least 1ms"
+}
+
 test "a mistake in the request is named, with its place" {
   expect problem_in_request("b") == "3:1: no service named `b` is declared above"
   expect problem_in_request(each("", "2 x a", "request")).starts_with("3:1: expected a service's")

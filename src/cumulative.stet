@@ -1,0 +1,34 @@
+// Turns a cumulative histogram into buckets. Its answers and its failures are two separate series.
+
+import big { Nat }
+import ./distribution { Bucket, Millis }
+
+// `count` calls took `ms` or less. `start` is where the plan says so.
+pub data Entry { start: Size, ms: Millis, count: Nat, is_failure: Bool }
+
+pub table Problem | message: Str {
+  repeated        | "this cumulative series already has a count for that time"
+  lower           | "a cumulative count can't be lower than that of an earlier time"
+}
+
+pub data Mistake { start: Size, problem: Problem }
+
+// The entries may come in any order.
+pub fn to_buckets(entries: [Entry]) -> List<Bucket> fails Mistake {
+  series_buckets(entries, false) + series_buckets(entries, true)
+}
+
+fn series_buckets(entries: [Entry], is_failure: Bool) -> List<Bucket> fails Mistake {
+  // The sort is stable, so a repeat stays after the entry that it repeats.
+  ordered = entries.filter(entry => entry.is_failure == is_failure).sorted_by(entry => entry.ms)
+  var buckets = List<Bucket>(), before = Nat.zero()
+  for at, entry in ordered {
+    start = entry.start
+    if at > 0 and entry.ms == ordered[at - 1].ms { fail Mistake { start, problem: :repeated } }
+    count = entry.count.checked_sub(before) else fail Mistake { start, problem: :lower }
+    buckets.push(Bucket { ms: entry.ms, count, is_failure })
+    before = entry.count
+  }
+
+  buckets
+}
