@@ -3,12 +3,16 @@
 import big { Nat }
 import ./distribution { Bucket, Millis }
 
-// `count` calls took `ms` or less. `start` is where the plan says so.
-pub data Entry { start: Size, ms: Millis, count: Nat, is_failure: Bool }
+// `count` calls took `ms` or less, where none stands for `+Inf`. `start` is where the plan says so.
+pub data Entry { start: Size, ms: Millis?, count: Nat, is_failure: Bool }
+
+// Puts `+Inf` after every time.
+fn Entry.rank(self) -> Int { @ms else Int.max_value() }
 
 pub table Problem | message: Str {
   repeated        | "this cumulative series already has a count for that time"
   lower           | "a cumulative count can't be lower than that of an earlier time"
+  untimed         | "`+Inf` counts calls that have no time: add one to this cumulative series"
 }
 
 pub data Mistake { start: Size, problem: Problem }
@@ -20,13 +24,19 @@ pub fn to_buckets(entries: [Entry]) -> List<Bucket> fails Mistake {
 
 fn series_buckets(entries: [Entry], is_failure: Bool) -> List<Bucket> fails Mistake {
   // The sort is stable, so a repeat stays after the entry that it repeats.
-  ordered = entries.filter(entry => entry.is_failure == is_failure).sorted_by(entry => entry.ms)
+  ordered = entries.filter(entry => entry.is_failure == is_failure).sorted_by(entry => entry.rank())
   var buckets = List<Bucket>(), before = Nat.zero()
   for at, entry in ordered {
     start = entry.start
     if at > 0 and entry.ms == ordered[at - 1].ms { fail Mistake { start, problem: :repeated } }
     count = entry.count.checked_sub(before) else fail Mistake { start, problem: :lower }
-    buckets.push(Bucket { ms: entry.ms, count, is_failure })
+    if entry.ms is some(ms) {
+      buckets.push(Bucket { ms, count, is_failure })
+    } else if not count.is_zero() {
+      // These calls have no bucket, and leaving out the slowest would make the report look better.
+      fail Mistake { start, problem: :untimed }
+    }
+
     before = entry.count
   }
 

@@ -548,3 +548,105 @@ test "retry calls are reported even if the plan's retry is never sent" with scen
     expect run_command("- --json", input: plan).stdout.contains(`"retry_calls":"0/1"`)
   })
 }
+
+test "a cumulative histogram can be copied as it was exported" with scenarios {
+  with_tool(() => {
+    plan = [
+      `service shard cumulative {`,
+      `  10ms: 7000, 15ms: 9000, 20ms: 9700, 40ms: 9900, 250ms: 9995, 1s: 10000, +Inf: 10000`,
+      `}`,
+      `request parallel { 40 x backup auto shard }`,
+    ].join("\n")
+
+    expect run_command("-", input: plan).stdout == """
+                           no auto backup  backup after 20 ms
+      p50                           40 ms               30 ms
+      p90                          250 ms               40 ms
+      p99                         1000 ms               60 ms
+      p99.9                       1000 ms              250 ms
+      p99.99                      1000 ms              270 ms
+      answered                       100%                100%
+      failed or timed out              0%                  0%
+      first calls                  40.000              40.000
+      backup calls                  0.000               1.200
+      extra traffic                    0%               3.00%
+
+      Send the backup after 20 ms. Within 5% extra traffic, no delay does more for p99.
+
+      """
+  })
+}
+
+test "cumulative failures have their own times, and can be retried" with scenarios {
+  with_tool(() => {
+    plan = [
+      `service db cumulative {`,
+      `  +Inf: 96, 100ms: 96, 25ms: 90, 5ms: 60`,
+      `  1s: 4 failed, +Inf: 4 failed, 5ms: 3 failed`,
+      `}`,
+      `request retry 1 after 10ms db`,
+    ].join("\n")
+
+    expect run_command("- --json", input: plan).stdout
+      == `{"advice":"not_asked","baseline":{`
+        + `"percentiles_ms":{"50":5,"90":25,"99":1015,"99.9":null,"99.99":null},`
+        + `"answered":"624/625","failed":"1/625","first_calls":"1/1",`
+        + `"backup_calls":"0/1","retry_calls":"1/25","extra_traffic":"1/25"}}`
+        + "\n"
+  })
+}
+
+test "a plan may have services of both kinds" with scenarios {
+  with_tool(() => {
+    plan = [
+      `service cumulative cumulative { 5ms: 0, 10ms: 8, 25ms: 8, 50ms: 10, 100ms: 10 }`,
+      `service plain { 10ms: 3, 20ms: 1 }`,
+      `request deadline 60ms sequence { cumulative plain }`,
+    ].join("\n")
+
+    expect run_command("-", input: plan).stdout == """
+                           as planned
+      p50                       20 ms
+      p90                       60 ms
+      p99                       never
+      p99.9                     never
+      p99.99                    never
+      p99 of answered           60 ms
+      answered                 95.00%
+      failed or timed out       5.00%
+      first calls               2.000
+      backup calls              0.000
+      extra traffic                0%
+
+      """
+  })
+}
+
+test "an ordinary service can still be named `cumulative`" with scenarios {
+  with_tool(() => {
+    plan = [`service cumulative { 10ms: 9, 20ms: 1 }`, `request cumulative`].join("\n")
+
+    expect run_command("- --json", input: plan).stdout
+      == `{"advice":"not_asked","baseline":{`
+        + `"percentiles_ms":{"50":10,"90":10,"99":20,"99.9":20,"99.99":20},`
+        + `"answered":"1/1","failed":"0/1","first_calls":"1/1",`
+        + `"backup_calls":"0/1","extra_traffic":"0/1"}}`
+        + "\n"
+  })
+}
+
+test "a mistake in a cumulative histogram exits with 1, and gives its place" with scenarios {
+  with_tool(() => {
+    falling = "service a cumulative \{\n  20ms: 7\n  10ms: 90\n  30ms: 100\n}\nrequest a\n"
+    expect run_command("-", input: falling)
+      == refusal(1, "-:2:3: a cumulative count can't be lower than that of an earlier time")
+
+    repeated = "service a cumulative \{ 10ms: 90, 1s: 100, 1000ms: 100 }\nrequest a\n"
+    expect run_command("-", input: repeated)
+      == refusal(1, "-:1:43: this cumulative series already has a count for that time")
+    expect run_command("-", input: "service a \{ 10ms: 90, +Inf: 90 }\nrequest a\n")
+      == refusal(1, "-:1:23: `+Inf` is only for a service with `cumulative` after its name")
+    expect run_command("-", input: "service a cumulative \{ 10ms: 0, +Inf: 0 }\nrequest a\n")
+      == refusal(1, "-:1:9: `a` has no samples")
+  })
+}

@@ -100,6 +100,11 @@ fn Parser.service(edit self) {
 fn Parser.buckets(edit self) -> List<Bucket> {
   var buckets = List<Bucket>()
   while @has_next_item() {
+    start = @input.offset()
+    if @input.eat_keyword("+Inf", name_bytes) {
+      fail @input.error_at(start, "`+Inf` is only for a service with `cumulative` after its name")
+    }
+
     ms = @positive_time("a response time")
     (count, is_failure) = @samples()
     buckets.push(Bucket { ms, count, is_failure })
@@ -113,7 +118,8 @@ fn Parser.cumulative_buckets(edit self) -> List<Bucket> {
   var entries = List<Entry>()
   while @has_next_item() {
     start = @input.offset()
-    ms = @positive_time("a response time")
+    is_infinite = @input.eat_keyword("+Inf", name_bytes)
+    ms: Millis? = if is_infinite { none } else { @positive_time("a response time") }
     (count, is_failure) = @samples()
     entries.push(Entry { start, ms, count, is_failure })
     _ = @input.eat_token(",")

@@ -116,6 +116,42 @@ test "a cumulative service needs samples, and times above zero" {
   expect problem(cumulative_plan("0ms: 0, 1ms: 1")) == "2:1: a response time has to be at least 1ms"
 }
 
+test "`+Inf` adds no bucket, wherever it's written" {
+  entries = each(
+    "1ms: 2, 3ms: 5, +Inf: 5",
+    "+Inf:5 3ms:5 1ms:2",
+    "1ms: 2, +Inf: 0 failed, 3ms: 5",
+    "1ms: 2, 3ms: 5, {1 << 56}ms: 5, +Inf: 5",
+  )
+
+  expect parse(cumulative_plan(entries)) == :known(service([(1, 2), (3, 3)]))
+}
+
+test "`+Inf` is spelled just so, once in a series, and only in a cumulative service" {
+  expect problem(cumulative_plan("1ms: 1, {each("Inf", "+inf", "+ Inf", "-Inf", "+Infms")}: 1"))
+    == "2:9: expected a whole number and its unit, as in `250ms` or `2s`"
+  expect problem(cumulative_plan("+Inf: 5, 1ms: 5, +Inf: 5"))
+    == "2:18: this cumulative series already has a count for that time"
+  expect problem(cumulative_plan("+Inf: 4, 1ms: 5"))
+    == "2:1: a cumulative count can't be lower than that of an earlier time"
+  expect problem(`service b cumulative { 1ms: 1 } service a { +Inf: 0 }`)
+    == "1:45: `+Inf` is only for a service with `cumulative` after its name"
+  expect problem_in_request("deadline +Inf a").starts_with("3:10: expected a whole number")
+}
+
+test "calls that only `+Inf` counts are refused, and never left out" {
+  entries = each(
+    "+Inf: 100, 1s: 96",
+    "+Inf: 100",
+    "+Inf: 100, 1s: 96, 2s: 4 failed",
+    "+Inf: 4 failed, 1s: 96",
+    "+Inf: 4 failed, 1s: 3 failed, 1s: 96, +Inf: 96",
+  )
+
+  expect problem(cumulative_plan(entries))
+    == "2:1: `+Inf` counts calls that have no time: add one to this cumulative series"
+}
+
 test "a mistake in the request is named, with its place" {
   expect problem_in_request("b") == "3:1: no service named `b` is declared above"
   expect problem_in_request(each("", "2 x a", "request")).starts_with("3:1: expected a service's")
