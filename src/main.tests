@@ -650,3 +650,16 @@ test "a mistake in a cumulative histogram exits with 1, and gives its place" wit
       == refusal(1, "-:1:9: `a` has no samples")
   })
 }
+
+test "cumulative histograms give the reports of the same calls, bucket by bucket" with scenarios {
+  with_tool(() => {
+    for seed in 0..300 {
+      var rng = random.new(u64(seed))
+      tree = model.random_tree(edit rng, 1 + seed % 4)
+      command = "- --distribution --allowance 50{if rng.below(2) == 0 { " --json" } else { "" }}"
+      expected = run_command(command, input: model.plan_text(tree))
+      expect expected.exit_code == 0
+      expect run_command(command, input: model.cumulative_plan_text(edit rng, tree)) == expected
+    }
+  })
+}

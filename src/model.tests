@@ -185,19 +185,50 @@ fn stretched_group(group: Group, unit: Int) -> Group {
 }
 
 // Writes a tree as a user would.
-pub fn plan_text(tree: Tree) -> Text {
-  var services = List<Text>()
-  request = call_text(tree, edit services)
-  "{services.join("\n")}\nrequest {request}"
+pub fn plan_text(tree: Tree) -> Text { plan_text_with(tree, samples => histogram_text(samples)) }
+
+// The same, with most of its services written as cumulative histograms.
+pub fn cumulative_plan_text(edit rng: random.Rng, tree: Tree) -> Text {
+  plan_text_with(tree, samples => {
+    if rng.below(4) == 0 { histogram_text(samples) } else { cumulative_text(edit rng, samples) }
+  })
 }
 
-fn call_text(tree: Tree, edit services: List<Text>) -> Text {
+fn plan_text_with(tree: Tree, write_histogram: fn([Sample]) -> Text) -> Text {
+  var services = List<List<Sample>>(), text = ""
+  request = call_text(tree, edit services)
+  for number, samples in services { text.add("service s{number} {write_histogram(samples)}\n") }
+  "{text}request {request}"
+}
+
+fn histogram_text(samples: [Sample]) -> Text {
+  buckets = samples.map(one => "{one.ms}ms: 1{if one.is_answered { "" } else { " failed" }}")
+  "\{ {buckets.join(", ")} }"
+}
+
+// Counts the calls that took each time or less. There may be times that no call took, and a `+Inf`.
+fn cumulative_text(edit rng: random.Rng, samples: [Sample]) -> Text {
+  var entries = List<Text>()
+  for (is_answered, mark) in [(true, ""), (false, " failed")] {
+    taken = samples.filter(one => one.is_answered == is_answered).map(one => one.ms)
+    var times = Set.of(taken)
+    for _ in 0..rng.below(4) { times.add(1 + rng.below(20)) }
+    for time in times {
+      entries.push("{time}ms: {taken.count(ms => ms <= time)}{mark}")
+    }
+
+    if rng.below(2) == 0 { entries.push("+Inf: {taken.size}{mark}") }
+  }
+
+  rng.shuffle(edit entries)
+  "cumulative \{ {entries.join(", ")} }"
+}
+
+fn call_text(tree: Tree, edit services: List<List<Sample>>) -> Text {
   match tree {
     :service(samples) => {
-      name = "s{services.size}"
-      buckets = samples.map(one => "{one.ms}ms: 1{if one.is_answered { "" } else { " failed" }}")
-      services.push("service {name} \{ {buckets.join(", ")} }")
-      name
+      services.push(samples)
+      "s{services.size - 1}"
     }
     :sequence(group) => "sequence {group_text(group, edit services)}"
     :quorum(needed, group) => "quorum {needed} {group_text(group, edit services)}"
@@ -211,7 +242,7 @@ fn call_text(tree: Tree, edit services: List<Text>) -> Text {
   }
 }
 
-fn group_text(group: Group, edit services: List<Text>) -> Text {
+fn group_text(group: Group, edit services: List<List<Sample>>) -> Text {
   items = group.trees.map(((copies, tree)) => "{copies} x {call_text(tree, edit services)}")
   "\{ {items.join(", ")} }"
 }
