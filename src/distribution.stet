@@ -46,7 +46,7 @@ spec fn Distribution.all_calls(self) -> Int {
 pub data Bucket { ms: Millis, count: Nat, is_failure: Bool = false }
 
 // How many of a histogram's failures, or else of its answers, took at most `ms`.
-spec fn samples_through(buckets: [Bucket], is_failure: Bool, ms: Int) -> Int {
+pub spec fn samples_through(buckets: [Bucket], is_failure: Bool, ms: Int) -> Int {
   buckets.sum(bucket => {
     if bucket.is_failure == is_failure and bucket.ms <= ms { bucket.count.value() } else { 0 }
   })
