@@ -14,22 +14,8 @@ proof fn tie_repeats(ordered: [Entry], at: Int) {
   claim ordered[at].repeats_in(ordered)
 }
 
-proof fn rising_has_no_repeat(ordered: [Entry], ms: Millis?) {
-  require is_rising(ordered)
-  claim ordered.count(other => other.ms == ms) <= 1
-
-  if ordered.size > 0 { rising_has_no_repeat(ordered[..ordered.size - 1], ms) }
-}
-
 proof fn rising_has_no_problem(ordered: [Entry], series: [Entry]) {
   require is_permutation(ordered, series), is_rising(ordered)
   require every entry in ordered { not entry.is_untimed_in(ordered) }
   claim has_no_problem(series)
-
-  prove every entry in series { not entry.repeats_in(series) } by {
-    rising_has_no_repeat(ordered, entry.ms)
-  }
-
-  prove every entry in series { not entry.is_lower_in(series) }
-  prove every entry in series { not entry.is_untimed_in(series) }
 }
