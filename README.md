@@ -58,9 +58,9 @@ traffic than is reported.
 A plan declares its services, and then one request. Commas are optional, and `#` starts a comment.
 
 A bucket is a time and a count, with `failed` after it if those calls ended in an error or a timeout.
-Counts aren't cumulative, and all of a bucket's calls take exactly its time, so give its upper edge
-to be cautious. Times are whole numbers of `ms` or `s`. Only a backup's delay and a retry's wait
-can be zero.
+Counts aren't cumulative unless the service says so, and all of a bucket's calls take exactly its
+time, so give its upper edge to be cautious. Times are whole numbers of `ms` or `s`. Only a backup's
+delay and a retry's wait can be zero.
 
 | A call | What it does |
 |-|-|
@@ -75,6 +75,26 @@ can be zero.
 | `retry 2 after 10ms CALL` | The same, but waits 10 ms from each failure to the next try. |
 | `retry 3 after 10ms doubling CALL` | The same, with waits of 10, 20 and 40 ms. |
 | `40 x CALL` | Inside braces, stands for 40 independent copies. |
+
+## Cumulative histograms
+If each count is of the calls that took that long or less, as in Prometheus, write `cumulative` after
+the service's name. Anywhere else it's an ordinary name, and a plan may have services of both kinds.
+This is the same `shard` as above:
+
+    service shard cumulative {
+      10ms: 7000, 15ms: 9000, 20ms: 9700, 40ms: 9900, 250ms: 9995, 1s: 10000, +Inf: 10000
+    }
+
+- A bucket holds its count less that of the time before it, so equal counts leave it empty. Buckets
+  may come in any order.
+- Those marked `failed` are a second series, apart from the answered ones, and may have other times.
+- Within a series, it's a mistake to give a time twice, or a count that's lower than that of an
+  earlier time.
+- A series may have a `+Inf` entry, which adds no bucket. It's a mistake in an ordinary service.
+- **`+Inf` has to equal the count of its series' last time.** If it's higher, the slowest calls have
+  no time, and the plan is refused, since leaving them out would make the report look better than
+  the truth. Give them one: `1s: 96, +Inf: 100` becomes `1s: 96, 30s: 100, +Inf: 100`, if you know
+  that no call takes over 30 s.
 
 ## Retries
 A retry runs all of its call again from the start, independently of the earlier tries. **Real
@@ -145,6 +165,10 @@ or if its calls can be sent at far more times than it can end. A short deadline 
 Proved, for every run that gets as far as a report:
 - The odds of all answers and failures add up to exactly one.
 - A service's odds are those of its histogram's buckets.
+- The buckets made from cumulative counts add up to each of those counts again, for answers and
+  failures apart, and are only at the times that were given. That includes `+Inf`, so no call that it
+  counts is lost. The counts are refused just when a series repeats a time or `+Inf`, falls, or has
+  calls that only `+Inf` counts.
 - A deadline keeps the odds of an answer in time, and turns all the rest into failures.
 - One service's call is counted as duplicated with exactly the odds that it hasn't ended at the
   delay, unless the call around it ends first. For a larger call, no more than that share of its
@@ -169,7 +193,8 @@ Proved, for every run that gets as far as a report:
 - The reports are given those odds and that advice, for the allowance, percentile and step in the
   options.
 
-The proofs start at the tree and the options that were read, and stop at what the reports are given.
+The proofs start at the counts, the tree and the options that were read, and stop at what the reports
+are given.
 
 Only tested:
 - That the formulas describe real runs, including that a retry stops once a quorum or a backup has
@@ -178,6 +203,8 @@ Only tested:
   with 20 retries, are compared with calculations in Python.
 - Reading plans and options, and refusing a plan that's too large. The count of end times is compared
   with the model's on thousands of small plans, and tried on both sides of 1,000,000.
+- That a cumulative histogram gives the same reports as its calls written bucket by bucket, from the
+  plan's text on. That's compared on 300 random plans, and on a histogram of 1,000,000 times.
 - That a valid plan gets a report, and not a refusal or a crash, and that a deadline bounds the work.
 - Turning the odds into the reports' figures, and rounding and printing them, so that a rare failure
   is never hidden. Every figure in the JSON is compared with the model's, on 600 random plans.
