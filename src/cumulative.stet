@@ -14,7 +14,7 @@ fn Entry.rank(self) -> Int { @ms else Int.max_value() }
 pub table Problem | message: Str {
   repeated        | "this cumulative series already has a count for that time"
   lower           | "a cumulative count can't be lower than that of an earlier time"
-  untimed         | "`+Inf` counts calls that have no time: add one to this cumulative series"
+  untimed         | "`+Inf` counts calls slower than every time in its cumulative series: add their time"
 }
 
 pub data Mistake { start: Size, problem: Problem }

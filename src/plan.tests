@@ -149,7 +149,7 @@ test "calls that only `+Inf` counts are refused, and never left out" {
   )
 
   expect problem(cumulative_plan(entries))
-    == "2:1: `+Inf` counts calls that have no time: add one to this cumulative series"
+    == "2:1: `+Inf` counts calls slower than every time in its cumulative series: add their time"
 }
 
 test "a mistake in the request is named, with its place" {
