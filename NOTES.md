@@ -21,7 +21,7 @@
    still needed, and never more often than the plan allows.
 10. Each call is counted as exactly one kind: a first call, a backup call or a retry call.
 11. A cumulative histogram gives exactly the reports of the same calls written bucket by bucket.
-12. A plan with no cumulative service is read just as it would be if there were no such form.
+12. A plan with no cumulative service is read bucket by bucket, with no subtraction and no `+Inf`.
 
 ## Other rules
 - Within one millisecond, replies come first, then deadlines, and then new calls. So an answer on
