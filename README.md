@@ -162,53 +162,54 @@ A plan within the limits can still run out of memory, if it has many end times a
 or if its calls can be sent at far more times than it can end. A short deadline prevents both.
 
 ## What's proved, and what's tested
+The proofs start once the counts, the calls and the options have been read, and end before the
+results are laid out and printed. They're about the formulas in src/odds.stet, which say what each
+kind of call does. Those assume that calls are independent, and are canceled once nobody needs them.
+
 Proved, for every run that gets as far as a report:
 - The odds of all answers and failures add up to exactly one.
 - A service's odds are those of its histogram's buckets.
-- The buckets made from cumulative counts add up to each of those counts again, for answers and
-  failures apart, and are only at the times that were given. That includes `+Inf`, so no call that it
-  counts is lost. The counts are refused just when a series repeats a time or `+Inf`, falls, or has
-  calls that only `+Inf` counts.
-- A deadline keeps the odds of an answer in time, and turns all the rest into failures.
-- One service's call is counted as duplicated with exactly the odds that it hasn't ended at the
-  delay, unless the call around it ends first. For a larger call, no more than that share of its
-  calls is.
-- A retried call fails with just the odds that all its tries do, and on average it sends no more
-  calls than so many tries would. No try adds a retry call until the one before it can have failed
-  and the wait has passed, and none is counted from a deadline on. A later try's calls are each
-  counted once, and never as first calls.
+- Turning cumulative counts into buckets loses no call and adds none. The buckets are only at the
+  times that were given, and add up to each count again, for answers and failures apart, `+Inf`
+  included.
+- Cumulative counts can be turned into buckets unless a series repeats a time or `+Inf`, has a count
+  that falls, or has calls that only `+Inf` counts. Those are always refused.
 - At every millisecond, the odds of an answer and of a failure, and the expected first, backup and
-  retry calls, are what the formulas in src/odds.stet give for the whole tree as it was read. That
-  holds both with the recommended backup and without it.
+  retry calls, are what the formulas give for the whole request. That holds both with the recommended
+  backup and without it.
+- A deadline keeps the odds of an answer in time, and turns all the rest into failures. No call is
+  counted from the deadline on.
+- A backup of one service's call is counted with exactly the odds that the call hasn't ended at the
+  delay, unless the call around it ends first. For a group of calls, those odds are an upper limit on
+  the share that's duplicated.
+- A retried call fails with just the odds that all its tries do, unless a deadline ends it first. On
+  average, it sends no more calls than all the tries that the plan allows would.
+- A retry isn't counted until the try before it can have failed and the wait has passed. Each of its
+  calls is counted once, and never as a first call.
 - A percentile is the earliest time by which that share of all requests, including those that fail,
   has been answered. A percentile of answered is the same, for the requests that get an answer.
-- By those formulas, the recommended choice is within the allowance, counting retries, and is the
-  best that is, ties included. It's compared with no backup and with every multiple of `--step`, even
-  those that the search skips. Nothing is recommended only if no choice fits, or the plan has no
-  `auto` backup.
-- No allowed choice with as low a percentile has lower failure odds than the recommended one.
-- The search may skip those delays for two reasons. A longer delay never makes an answer come
-  sooner, unless an `auto` backup is inside another backup or a retry. And from the search's bound on,
-  a delay has the odds and the traffic of sending no backup.
-- The reports are given those odds and that advice, for the allowance, percentile and step in the
-  options.
-
-The proofs start at the counts, the tree and the options that were read, and stop at what the reports
-are given.
+- The recommended choice is within your allowance, counting retries. Of the choices that are, it's
+  the best for your percentile, by the rule under Options, ties included. The choices are no backup
+  and every multiple of `--step`, even those that the search skips.
+- The command makes no recommendation only if no choice fits, or the plan has no `auto` backup.
+- No choice within the allowance has both as low a percentile and lower failure odds. One with a
+  higher percentile may fail less often, and that can be sending no backup.
 
 Only tested:
 - That the formulas describe real runs, including that a retry stops once a quorum or a backup has
-  no need of it. The program that's proved to follow them is compared, on thousands of small random
-  plans, with a model that plays out every combination of delays. Two plans of forty services, one
-  with 20 retries, are compared with calculations in Python.
-- Reading plans and options, and refusing a plan that's too large. The count of end times is compared
+  no need of it. On thousands of small random plans, the program is compared with a model that plays
+  out every combination of delays. Two plans of forty services, one with 20 retries, are compared
+  with calculations in Python.
+- Reading plans and options, including giving each call its own service's histogram.
+- Refusing a plan that's too large, or a service with no samples. The count of end times is compared
   with the model's on thousands of small plans, and tried on both sides of 1,000,000.
-- That a cumulative histogram gives the same reports as its calls written bucket by bucket, from the
-  plan's text on. That's compared on 300 random plans, and on a histogram of 1,000,000 times.
-- That a valid plan gets a report, and not a refusal or a crash, and that a deadline bounds the work.
-- Turning the odds into the reports' figures, and rounding and printing them, so that a rare failure
-  is never hidden. Every figure in the JSON is compared with the model's, on 600 random plans.
-  That includes when the percentile of answered and the retry calls are shown. What the report's last
-  sentence says is checked against the model too.
+- That a cumulative histogram gives the same reports as its calls written bucket by bucket. That's
+  compared on 300 random plans, and on a histogram of 1,000,000 times.
+- That a valid plan gets a report, and not a refusal or a crash, and that times past a deadline aren't
+  worked out. Nothing is proved about how long a report takes.
+- That the reports show the right figure in each place, and round it so that a rare failure is never
+  hidden. On 600 random plans, every figure in the JSON is compared with the model's, including
+  whether the percentile of answered and the retry calls are shown. What the report's last sentence
+  says is checked against the model too.
 
-Checked as it runs: no weight that's worked out is negative, and every request sends a first call.
+Checked on every run: no odds or numbers of calls are negative, and the request sends a first call.
