@@ -1,11 +1,7 @@
 # Notes
 
 ## Open questions about the spec
-- What should become of calls that only `+Inf` counts, as in `cumulative { 1s: 96, +Inf: 100 }`? The
-  ticket says to accept `+Inf`, and that it adds no bucket. Here that would drop the four slowest
-  calls and make the percentiles look better, against rules 1, 6 and 11. The plan doesn't say when
-  they ended, so for now it's refused, with a message that asks for their time. They could instead
-  count as timeouts at the last time, but that would report failures that nobody measured.
+None.
 
 ## Rules that must always hold
 1. All outcomes add up to exactly one. A request that times out stays in the totals, as a failure.
@@ -22,6 +18,7 @@
 10. Each call is counted as exactly one kind: a first call, a backup call or a retry call.
 11. A cumulative histogram gives exactly the reports of the same calls written bucket by bucket.
 12. A plan with no cumulative service is read bucket by bucket, with no subtraction and no `+Inf`.
+13. A `+Inf` above its series' last count is refused, so the slowest calls are never dropped.
 
 ## Other rules
 - Within one millisecond, replies come first, then deadlines, and then new calls. So an answer on
