@@ -663,3 +663,48 @@ test "cumulative histograms give the reports of the same calls, bucket by bucket
     }
   })
 }
+
+fn warning(service: Str) -> Text {
+  "slowest: warning: the counts of `{service}` never fall, but are read as ordinary buckets. "
+    + "If they're running totals, write `cumulative` after its name.\n"
+}
+
+test "a forgotten `cumulative` gets a warning, and the report of ordinary buckets" with scenarios {
+  with_tool(() => {
+    plan = "service shard \{ 10ms: 7000, 15ms: 9000, 1s: 10000 }\nrequest shard\n"
+    stdout = """
+                           as planned
+      p50                       15 ms
+      p90                     1000 ms
+      p99                     1000 ms
+      p99.9                   1000 ms
+      p99.99                  1000 ms
+      answered                   100%
+      failed or timed out          0%
+      first calls               1.000
+      backup calls              0.000
+      extra traffic                0%
+
+      """
+    expect run_command("-", input: plan)
+      == CommandResult { exit_code: 0, stdout, stderr: warning("shard") }
+  })
+}
+
+test "the warning comes with JSON too, and ignores failures and the buckets' order" with scenarios {
+  with_tool(() => {
+    plan = [
+      `service auth { 2ms: 90, 5ms: 9, 30ms: 1 }`,
+      `service profile { 40ms: 99, 10ms: 90, 20ms: 99, 5ms: 1 failed }`,
+      `request sequence { auth, profile }`,
+    ].join("\n")
+
+    stdout = `{"advice":"not_asked","baseline":{`
+      + `"percentiles_ms":{"50":22,"90":42,"99":50,"99.9":null,"99.99":null},`
+      + `"answered":"288/289","failed":"1/289","first_calls":"2/1",`
+      + `"backup_calls":"0/1","extra_traffic":"0/1"}}`
+      + "\n"
+    expect run_command("- --json", input: plan)
+      == CommandResult { exit_code: 0, stdout, stderr: warning("profile") }
+  })
+}
