@@ -708,3 +708,81 @@ test "the warning comes with JSON too, and ignores failures and the buckets' ord
       == CommandResult { exit_code: 0, stdout, stderr: warning("profile") }
   })
 }
+
+// A histogram's entry, as it's written.
+data Written { ms: Int, count: Int, is_failure: Bool = false }
+
+fn service_text(name: Str, entries: [Written]) -> Text {
+  texts = entries.map(one => "{one.ms}ms: {one.count}{if one.is_failure { " failed" } else { "" }}")
+  "service {name} \{ {texts.join(", ")} }\n"
+}
+
+// The ticket's rule, word for word.
+fn model_looks_cumulative(entries: [Written]) -> Bool {
+  answered = entries.filter(one => not one.is_failure)
+  counts = Set.of(answered.map(one => one.ms))
+    .keys()
+    .sorted()
+    .map(ms => answered.sum(one => if one.ms == ms { one.count } else { 0 }))
+  counts.size >= 3 and counts.is_sorted() and counts[counts.size - 1] > counts[0]
+}
+
+test "just the services that look cumulative get a warning, in the order declared" with scenarios {
+  with_tool(() => {
+    var warned = 0
+    for seed in 0..500 {
+      var rng = random.new(u64(seed)), names = ["a", "b.2", "c-c", "cumulative"]
+      rng.shuffle(edit names)
+      var services = "service z cumulative \{ 1ms: 1, 2ms: 2, 3ms: 3 }\n", stderr = ""
+      for name in names {
+        entries = [Written { ms: 2, count: 1, is_failure: rng.below(2) == 0 }]
+          + List.filled_by(rng.below(7), _ => Written {
+            ms: 1 + rng.below(4),
+            count: rng.below(3),
+            is_failure: rng.below(6) == 0,
+          })
+
+        services.add(service_text(name, entries))
+        if model_looks_cumulative(entries) { stderr.add(warning(name)) }
+      }
+
+      // Only `z` is called, so the others can't change the report.
+      command = ["-", "- --json", "- --distribution"][rng.below(3)]
+      alone = run_command(command, input: "service z \{ 1ms: 1, 2ms: 1, 3ms: 1 } request z")
+      expect run_command(command, input: "{services} request z")
+        == CommandResult { exit_code: 0, stdout: alone.stdout, stderr }
+      warned += stderr.count("\n")
+    }
+
+    expect warned > 100
+  })
+}
+
+test "running totals that rise over three or more times always get a warning" with scenarios {
+  with_tool(() => {
+    for seed in 0..200 {
+      var rng = random.new(u64(seed)), entries = List<Written>(), ms = 0, count = 0
+      size = 3 + rng.below(20)
+      sure_rise = 1 + rng.below(size - 1)
+      for at in 0..size {
+        ms += 1 + rng.below(100)
+        count += rng.below([1, 1_000][rng.below(2)]) + (if at == sure_rise { 1 } else { 0 })
+        entries.push(Written { ms, count })
+      }
+
+      rng.shuffle(edit entries)
+      expect run_command("-", input: "{service_text("a", entries)} request a").stderr
+        == warning("a")
+    }
+  })
+}
+
+test "a plan that's refused gets no warning" with scenarios {
+  with_tool(() => {
+    rising = `service a { 1ms: 1, 2ms: 2, 50000000000000s: 3 }`
+    expect run_command("-", input: "{rising}\nrequest b")
+      == refusal(1, "-:2:9: no service named `b` is declared above")
+    expect run_command("-", input: "{rising} request sequence \{ a a }")
+      == refusal(1, "-: its times add up to more than 2^56 ms")
+  })
+}
