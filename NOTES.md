@@ -19,6 +19,7 @@ None.
 11. A cumulative histogram gives exactly the reports of the same calls written bucket by bucket.
 12. A plan with no cumulative service is read bucket by bucket, with no subtraction and no `+Inf`.
 13. A `+Inf` above its series' last count is refused, so the slowest calls are never dropped.
+14. A warning never changes the report or the exit code.
 
 ## Other rules
 - Within one millisecond, replies come first, then deadlines, and then new calls. So an answer on
@@ -41,6 +42,8 @@ None.
   In a series with no times, it has to be 0.
 - If a cumulative service's counts have several mistakes, the one at the earliest time is reported,
   looking at the answers before the failures.
+- A service that looks cumulative gets its warning even if the request never calls it. The warnings
+  come just before the report, and a plan that's refused gets none.
 - A service's name starts with an ASCII letter, and may also have digits, `_`, `-` and `.`. It
   can't be `service`, `request`, `after`, `doubling` or a word that starts a call, such as `retry`.
 - Calls nest at most 1,000 deep, a call has at most 2^32 - 1 copies, a number has at most 5,000

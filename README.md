@@ -96,6 +96,16 @@ This is the same `shard` as above:
   the truth. Give them one: `1s: 96, +Inf: 100` becomes `1s: 96, 30s: 100, +Inf: 100`, if you know
   that no call takes over 30 s.
 
+If you forget the word, the counts are read as ordinary buckets, and the report is wrong. So with any
+report, text or JSON, standard error has one warning for each ordinary service that looks cumulative,
+in the order declared. A service looks cumulative if its answered buckets have three or more
+different times, the counts never fall from one time to the next, and the last is above the first.
+Buckets at the same time are added first, empty ones count, and `failed` ones play no part.
+
+**That's a guess, and it can be wrong both ways.** Ordinary counts that really do rise get the
+warning, and running totals with only two times, or that are all equal, don't. A warning never
+changes the report or the exit code.
+
 ## Retries
 A retry runs all of its call again from the start, independently of the earlier tries. **Real
 failures often come together,** as when a service is down or overloaded, so retries may help less
@@ -205,6 +215,7 @@ Only tested:
   with the model's on thousands of small plans, and tried on both sides of 1,000,000.
 - That a cumulative histogram gives the same reports as its calls written bucket by bucket. That's
   compared on 300 random plans, and on a histogram of 1,000,000 times.
+- Which services get a warning that they look cumulative, on 700 random plans.
 - That a valid plan gets a report, and not a refusal or a crash, and that times past a deadline aren't
   worked out. Nothing is proved about how long a report takes.
 - That the reports show the right figure in each place, and round it so that a rare failure is never

@@ -7,7 +7,7 @@ fn goal_of(percentile: Int, allowance: Int, step: tuning.Step = 1) -> Goal {
 }
 
 fn advised_delay(tree: Tree, unit: tuning.Step) -> Int? {
-  call = plan.parse(model.plan_text(model.stretched(tree, unit)))
+  call = plan.parse(model.plan_text(model.stretched(tree, unit))).request
   if of(call, goal_of(50, 400, step: unit)).advice is :send_after(delay, _) { delay } else { none }
 }
 
@@ -40,5 +40,6 @@ test "no step of a sequence adds up times past a deadline" {
 }
 
 fn failure_odds(tree: Tree) -> Text {
-  measures.failure_odds(of(plan.parse(model.plan_text(tree)), goal_of(50, 5)).baseline).exact_text()
+  measures.failure_odds(of(plan.parse(model.plan_text(tree)).request, goal_of(50, 5)).baseline)
+    .exact_text()
 }

@@ -12,7 +12,7 @@ fn spelled_out(series: Series) -> List<Int> {
 }
 
 fn expect_same_as_model(tree: Tree, auto_delay: Size?) {
-  call = plan.parse(model.plan_text(tree))
+  call = plan.parse(model.plan_text(tree)).request
   actual = call.distribution(auto_delay)
   expect call.prepared().distribution(auto_delay) == actual
 

@@ -14,7 +14,7 @@ test "the end times are those of every run, played out" {
     delay: Size? = if seed % 5 == 0 { none } else { rng.below(8) }
     spans_to_keep = [0, 3, 1_000][rng.below(3)]
     counter = Counter { auto_delay: delay, most: max_end_times, unit: 1, spans_to_keep }
-    ends = counter.ends_of(plan.parse(model.plan_text(tree)), last_ms)
+    ends = counter.ends_of(plan.parse(model.plan_text(tree)).request, last_ms)
     expect ends.answered == model_times(tree, delay, true)
     expect ends.failed == model_times(tree, delay, false)
   }
@@ -57,7 +57,7 @@ test "a request is refused just when a part has more end times than the limit" {
     tree = model.stretched(tree, unit)
     delay: Size? = if seed % 5 == 0 { none } else { rng.below(8) * [1, unit][rng.below(2)] }
 
-    call = plan.parse(model.plan_text(tree))
+    call = plan.parse(model.plan_text(tree)).request
     most = most_ends(tree, delay, last_ms)
     check(call, delay, most)
     expect check(call, delay, most - 1) fails TooManyEnds {}
@@ -72,7 +72,7 @@ test "every try counts toward the limit, even if the next one comes too late to 
   // The first two tries can fail at 13, 14 and 15 ms, and the request only at its deadline.
   call = plan.parse(
     `service a { 1ms: 1 failed, 2ms: 1 failed } request deadline 30ms retry 2 after 11ms doubling a`
-  )
+  ).request
 
   check(call, none, 3)
   expect check(call, none, 2) fails TooManyEnds {}

@@ -62,7 +62,7 @@ test "the JSON for a plan has the model's figures, with every kind of advice" {
     allowance = [10, 50, 400][rng.below(3)]
     step = 1 + rng.below(3)
     goal = Goal { percentile: Percent.of("75"), allowance: Percent.of("{allowance}"), step }
-    shown = json.decode<Export>(to_json(analysis.of(plan.parse(text), goal), true))
+    shown = json.decode<Export>(to_json(analysis.of(plan.parse(text).request, goal), true))
 
     runs = model.runs(tree, none)
     advised = model.runs(tree, shown.delay_ms)

@@ -34,10 +34,12 @@ spec fn is_as_asked(found: analysis.Analysis, options: Options) -> Bool {
   found.goal.percentile == options.percentile
     and found.goal.allowance == options.allowance
     and found.goal.step == options.step
-    and any plan.parse(_) returned call { found.is_right_for(call) }
+    and any plan.parse(_) returned written { found.is_right_for(written.request) }
 }
 
-fn analyze(text: Str, options: Options) -> Text {
+data Output { report: Text, warnings: List<Text> }
+
+fn analyze(text: Str, options: Options) -> Output {
   claim before report.summary(shown) { is_as_asked(shown, options) }
   claim before report.outcomes(shown) { is_as_asked(shown, options) }
   claim before export.to_json(shown, _) { is_as_asked(shown, options) }
@@ -48,12 +50,17 @@ fn analyze(text: Str, options: Options) -> Text {
     step: options.step,
   }
 
-  found = analysis.of(plan.parse(text), goal)
-  if options.json { return export.to_json(found, options.distribution) }
-  if options.distribution {
-    "{report.summary(found)}\n{report.outcomes(found)}"
-  } else {
-    report.summary(found)
+  written = plan.parse(text)
+  found = analysis.of(written.request, goal)
+  Output {
+    report: if options.json {
+      export.to_json(found, options.distribution)
+    } else if options.distribution {
+      "{report.summary(found)}\n{report.outcomes(found)}"
+    } else {
+      report.summary(found)
+    },
+    warnings: written.look_cumulative.map(service => report.cumulative_warning(service)),
   }
 }
 
@@ -80,6 +87,7 @@ fn main() -> u8 {
     }
   }
 
-  io.write_stdout(output) catch e { return io.report(3, "slowest: output was lost: {e}") }
+  for warning in output.warnings { io.print_error("slowest: warning: {warning}") }
+  io.write_stdout(output.report) catch e { return io.report(3, "slowest: output was lost: {e}") }
   0
 }

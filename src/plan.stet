@@ -27,9 +27,12 @@ type Keyword =
   | after
   | doubling
 
-type Parser { input: Scanner, services: Map<Text, Distribution> }
+// `look_cumulative` names the ordinary services whose counts may be running totals, as declared.
+pub data Plan { request: Call, look_cumulative: List<Text> }
 
-pub fn parse(text: Str) -> Call fails scan.ParseError {
+type Parser { input: Scanner, services: Map<Text, Distribution>, look_cumulative: List<Text> = [] }
+
+pub fn parse(text: Str) -> Plan fails scan.ParseError {
   var parser = Parser { input: scan.new(text, scan.Comments { line: "#" }), services: Map() }
   while parser.input.eat_keyword("service", name_bytes) { parser.service() }
   if not parser.input.eat_keyword("request", name_bytes) {
@@ -55,7 +58,7 @@ pub fn parse(text: Str) -> Call fails scan.ParseError {
     )
   }
 
-  request
+  Plan { request, look_cumulative: parser.look_cumulative }
 }
 
 // The odds' denominator is the product of the sample counts of every call that could be made. This
@@ -93,6 +96,7 @@ fn Parser.service(edit self) {
   is_cumulative = @input.eat_keyword("cumulative", name_bytes)
   @input.expect_token("\{")
   buckets = if is_cumulative { @cumulative_buckets() } else { @buckets() }
+  if not is_cumulative and cumulative.is_suggested_by(buckets) { @look_cumulative.push(name) }
   @services[name] =
     Distribution.from_histogram(buckets) else fail @input.error_at(start, "`{name}` has no samples")
 }

@@ -24,7 +24,7 @@ test "a plan has services, comments and a tree of calls" {
   fan_out =
     Call.quorum(4, [Repeat { copies: 3, call: :backup(:auto, a) }, Repeat { copies: 1, call: b }])
 
-  expect parse(text) == :deadline(1000, :sequence([
+  expect parse(text).request == :deadline(1000, :sequence([
     Repeat { copies: 1, call: :backup(:fixed(0), a) },
     Repeat { copies: 1, call: fan_out },
     Repeat { copies: 1, call: :quorum(1, [Repeat { copies: 2, call: a }]) },
@@ -34,12 +34,13 @@ test "a plan has services, comments and a tree of calls" {
 test "a retry has a count, and may have a wait that may double" {
   a = Call.known(service([(1, 1)]))
   text = `service a { 1ms: 1 } service after-hours { 1ms: 1 } request `
-  expect parse("{text} retry 1 {each("a", "after 0ms a", "after-hours")}")
+  expect parse("{text} retry 1 {each("a", "after 0ms a", "after-hours")}").request
     == :retry(Retries { most: 1 }, a)
-  expect parse("{text} retry 20 after 2s a") == :retry(Retries { most: 20, first_wait: 2000 }, a)
+  expect parse("{text} retry 20 after 2s a").request
+    == :retry(Retries { most: 20, first_wait: 2000 }, a)
 
   doubling = Retries { most: 3, first_wait: 10, is_doubling: true }
-  expect parse("{text} sequence \{ 4 x retry 3 after 10ms doubling retry 2 a }")
+  expect parse("{text} sequence \{ 4 x retry 3 after 10ms doubling retry 2 a }").request
     == :sequence([Repeat { copies: 4, call: :retry(doubling, :retry(Retries { most: 2 }, a)) }])
 }
 
@@ -78,23 +79,23 @@ fn cumulative_plan(entries: Str) -> Text { "service a cumulative \{\n{entries}\n
 
 test "a cumulative bucket holds its count less that of the time before it, in any order" {
   entries = each("5ms: 0, 10ms: 7, 15ms: 7, 1s: 9", "1s: 9 10ms: 7 5ms: 0 15ms: 7,")
-  expect parse(cumulative_plan(entries)) == :known(service([(10, 7), (1000, 2)]))
+  expect parse(cumulative_plan(entries)).request == :known(service([(10, 7), (1000, 2)]))
 
   huge = "1{"0".repeat(30)}"
-  expect parse(cumulative_plan("1ms: {"9".repeat(30)}, 2ms: {huge}"))
-    == parse("service a \{ 1ms: {"9".repeat(30)}, 2ms: 1 } request a")
+  expect parse(cumulative_plan("1ms: {"9".repeat(30)}, 2ms: {huge}")).request
+    == parse("service a \{ 1ms: {"9".repeat(30)}, 2ms: 1 } request a").request
 }
 
 test "failures are a cumulative series of their own" {
-  expect parse(cumulative_plan("5ms: 60, 1s: 4 failed, 25ms: 90, 5ms: 3 failed"))
+  expect parse(cumulative_plan("5ms: 60, 1s: 4 failed, 25ms: 90, 5ms: 3 failed")).request
     == :known(service([(5, 60), (25, 30)], [(5, 3), (1000, 1)]))
-  expect parse(cumulative_plan("5ms: 2 failed")) == :known(service([], [(5, 2)]))
+  expect parse(cumulative_plan("5ms: 2 failed")).request == :known(service([], [(5, 2)]))
 }
 
 test "`cumulative` is special only just after a service's name" {
-  expect parse(`service cumulative { 1ms: 1, 2ms: 1 } request cumulative`)
+  expect parse(`service cumulative { 1ms: 1, 2ms: 1 } request cumulative`).request
     == :known(service([(1, 1), (2, 1)]))
-  expect parse(`service cumulative cumulative{ 1ms: 1, 2ms: 1 } request cumulative`)
+  expect parse(`service cumulative cumulative{ 1ms: 1, 2ms: 1 } request cumulative`).request
     == :known(service([(1, 1)]))
   expect problem("service a {each("Cumulative", "cumulatively")} \{ 1ms: 1 }").starts_with("1:11:")
 }
@@ -124,7 +125,7 @@ test "`+Inf` adds no bucket, wherever it's written" {
     "1ms: 2, 3ms: 5, {1 << 56}ms: 5, +Inf: 5",
   )
 
-  expect parse(cumulative_plan(entries)) == :known(service([(1, 2), (3, 3)]))
+  expect parse(cumulative_plan(entries)).request == :known(service([(1, 2), (3, 3)]))
 }
 
 test "`+Inf` is spelled just so, once in a series, and only in a cumulative service" {
@@ -170,14 +171,16 @@ test "a plan with any one word changed is refused, or can be worked out" {
   var words = `service a { 1ms : 1 } request deadline 9ms quorum 2 { 2 x backup 1ms a , sequence { a } }`.words()
     .list()
   words[each(0..words.size)] = each("", "a", "0", "3", "0ms", "auto", "backup", "\{", "}", ",", "é")
-  call = parse(words.join(" ")) catch _ { return }
+  plan = parse(words.join(" ")) catch _ { return }
+  call = plan.request
   expect call.distribution(1).answered.sum() == call.distribution(1).total
 }
 
 test "a retry with any one word changed is refused, or can be worked out" {
   var words = `service a { 1ms : 1 failed } request retry 2 after 3ms doubling a`.words().list()
   words[each(0..words.size)] = each("", "a", "0", "20", "0ms", "auto", "retry", "after", "doubling")
-  call = parse(words.join(" ")) catch _ { return }
+  plan = parse(words.join(" ")) catch _ { return }
+  call = plan.request
   request = call.distribution(none)
   expect request.answered.sum().add(request.failed.sum()) == request.total
 }

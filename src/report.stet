@@ -98,3 +98,8 @@ pub fn outcomes(analysis: Analysis) -> Text {
 
   unicode.format_table(rows, [:right, :right, :right, :right])
 }
+
+pub fn cumulative_warning(service: Str) -> Text {
+  "the counts of `{service}` never fall, but are read as ordinary buckets. "
+    + "If they're running totals, write `cumulative` after its name."
+}

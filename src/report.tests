@@ -28,7 +28,7 @@ fn choice(tree: Tree, delay: Int?, percentile: Int, allowance: Int) -> Choice {
 // Returns true if the advice was to send no backup, though one would have cut the failures.
 fn expect_true_verdict(tree: Tree, percentile: Int, allowance: Int) -> Bool {
   goal = Goal { percentile: Percent.of("{percentile}"), allowance: Percent.of("{allowance}") }
-  said = verdict(analysis.of(plan.parse(model.plan_text(tree)), goal)) else return false
+  said = verdict(analysis.of(plan.parse(model.plan_text(tree)).request, goal)) else return false
 
   // Nothing that these tests back up takes as long as 22 ms.
   plain = choice(tree, none, percentile, allowance)

@@ -8,7 +8,7 @@ fn goal_of(percentile: Str, allowance: Str, step: Step = 1) -> Goal {
 }
 
 fn advice(request: Str, goal: Goal) -> Text {
-  call = plan.parse("service db \{ 10ms: 90, 40ms: 7, 900ms: 3 } request {request}")
+  call = plan.parse("service db \{ 10ms: 90, 40ms: 7, 900ms: 3 } request {request}").request
   best = recommend(call, goal) else return "nothing fits"
   if best.delay is some(delay) { "{delay}ms" } else { "no backup" }
 }
@@ -31,7 +31,8 @@ test "when the percentile is out of reach, the failure odds decide" {
 
 test "faster answers don't win at the cost of more failures" {
   // With no backup, the answers are all quick only because the slow ones time out.
-  call = plan.parse(`service a { 10ms: 90, 900ms: 10 } request deadline 500ms backup auto a`)
+  call =
+    plan.parse(`service a { 10ms: 90, 900ms: 10 } request deadline 500ms backup auto a`).request
   goal = goal_of("99.9", "10")
   expect measures.answered_percentile(call.distribution(none), goal.percentile.share) == 10
   expect measures.answered_percentile(call.distribution(10), goal.percentile.share) == 20
@@ -98,7 +99,7 @@ fn checked_delay(tree: Tree, percentile: Int, allowance: Int) -> Size? {
     (score.time, score.failure, score.answered_time, score.has_backup, score.traffic)
   })
 
-  call = plan.parse(model.plan_text(tree)).prepared()
+  call = plan.parse(model.plan_text(tree)).request.prepared()
   actual = recommend(call, goal_of("{percentile}", "{allowance}"))
   expect (actual is none) == (best is none)
   expect actual?.delay == best?.delay
@@ -146,7 +147,7 @@ test "inside another backup, a longer delay can win after a shorter one has done
   // A faster first step meets the second step's failure before the outer backup is due.
   steps = Tree.sequence(Group { trees: [(1, :backup(none, coin(2, 20))), (1, coin(1, 1, false))] })
   tree = Tree.quorum(2, Group { trees: [(1, :backup(6, steps)), (1, :backup(none, coin(8, 40)))] })
-  call = plan.parse(model.plan_text(tree))
+  call = plan.parse(model.plan_text(tree)).request
   expect compare_help(call.distribution(0), call.distribution(none), goal_of("45", "400")) > 0
   expect checked_delay(tree, 45, 400) is not none
 }
@@ -185,7 +186,7 @@ test "inside a retry, a longer delay can win after a shorter one has done harm" 
   ])
 
   tree = Tree.retry(Policy { retries: 2 }, :backup(none, flaky))
-  call = plan.parse(model.plan_text(tree))
+  call = plan.parse(model.plan_text(tree)).request
   expect compare_help(call.distribution(1), call.distribution(0), goal_of("49", "400")) > 0
   expect checked_delay(tree, 49, 400) == 2
 }
@@ -204,6 +205,6 @@ test "the search goes on past its first batch of delays" {
 
 test "a time that gets too long during the search is refused, and not skipped" {
   request = each("backup auto a", `sequence { a, backup auto a }`)
-  call = plan.parse("service a \{ 1ms: 9, {1 << 56}ms: 1 } request {request}")
+  call = plan.parse("service a \{ 1ms: 9, {1 << 56}ms: 1 } request {request}").request
   expect recommend(call, goal_of("99", "100")) fails TooLong {}
 }

@@ -27,6 +27,22 @@ expect_exit 2 "$PROGRAM" absent
 expect_exit 2 "$PROGRAM" plan --percentile 101
 [ ! -c /dev/full ] || expect_exit 3 sh -c '"$PROGRAM" plan > /dev/full'
 
+# A warning that can't be written changes nothing.
+echo 'service db { 10ms: 1, 20ms: 2, 30ms: 3 } request db' > rising
+expect_exit 0 "$PROGRAM" rising
+expect_text err 'warning: the counts of `db`'
+mv out warned
+expect_exit 0 sh -c '"$PROGRAM" rising 2>&-'
+cmp out warned
+[ ! -c /dev/full ] || expect_exit 0 sh -c '"$PROGRAM" rising 2> /dev/full'
+cmp out warned
+expect_exit 0 python3 -c '
+import os, subprocess, sys
+unread, written = os.pipe()
+os.close(unread)
+sys.exit(subprocess.call([os.environ["PROGRAM"], "rising"], stderr=written))'
+cmp out warned
+
 # The deepest nesting that's allowed fits on the stack, on every core.
 awk 'BEGIN {
   print "service db { 10ms: 96, 500ms: 4 } request"
