@@ -786,3 +786,59 @@ test "a plan that's refused gets no warning" with scenarios {
       == refusal(1, "-: its times add up to more than 2^56 ms")
   })
 }
+
+test "when two auto backups get no delay, it says that they share one" with scenarios {
+  with_tool(() => {
+    plan = [
+      `service a { 5ms: 96, 200ms: 4 }`,
+      `service b { 500ms: 999, 600ms: 1 }`,
+      `request sequence { backup auto a, backup auto b }`,
+    ].join("\n")
+
+    expect run_command("-", input: plan).stdout == """
+                           no auto backup
+      p50                          505 ms
+      p90                          505 ms
+      p99                          700 ms
+      p99.9                        700 ms
+      p99.99                       700 ms
+      answered                       100%
+      failed or timed out              0%
+      first calls                   2.000
+      backup calls                  0.000
+      extra traffic                    0%
+
+      Send no auto backup. Within 5% extra traffic, no delay lowers p99, and none lowers the failure odds without raising p99.
+      The plan's 2 auto backups share one delay. Tuning one at a time may do better.
+
+      """
+  })
+}
+
+test "copies of an auto backup count once among those that share a delay" with scenarios {
+  with_tool(() => {
+    plan = [
+      `service a { 5ms: 96, 200ms: 4 }`,
+      `service b { 10ms: 97, 300ms: 3 }`,
+      `request parallel { 3 x backup auto a, backup auto b }`,
+    ].join("\n")
+
+    expect run_command("-", input: plan).stdout == """
+                           no auto backup  backup after 10 ms
+      p50                           10 ms               10 ms
+      p90                          200 ms               15 ms
+      p99                          300 ms               20 ms
+      p99.9                        300 ms              200 ms
+      p99.99                       300 ms              300 ms
+      answered                       100%                100%
+      failed or timed out              0%                  0%
+      first calls                   4.000               4.000
+      backup calls                  0.000               0.150
+      extra traffic                    0%               3.75%
+
+      Send the backup after 10 ms. Within 5% extra traffic, no delay does more for p99.
+      The plan's 2 auto backups share one delay. Tuning one at a time may do better.
+
+      """
+  })
+}
