@@ -842,3 +842,29 @@ test "copies of an auto backup count once among those that share a delay" with s
       """
   })
 }
+
+test "whatever the advice, the line after it counts the auto backups that are written"
+    with scenarios {
+  with_tool(() => {
+    var kinds = Set<Text>()
+    for seed in 0..400 {
+      var rng = random.new(u64(seed))
+      plan = model.plan_text(model.random_tree(edit rng, 2 + seed % 12))
+      command = "- --allowance {[0, 30, 400][rng.below(3)]}"
+      lines =
+        run_command("{command} --distribution", input: plan).stdout.lines().map(line => "{line}")
+      written = plan.count("backup auto")
+      expect lines.count(line => line.contains("share")) == (if written > 1 { 1 } else { 0 })
+      expect not run_command("{command} --json", input: plan).stdout.contains("share")
+      if written < 2 { continue }
+
+      advice = lines.find_where(line => line.starts_with("Send") or line.starts_with("Nothing"))
+        else panic("no advice")
+      expect lines[advice + 1]
+        == "The plan's {written} auto backups share one delay. Tuning one at a time may do better."
+      kinds.add(lines[advice].first_bytes(7))
+    }
+
+    expect kinds.size == 3
+  })
+}
