@@ -76,6 +76,14 @@ delay and a retry's wait can be zero.
 | `retry 3 after 10ms doubling CALL` | The same, with waits of 10, 20 and 40 ms. |
 | `40 x CALL` | Inside braces, stands for 40 independent copies. |
 
+One delay may not suit several `auto` backups, so a second one can turn good advice into none. If
+`backup auto` is written more than once, the text report says so, directly after its advice:
+
+    The plan's 2 auto backups share one delay. Tuning one at a time may do better.
+
+That counts how many are written, so `3 x backup auto a` is one. To tune one at a time, give the
+others a fixed delay or leave them out.
+
 ## Cumulative histograms
 If each count is of the calls that took that long or less, as in Prometheus, write `cumulative` after
 the service's name. Anywhere else it's an ordinary name, and a plan may have services of both kinds.
@@ -220,7 +228,7 @@ Only tested:
   worked out. Nothing is proved about how long a report takes.
 - That the reports show the right figure in each place, and round it so that a rare failure is never
   hidden. On 600 random plans, every figure in the JSON is compared with the model's, including
-  whether the percentile of answered and the retry calls are shown. What the report's last sentence
-  says is checked against the model too.
+  whether the percentile of answered and the retry calls are shown. What the sentence of advice
+  says is checked against the model too, and the line on shared delays against the plan's text.
 
 Checked on every run: no odds or numbers of calls are negative, and the request sends a first call.

@@ -9,8 +9,14 @@ import ./measures
 import ./tuning { Goal }
 
 // `baseline` is the request without its `auto` backups. `has_retry` is true if the plan has one,
-// even if it's never sent.
-pub data Analysis { goal: Goal, baseline: Distribution, advice: Advice, has_retry: Bool }
+// even if it's never sent, and `auto_count` is how many `auto` backups are written in it.
+pub data Analysis {
+  goal: Goal,
+  baseline: Distribution,
+  advice: Advice,
+  has_retry: Bool,
+  auto_count: Int,
+}
 
 pub type Advice =
   | not_asked  // The plan has no `auto` backup.
@@ -45,7 +51,7 @@ pub fn of(call: Call, goal: Goal) -> Analysis {
   advice = advise(prepared, goal)
   proof likeness.chains(baseline.odds(), prepared.odds(none), call.odds(none), no_limit)
   proof advice.carries_over(prepared, call, goal)
-  Analysis { goal, baseline, advice, has_retry: call.has_retry() }
+  Analysis { goal, baseline, advice, has_retry: call.has_retry(), auto_count: call.count_autos() }
 }
 
 proof fn Advice.carries_over(self, prepared: Call, written: Call, goal: Goal) {

@@ -277,6 +277,16 @@ pub fn Call.has_auto(self) -> Bool {
   }
 }
 
+// Returns how many `auto` backups are written. The copies of one count once.
+pub fn Call.count_autos(self) -> Int {
+  match self {
+    :known(_) => 0
+    :sequence(repeats) | :quorum(_, repeats) => repeats.sum(repeat => repeat.call.count_autos())
+    :backup(:auto, inner) => 1 + inner.count_autos()
+    :deadline(_, inner) | :backup(:fixed(_), inner) | :retry(_, inner) => inner.count_autos()
+  }
+}
+
 pub fn Call.has_retry(self) -> Bool {
   match self {
     :known(_) => false

@@ -115,6 +115,7 @@ test "it doesn't deny that a delay lowers the failure odds, when one does" with 
     expect advised.contains(" 27 ms\n") and advised.contains(" 18.75%\n")
     expect advised.ends_with(
       "no delay lowers p62, and none lowers the failure odds without raising p62.\n"
+        + "The plan's 2 auto backups share one delay. Tuning one at a time may do better.\n"
     )
   })
 }

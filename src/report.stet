@@ -16,7 +16,14 @@ pub fn summary(analysis: Analysis) -> Text {
   }
 
   figures = figure_table(columns, analysis)
-  if verdict(analysis) is some(sentence) { "{figures}\n{sentence}\n" } else { figures }
+  sentence = verdict(analysis) else return figures
+  var text = "{figures}\n{sentence}\n"
+  if analysis.auto_count > 1 {
+    text.add("The plan's {analysis.auto_count} auto backups share one delay. ")
+    text.add("Tuning one at a time may do better.\n")
+  }
+
+  text
 }
 
 fn verdict(analysis: Analysis) -> Text? {
