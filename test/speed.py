@@ -1,0 +1,68 @@
+#!/usr/bin/env python3
+"""Runs small plans with long tails, each of which has to get its report within ten seconds."""
+import subprocess
+
+SECONDS = 10
+
+DB = """service db cumulative {
+  1ms: 500, 2ms: 2100, 4ms: 5500, 8ms: 8400, 16ms: 9570, 32ms: 9880, 64ms: 9970, 128ms: 9991,
+  256ms: 9995, 512ms: 9996, 1024ms: 9997, 2048ms: 9998, 4096ms: 9999, 8192ms: 10000
+}
+"""
+API = """service api cumulative {
+  5ms: 1204, 10ms: 3892, 25ms: 7021, 50ms: 8610, 100ms: 9305, 250ms: 9700, 500ms: 9900,
+  1s: 9970, 2500ms: 9990, 5s: 9998, 10s: 10000
+}
+"""
+
+
+def report(services, request, *options):
+    """The limit is on processor time, which is stricter, and which other scripts can't use up."""
+    command = ["sh", "-c", f'ulimit -t {SECONDS}; exec "$PROGRAM" - "$@"', "sh", *options]
+    done = subprocess.run(command, input=f"{services}request {request}\n", text=True, capture_output=True)
+    assert done.returncode == 0, f"{request}: exit code {done.returncode} {done.stderr}"
+    return done.stdout
+
+
+assert report(DB, "sequence { sequence { 10 x db }, sequence { 10 x db } }") == """\
+                     as planned
+p50                      147 ms
+p90                      221 ms
+p99                      586 ms
+p99.9                   8332 ms
+p99.99                  8440 ms
+answered                   100%
+failed or timed out          0%
+first calls              20.000
+backup calls              0.000
+extra traffic                0%
+"""
+
+assert report(DB + API, "sequence { 10 x sequence { db, api, db } }") == """\
+                     as planned
+p50                      591 ms
+p90                     1384 ms
+p99                     5410 ms
+p99.9                  10568 ms
+p99.99                 11971 ms
+answered                   100%
+failed or timed out          0%
+first calls              30.000
+backup calls              0.000
+extra traffic                0%
+"""
+
+assert report(DB + API, "retry 1 sequence { 8 x db, deadline 1s api }") == """\
+                     as planned
+p50                       85 ms
+p90                      184 ms
+p99                     1053 ms
+p99.9                   4208 ms
+p99.99                  8354 ms
+answered             99.999100%
+failed or timed out   0.000900%
+first calls               9.000
+backup calls              0.000
+retry calls               0.027
+extra traffic            0.300%
+"""
