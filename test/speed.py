@@ -1,6 +1,9 @@
 #!/usr/bin/env python3
 """Runs small plans with long tails, each of which has to get its report within ten seconds."""
+import json
+import random
 import subprocess
+from fractions import Fraction
 
 SECONDS = 10
 
@@ -66,3 +69,26 @@ backup calls              0.000
 retry calls               0.027
 extra traffic            0.300%
 """
+
+
+def grouped(rng, steps):
+    """Puts the steps in a random tree of groups, some inside a call that changes nothing."""
+    if len(steps) == 1:
+        return steps[0]
+    cut = rng.randint(max(len(steps) // 3, 1), len(steps) * 2 // 3)
+    group = f"sequence {{ {grouped(rng, steps[:cut])}, {grouped(rng, steps[cut:])} }}"
+    return rng.choice(["{}", "{}", "deadline 900s {}", "parallel {{ {} }}"]).format(group)
+
+
+# However a sequence's steps are grouped, it's the same request, and it's quick. So is retrying it.
+rng = random.Random(1)
+for _ in range(4):
+    steps = rng.choices(["db", "db", "api", "deadline 1s api"], k=rng.randint(16, 22))
+    flat = report(DB + API, f"sequence {{ {', '.join(steps)} }}", "--json")
+    assert report(DB + API, grouped(rng, steps), "--json") == flat, steps
+
+for retries in ["1", "2", "2 after 100ms", "3 after 1s doubling"]:
+    steps = rng.sample(8 * ["db"] + ["deadline 1s api"], k=9)
+    request = f"retry {retries} {grouped(rng, steps)}"
+    failed = json.loads(report(DB + API, request, "--json"))["baseline"]["failed"]
+    assert Fraction(failed) == Fraction(30, 10_000) ** (1 + int(retries[0])), request
