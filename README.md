@@ -161,6 +161,11 @@ where it decides), or when an `auto` backup is inside another backup or a retry.
 take minutes, so use `--step` there. For a backup around a retry, it may go on to the end of the last
 try. Doubling waits can put that hours away, so use `--step` or a deadline there too.
 
+Grouping a sequence's steps costs little. With a 14-bucket `db` that can take 8 s, twenty calls took
+under a second, in a row or in two groups, and so did `retry 2 sequence { 8 x db, deadline 1s api }`.
+What counts is the number of end times, and the length of the odds. Ten rounds of
+`sequence { db, api, db }` took 2 s, and twenty took 12 s and 800 MB.
+
 Each retry adds end times and lengthens the odds. Tuning forty shards with 7 buckets and a 300 ms
 deadline on each try took 0.2 s with 3 retries, and 27 s with 20. With 30 buckets each, and two
 retries around all forty, it took 36 s.

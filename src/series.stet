@@ -1,9 +1,9 @@
 // Whole-number weights spread over time. Odds and expected numbers of calls are both kept this way,
 // over a denominator that's stored elsewhere, so that nothing is ever rounded.
 
-part series_lemmas
+part convolution, convolution_lemmas, series_lemmas
 
-import big { Nat }
+import big { Nat, power }
 import ./curve { Curve, last_ms }
 
 pub data Point { ms: Size, weight: Nat }
@@ -316,11 +316,6 @@ pub fn Series.later_by(self, wait: Wait, limit: Size) -> Series {
   Series.of(moved)
 }
 
-// The weight of the pairs of a point and one of `other` whose times add up to at most `ms`.
-spec fn mass_of_pairs(points: [Point], other: Series, ms: Int) -> Int {
-  points.sum(point => point.weight.value() * other.mass_through(ms - point.ms))
-}
-
 // Multiplies each point by a factor that depends on its time.
 pub fn Series.weighted(self, factor_at: fn(Size) -> Nat) -> Series {
   claim every factor: Curve {
@@ -350,77 +345,4 @@ pub fn Series.weighted(self, factor_at: fn(Size) -> Nat) -> Series {
   }
 
   from_sorted(points)
-}
-
-// Pairs every point with every point of `other`, adding their times and multiplying their weights.
-// The pairs that come after `limit` may be very many, so their weight is all put just after it.
-pub fn Series.convolved(self, other: Series, limit: Size = last_ms) -> Series {
-  claim if succeeds { result.mass() == @mass() * other.mass() }
-  claim if succeeds {
-    every ms: Size {
-      if ms <= limit {
-        result.mass_through(ms) == @curve().followed_by(other.curve(), ms)
-      }
-    }
-  }
-
-  var weights = Map<Size, Nat>()
-  for i, first in @points {
-    invariant mass_in(weights) == mass_of(@points[..i]) * other.mass()
-    invariant every ms: Int {
-      if ms <= limit {
-        mass_in_through(weights, ms) == mass_of_pairs(@points[..i], other, ms)
-      }
-    }
-
-    add_pairs(edit weights, first, other, limit)
-  }
-
-  prove every ms: Size {
-    mass_of_pairs(@points, other, ms) == @curve().followed_by(other.curve(), ms)
-  } by {
-    @pairs_like_curve(other, ms)
-  }
-
-  from_weights(weights)
-}
-
-fn add_pairs(edit weights: Map<Size, Nat>, first: Point, other: Series, limit: Size) {
-  claim if succeeds {
-    mass_in(weights) == mass_in(old weights) + first.weight.value() * other.mass()
-  }
-
-  claim every ms: Int {
-    if succeeds and ms <= limit {
-      mass_in_through(weights, ms)
-        == mass_in_through(old weights, ms)
-          + first.weight.value() * other.mass_through(ms - first.ms)
-    }
-  }
-
-  for j, second in other.points {
-    invariant mass_in(weights)
-      == mass_in(old weights) + first.weight.value() * mass_of(other.points[..j])
-    invariant every ms: Int {
-      mass_in_through(weights, ms)
-        == mass_in_through(old weights, ms)
-          + first.weight.value() * mass_of_through(other.points[..j], ms - first.ms)
-    }
-
-    if first.ms + second.ms > limit {
-      prove every ms: Int {
-        if ms <= limit {
-          other.mass_through(ms - first.ms) == mass_of_through(other.points[..j], ms - first.ms)
-        }
-      } by {
-        other.ignores_later_points(j, ms - first.ms)
-      }
-
-      late = minus(other.sum(), other.running[j])
-      add_weight(edit weights, add_times(limit, 1), first.weight.mul(late))
-      return
-    }
-
-    add_weight(edit weights, first.ms + second.ms, first.weight.mul(second.weight))
-  }
 }

@@ -1,3 +1,4 @@
+import random
 import ./helpers { series }
 
 test "points are sorted and merged, and zeros are dropped" {
@@ -29,6 +30,36 @@ test "convolving adds times and multiplies weights" {
 test "convolving puts all that's too late just after the limit" {
   expect series([(1, 2), (2, 3), (50, 1)]).convolved(series([(10, 5), (11, 7), (30, 1)]), 12)
     == series([(11, 10), (12, 29), (13, 39)])
+}
+
+// Its points are in a few crowds, which may be thick or thin, and close together or far apart.
+fn crowded_series(edit rng: random.Rng) -> Series {
+  var points = List<Point>()
+  for _ in 0..1 + rng.below(3) {
+    start = rng.below([1, 500, 1 << 50][rng.below(3)])
+    (width, bits) = ([150, 150, 5_000][rng.below(3)], rng.below(200))
+    for _ in 0..rng.below(200) {
+      weight = Nat.from_u64(u64(1 + rng.below(3))).shl(rng.below(bits + 1))
+      points.push(Point { ms: start + rng.below(width), weight })
+    }
+  }
+
+  Series.of(points)
+}
+
+test "convolving long series gives the same as listing every pair" {
+  set_time_limit(120s)
+  for seed in 0..60 {
+    var rng = random.new(u64(seed))
+    (a, b) = (crowded_series(edit rng), crowded_series(edit rng))
+    limit = [last_ms, rng.below(600), a.end()][rng.below(3)]
+    pairs = a.points.flat_map(first => b.points.map(second => Point {
+      ms: min(first.ms + second.ms, limit + 1),
+      weight: first.weight.mul(second.weight),
+    }))
+
+    expect a.convolved(b, limit) == Series.of(pairs)
+  }
 }
 
 test "a series is moved later, with all that's too late just after the limit" {

@@ -78,15 +78,3 @@ proof fn mass_scales(points: [Point], scaled: [Point], factor: Int, ms: Int) {
   rest = points.size - 1
   if rest >= 0 { mass_scales(points[..rest], scaled[..rest], factor, ms) }
 }
-
-proof fn Series.pairs_like_curve(self, other: Series, ms: Size) {
-  claim mass_of_pairs(@points, other, ms) == @curve().followed_by(other.curve(), ms)
-
-  factor = other.curve().by_start(ms)
-  @weighs_like_curve(factor, ms)
-}
-
-proof fn Series.ignores_later_points(self, at: Int, ms: Int) {
-  require 0 <= at < @points.size, ms < @points[at].ms
-  claim @mass_through(ms) == mass_of_through(@points[..at], ms)
-}
