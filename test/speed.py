@@ -17,6 +17,18 @@ API = """service api cumulative {
   1s: 9970, 2500ms: 9990, 5s: 9998, 10s: 10000
 }
 """
+FINE_DB = """service db cumulative {
+  1ms: 500, 2ms: 2100, 3ms: 4000, 4ms: 5500, 5ms: 6600, 6ms: 7400, 8ms: 8400, 10ms: 8950,
+  13ms: 9350, 16ms: 9570, 20ms: 9730, 25ms: 9830, 30ms: 9880, 40ms: 9930, 50ms: 9955,
+  65ms: 9970, 80ms: 9980, 100ms: 9987, 130ms: 9991, 160ms: 9994, 200ms: 9996, 250ms: 9997,
+  500ms: 9999, 1s: 10000
+}
+"""
+MODEL = """service model cumulative {
+  1s: 100, 2s: 600, 3s: 1500, 4s: 2600, 5s: 3700, 6s: 4700, 8s: 6200, 10s: 7200, 15s: 8500,
+  20s: 9100, 25s: 9400, 30s: 9600, 45s: 9820, 60s: 9890, 90s: 9950, 120s: 10000
+}
+"""
 
 
 def report(services, request, *options):
@@ -92,3 +104,21 @@ for retries in ["1", "2", "2 after 100ms", "3 after 1s doubling"]:
     request = f"retry {retries} {grouped(rng, steps)}"
     failed = json.loads(report(DB + API, request, "--json"))["baseline"]["failed"]
     assert Fraction(failed) == Fraction(30, 10_000) ** (1 + int(retries[0])), request
+
+TUNED = """\
+                     no auto backup  backup after 15000 ms
+p50                         8015 ms                8015 ms
+p90                        20033 ms               20015 ms
+p99                        90014 ms               30024 ms
+p99.9                     120031 ms               45033 ms
+p99.99                    120074 ms               90017 ms
+answered                       100%                   100%
+failed or timed out              0%                     0%
+first calls                   5.000                  5.000
+backup calls                  0.000                  0.150
+extra traffic                    0%                  3.00%
+
+Send the backup after 15000 ms. Within 5% extra traffic, no delay does more for p99.
+"""
+assert report(FINE_DB + MODEL, "sequence { db, backup auto model, db, db, db }") == TUNED
+assert report(FINE_DB + MODEL, "sequence { 4 x db, backup auto model }") == TUNED
