@@ -122,3 +122,35 @@ Send the backup after 15000 ms. Within 5% extra traffic, no delay does more for 
 """
 assert report(FINE_DB + MODEL, "sequence { db, backup auto model, db, db, db }") == TUNED
 assert report(FINE_DB + MODEL, "sequence { 4 x db, backup auto model }") == TUNED
+
+# Tuning a few calls is quick wherever the slow one is, and whatever is around it. That includes
+# the searches in which no delay fits, or thousands tie. The best of every millisecond has to be
+# within the allowance, and at least as good as the best of every second.
+FLAKY = MODEL.replace("model", "flaky").replace("}", "50ms: 20 failed, 30s: 50 failed }")
+SLOW_STEPS = [
+    "backup auto {}",
+    "backup auto deadline 100s {}",
+    "backup auto sequence {{ db, {} }}",
+    "deadline 70s backup auto {}",
+    "parallel {{ db, 2 x backup auto {} }}",
+    "quorum 2 {{ 3 x backup auto {} }}",
+    "retry 1 deadline 50s backup auto {}",
+]
+
+
+def advised(request, percentile, *options):
+    found = json.loads(report(FINE_DB + MODEL + FLAKY, request, "--json", "--percentile", percentile, *options))
+    if found["advice"] == "over_allowance":
+        return None
+    figures = found.get("with_backup", found["baseline"])
+    return figures["percentiles_ms"][percentile] or float("inf"), Fraction(figures["failed"]), figures
+
+
+for slow_step in SLOW_STEPS:
+    steps = rng.sample(["db", "db", slow_step.format(rng.choice(["model", "flaky"]))], k=3)
+    request = rng.choice(["{}", "deadline 110s {}"]).format(f"sequence {{ {', '.join(steps)} }}")
+    percentile, allowance = rng.choice(["90", "99", "99.9"]), rng.choice(["0.1", "2", "5", "10"])
+    fine = advised(request, percentile, "--allowance", allowance)
+    coarse = advised(request, percentile, "--allowance", allowance, "--step", "1000")
+    assert coarse is None or fine[:2] <= coarse[:2], request
+    assert fine is None or Fraction(fine[2]["extra_traffic"]) * 100 <= Fraction(allowance), request
