@@ -112,9 +112,11 @@ fn Distribution.pair_backup_calls(self, delay: Size) -> Series {
     }
   }
 
-  own = @until_backup_answers(@backup_calls, delay)
-  own
-    .plus(@duplicate_calls(@first_calls, delay))
+  @until_backup_answers(@backup_calls, delay).plus(@all_duplicated(delay))
+}
+
+fn Distribution.all_duplicated(self, delay: Size) -> Series {
+  @duplicate_calls(@first_calls, delay)
     .plus(@duplicate_calls(@backup_calls, delay))
     .plus(@duplicate_calls(@retry_calls, delay))
 }

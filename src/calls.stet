@@ -3,7 +3,9 @@
 part call_lemmas
 
 import ./curve { last_ms }
-import ./distribution { Copies, Distribution, Member, Millis, Retries, groups_of }
+import ./distribution {
+  BoundedMember, Bounds, Copies, Distribution, Member, Millis, Retries, groups_of,
+}
 import ./likeness { are_like_groups, is_like, no_limit }
 import ./odds { Group, Odds, each_copy }
 import ./ordering { is_behind }
@@ -255,6 +257,50 @@ fn prepare_each(repeats: [Repeat], limit: Millis?) -> List<Repeat> {
   }
 
   repeats.map(repeat => Repeat { copies: repeat.copies, call: repeat.call.prepared(limit) })
+}
+
+// Returns limits on what a prepared call does through `limit`, with any `auto` delay from
+// `earliest` to `latest`. It's none if an `auto` backup is inside another backup.
+pub fn Call.bounds(self, earliest: Size, latest: Size, limit: Size = last_ms) -> Bounds? {
+  match self {
+    :known(known) => Bounds.exactly(known)
+    :sequence(steps) => bounds_in_sequence(try bound_each(steps, earliest, latest, limit), limit)
+    :quorum(needed, members) =>
+      Bounds.quorum(needed, try bound_each(members, earliest, latest, limit))
+    :deadline(own, inner) =>
+      (try inner.bounds(earliest, latest, min(own, limit))).with_deadline(own)
+    :backup(:auto, :known(single)) => Bounds.of_backup(single, earliest, latest)
+    :backup(_, _) => none
+    :retry(retries, inner) =>
+      (try inner.bounds(earliest, latest, limit)).with_retries(retries, limit)
+  }
+}
+
+fn bound_each(
+  repeats: [Repeat],
+  earliest: Size,
+  latest: Size,
+  limit: Size,
+) -> List<BoundedMember>? {
+  var members = List<BoundedMember>()
+  for repeat in repeats {
+    call = try repeat.call.bounds(earliest, latest, limit)
+    members.push(BoundedMember { copies: repeat.copies, call })
+  }
+
+  members
+}
+
+fn bounds_in_sequence(steps: [BoundedMember], limit: Size) -> Bounds {
+  require not steps.is_empty()
+
+  var so_far = steps[0].call
+  for at, step in steps {
+    included = if at == 0 { 1 } else { 0 }
+    for _ in included..step.copies { so_far = so_far.then(step.call, limit) }
+  }
+
+  so_far
 }
 
 pub spec fn Call.is_tunable(self) -> Bool {

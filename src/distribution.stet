@@ -3,9 +3,10 @@
 // Within one millisecond, replies arrive first, then deadlines pass, and then new calls are sent. A
 // call that has ended sends nothing more, as if the work below it had been canceled.
 
-part backup, quorum, retry
+part backup, bounds, quorum, retry
 
 import big { Nat }
+import ./band { Band, Side }
 import ./curve { Curve, last_ms }
 import ./odds { Event, Group, Odds }
 import ./series { Point, Series, Wait, add_times, mass_of, mass_of_through, minus, weighted_mass }

@@ -264,6 +264,29 @@ pub fn Series.through(self, ms: Int) -> Series {
   from_sorted(@points.filter(point => point.ms <= ms))
 }
 
+// Returns the points after `ms`.
+pub fn Series.after(self, ms: Int) -> Series {
+  claim every time: Int {
+    result.mass_through(time) == @mass_through(time) - @mass_through(min(time, ms))
+  }
+
+  from_sorted(@points.filter(point => point.ms > ms))
+}
+
+// Leaves out whatever comes once the weight has reached `most`.
+pub fn Series.capped(self, most: Nat) -> Series {
+  claim result.mass() == min(@mass(), most.value())
+  claim every ms: Int {
+    result.mass_through(ms) == min(@mass_through(ms), most.value())
+  }
+
+  if @sum().compare(most) <= 0 { return self }
+  if most.is_zero() { return Series.empty() }
+  full = @time_to_reach(most, Nat.from_u64(1)) else panic("the weight never reaches its own sum")
+  before = @through(full - 1)
+  before.plus(Series.at(full, minus(most, before.sum())))
+}
+
 pub fn Series.plus(take self, other: Series) -> Series {
   claim result.mass() == @mass() + other.mass()
   claim every ms: Int {

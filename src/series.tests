@@ -22,6 +22,14 @@ test "series are added and scaled" {
   expect series([(1, 1), (3, 2)]).scaled(Nat.from_u64(4)) == series([(1, 4), (3, 8)])
 }
 
+test "a series is split at a time, or capped at a weight" {
+  whole = series([(1, 2), (2, 3), (5, 4)])
+  expect whole.after(1) == series([(2, 3), (5, 4)])
+  expect whole.capped(Nat.from_u64(4)) == series([(1, 2), (2, 2)])
+  expect whole.capped(Nat.from_u64(each(9, 10))) == whole
+  expect whole.capped(Nat.zero()) == Series.empty()
+}
+
 test "convolving adds times and multiplies weights" {
   expect series([(1, 2), (2, 3)]).convolved(series([(10, 5), (11, 7)]))
     == series([(11, 10), (12, 29), (13, 21)])

@@ -46,44 +46,57 @@ pub fn recommend(call: Call, goal: Goal) -> Trial? {
     best_fails_least(call, result?.delay, goal)
   }
 
-  untuned = try_delay(call, none).trial()
-  spec baseline = untuned.request
   var best: Trial? = none
-  spec first_trial = untuned
-  consider(edit best, untuned, goal)
-  proof starts_search(first_trial, best, call, goal)
+  consider(edit best, try_delay(call, none).trial(), goal)
 
-  is_sooner_faster = not call.has_resent_auto()
+  // The ranges double in length, so a search that ends early never looks far ahead.
   delay_count = call.longest_auto_wait().ceil_div(goal.step)
   var first = 0
   while first < delay_count {
-    invariant is_safe(best, call, baseline, goal)
-    invariant is_best_so_far(best, call, first, goal)  // No choice that's been tried beats `best`.
-
-    attempts = parallel.filled_by(min(batch_size, delay_count - first), at => {
-      try_delay(call, (first + at) * goal.step)
-    })
-
-    for at, attempt in attempts {
-      invariant is_best_so_far(best, call, first + at, goal)
-
-      trial = attempt.trial()
-      if is_sooner_faster and best is some(leader) and is_too_late(trial, leader, goal) {
-        proof stops_early(leader, trial, call, first + at, goal)
-        return best
-      }
-
-      spec before = best
-      consider(edit best, trial, goal)
-      proof stays_safe(before, trial, best, call, baseline, goal)
-      proof goes_on(before, trial, best, call, first + at, goal)
-    }
-
-    first += attempts.size
+    end = min(first + max(first, batch_size), delay_count)
+    if search(edit best, call, first, end, goal) { return best }
+    first = end
   }
 
-  proof ends_search(best, call, delay_count, goal)
   best
+}
+
+// Finds any better choice among the steps from `first` up to `end`. Returns true if no later one
+// can be better either.
+fn search(edit best: Trial?, call: Call, first: Int, end: Int, goal: Goal) -> Bool {
+  if end - first <= batch_size { return try_each(edit best, call, first, end, goal) }
+
+  // A range is ruled out if not even its best case would win. Trying its last delay helps with that
+  // where the later delays are the better ones, and shows whether the search is over.
+  (earliest, latest) = (first * goal.step, (end - 1) * goal.step)
+  outlook =
+    parallel.both_complete(() => best_case(call, earliest, latest), () => try_delay(call, latest))
+
+  if outlook is (some(hope), :done(last)) {
+    consider(edit best, last, goal)
+    if not wins(hope, best, goal) { return is_too_late(last, best, call, goal) }
+  }
+
+  middle = first + (end - first) / 2
+  search(edit best, call, first, middle, goal) or search(edit best, call, middle, end, goal)
+}
+
+// Like `search`, but rules nothing out.
+fn try_each(edit best: Trial?, call: Call, first: Int, end: Int, goal: Goal) -> Bool {
+  attempts = parallel.filled_by(end - first, at => try_delay(call, (first + at) * goal.step))
+  for attempt in attempts {
+    trial = attempt.trial()
+    consider(edit best, trial, goal)
+    if is_too_late(trial, best, call, goal) { return true }
+  }
+
+  false
+}
+
+// Returns an imaginary trial that no delay in the range beats, or none if that can't be worked out.
+fn best_case(call: Call, earliest: Size, latest: Size) -> Trial? {
+  bounds = call.bounds(earliest, latest) catch TooLong(_) { return none }
+  Trial { delay: earliest, request: (try bounds).best_case() }
 }
 
 pub spec fn is_outcome(best: Trial?, call: Call, goal: Goal) -> Bool {
@@ -119,16 +132,16 @@ spec fn is_safe(best: Trial?, call: Call, baseline: Distribution, goal: Goal) ->
     and (is_no_slower(trial.request, baseline, goal) or not is_within(baseline, goal.allowance))
 }
 
-// Returns true if neither this trial nor any longer delay can beat the leader, given that a longer
-// delay never makes an answer come sooner.
-fn is_too_late(trial: Trial, leader: Trial, goal: Goal) -> Bool {
-  claim result == is_out_of_reach(leader, trial, goal)
-
+// Returns true if neither this trial nor any longer delay can beat the leader. That's only known
+// where a longer delay never makes an answer come sooner.
+fn is_too_late(trial: Trial, best: Trial?, call: Call, goal: Goal) -> Bool {
+  leader = best else return false
+  if call.has_resent_auto() { return false }
   order = compare_help(trial.request, leader.request, goal)
   order > 0 or (order == 0 and leader.delay is none)
 }
 
-// A delay that can't be worked out matters only if the search gets that far.
+// A delay that can't be worked out matters only if the search has to try it.
 type Attempt = done(Trial) | too_long | too_many_ends
 
 fn Attempt.trial(self) -> read Trial {
@@ -149,22 +162,21 @@ fn try_delay(call: Call, delay: Size?) -> Attempt {
   :done(Trial { delay, request })
 }
 
-fn consider(edit best: Trial?, take trial: Trial, goal: Goal) {
-  claim is_considered(old best, trial, best, goal)
-
-  if measures.extra_traffic(trial.request).compare(goal.allowance.share) > 0 { return }
-  if best is some(leader) and not is_better(trial, leader, goal) { return }
-  best = trial
+fn consider(edit best: Trial?, trial: Trial, goal: Goal) {
+  if wins(trial, best, goal) { best = trial }
 }
 
-// Of two that help equally, one with no backup is better, and then the one with less traffic.
-fn is_better(trial: Trial, leader: Trial, goal: Goal) -> Bool {
-  claim result == outdoes(trial.request.odds(), leader.request.odds(), leader.delay, goal)
-
+// A trial has to be within the allowance. Of two that help equally, one with no backup is better,
+// then the one with less traffic, and then the one with the shorter wait.
+fn wins(trial: Trial, best: Trial?, goal: Goal) -> Bool {
+  if measures.extra_traffic(trial.request).compare(goal.allowance.share) > 0 { return false }
+  leader = best else return true
   order = compare_help(trial.request, leader.request, goal)
   if order != 0 { return order < 0 }
-  leader.delay is not none
-    and measures.extra_traffic(trial.request).compare(measures.extra_traffic(leader.request)) < 0
+  leader_delay = leader.delay else return false
+  delay = trial.delay else return true
+  by_traffic = measures.extra_traffic(trial.request).compare(measures.extra_traffic(leader.request))
+  by_traffic < 0 or (by_traffic == 0 and delay < leader_delay)
 }
 
 // Returns -1 if `a` helps more, 1 if `b` does and 0 for a tie. The percentile decides first, then

@@ -91,9 +91,9 @@ fn model_score(tree: Tree, delay: Int?, percentile: Int, allowance: Int) -> Scor
 }
 
 // Checks the recommendation against the model's best, and returns its delay.
-fn checked_delay(tree: Tree, percentile: Int, allowance: Int) -> Size? {
-  // Nothing that these tests back up takes as long as 45 ms.
-  choices: List<Int?> = List.filled_by(46, at => if at == 0 { none } else { at - 1 })
+// Nothing that the tree backs up may take as long as `longest` ms.
+fn checked_delay(tree: Tree, percentile: Int, allowance: Int, longest: Int = 45) -> Size? {
+  choices: List<Int?> = List.filled_by(longest + 1, at => if at == 0 { none } else { at - 1 })
   scores = choices.filter_map(delay => model_score(tree, delay, percentile, allowance))
   best = scores.min_by(score => {
     (score.time, score.failure, score.answered_time, score.has_backup, score.traffic)
@@ -201,6 +201,37 @@ test "the search goes on past its first batch of delays" {
     75,
     34,
   ) is not none
+}
+
+test "the recommendation is the best of all delays, when whole ranges of them are ruled out" {
+  set_time_limit(120s)
+  var far = 0
+  for seed in 0..500 {
+    var rng = random.new(u64(seed))
+    slow = model.stretched(model.random_tree(edit rng, 1), 9 + rng.below(12))
+    other = model.stretched(model.random_tree(edit rng, 1), 1 + rng.below(20))
+    tuned = Tree.backup(none, slow)
+    var pair: List<(Int, Tree)> = [(1, tuned), (1, other)]
+    rng.shuffle(edit pair)
+    inner: Tree = match seed % 4 {
+      0 => :sequence(Group { trees: pair })
+      1 => :quorum(1 + rng.below(2), Group { trees: pair })
+      2 => :retry(Policy { retries: 1, wait: rng.below(20) }, tuned)
+      else => :backup(none, :sequence(Group { trees: [(1, coin(1, 2 + rng.below(9))), (1, slow)] }))
+    }
+
+    tree: Tree = if rng.below(3) == 0 { :deadline(60 + rng.below(140), inner) } else { inner }
+    delay = checked_delay(tree, 50 + rng.below(50), 15 + rng.below(60), longest: 151)
+    if (delay else 0) > 2 * batch_size { far += 1 }
+  }
+
+  expect far > 20
+}
+
+// Only delays up to 41 ms can matter, but the search looks ahead to 63 ms, where times overflow.
+test "a delay that can't be worked out is no reason to refuse, if it couldn't have won" {
+  call = plan.parse("service a \{ 40ms: 9, {(1 << 56) - 50}ms: 1 } request backup auto a").request
+  expect recommend(call, goal_of("99", "10"))?.delay == 40
 }
 
 test "a time that gets too long during the search is refused, and not skipped" {
