@@ -115,7 +115,19 @@ fn Distribution.pair_backup_calls(self, delay: Size) -> Series {
   @until_backup_answers(@backup_calls, delay).plus(@all_duplicated(delay))
 }
 
+spec fn Distribution.duplicated_by(self, delay: Int, ms: Int) -> Int {
+  @odds().sent_by_duplicate(@first_calls.curve(), delay, ms)
+    + @odds().sent_by_duplicate(@backup_calls.curve(), delay, ms)
+    + @odds().sent_by_duplicate(@retry_calls.curve(), delay, ms)
+}
+
 fn Distribution.all_duplicated(self, delay: Size) -> Series {
+  claim if succeeds { result.mass() <= @all_calls() * @unanswered_at(delay) }
+  claim if succeeds and @is_single_call() { result.mass() == @all_calls() * @unanswered_at(delay) }
+  claim every ms: Size {
+    if succeeds { result.mass_through(ms) == @duplicated_by(delay, ms) }
+  }
+
   @duplicate_calls(@first_calls, delay)
     .plus(@duplicate_calls(@backup_calls, delay))
     .plus(@duplicate_calls(@retry_calls, delay))

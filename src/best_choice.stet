@@ -31,9 +31,12 @@ pub spec fn fits(request: Odds, allowance: Percent) -> Bool {
     <= allowance.share.numerator.value() * request.first_calls.at(last_ms)
 }
 
-// Of two that help equally, no backup is best, then less traffic, and then a shorter wait.
 spec fn is_as_good(call: Call, chosen: Size?, other: Size?, goal: Goal) -> Bool {
-  (a, b) = (call.odds(chosen), call.odds(other))
+  is_preferred(call.odds(chosen), chosen, call.odds(other), other, goal)
+}
+
+// Of two that help equally, no backup is best, then less traffic, and then a shorter wait.
+spec fn is_preferred(a: Odds, chosen: Size?, b: Odds, other: Size?, goal: Goal) -> Bool {
   if not helps_as_much(a, b, goal) { return false }
   if not helps_as_much(b, a, goal) { return true }
   delay = chosen else return true

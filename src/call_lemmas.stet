@@ -192,3 +192,14 @@ proof fn ends_before_backup(inner: Call, single: Distribution, end: Size, delay:
   likeness.with_backup(inner.odds(delay), single.odds(), delay, limit)
   likeness.needless_backup(single.odds(), end, delay)
 }
+
+// The odds of a sequence's steps before `at`, followed by so many copies of that one.
+spec fn first_steps(steps: [Group], at: Int, copies: Int) -> Odds {
+  if not (0 <= at < steps.size) { return Odds.sequence(each_copy(steps)) }
+  Odds.sequence(each_copy(steps[..at]) + odds.repeated(steps[at].odds, copies))
+}
+
+proof fn takes_step(steps: [Group], at: Int, done: Int) {
+  require 0 <= at < steps.size, done >= 0, done > 0 or (at > 0 and steps[at - 1].copies > 0)
+  claim first_steps(steps, at, done + 1) == first_steps(steps, at, done).then(steps[at].odds)
+}

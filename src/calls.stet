@@ -262,6 +262,12 @@ fn prepare_each(repeats: [Repeat], limit: Millis?) -> List<Repeat> {
 // Returns limits on what a prepared call does through `limit`, with any `auto` delay from
 // `earliest` to `latest`. It's none if an `auto` backup is inside another backup.
 pub fn Call.bounds(self, earliest: Size, latest: Size, limit: Size = last_ms) -> Bounds? {
+  claim every delay: Size {
+    if succeeds and result is some(bounds) and earliest <= delay <= latest {
+      bounds.holds(@odds(delay), limit)
+    }
+  }
+
   match self {
     :known(known) => Bounds.exactly(known)
     :sequence(steps) => bounds_in_sequence(try bound_each(steps, earliest, latest, limit), limit)
@@ -282,8 +288,24 @@ fn bound_each(
   latest: Size,
   limit: Size,
 ) -> List<BoundedMember>? {
+  claim every delay: Size {
+    if succeeds and result is some(all) and earliest <= delay <= latest {
+      distribution.are_held(all, groups(repeats, delay), limit)
+    }
+  }
+
   var members = List<BoundedMember>()
-  for repeat in repeats {
+  for at, repeat in repeats {
+    invariant members.size == at
+    invariant every delay: Size {
+      if earliest <= delay <= latest {
+        every i in 0..at {
+          members[i].copies == repeats[i].copies
+            and members[i].call.holds(repeats[i].call.odds(delay), limit)
+        }
+      }
+    }
+
     call = try repeat.call.bounds(earliest, latest, limit)
     members.push(BoundedMember { copies: repeat.copies, call })
   }
@@ -293,11 +315,37 @@ fn bound_each(
 
 fn bounds_in_sequence(steps: [BoundedMember], limit: Size) -> Bounds {
   require not steps.is_empty()
+  claim every actual: [Group] {
+    if succeeds and distribution.are_held(steps, actual, limit) {
+      result.holds(Odds.sequence(each_copy(actual)), limit)
+    }
+  }
 
   var so_far = steps[0].call
   for at, step in steps {
+    invariant every actual: [Group] {
+      if distribution.are_held(steps, actual, limit) {
+        so_far.holds(first_steps(actual, at, if at == 0 { 1 } else { 0 }), limit)
+      }
+    }
+
     included = if at == 0 { 1 } else { 0 }
-    for _ in included..step.copies { so_far = so_far.then(step.call, limit) }
+    for done in included..step.copies {
+      invariant every actual: [Group] {
+        if distribution.are_held(steps, actual, limit) {
+          so_far.holds(first_steps(actual, at, done), limit)
+        }
+      }
+
+      so_far = so_far.then(step.call, limit)
+      prove every actual: [Group] {
+        if distribution.are_held(steps, actual, limit) {
+          so_far.holds(first_steps(actual, at, done + 1), limit)
+        }
+      } by {
+        takes_step(actual, at, done)
+      }
+    }
   }
 
   so_far

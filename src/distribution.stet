@@ -3,12 +3,13 @@
 // Within one millisecond, replies arrive first, then deadlines pass, and then new calls are sent. A
 // call that has ended sends nothing more, as if the work below it had been canceled.
 
-part backup, bounds, quorum, retry
+part backup, bounds, bounds_lemmas, quorum, retry
 
 import big { Nat }
 import ./band { Band, Side }
 import ./curve { Curve, last_ms }
 import ./odds { Event, Group, Odds }
+import ./ordering { is_behind, is_sound, rises }
 import ./series { Point, Series, Wait, add_times, mass_of, mass_of_through, minus, weighted_mass }
 
 // A length of time that can't be zero, so that a reply always comes after its call.

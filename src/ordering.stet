@@ -9,7 +9,7 @@ pub spec fn is_sound(call: Odds) -> Bool {
   call.total > 0 and every ms in 0..=last_ms { is_sound_at(call, ms) }
 }
 
-spec fn is_sound_at(call: Odds, ms: Int) -> Bool {
+pub spec fn is_sound_at(call: Odds, ms: Int) -> Bool {
   rises_at(call.answered, ms)
     and rises_at(call.failed, ms)
     and call.answered.at(ms) + call.failed.at(ms) <= call.total
@@ -17,7 +17,7 @@ spec fn is_sound_at(call: Odds, ms: Int) -> Bool {
 
 spec fn rises_at(one: Curve, ms: Int) -> Bool { 0 <= one.at(ms - 1) <= one.at(ms) }
 
-spec fn rises(one: Curve) -> Bool {
+pub spec fn rises(one: Curve) -> Bool {
   every ms in 0..=last_ms { rises_at(one, ms) }
 }
 
@@ -37,23 +37,21 @@ pub spec fn are_behind(slow: [Odds], fast: [Odds]) -> Bool {
   slow.size == fast.size and every i in 0..slow.size { is_behind(slow[i], fast[i]) }
 }
 
-proof fn product_grows(a: Int, b: Int, c: Int, d: Int) {
+pub proof fn product_grows(a: Int, b: Int, c: Int, d: Int) {
   require 0 <= a <= b, 0 <= c <= d
   claim 0 <= a * c <= b * d
 }
 
-proof fn grows_with_factor(one: Curve, low: Curve, high: Curve, ms: Int) {
-  require ms <= last_ms,
-    rises(one),
-    every time in 0..=last_ms { 0 <= low.at(time) <= high.at(time) }
+pub proof fn grows_with_factor(one: Curve, low: Curve, high: Curve, ms: Int) {
+  require ms <= last_ms, rises(one), every time in 0..=ms { 0 <= low.at(time) <= high.at(time) }
   claim 0 <= one.weighted_through(low, ms) <= one.weighted_through(high, ms)
 
   if ms >= 0 { grows_with_factor(one, low, high, ms - 1) }
 }
 
 // A factor that falls gives more to a curve that rises sooner.
-proof fn grows_with_curve(low: Curve, high: Curve, factor: Curve, ms: Int) {
-  require 0 <= ms <= last_ms, is_below(low, high)
+pub proof fn grows_with_curve(low: Curve, high: Curve, factor: Curve, ms: Int) {
+  require 0 <= ms <= last_ms, every time in 0..=ms { low.at(time) <= high.at(time) }
   require every time in 1..=last_ms { factor.at(time) <= factor.at(time - 1) }
   claim high.weighted_through(factor, ms) - low.weighted_through(factor, ms)
     >= (high.at(ms) - low.at(ms)) * factor.at(ms)
@@ -77,7 +75,7 @@ proof fn follower_rises(first: Curve, next: Curve, ms: Int) {
   grows_with_factor(first, early, late, ms)
 }
 
-proof fn then_is_sound(first: Odds, next: Odds) {
+pub proof fn then_is_sound(first: Odds, next: Odds) {
   require is_sound(first), is_sound(next)
   claim is_sound(first.then(next))
 
@@ -134,7 +132,7 @@ pub proof fn with_deadline(slow: Odds, fast: Odds, limit: Size) {
   claim is_behind(slow.with_deadline(limit), fast.with_deadline(limit))
 }
 
-proof fn is_sound_between(call: Odds, early: Int, late: Int) {
+pub proof fn is_sound_between(call: Odds, early: Int, late: Int) {
   require is_sound(call), early <= late <= last_ms
   claim 0 <= call.answered.at(early) <= call.answered.at(late)
   claim 0 <= call.failed.at(early) <= call.failed.at(late)
@@ -192,7 +190,7 @@ pub proof fn retries_are_sound(call: Odds, most: Int, first_wait: Size, is_doubl
   }
 }
 
-proof fn or_else_is_sound(first: Odds, wait: Int, next: Odds, ms: Int) {
+pub proof fn or_else_is_sound(first: Odds, wait: Int, next: Odds, ms: Int) {
   require is_sound(first), is_sound(next), wait >= 0, 0 <= ms <= last_ms
   claim is_sound_at(first.or_else(wait, next), ms)
 
@@ -208,7 +206,13 @@ proof fn or_else_is_sound(first: Odds, wait: Int, next: Odds, ms: Int) {
 
 // By `late`, each of `fast` is at least as likely to have had the event as each of `slow` by
 // `early`.
-spec fn are_less_likely(slow: [Odds], early: Int, fast: [Odds], late: Int, event: Event) -> Bool {
+pub spec fn are_less_likely(
+  slow: [Odds],
+  early: Int,
+  fast: [Odds],
+  late: Int,
+  event: Event,
+) -> Bool {
   slow.size == fast.size and every i in 0..slow.size {
     slow[i].total == fast[i].total
       and 0 <= slow[i].curve(event).at(early) <= fast[i].curve(event).at(late) <= fast[i].total
@@ -216,7 +220,7 @@ spec fn are_less_likely(slow: [Odds], early: Int, fast: [Odds], late: Int, event
 }
 
 // It's easier to find fewer events, among likelier ones.
-proof fn some_grow(
+pub proof fn some_grow(
   many: Int,
   slow: [Odds],
   early: Int,
@@ -252,7 +256,7 @@ proof fn blend_grows(a: Int, b: Int, c: Int, d: Int, x: Int, y: Int, total: Int)
 }
 
 // There aren't enough calls for both `answers` and `failures`.
-proof fn outcomes_exclude(answers: Int, failures: Int, calls: [Odds], ms: Int) {
+pub proof fn outcomes_exclude(answers: Int, failures: Int, calls: [Odds], ms: Int) {
   require answers + failures > calls.size, every call in calls { is_sound_at(call, ms) }
   claim weight_of_some(answers, calls, :answered, ms) + weight_of_some(failures, calls, :failed, ms)
     <= product(calls)
@@ -265,7 +269,7 @@ proof fn outcomes_exclude(answers: Int, failures: Int, calls: [Odds], ms: Int) {
   }
 }
 
-proof fn quorum_is_sound(needed: Int, calls: [Odds]) {
+pub proof fn quorum_is_sound(needed: Int, calls: [Odds]) {
   require every call in calls { is_sound(call) }
   claim is_sound(Odds.quorum(needed, calls))
 
@@ -290,7 +294,7 @@ pub proof fn quorum(needed: Int, slow: [Odds], fast: [Odds]) {
   }
 }
 
-proof fn same_product(a: [Odds], b: [Odds]) {
+pub proof fn same_product(a: [Odds], b: [Odds]) {
   require a.size == b.size, every i in 0..a.size { a[i].total == b[i].total }
   claim product(a) == product(b)
 

@@ -5,7 +5,7 @@ part best_choice, tuning_lemmas
 import parallel
 import ./calls { Call }
 import ./curve { last_ms }
-import ./distribution { Distribution }
+import ./distribution { Distribution, is_best_case }
 import ./end_times { TooManyEnds }
 import ./fraction { Percent, Percentile }
 import ./likeness { is_like, no_limit }
@@ -46,24 +46,35 @@ pub fn recommend(call: Call, goal: Goal) -> Trial? {
     best_fails_least(call, result?.delay, goal)
   }
 
+  untuned = try_delay(call, none).trial()
   var best: Trial? = none
-  consider(edit best, try_delay(call, none).trial(), goal)
+  consider(edit best, untuned, goal)
+  proof starts_search(untuned, best, call, goal)
 
   // The ranges double in length, so a search that ends early never looks far ahead.
   delay_count = call.longest_auto_wait().ceil_div(goal.step)
   var first = 0
   while first < delay_count {
+    invariant first >= 0 and is_searched(best, call, first, goal)
+
     end = min(first + max(first, batch_size), delay_count)
     if search(edit best, call, first, end, goal) { return best }
     first = end
   }
 
+  proof ends_search(best, call, first, goal)
   best
 }
 
 // Finds any better choice among the steps from `first` up to `end`. Returns true if no later one
 // can be better either.
 fn search(edit best: Trial?, call: Call, first: Int, end: Int, goal: Goal) -> Bool {
+  proved require 0 <= first < end and is_searched(best, call, first, goal)
+  claim if succeeds { is_safe(best, call, goal) }
+  claim if succeeds {
+    if result { is_outcome(best, call, goal) } else { is_best_so_far(best, call, end, goal) }
+  }
+
   if end - first <= batch_size { return try_each(edit best, call, first, end, goal) }
 
   // A range is ruled out if not even its best case would win. Trying its last delay helps with that
@@ -73,8 +84,14 @@ fn search(edit best: Trial?, call: Call, first: Int, end: Int, goal: Goal) -> Bo
     parallel.both_complete(() => best_case(call, earliest, latest), () => try_delay(call, latest))
 
   if outlook is (some(hope), :done(last)) {
+    spec before = best
     consider(edit best, last, goal)
-    if not wins(hope, best, goal) { return is_too_late(last, best, call, goal) }
+    proof goes_on(before, last, best, call, first, goal)
+    if not wins(hope, best, goal) {
+      proof skips_range(hope, best, call, first, end, goal)
+      proof stops_early(best, last, call, end - 1, goal)
+      return is_too_late(last, best, call, goal)
+    }
   }
 
   middle = first + (end - first) / 2
@@ -83,10 +100,22 @@ fn search(edit best: Trial?, call: Call, first: Int, end: Int, goal: Goal) -> Bo
 
 // Like `search`, but rules nothing out.
 fn try_each(edit best: Trial?, call: Call, first: Int, end: Int, goal: Goal) -> Bool {
+  proved require 0 <= first < end and is_searched(best, call, first, goal)
+  claim if succeeds { is_safe(best, call, goal) }
+  claim if succeeds {
+    if result { is_outcome(best, call, goal) } else { is_best_so_far(best, call, end, goal) }
+  }
+
   attempts = parallel.filled_by(end - first, at => try_delay(call, (first + at) * goal.step))
-  for attempt in attempts {
+  for at, attempt in attempts {
+    invariant is_searched(best, call, first + at, goal)
+
     trial = attempt.trial()
+    spec before = best
     consider(edit best, trial, goal)
+    proof goes_on(before, trial, best, call, first + at, goal)
+    proof covers_steps(best, call, first + at, first + at + 1, goal)
+    proof stops_early(best, trial, call, first + at, goal)
     if is_too_late(trial, best, call, goal) { return true }
   }
 
@@ -95,6 +124,8 @@ fn try_each(edit best: Trial?, call: Call, first: Int, end: Int, goal: Goal) -> 
 
 // Returns an imaginary trial that no delay in the range beats, or none if that can't be worked out.
 fn best_case(call: Call, earliest: Size, latest: Size) -> Trial? {
+  claim if result is some(hope) { is_hope_of(hope, call, earliest, latest) }
+
   bounds = call.bounds(earliest, latest) catch TooLong(_) { return none }
   Trial { delay: earliest, request: (try bounds).best_case() }
 }
@@ -125,16 +156,24 @@ spec fn is_no_slower(a: Distribution, b: Distribution, goal: Goal) -> Bool {
   }
 }
 
-spec fn is_safe(best: Trial?, call: Call, baseline: Distribution, goal: Goal) -> Bool {
-  trial = best else return not is_within(baseline, goal.allowance)
-  is_trial_of(trial, call)
-    and is_within(trial.request, goal.allowance)
-    and (is_no_slower(trial.request, baseline, goal) or not is_within(baseline, goal.allowance))
+spec fn is_safe(best: Trial?, call: Call, goal: Goal) -> Bool {
+  is_sound = if best is some(trial) {
+    is_trial_of(trial, call) and is_within(trial.request, goal.allowance)
+  } else {
+    true
+  }
+
+  is_sound
+    and if call.distribution(none) returns baseline and is_within(baseline, goal.allowance) {
+      best is some(leader) and is_no_slower(leader.request, baseline, goal)
+    }
 }
 
 // Returns true if neither this trial nor any longer delay can beat the leader. That's only known
 // where a longer delay never makes an answer come sooner.
 fn is_too_late(trial: Trial, best: Trial?, call: Call, goal: Goal) -> Bool {
+  claim result == is_out_of_reach(best, trial, call, goal)
+
   leader = best else return false
   if call.has_resent_auto() { return false }
   order = compare_help(trial.request, leader.request, goal)
@@ -163,12 +202,16 @@ fn try_delay(call: Call, delay: Size?) -> Attempt {
 }
 
 fn consider(edit best: Trial?, trial: Trial, goal: Goal) {
+  claim is_considered(old best, trial, best, goal)
+
   if wins(trial, best, goal) { best = trial }
 }
 
 // A trial has to be within the allowance. Of two that help equally, one with no backup is better,
 // then the one with less traffic, and then the one with the shorter wait.
 fn wins(trial: Trial, best: Trial?, goal: Goal) -> Bool {
+  claim sends_any(trial.request.odds()) and result == would_win(trial, best, goal)
+
   if measures.extra_traffic(trial.request).compare(goal.allowance.share) > 0 { return false }
   leader = best else return true
   order = compare_help(trial.request, leader.request, goal)

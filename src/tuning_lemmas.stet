@@ -76,50 +76,53 @@ spec fn is_contender(call: Call, choice: Size?) -> Bool {
   call.odds(choice).total > 0 and sends_any(call.odds(choice))
 }
 
-// What the search knows once it has tried no backup, and the first `count` delays.
+// The choice is either over the allowance, or no better than `best`.
+spec fn is_covered(best: Trial?, call: Call, other: Size?, goal: Goal) -> Bool {
+  if is_allowed(call, other, goal) { is_contender(call, other) and leads(best, call, other, goal) }
+}
+
+// What the search knows once it's done with no backup, and with the first `count` delays.
 spec fn is_best_so_far(best: Trial?, call: Call, count: Int, goal: Goal) -> Bool {
   opaque
 
   is_sound = if best is some(leader) {
     is_exact(leader, call)
       and is_allowed(call, leader.delay, goal)
-      and is_among(leader.delay, count, goal)
+      and is_contender(call, leader.delay)
   } else {
     true
   }
 
   is_sound and every other: Size? {
-    if is_among(other, count, goal) and is_allowed(call, other, goal) {
-      is_contender(call, other) and leads(best, call, other, goal)
-    }
+    if is_among(other, count, goal) { is_covered(best, call, other, goal) }
   }
+}
+
+spec fn is_searched(best: Trial?, call: Call, count: Int, goal: Goal) -> Bool {
+  is_safe(best, call, goal) and is_best_so_far(best, call, count, goal)
+}
+
+spec fn would_win(trial: Trial, best: Trial?, goal: Goal) -> Bool {
+  fits(trial.request.odds(), goal.allowance)
+    and if best is some(leader) {
+      not is_preferred(leader.request.odds(), leader.delay, trial.request.odds(), trial.delay, goal)
+    }
 }
 
 // What `consider` does.
 spec fn is_considered(before: Trial?, trial: Trial, after: Trial?, goal: Goal) -> Bool {
-  wins = if before is some(leader) {
-    outdoes(trial.request.odds(), leader.request.odds(), leader.delay, goal)
-  } else {
-    true
-  }
-
   sends_any(trial.request.odds())
-    and after
-      == (if fits(trial.request.odds(), goal.allowance) and wins { some(trial) } else { before })
-}
-
-spec fn outdoes(later: Odds, leader: Odds, leader_delay: Size?, goal: Goal) -> Bool {
-  not helps_as_much(leader, later, goal)
-    or (helps_as_much(later, leader, goal)
-      and leader_delay is not none
-      and not sends_no_more(leader, later))
+    and after == (if would_win(trial, before, goal) { some(trial) } else { before })
 }
 
 proof fn starts_search(untuned: Trial, best: Trial?, call: Call, goal: Goal) {
   require untuned.delay is none, is_exact(untuned, call), is_considered(none, untuned, best, goal)
-  claim is_best_so_far(best, call, 0, goal)
+  require is_trial_of(untuned, call)
+  claim is_searched(best, call, 0, goal)
 
   judged_alike(untuned.request.odds(), call.odds(none), call.odds(none), goal)
+  prove fits(untuned.request.odds(), goal.allowance) == is_within(untuned.request, goal.allowance)
+  prove helps_as_much(call.odds(none), call.odds(none), goal)
 }
 
 // Two trials compare as the tree's own odds for their delays do.
@@ -131,6 +134,7 @@ proof fn trials_compare(a: Trial, b: Trial, call: Call, goal: Goal) {
   claim helps_as_much(a.request.odds(), b.request.odds(), goal) == helps_as_much(x, y, goal)
   claim helps_as_much(b.request.odds(), a.request.odds(), goal) == helps_as_much(y, x, goal)
   claim sends_no_more(a.request.odds(), b.request.odds()) == sends_no_more(x, y)
+  claim sends_no_more(b.request.odds(), a.request.odds()) == sends_no_more(y, x)
   claim helps_as_much(x, y, goal) or helps_as_much(y, x, goal)
 
   judged_alike(a.request.odds(), x, b.request.odds(), goal)
@@ -154,37 +158,98 @@ proof fn one_helps_as_much(a: Distribution, b: Distribution, goal: Goal) {
   }
 }
 
+// Any delay may be considered at any point, even one that's far ahead.
 proof fn goes_on(before: Trial?, trial: Trial, after: Trial?, call: Call, count: Int, goal: Goal) {
-  require is_best_so_far(before, call, count, goal), is_considered(before, trial, after, goal)
-  require is_exact(trial, call), trial.delay is some(delay) and delay == count * goal.step
-  claim is_best_so_far(after, call, count + 1, goal)
+  require is_searched(before, call, count, goal), is_considered(before, trial, after, goal)
+  require is_exact(trial, call), is_trial_of(trial, call)
+  require trial.delay is some(delay) and delay % goal.step == 0
+  claim is_searched(after, call, count, goal) and is_covered(after, call, trial.delay, goal)
 
   unfold is_best_so_far(before, call, count, goal)
+  stays_safe(before, trial, after, call, goal)
   judged_alike(trial.request.odds(), call.odds(trial.delay), call.odds(none), goal)
+  trials_compare(trial, trial, call, goal)
   if before is some(leader) { trials_compare(leader, trial, call, goal) }
   prove every other: Size? {
-    if is_among(other, count + 1, goal) and is_allowed(call, other, goal) {
-      is_contender(call, other) and leads(after, call, other, goal)
-    }
+    if is_among(other, count, goal) { is_covered(after, call, other, goal) }
   } by {
-    if is_among(other, count, goal) {
-      if before is some(leader) { takes_lead(call, trial.delay, leader.delay, other, goal) }
+    if before is some(leader) and is_allowed(call, other, goal) and would_win(trial, before, goal) {
+      (a, b, c) = (call.odds(trial.delay), call.odds(leader.delay), call.odds(other))
+      preference_chains(a, trial.delay, b, leader.delay, c, other, goal)
     }
   }
 }
 
-proof fn takes_lead(call: Call, next: Size?, leader: Size?, other: Size?, goal: Goal) {
-  require is_contender(call, next), is_contender(call, leader), is_contender(call, other)
-  require is_as_good(call, leader, other, goal)
-
-  spec a = call.odds(next)
-  spec b = call.odds(leader)
-  spec c = call.odds(other)
-  claim if outdoes(a, b, leader, goal) and helps_as_much(a, b, goal) {
-    is_as_good(call, next, other, goal)
-  }
+proof fn preference_chains(a: Odds, x: Size?, b: Odds, y: Size?, c: Odds, z: Size?, goal: Goal) {
+  require a.total > 0, b.total > 0, c.total > 0, sends_any(a), sends_any(b), sends_any(c)
+  require is_preferred(a, x, b, y, goal), is_preferred(b, y, c, z, goal)
+  claim is_preferred(a, x, c, z, goal)
 
   help_chains(a, b, c, goal)
+  help_chains(b, c, a, goal)
+  help_chains(c, a, b, goal)
+  traffic_chains(a, b, c)
+  traffic_chains(b, c, a)
+  traffic_chains(c, a, b)
+}
+
+proof fn traffic_chains(a: Odds, b: Odds, c: Odds) {
+  require sends_any(a), sends_any(b), sends_any(c)
+  claim if sends_no_more(a, b) and sends_no_more(b, c) { sends_no_more(a, c) }
+}
+
+proof fn covers_steps(best: Trial?, call: Call, first: Int, end: Int, goal: Goal) {
+  require is_best_so_far(best, call, first, goal)
+  require every delay: Size {
+    if first * goal.step <= delay <= (end - 1) * goal.step { is_covered(best, call, delay, goal) }
+  }
+
+  claim is_best_so_far(best, call, end, goal)
+
+  unfold is_best_so_far(best, call, first, goal)
+  prove every other: Size? {
+    if is_among(other, end, goal) { is_covered(best, call, other, goal) }
+  } by {
+    if other is some(delay) and delay % goal.step == 0 { prove delay <= (end - 1) * goal.step }
+  }
+}
+
+spec fn is_hope_of(hope: Trial, call: Call, earliest: Int, latest: Int) -> Bool {
+  hope.delay is some(first) and first == earliest and every delay: Size {
+    if earliest <= delay <= latest { is_best_case(hope.request.odds(), call.odds(delay)) }
+  }
+}
+
+proof fn best_case_is_preferred(hope: Odds, early: Size, actual: Odds, late: Size, goal: Goal) {
+  require is_best_case(hope, actual), early <= late
+  claim is_preferred(hope, early, actual, late, goal)
+  claim if fits(actual, goal.allowance) { fits(hope, goal.allowance) }
+
+  sooner_helps(actual, hope, goal)
+  (few, many) = (actual.first_calls.at(last_ms), hope.first_calls.at(last_ms))
+  ordering.product_grows(hope.extra_calls(), actual.extra_calls(), few, many)
+}
+
+// If a range's best case wouldn't win, none of its delays would.
+proof fn skips_range(hope: Trial, best: Trial?, call: Call, first: Int, end: Int, goal: Goal) {
+  require is_best_so_far(best, call, first, goal), not would_win(hope, best, goal)
+  require is_hope_of(hope, call, first * goal.step, (end - 1) * goal.step)
+  claim is_best_so_far(best, call, end, goal)
+
+  unfold is_best_so_far(best, call, first, goal)
+  prove every delay: Size {
+    if first * goal.step <= delay <= (end - 1) * goal.step { is_covered(best, call, delay, goal) }
+  } by {
+    (dream, actual) = (hope.request.odds(), call.odds(delay))
+    best_case_is_preferred(dream, hope.delay else 0, actual, delay, goal)
+    if best is some(leader) and fits(actual, goal.allowance) {
+      lead = leader.request.odds()
+      judged_alike(lead, call.odds(leader.delay), actual, goal)
+      preference_chains(lead, leader.delay, dream, hope.delay, actual, delay, goal)
+    }
+  }
+
+  covers_steps(best, call, first, end, goal)
 }
 
 proof fn sooner_helps(slow: Odds, fast: Odds, goal: Goal) {
@@ -192,27 +257,32 @@ proof fn sooner_helps(slow: Odds, fast: Odds, goal: Goal) {
   claim helps_as_much(fast, slow, goal)
 }
 
-spec fn is_out_of_reach(leader: Trial, trial: Trial, goal: Goal) -> Bool {
+spec fn is_out_of_reach(best: Trial?, trial: Trial, call: Call, goal: Goal) -> Bool {
+  leader = best else return false
   (ahead, behind) = (leader.request.odds(), trial.request.odds())
-  helps_as_much(ahead, behind, goal)
+  not call.resends_auto()
+    and helps_as_much(ahead, behind, goal)
     and (leader.delay is none or not helps_as_much(behind, ahead, goal))
 }
 
 // No delay from the trial's on helps more than it does, so none of them can take the lead.
-proof fn stops_early(leader: Trial, trial: Trial, call: Call, count: Int, goal: Goal) {
-  require is_best_so_far(leader, call, count, goal), not call.resends_auto()
+proof fn stops_early(best: Trial?, trial: Trial, call: Call, count: Int, goal: Goal) {
+  require is_best_so_far(best, call, count + 1, goal)
   require is_exact(trial, call), trial.delay is some(delay) and delay == count * goal.step
-  require is_out_of_reach(leader, trial, goal)
-  claim is_outcome(leader, call, goal)
+  claim if is_out_of_reach(best, trial, call, goal) { is_outcome(best, call, goal) }
 
-  trials_compare(leader, trial, call, goal)
-  prove every other: Size? {
-    if is_allowed(call, other, goal) { is_as_good(call, leader.delay, other, goal) }
-  } by {
-    if other is some(late) and trial.delay is some(early) and early <= late {
-      call.is_slower_when_later(late, early)
-      sooner_helps(call.odds(late), call.odds(early), goal)
-      help_chains(call.odds(leader.delay), call.odds(early), call.odds(late), goal)
+  unfold is_best_so_far(best, call, count + 1, goal)
+  if best is some(leader) and is_out_of_reach(best, trial, call, goal) {
+    trials_compare(leader, trial, call, goal)
+    prove every other: Size? {
+      if is_allowed(call, other, goal) { is_as_good(call, leader.delay, other, goal) }
+    } by {
+      if other is some(late) and trial.delay is some(early) and early <= late {
+        call.is_slower_when_later(late, early)
+        sooner_helps(call.odds(late), call.odds(early), goal)
+        help_chains(call.odds(leader.delay), call.odds(early), call.odds(late), goal)
+        help_chains(call.odds(early), call.odds(late), call.odds(leader.delay), goal)
+      }
     }
   }
 }
@@ -292,23 +362,14 @@ proof fn reaches_alike(request: Distribution, ms: Int, goal: Goal) {
     == (ms >= 0 and has_reached(request.odds(), goal, min(ms, last_ms)))
 }
 
-proof fn stays_safe(
-  before: Trial?,
-  trial: Trial,
-  after: Trial?,
-  call: Call,
-  baseline: Distribution,
-  goal: Goal,
-) {
-  require is_safe(before, call, baseline, goal),
-    is_trial_of(trial, call),
-    is_considered(before, trial, after, goal)
-  claim is_safe(after, call, baseline, goal)
+proof fn stays_safe(before: Trial?, trial: Trial, after: Trial?, call: Call, goal: Goal) {
+  require is_safe(before, call, goal), is_trial_of(trial, call)
+  require is_considered(before, trial, after, goal)
+  claim is_safe(after, call, goal)
 
   prove fits(trial.request.odds(), goal.allowance) == is_within(trial.request, goal.allowance)
 
-  if before is some(leader)
-      and outdoes(trial.request.odds(), leader.request.odds(), leader.delay, goal) {
+  if before is some(leader) and would_win(trial, before, goal) {
     one_helps_as_much(trial.request, leader.request, goal)
     help_is_no_slower(trial.request, leader.request, goal)
   }
