@@ -126,6 +126,11 @@ fn try_each(edit best: Trial?, call: Call, first: Int, end: Int, goal: Goal) -> 
 fn best_case(call: Call, earliest: Size, latest: Size) -> Trial? {
   claim if result is some(hope) { is_hope_of(hope, call, earliest, latest) }
 
+  // The bounds have the end times of both these delays, which could fill the memory.
+  for delay in [earliest, latest] {
+    end_times.check(call, delay) catch TooManyEnds(_) { return none }
+  }
+
   bounds = call.bounds(earliest, latest) catch TooLong(_) { return none }
   Trial { delay: earliest, request: (try bounds).best_case() }
 }

@@ -45,13 +45,13 @@ cmp out warned
 
 # The deepest nesting that's allowed fits on the stack, on every core.
 awk 'BEGIN {
-  print "service db { 10ms: 96, 500ms: 4 } request"
+  print "service db { 100ms: 96, 500ms: 4 } request"
   for (n = 0; n < 998; n++) print "sequence {"
   print "backup auto db"
   for (n = 0; n < 998; n++) print "}"
 }' > deep
 expect_exit 0 "$PROGRAM" deep
-expect_text out 'Send the backup after 10 ms.'
+expect_text out 'Send the backup after 100 ms.'
 
 # A huge fan-out is refused at once.
 service='service a { 10ms: 9000, 20ms: 900, 100ms: 90, 1s: 10 }'
