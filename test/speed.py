@@ -32,8 +32,9 @@ MODEL = """service model cumulative {
 
 
 def report(services, request, *options):
-    """The limit is on processor time, which is stricter, and which other scripts can't use up."""
-    command = ["sh", "-c", f'ulimit -t {SECONDS}; exec "$PROGRAM" - "$@"', "sh", *options]
+    """The limit is on processor time, since other scripts share the cores. Only tuning uses all four."""
+    limit = SECONDS * (4 if "auto" in request else 1)
+    command = ["sh", "-c", f'ulimit -t {limit}; exec "$PROGRAM" - "$@"', "sh", *options]
     done = subprocess.run(command, input=f"{services}request {request}\n", text=True, capture_output=True)
     assert done.returncode == 0, f"{request}: exit code {done.returncode} {done.stderr}"
     return done.stdout
