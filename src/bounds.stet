@@ -2,8 +2,7 @@
 // search rule out the whole range at once.
 part of distribution
 
-// Like a Distribution, with a band in place of each series. A side's outcomes needn't add up to
-// one.
+// Like a Distribution, with a band for each series. A side's outcomes needn't add up to one.
 pub type Bounds {
   total: Nat,
   answered: Band,
@@ -61,6 +60,7 @@ pub fn Bounds.of_backup(call: Distribution, earliest: Size, latest: Size) -> Bou
   Bounds {
     total: early.total,
     answered: Band { low: late.answered, high: early.answered },
+    // A pair fails by its delay if the original does, and after it only if the duplicate does too.
     failed: Band {
       low: early.failed.through(earliest).plus(late.failed.after(latest)),
       high: late.failed.through(latest).plus(early.failed.after(earliest)),

@@ -447,6 +447,16 @@ pub fn Call.has_resent_auto(self) -> Bool {
   }
 }
 
+// Returns true if an `auto` backup is inside another backup. Such a call has no `bounds`.
+pub fn Call.has_nested_auto(self) -> Bool {
+  match self {
+    :known(_) => false
+    :sequence(repeats) | :quorum(_, repeats) => repeats.any(repeat => repeat.call.has_nested_auto())
+    :deadline(_, inner) | :retry(_, inner) => inner.has_nested_auto()
+    :backup(_, inner) => inner.has_auto()
+  }
+}
+
 pub spec fn Call.resends_auto(self) -> Bool {
   match self {
     :known(_) => false

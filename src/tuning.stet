@@ -80,17 +80,18 @@ fn search(edit best: Trial?, call: Call, first: Int, end: Int, goal: Goal) -> Bo
   // A range is ruled out if not even its best case would win. Trying its last delay helps with that
   // where the later delays are the better ones, and shows whether the search is over.
   (earliest, latest) = (first * goal.step, (end - 1) * goal.step)
-  outlook =
-    parallel.both_complete(() => best_case(call, earliest, latest), () => try_delay(call, latest))
-
-  if outlook is (some(hope), :done(last)) {
-    spec before = best
-    consider(edit best, last, goal)
-    proof goes_on(before, last, best, call, first, goal)
-    if not wins(hope, best, goal) {
-      proof skips_range(hope, best, call, first, end, goal)
-      proof stops_early(best, last, call, end - 1, goal)
-      return is_too_late(last, best, call, goal)
+  if not call.has_nested_auto() {
+    outlook =
+      parallel.both_complete(() => best_case(call, earliest, latest), () => try_delay(call, latest))
+    if outlook is (some(hope), :done(last)) {
+      spec before = best
+      consider(edit best, last, goal)
+      proof goes_on(before, last, best, call, first, goal)
+      if not wins(hope, best, goal) {
+        proof skips_range(hope, best, call, first, end, goal)
+        proof stops_early(best, last, call, end - 1, goal)
+        return is_too_late(last, best, call, goal)
+      }
     }
   }
 
