@@ -46,6 +46,8 @@ None.
   come just before the report, and a plan that's refused gets none.
 - A service's name starts with an ASCII letter, and may also have digits, `_`, `-` and `.`. It
   can't be `service`, `request`, `after`, `doubling` or a word that starts a call, such as `retry`.
+- The search looks ahead to delays that it may never need. If one of those has too many end times,
+  or times that are too long, that alone doesn't get the plan refused.
 - Calls nest at most 1,000 deep, a call has at most 2^32 - 1 copies, a number has at most 5,000
   digits, and times add up to at most 2^56 ms. A plan beyond those is refused. A retry's waits count
   toward that time only if its call can fail, and only up to an enclosing deadline.

@@ -150,25 +150,24 @@ option or an unreadable file, and 3 if output was lost. If memory runs out, it's
 trace, unless the system kills the program first.
 
 On four cores, tuning forty different services in parallel, between two more in sequence, took under
-a second with 30 buckets each and 10 s with 1,000. Long sequences cost the most: forty backed-up
-calls in a row, with 30 buckets each and a 3 s deadline, took about 45 s. A shorter deadline or a
-larger `--step` cuts that down.
-
-The search may try every millisecond up to the slowest bucket or the deadline. It can when no delay
-fits the allowance, when the delay makes no difference to the percentile (or to that of answered,
-where it decides), or when an `auto` backup is inside another backup or a retry. Forty services with
-12 buckets and 30 s timeouts then took 17 s, or 2 s with `--step 10`. With hundreds of buckets it can
-take minutes, so use `--step` there. For a backup around a retry, it may go on to the end of the last
-try. Doubling waits can put that hours away, so use `--step` or a deadline there too.
+a second with 30 buckets each and 10 s with 1,000. Tuning five calls in a row, of which one takes up
+to 120 s, took under 2 s, since the search rules out whole ranges of delays at once.
 
 Grouping a sequence's steps costs little. With a 14-bucket `db` that can take 8 s, twenty calls took
 under a second, in a row or in two groups, and so did `retry 2 sequence { 8 x db, deadline 1s api }`.
-What counts is the number of end times, and the length of the odds. Ten rounds of
-`sequence { db, api, db }` took 2 s, and twenty took 12 s and 800 MB.
+Ten rounds of `sequence { db, api, db }` took 2 s.
 
-Each retry adds end times and lengthens the odds. Tuning forty shards with 7 buckets and a 300 ms
-deadline on each try took 0.2 s with 3 retries, and 27 s with 20. With 30 buckets each, and two
-retries around all forty, it took 36 s.
+These are still slow. A shorter deadline helps with them all, and a larger `--step` with any search.
+- **An `auto` backup inside another backup.** The search then tries every millisecond up to the
+  slowest bucket or the deadline. Forty services with 12 buckets and 30 s timeouts took 10 s, and a
+  sequence with a 120 s service can take minutes. If there's a retry inside the `auto` backup, its
+  doubling waits can put the last delay hours away.
+- **Tuning with retries,** which add end times and lengthen the odds. Five calls with an `auto` backup
+  of the 120 s service inside a retry mostly took under 5 s, but some took over 20 s. Forty shards
+  with 20 retries each took 2 s.
+- **Long sequences,** above all when they're tuned, since a search works the request out dozens of
+  times. Twenty rounds of `sequence { db, api, db }` took 12 s and 800 MB. Forty backed-up calls in a
+  row, with 30 buckets each and a 3 s deadline, have taken from 4 to 45 s.
 
 Time grows with the square of a `parallel` fan-out: 50,000 copies of a small histogram took 2 s, and
 150,000 took 17 s. It grows with the cube for a majority quorum, where 4,000 copies took 15 s, and
@@ -176,10 +175,10 @@ for calls that are listed one by one, where 2,000 took 5 s. A request with too m
 counting every try, and NOTES.md has that limit.
 
 A plan is also refused if the request, or a part of it, can end at more than 1,000,000 different
-times, with no `auto` backup or with a delay that the search tries. Times after an enclosing deadline
-don't count, so a request under a deadline of 1,000 s or less is never refused for this. The times
-are counted before any odds are worked out, which usually takes under a second. It can take many
-minutes if one step of a sequence has 100,000 copies or more.
+times, with no `auto` backup or with a delay that the search can't rule out. Times after an
+enclosing deadline don't count, so a request under a deadline of 1,000 s or less is never refused
+for this. The times are counted before any odds are worked out, which usually takes under a second.
+It can take many minutes if one step of a sequence has 100,000 copies or more.
 
 A plan within the limits can still run out of memory, if it has many end times and very long odds,
 or if its calls can be sent at far more times than it can end. A short deadline prevents both.
@@ -230,7 +229,9 @@ Only tested:
   compared on 300 random plans, and on a histogram of 1,000,000 times.
 - Which services get a warning that they look cumulative, on 700 random plans.
 - That a valid plan gets a report, and not a refusal or a crash, and that times past a deadline aren't
-  worked out. Nothing is proved about how long a report takes.
+  worked out.
+- That grouped sequences, retried ones and short tuned ones get their reports within ten seconds, on
+  about twenty plans. Nothing is proved about how long a report takes.
 - That the reports show the right figure in each place, and round it so that a rare failure is never
   hidden. On 600 random plans, every figure in the JSON is compared with the model's, including
   whether the percentile of answered and the retry calls are shown. What the sentence of advice
