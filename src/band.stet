@@ -86,11 +86,7 @@ pub spec fn Band.is_in_either(
   }
 }
 
-pub proof fn series_rises(series: Series) {
-  claim rises(series.curve())
-
-  prove every ms in 0..=last_ms { series.mass_through(ms - 1) <= series.mass_through(ms) }
-}
+pub proof fn series_rises(series: Series) { claim rises(series.curve()) }
 
 pub spec fn Band.is_followed_within(
   self,
@@ -110,8 +106,6 @@ pub proof fn Band.follows_within(self, next: Band, starts: Curve, events: Curve,
   claim @is_followed_within(next, starts, events, ms)
 
   (less, more) = (next.low.curve().by_start(ms), next.high.curve().by_start(ms))
-  series_rises(next.low)
-  series_rises(next.high)
   ordering.grows_with_curve(@low.curve(), starts, less, ms)
   ordering.grows_with_factor(starts, less, events.by_start(ms), ms)
   ordering.grows_with_factor(starts, events.by_start(ms), more, ms)

@@ -29,7 +29,7 @@ spec fn Bounds.holds_at(self, actual: Odds, ms: Int) -> Bool {
 }
 
 pub fn Bounds.exactly(call: Distribution) -> Bounds {
-  claim result.holds(call.odds(), last_ms) by { call.makes_sense() }
+  claim result.holds(call.odds(), last_ms)
 
   Bounds {
     total: call.total,

@@ -1,12 +1,7 @@
 // Lemmas for the claims in bounds.stet.
 part of distribution
 
-proof fn Distribution.makes_sense(self) {
-  claim is_sound(@odds())
-
-  band.series_rises(@answered)
-  band.series_rises(@failed)
-}
+proof fn Distribution.makes_sense(self) { claim is_sound(@odds()) }
 
 proof fn grows_with_time(one: Curve, factor: Curve, early: Int, late: Int) {
   require early <= late <= last_ms, rises(one), every ms in 0..=late { factor.at(ms) >= 0 }
@@ -24,7 +19,6 @@ proof fn later_backup_sends(call: Odds, calls: Series, early: Size, late: Size, 
   claim call.sent_by_original(sent, early, ms) <= call.sent_by_original(sent, late, ms)
   claim call.sent_by_duplicate(sent, late, ms) <= call.sent_by_duplicate(sent, early, ms)
 
-  band.series_rises(calls)
   (cut_early, cut_late) = (call.original_wanted(early), call.original_wanted(late))
   prove every time in 0..=ms { 0 <= cut_early.at(time) <= cut_late.at(time) } by {
     ordering.is_sound_between(call, time - late, time - early)
@@ -60,13 +54,6 @@ proof fn later_backup_fails(call: Odds, early: Size, late: Size, ms: Size) {
   ordering.is_sound_between(call, min(ms, early), min(ms, late))
   ordering.is_sound_between(call, min(ms, late), ms)
   ordering.is_sound_between(call, ms - late, ms - early)
-  failed = call.failed
-  ordering.product_grows(
-    failed.at(ms) - failed.at(min(ms, late)),
-    failed.at(ms) - failed.at(min(ms, early)),
-    failed.at(ms - late),
-    failed.at(ms - early),
-  )
 }
 
 // All that moves with a backup's delay, moves one way.
@@ -85,7 +72,6 @@ proof fn Distribution.moves_with_delay(self, early: Size, late: Size, ms: Size) 
     <= call.sent_by_original(call.backup_calls, late, ms)
   claim @duplicated_by(late, ms) <= @duplicated_by(early, ms)
 
-  @makes_sense()
   ordering.with_backup(call, late, early)
   later_backup_fails(call, early, late, ms)
   later_backup_sends(call, @first_calls, early, late, ms)
@@ -124,7 +110,6 @@ proof fn Bounds.holds_then(self, next: Bounds, both: Bounds, a: Odds, b: Odds, l
   prove every ms in 0..=limit { both.holds_at(a.then(b), ms) } by {
     leads_within(@answered, next, a.answered, b, ms)
     prove @holds_at(a, ms)
-    prove both.answered.has(ms, a.then(b).answered.at(ms))
     prove both.failed.has(ms, a.then(b).failed.at(ms))
     prove both.first_calls.has(ms, a.then(b).first_calls.at(ms))
     prove both.backup_calls.has(ms, a.then(b).backup_calls.at(ms))
@@ -230,7 +215,6 @@ proof fn weighs_at_side(
     odds.weight_of_some(count, calls, outcome, ms),
   )
 
-  ordering.same_product(bounds, calls)
   if side is :low {
     ordering.some_grow(count, bounds, ms, count, calls, ms, outcome)
   } else {
@@ -328,7 +312,6 @@ proof fn weighted_at_side(
 
   claim side.admits(bound.curve().weighted_through(open, ms), sent.weighted_through(wanted, ms))
 
-  band.series_rises(bound)
   if side is :low {
     ordering.grows_with_factor(bound.curve(), open, wanted, ms)
     ordering.grows_with_curve(bound.curve(), sent, wanted, ms)
@@ -394,9 +377,6 @@ proof fn Extreme.limits_sends(
     }
 
     (bound, sent) = (members[n].call.band(event).side(side), groups[n].odds.curve(event))
-    prove every time in 0..=ms { side.admits(bound.mass_through(time), sent.at(time)) } by {
-      prove members[n].call.holds_at(groups[n].odds, time)
-    }
 
     weighted_at_side(side, bound, open, sent, wanted, ms)
     prove @sent_by(members[..count], needed, event, side, ms)

@@ -71,12 +71,6 @@ pub fn Call.distribution(self, auto_delay: Size?, limit: Millis? = none) -> Dist
         (worked, meant) = (groups_of(parts), groups(steps, auto_delay))
         likeness.copies(worked, meant, until(limit))
         likeness.sequence(each_copy(worked), each_copy(meant), until(limit))
-        likeness.chains(
-          in_order.odds(),
-          Odds.sequence(each_copy(worked)),
-          @odds(auto_delay),
-          until(limit),
-        )
       }
 
       in_order
@@ -295,17 +289,7 @@ fn bound_each(
   }
 
   var members = List<BoundedMember>()
-  for at, repeat in repeats {
-    invariant members.size == at
-    invariant every delay: Size {
-      if earliest <= delay <= latest {
-        every i in 0..at {
-          members[i].copies == repeats[i].copies
-            and members[i].call.holds(repeats[i].call.odds(delay), limit)
-        }
-      }
-    }
-
+  for repeat in repeats {
     call = try repeat.call.bounds(earliest, latest, limit)
     members.push(BoundedMember { copies: repeat.copies, call })
   }

@@ -52,7 +52,7 @@ fn add_pairs(edit weights: Map<Size, Nat>, a: [Point], b: [Point], limit: Size, 
   }
 
   if a.size <= few_points or b.size <= few_points {
-    add_each_pair(edit weights, a, b, limit)
+    for first in a { add_pairs_of(edit weights, first, b, limit) }
     return
   }
 
@@ -82,36 +82,17 @@ fn add_pairs(edit weights: Map<Size, Nat>, a: [Point], b: [Point], limit: Size, 
   // Halving leaves shorter numbers, and parts the crowds of points that lie far apart.
   if spread(a) >= spread(b) {
     half = first_half(a)
-    proof pairs_split(a, half, b, 0, 0)
     add_pairs(edit weights, a[..half], b, limit, digit_bits)
     add_pairs(edit weights, a[half..], b, limit, digit_bits)
   } else {
     half = first_half(b)
-    proof pairs_split(a, 0, b, half, 0)
     add_pairs(edit weights, a, b[..half], limit, digit_bits)
     add_pairs(edit weights, a, b[half..], limit, digit_bits)
     prove every ms: Int {
       mass_of_pairs(a, b, ms) == mass_of_pairs(a, b[..half], ms) + mass_of_pairs(a, b[half..], ms)
     } by {
-      pairs_split(a, 0, b, half, ms)
+      pairs_split(a, b, half, ms)
     }
-  }
-}
-
-fn add_each_pair(edit weights: Map<Size, Nat>, a: [Point], b: [Point], limit: Size) {
-  proved require in_order(b)
-  claim every ms: Int {
-    mass_in_through(weights, ms)
-      == mass_in_through(old weights, ms) + mass_of_pairs(a, b, min(ms, limit))
-  }
-
-  for i, first in a {
-    invariant every ms: Int {
-      mass_in_through(weights, ms)
-        == mass_in_through(old weights, ms) + mass_of_pairs(a[..i], b, min(ms, limit))
-    }
-
-    add_pairs_of(edit weights, first, b, limit)
   }
 }
 
@@ -130,16 +111,7 @@ fn add_pairs_of(edit weights: Map<Size, Nat>, first: Point, others: [Point], lim
           + first.weight.value() * mass_of_through(others[..j], min(ms, limit) - first.ms)
     }
 
-    if first.ms + second.ms > limit {
-      prove every ms: Int {
-        mass_of_through(others, min(ms, limit) - first.ms)
-          == mass_of_through(others[..j], min(ms, limit) - first.ms)
-      } by {
-        ignores_later_points(others, j, min(ms, limit) - first.ms)
-      }
-
-      return
-    }
+    if first.ms + second.ms > limit { return }
 
     add_weight(edit weights, first.ms + second.ms, first.weight.mul(second.weight))
   }

@@ -45,11 +45,7 @@ proof fn digits_split(low: Int, high: Int, base: Int, place: Int, count: Int) {
     == digit_sum(low, base, count) + digit_sum(high, base, count - place)
   decreases place
 
-  if place > 0 and count > 0 {
-    rest = low / base + high * power(base, place - 1)
-    big.division_is_unique(low + high * power(base, place), base, rest, low % base)
-    digits_split(low / base, high, base, place - 1, count - 1)
-  }
+  if place > 0 and count > 0 { digits_split(low / base, high, base, place - 1, count - 1) }
 }
 
 // Nothing carries while all the digits add up to less than the base.
@@ -60,9 +56,7 @@ proof fn adds_to_digit(number: Int, weight: Int, base: Int, place: Int, count: I
   decreases place
 
   sum = number + weight * power(base, place)
-  if place == 0 {
-    big.division_is_unique(sum, base, number / base, number % base + weight)
-  } else {
+  if place > 0 {
     rest = number / base + weight * power(base, place - 1)
     big.division_is_unique(sum, base, rest, number % base)
     adds_to_digit(number / base, weight, base, place - 1, count - 1)
@@ -99,9 +93,6 @@ proof fn adds_row(
     prove sum == before + added * power(base, at)
     reached = mass_of_through(rest, start + (at + 1) - 1 - place)
     prove 0 <= reached <= mass_of(rest)
-    prove digit_sum(before, base, at + 1) == digit_sum(number, base, at + 1) + weight * reached
-    prove weight * reached + added <= weight * mass_of(b)
-    prove digit_sum(before, base, at + 1) + added < base
     prove every count: Int {
       digit_sum(sum, base, count)
         == digit_sum(before, base, count) + (if at < count { added } else { 0 })
@@ -142,27 +133,16 @@ proof fn pairs_are_limited(a: [Point], b: [Point], ms: Int) {
   }
 }
 
-proof fn pairs_split(a: [Point], i: Int, b: [Point], j: Int, ms: Int) {
-  require 0 <= i <= a.size, 0 <= j <= b.size
-  claim mass_of_pairs(a, b, ms) == mass_of_pairs(a, b[..j], ms) + mass_of_pairs(a, b[j..], ms)
-  claim mass_of(a[..i]) * mass_of(b) + mass_of(a[i..]) * mass_of(b) == mass_of(a) * mass_of(b)
-  claim mass_of(a) * mass_of(b[..j]) + mass_of(a) * mass_of(b[j..]) == mass_of(a) * mass_of(b)
+proof fn pairs_split(a: [Point], b: [Point], at: Int, ms: Int) {
+  require 0 <= at <= b.size
+  claim mass_of_pairs(a, b, ms) == mass_of_pairs(a, b[..at], ms) + mass_of_pairs(a, b[at..], ms)
 
-  if not a.is_empty() { pairs_split(a[..a.size - 1], 0, b, j, ms) }
+  if not a.is_empty() { pairs_split(a[..a.size - 1], b, at, ms) }
 }
 
 proof fn no_early_pairs(a: [Point], b: [Point], ms: Int) {
   require not a.is_empty(), not b.is_empty(), in_order(a), in_order(b), ms < a[0].ms + b[0].ms
   claim mass_of_pairs(a, b, ms) == 0
-
-  prove every point in a { mass_of_through(b, ms - point.ms) == 0 } by {
-    ignores_later_points(b, 0, ms - point.ms)
-  }
-}
-
-proof fn ignores_later_points(points: [Point], at: Int, ms: Int) {
-  require in_order(points), 0 <= at < points.size, ms < points[at].ms
-  claim mass_of_through(points, ms) == mass_of_through(points[..at], ms)
 }
 
 proof fn Series.pairs_like_curve(self, other: Series, ms: Size) {

@@ -37,7 +37,7 @@ pub spec fn are_behind(slow: [Odds], fast: [Odds]) -> Bool {
   slow.size == fast.size and every i in 0..slow.size { is_behind(slow[i], fast[i]) }
 }
 
-pub proof fn product_grows(a: Int, b: Int, c: Int, d: Int) {
+proof fn product_grows(a: Int, b: Int, c: Int, d: Int) {
   require 0 <= a <= b, 0 <= c <= d
   claim 0 <= a * c <= b * d
 }
@@ -294,7 +294,7 @@ pub proof fn quorum(needed: Int, slow: [Odds], fast: [Odds]) {
   }
 }
 
-pub proof fn same_product(a: [Odds], b: [Odds]) {
+proof fn same_product(a: [Odds], b: [Odds]) {
   require a.size == b.size, every i in 0..a.size { a[i].total == b[i].total }
   claim product(a) == product(b)
 

@@ -55,7 +55,7 @@ pub fn recommend(call: Call, goal: Goal) -> Trial? {
   delay_count = call.longest_auto_wait().ceil_div(goal.step)
   var first = 0
   while first < delay_count {
-    invariant first >= 0 and is_searched(best, call, first, goal)
+    invariant is_searched(best, call, first, goal)  // No delay before `first` beats `best`.
 
     end = min(first + max(first, batch_size), delay_count)
     if search(edit best, call, first, end, goal) { return best }

@@ -165,7 +165,6 @@ proof fn goes_on(before: Trial?, trial: Trial, after: Trial?, call: Call, count:
   require trial.delay is some(delay) and delay % goal.step == 0
   claim is_searched(after, call, count, goal) and is_covered(after, call, trial.delay, goal)
 
-  unfold is_best_so_far(before, call, count, goal)
   stays_safe(before, trial, after, call, goal)
   judged_alike(trial.request.odds(), call.odds(trial.delay), call.odds(none), goal)
   trials_compare(trial, trial, call, goal)
@@ -185,17 +184,8 @@ proof fn preference_chains(a: Odds, x: Size?, b: Odds, y: Size?, c: Odds, z: Siz
   require is_preferred(a, x, b, y, goal), is_preferred(b, y, c, z, goal)
   claim is_preferred(a, x, c, z, goal)
 
-  help_chains(a, b, c, goal)
   help_chains(b, c, a, goal)
   help_chains(c, a, b, goal)
-  traffic_chains(a, b, c)
-  traffic_chains(b, c, a)
-  traffic_chains(c, a, b)
-}
-
-proof fn traffic_chains(a: Odds, b: Odds, c: Odds) {
-  require sends_any(a), sends_any(b), sends_any(c)
-  claim if sends_no_more(a, b) and sends_no_more(b, c) { sends_no_more(a, c) }
 }
 
 proof fn covers_steps(best: Trial?, call: Call, first: Int, end: Int, goal: Goal) {
@@ -205,13 +195,6 @@ proof fn covers_steps(best: Trial?, call: Call, first: Int, end: Int, goal: Goal
   }
 
   claim is_best_so_far(best, call, end, goal)
-
-  unfold is_best_so_far(best, call, first, goal)
-  prove every other: Size? {
-    if is_among(other, end, goal) { is_covered(best, call, other, goal) }
-  } by {
-    if other is some(delay) and delay % goal.step == 0 { prove delay <= (end - 1) * goal.step }
-  }
 }
 
 spec fn is_hope_of(hope: Trial, call: Call, earliest: Int, latest: Int) -> Bool {
@@ -224,10 +207,6 @@ proof fn best_case_is_preferred(hope: Odds, early: Size, actual: Odds, late: Siz
   require is_best_case(hope, actual), early <= late
   claim is_preferred(hope, early, actual, late, goal)
   claim if fits(actual, goal.allowance) { fits(hope, goal.allowance) }
-
-  sooner_helps(actual, hope, goal)
-  (few, many) = (actual.first_calls.at(last_ms), hope.first_calls.at(last_ms))
-  ordering.product_grows(hope.extra_calls(), actual.extra_calls(), few, many)
 }
 
 // If a range's best case wouldn't win, none of its delays would.
@@ -236,7 +215,6 @@ proof fn skips_range(hope: Trial, best: Trial?, call: Call, first: Int, end: Int
   require is_hope_of(hope, call, first * goal.step, (end - 1) * goal.step)
   claim is_best_so_far(best, call, end, goal)
 
-  unfold is_best_so_far(best, call, first, goal)
   prove every delay: Size {
     if first * goal.step <= delay <= (end - 1) * goal.step { is_covered(best, call, delay, goal) }
   } by {
@@ -248,8 +226,6 @@ proof fn skips_range(hope: Trial, best: Trial?, call: Call, first: Int, end: Int
       preference_chains(lead, leader.delay, dream, hope.delay, actual, delay, goal)
     }
   }
-
-  covers_steps(best, call, first, end, goal)
 }
 
 proof fn sooner_helps(slow: Odds, fast: Odds, goal: Goal) {
@@ -281,7 +257,6 @@ proof fn stops_early(best: Trial?, trial: Trial, call: Call, count: Int, goal: G
         call.is_slower_when_later(late, early)
         sooner_helps(call.odds(late), call.odds(early), goal)
         help_chains(call.odds(leader.delay), call.odds(early), call.odds(late), goal)
-        help_chains(call.odds(early), call.odds(late), call.odds(leader.delay), goal)
       }
     }
   }
