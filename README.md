@@ -160,8 +160,8 @@ Ten rounds of `sequence { db, api, db }` took 2 s.
 These are still slow. A shorter deadline helps with them all, and a larger `--step` with any search.
 - **An `auto` backup inside another backup.** The search then tries every millisecond up to the
   slowest bucket or the deadline. Forty services with 12 buckets and 30 s timeouts took 10 s, and a
-  sequence with a 120 s service can take minutes. If there's a retry inside the `auto` backup, its
-  doubling waits can put the last delay hours away.
+  sequence with a 120 s service can take minutes. In such a plan, a retry's doubling waits can put
+  the last delay hours away.
 - **Tuning with retries,** which add end times and lengthen the odds. Five calls with an `auto` backup
   of the 120 s service inside a retry mostly took under 5 s, but some took over 20 s. Forty shards
   with 20 retries each took 2 s.
