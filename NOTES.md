@@ -5,28 +5,26 @@ None.
 
 ## Rules that must always hold
 1. All outcomes add up to exactly one. A request that times out stays in the totals, as a failure.
-2. The odds are exact. They're what you'd get by playing out every combination of delays.
+2. The odds are exact. They're what you'd get by playing out every combination of delays. A plan
+   with too many end times gets a refusal, and never a crash or rounded odds.
 3. A backup is counted only when the first call is still unanswered.
-4. The recommended delay never exceeds the allowance for expected extra traffic, retries included.
-5. No choice within the allowance is better than the recommended one, by README.md's rule.
-6. The ordinary percentiles count every request, so failures never make one look better. Rounding
-   never hides a rare failure.
-7. A lower percentile of answered never wins at the cost of more failures.
-8. A plan with too many end times gets a refusal, and never a crash or rounded odds.
-9. A retry is sent, and counted, only after the try before it has failed and while its answer is
+4. A retry is sent, and counted, only after the try before it has failed and while its answer is
    still needed, and never more often than the plan allows.
-10. Each call is counted as exactly one kind: a first call, a backup call or a retry call.
-11. A cumulative histogram gives exactly the reports of the same calls written bucket by bucket.
-12. A plan with no cumulative service is read bucket by bucket, with no subtraction and no `+Inf`.
-13. A `+Inf` above its series' last count is refused, so the slowest calls are never dropped.
-14. A warning never changes the report or the exit code.
+5. Each call is counted as exactly one kind: a first call, a backup call or a retry call.
+6. The recommended delay never exceeds the allowance for expected extra traffic, retries included.
+7. No choice within the allowance is better than the recommended one, by README.md's rule. So a
+   lower percentile of answered never wins at the cost of more failures.
+8. The ordinary percentiles count every request, so failures never make one look better. Rounding
+   never hides a rare failure.
+9. A cumulative histogram gives exactly the reports of the same calls written bucket by bucket. So
+   a `+Inf` above its series' last count is refused, and the slowest calls are never dropped.
+10. A warning never changes the report or the exit code.
 
 ## Other rules
 - Within one millisecond, replies come first, then deadlines, and then new calls. So an answer on
   the deadline is in time, and a backup or a retry that's due just as the answer or the deadline
   comes isn't sent.
 - Timeouts and errors are one kind of failure. `--distribution` shows when they happen.
-- Every call that a duplicate makes is a backup call, however many services it covers.
 - A plan has a retry if one is written in it, even if it can never be sent.
 - `after 0ms doubling` is allowed, and never waits.
 - A delay whose traffic equals the allowance is within it. That's decided before any rounding.
