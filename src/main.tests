@@ -1,5 +1,5 @@
 // Runs the real main on a simulated machine. The tests that do so are in end_to_end/, by subject.
-import server/scenarios { CommandResult, run_command, write_file }
+import server/scenarios { run_command, write_file }
 
 pub const lookup = `service db { 10ms: 90, 40ms: 9, 900ms: 1 } request deadline 100ms `
 

@@ -68,6 +68,60 @@ test "it doesn't deny that a delay lowers the failure odds, when one does" with 
   })
 }
 
+test "it tunes a backup that's inside another backup" with scenarios {
+  with_tool(() => {
+    plan = [
+      `service a { 20ms: 80, 70ms: 17, 400ms: 3 }`,
+      `service b { 5ms: 99, 2ms: 1 failed }`,
+      `request backup 300ms sequence { backup auto a, b }`,
+    ].join("\n")
+
+    expect run_command("- --percentile 98", input: plan).stdout == """
+                           no auto backup  backup after 70 ms
+      p50                           25 ms               25 ms
+      p90                           75 ms               75 ms
+      p98                          325 ms               95 ms
+      p99                          405 ms              405 ms
+      p99.9                         never               never
+      p99.99                        never               never
+      answered                    99.030%             99.001%
+      failed or timed out          0.970%              0.999%
+      first calls                   1.971               1.999
+      backup calls                  0.059               0.032
+      extra traffic                 3.00%               1.59%
+
+      Send the backup after 70 ms. Within 5% extra traffic, no delay does more for p98.
+
+      """
+  })
+}
+
+test "an allowance of 0.05 is 0.05%, and fixed backups can use it up" with scenarios {
+  with_tool(() => {
+    plan = [
+      `service a { 10ms: 96, 500ms: 4 }`,
+      `request sequence { backup 10ms a, backup auto a }`,
+    ].join("\n")
+
+    expect run_command("- --allowance 0.05", input: plan).stdout == """
+                           no auto backup
+      p50                           20 ms
+      p90                           20 ms
+      p99                          510 ms
+      p99.9                        520 ms
+      p99.99                       520 ms
+      answered                       100%
+      failed or timed out              0%
+      first calls                   2.000
+      backup calls                  0.040
+      extra traffic                 2.00%
+
+      Nothing can be recommended: the plan's fixed backups already exceed 0.05% extra traffic.
+
+      """
+  })
+}
+
 // ---- When the percentile is never reached ----
 
 const flaky_auth = `service auth { 2ms: 98, 3ms: 2 failed }`

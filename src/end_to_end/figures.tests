@@ -87,6 +87,84 @@ test "when p99 is never, the JSON has that of the answered requests" with scenar
   })
 }
 
+test "--distribution lists the outcomes with the recommended backup" with scenarios {
+  with_tool(() => {
+    plan = [
+      `# Two of three replicas.`,
+      `service replica { 10ms: 93, 200ms: 4, 3ms: 3 failed }`,
+      `request deadline 100ms quorum 2 { 3 x backup auto replica }`,
+    ].join("\n")
+
+    write_file("read.plan", plan)
+    expect run_command("read.plan --distribution").stdout == """
+                           no auto backup  backup after 10 ms
+      p50                           10 ms               10 ms
+      p90                           10 ms               10 ms
+      p99                           never               20 ms
+      p99.9                         never               never
+      p99.99                        never               never
+      answered                     98.60%             99.684%
+      failed or timed out           1.40%              0.316%
+      first calls                   3.000               3.000
+      backup calls                  0.000               0.016
+      extra traffic                    0%              0.537%
+
+      Send the backup after 10 ms. Within 5% extra traffic, no delay does more for p99.
+
+        time  answered   failed  answered by then
+        3 ms        0%   0.265%                0%
+       10 ms    98.60%       0%            98.60%
+       20 ms     1.09%       0%           99.684%
+      100 ms        0%  0.0511%           99.684%
+
+      """
+  })
+}
+
+test "the JSON names a percentile as it was typed, and has both columns' outcomes" with scenarios {
+  with_tool(() => {
+    plan = `service a { 10ms: 90, 100ms: 10 } request backup auto a`
+    command = "- --json --distribution --percentile 99.0 --allowance 10%"
+    expect run_command(command, input: plan).stdout
+      == [
+        `{"advice":"send_after","delay_ms":10,"baseline":{`,
+        `"percentiles_ms":{"50":10,"90":10,"99.0":100,"99.9":100,"99.99":100},`,
+        `"answered":"1/1","failed":"0/1",`,
+        `"first_calls":"1/1","backup_calls":"0/1","extra_traffic":"0/1","outcomes":[`,
+        `{"ms":10,"answered":"9/10","failed":"0/1"},`,
+        `{"ms":100,"answered":"1/10","failed":"0/1"}]},"with_backup":{`,
+        `"percentiles_ms":{"50":10,"90":10,"99.0":20,"99.9":100,"99.99":100},`,
+        `"answered":"1/1","failed":"0/1",`,
+        `"first_calls":"1/1","backup_calls":"1/10","extra_traffic":"1/10","outcomes":[`,
+        `{"ms":10,"answered":"9/10","failed":"0/1"},`,
+        `{"ms":20,"answered":"9/100","failed":"0/1"},`,
+        `{"ms":100,"answered":"1/100","failed":"0/1"}]}}`,
+        "\n",
+      ].join("")
+  })
+}
+
+test "a failure that's too rare to round still shows" with scenarios {
+  with_tool(() => {
+    plan = [`service a { 10ms: 9999, 1ms: 1 failed }`, `request quorum 1 { 4 x a }`].join("\n")
+
+    expect run_command("-", input: plan).stdout == """
+                                  as planned
+      p50                              10 ms
+      p90                              10 ms
+      p99                              10 ms
+      p99.9                            10 ms
+      p99.99                           10 ms
+      answered             >99.999999999999%
+      failed or timed out   <0.000000000001%
+      first calls                      4.000
+      backup calls                     0.000
+      extra traffic                       0%
+
+      """
+  })
+}
+
 // ---- With retries ----
 
 test "a deadline around a retry covers all its tries and waits" with scenarios {

@@ -54,6 +54,22 @@ test "a mistake in a cumulative histogram exits with 1, and gives its place" wit
   })
 }
 
+test "calls that only `+Inf` counts are refused" with scenarios {
+  with_tool(() => {
+    plan = `service a cumulative { 10ms: 90, 1s: 96, +Inf: 100 } request a`
+    message = "`+Inf` counts calls slower than every time in its cumulative series: add their time"
+    expect run_command("-", input: plan) == refusal(1, "-:1:42: {message}")
+  })
+}
+
+test "one call more than the widest fan-out is refused" with scenarios {
+  with_tool(() => {
+    plan = "service a \{ 10ms: 9000, 20ms: 1000 }\nrequest parallel \{ 714286 x a }"
+    message = "this request makes too many calls: its odds could need over 10,000,000 bits"
+    expect run_command("-", input: plan) == refusal(1, "-:2:9: {message}")
+  })
+}
+
 test "a plan that's refused gets no warning" with scenarios {
   with_tool(() => {
     rising = `service a { 1ms: 1, 2ms: 2, 50000000000000s: 3 }`
