@@ -1,14 +1,14 @@
 import random
+import ./helpers { call_of, goal_of }
 import ./model { Group, Tree }
-import ./plan
-
-fn goal_of(percentile: Int, allowance: Int, step: tuning.Step = 1) -> Goal {
-  Goal { percentile: Percent.of("{percentile}"), allowance: Percent.of("{allowance}"), step }
-}
 
 fn advised_delay(tree: Tree, unit: tuning.Step) -> Int? {
-  call = plan.parse(model.plan_text(model.stretched(tree, unit))).request
-  if of(call, goal_of(50, 400, step: unit)).advice is :send_after(delay, _) { delay } else { none }
+  call = call_of(model.stretched(tree, unit))
+  if of(call, goal_of("50", "400", step: unit)).advice is :send_after(delay, _) {
+    delay
+  } else {
+    none
+  }
 }
 
 // Work past a deadline changes no answer, so this makes it overflow instead. Only 16 of these units
@@ -40,6 +40,5 @@ test "no step of a sequence adds up times past a deadline" {
 }
 
 fn failure_odds(tree: Tree) -> Text {
-  measures.failure_odds(of(plan.parse(model.plan_text(tree)).request, goal_of(50, 5)).baseline)
-    .exact_text()
+  measures.failure_odds(of(call_of(tree), goal_of("50", "5")).baseline).exact_text()
 }

@@ -1,6 +1,6 @@
 import random
+import ./helpers { call_of }
 import ./model
-import ./plan
 
 fn expect_within(band: Band, series: Series, is_exact: Bool) {
   for ms in band.low.times() + band.high.times() + series.times() {
@@ -15,7 +15,7 @@ test "bounds hold for every delay in their range, and are exact for a range of o
   var bounded = 0
   for seed in 0..1_500 {
     var rng = random.new(u64(seed))
-    call = plan.parse(model.plan_text(model.random_tree(edit rng, 2 + seed % 9))).request.prepared()
+    call = call_of(model.random_tree(edit rng, 2 + seed % 9)).prepared()
     earliest = rng.below(8)
     latest = earliest + rng.below(5)
     bounds = call.bounds(earliest, latest) else {

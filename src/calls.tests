@@ -1,7 +1,7 @@
 import big { Nat }
 import random
+import ./helpers { call_of }
 import ./model { Tree }
-import ./plan
 import ./series { Series }
 
 // Lists each time once for every unit of its weight.
@@ -12,7 +12,7 @@ fn spelled_out(series: Series) -> List<Int> {
 }
 
 fn expect_same_as_model(tree: Tree, auto_delay: Size?) {
-  call = plan.parse(model.plan_text(tree)).request
+  call = call_of(tree)
   actual = call.distribution(auto_delay)
   expect call.prepared().distribution(auto_delay) == actual
 

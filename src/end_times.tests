@@ -1,4 +1,5 @@
 import random
+import ./helpers { call_of }
 import ./model { Group, Policy, Tree }
 import ./plan
 
@@ -14,7 +15,7 @@ test "the end times are those of every run, played out" {
     delay: Size? = if seed % 5 == 0 { none } else { rng.below(8) }
     spans_to_keep = [0, 3, 1_000][rng.below(3)]
     counter = Counter { auto_delay: delay, most: max_end_times, unit: 1, spans_to_keep }
-    ends = counter.ends_of(plan.parse(model.plan_text(tree)).request, last_ms)
+    ends = counter.ends_of(call_of(tree), last_ms)
     expect ends.answered == model_times(tree, delay, true)
     expect ends.failed == model_times(tree, delay, false)
   }
@@ -57,7 +58,7 @@ test "a request is refused just when a part has more end times than the limit" {
     tree = model.stretched(tree, unit)
     delay: Size? = if seed % 5 == 0 { none } else { rng.below(8) * [1, unit][rng.below(2)] }
 
-    call = plan.parse(model.plan_text(tree)).request
+    call = call_of(tree)
     most = most_ends(tree, delay, last_ms)
     check(call, delay, most)
     expect check(call, delay, most - 1) fails TooManyEnds {}

@@ -1,10 +1,8 @@
 // The proofs stop at the tree that's read and the analysis that's printed. This test covers the way
 // from a plan's text to its JSON.
 import random
-import ./fraction { Percent }
+import ./helpers { call_of, goal_of }
 import ./model { Run }
-import ./plan
-import ./tuning { Goal }
 
 fn lowest_terms(top: Int, bottom: Int) -> Text {
   common = top.gcd(bottom)
@@ -61,8 +59,8 @@ test "the JSON for a plan has the model's figures, with every kind of advice" {
     text = model.plan_text(tree)
     allowance = [10, 50, 400][rng.below(3)]
     step = 1 + rng.below(3)
-    goal = Goal { percentile: Percent.of("75"), allowance: Percent.of("{allowance}"), step }
-    shown = json.decode<Export>(to_json(analysis.of(plan.parse(text).request, goal), true))
+    goal = goal_of("75", "{allowance}", step)
+    shown = json.decode<Export>(to_json(analysis.of(call_of(tree), goal), true))
 
     runs = model.runs(tree, none)
     advised = model.runs(tree, shown.delay_ms)

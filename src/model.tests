@@ -127,6 +127,14 @@ fn race(needed: Int, all: [Run]) -> Run {
   }
 }
 
+// Returns a service with two equally likely samples, of which the first is an answer.
+pub fn coin(heads_ms: Int, tails_ms: Int, is_tails_answered: Bool = true) -> Tree {
+  :service([
+    Sample { ms: heads_ms, is_answered: true },
+    Sample { ms: tails_ms, is_answered: is_tails_answered },
+  ])
+}
+
 // Returns a tree that makes at most `budget` calls. Its times are short, so that many of them tie.
 pub fn random_tree(edit rng: random.Rng, budget: Int) -> Tree {
   if rng.below(5) == 0 {

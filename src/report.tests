@@ -1,10 +1,8 @@
 // The claims cover the advice, but not the sentence that gives it. This reads each sentence as a
 // user would, and asks the model whether it's true.
 import random
-import ./fraction { Percent }
-import ./model { Group, Sample, Tree }
-import ./plan
-import ./tuning { Goal }
+import ./helpers { call_of, goal_of }
+import ./model { Group, Sample, Tree, coin }
 
 // What the model makes of one choice. The times are the goal's percentile, of all requests and of
 // those that are answered.
@@ -27,8 +25,8 @@ fn choice(tree: Tree, delay: Int?, percentile: Int, allowance: Int) -> Choice {
 
 // Returns true if the advice was to send no backup, though one would have cut the failures.
 fn expect_true_verdict(tree: Tree, percentile: Int, allowance: Int) -> Bool {
-  goal = Goal { percentile: Percent.of("{percentile}"), allowance: Percent.of("{allowance}") }
-  said = verdict(analysis.of(plan.parse(model.plan_text(tree)).request, goal)) else return false
+  goal = goal_of("{percentile}", "{allowance}")
+  said = verdict(analysis.of(call_of(tree), goal)) else return false
 
   // Nothing that these tests back up takes as long as 22 ms.
   plain = choice(tree, none, percentile, allowance)
@@ -84,13 +82,6 @@ test "the verdict on a random tree is true" {
   }
 }
 
-fn coin(heads_ms: Int, tails_ms: Int, is_tails_answered: Bool) -> Tree {
-  :service([
-    Sample { ms: heads_ms, is_answered: true },
-    Sample { ms: tails_ms, is_answered: is_tails_answered },
-  ])
-}
-
 fn both(a: Tree, b: Tree) -> Group { Group { trees: [(1, a), (1, b)] } }
 
 // Small random trees don't do this. A short delay here costs the quick route some answers, by
@@ -99,7 +90,7 @@ test "the verdict is true where a delay trades the percentile for fewer failures
   var trades = 0
   for seed in 0..40 {
     var rng = random.new(u64(seed))
-    lookup = Tree.backup(none, coin(1 + rng.below(3), 12 + rng.below(9), true))
+    lookup = Tree.backup(none, coin(1 + rng.below(3), 12 + rng.below(9)))
     quick = Tree.backup(5 + rng.below(4), :sequence(both(lookup, coin(1, 1, false))))
     login = Tree.backup(none, coin(1, 2 + rng.below(3), false))
     slow = Tree.sequence(both(login, :service([Sample { ms: 30, is_answered: true }])))

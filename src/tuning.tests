@@ -1,11 +1,7 @@
 import random
-import ./fraction { Percent }
-import ./model { Group, Policy, Sample, Tree }
+import ./helpers { call_of, goal_of }
+import ./model { Group, Policy, Sample, Tree, coin }
 import ./plan
-
-fn goal_of(percentile: Str, allowance: Str, step: Step = 1) -> Goal {
-  Goal { percentile: Percent.of(percentile), allowance: Percent.of(allowance), step }
-}
 
 fn advice(request: Str, goal: Goal) -> Text {
   call = plan.parse("service db \{ 10ms: 90, 40ms: 7, 900ms: 3 } request {request}").request
@@ -99,7 +95,7 @@ fn checked_delay(tree: Tree, percentile: Int, allowance: Int, longest: Int = 45)
     (score.time, score.failure, score.answered_time, score.has_backup, score.traffic)
   })
 
-  call = plan.parse(model.plan_text(tree)).request.prepared()
+  call = call_of(tree).prepared()
   actual = recommend(call, goal_of("{percentile}", "{allowance}"))
   expect (actual is none) == (best is none)
   expect actual?.delay == best?.delay
@@ -118,13 +114,6 @@ test "the recommendation is the best of all delays, each played out by the model
   }
 
   expect recommended > 100
-}
-
-fn coin(heads_ms: Int, tails_ms: Int, is_tails_answered: Bool = true) -> Tree {
-  :service([
-    Sample { ms: heads_ms, is_answered: true },
-    Sample { ms: tails_ms, is_answered: is_tails_answered },
-  ])
 }
 
 // No backup can rescue a request whose first step fails, so many delays tie on the failure odds.
@@ -147,7 +136,7 @@ test "inside another backup, a longer delay can win after a shorter one has done
   // A faster first step meets the second step's failure before the outer backup is due.
   steps = Tree.sequence(Group { trees: [(1, :backup(none, coin(2, 20))), (1, coin(1, 1, false))] })
   tree = Tree.quorum(2, Group { trees: [(1, :backup(6, steps)), (1, :backup(none, coin(8, 40)))] })
-  call = plan.parse(model.plan_text(tree)).request
+  call = call_of(tree)
   expect compare_help(call.distribution(0), call.distribution(none), goal_of("45", "400")) > 0
   expect checked_delay(tree, 45, 400) is not none
 }
@@ -186,7 +175,7 @@ test "inside a retry, a longer delay can win after a shorter one has done harm" 
   ])
 
   tree = Tree.retry(Policy { retries: 2 }, :backup(none, flaky))
-  call = plan.parse(model.plan_text(tree)).request
+  call = call_of(tree)
   expect compare_help(call.distribution(1), call.distribution(0), goal_of("49", "400")) > 0
   expect checked_delay(tree, 49, 400) == 2
 }

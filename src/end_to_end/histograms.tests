@@ -158,8 +158,7 @@ fn service_text(name: Str, entries: [Written]) -> Text {
   "service {name} \{ {texts.join(", ")} }\n"
 }
 
-// The rule that README.md gives under "Cumulative histograms", in code that the program doesn't
-// use.
+// A plain model of the rule that README.md gives under "Cumulative histograms".
 fn model_looks_cumulative(entries: [Written]) -> Bool {
   answered = entries.filter(one => not one.is_failure)
   counts = Set.of(answered.map(one => one.ms))
