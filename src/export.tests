@@ -2,7 +2,7 @@
 // from a plan's text to its JSON.
 import random
 import ./helpers { call_of, goal_of }
-import ./model { Run }
+import ./model { Run, is_affordable }
 
 fn lowest_terms(top: Int, bottom: Int) -> Text {
   common = top.gcd(bottom)
@@ -86,8 +86,4 @@ test "the JSON for a plan has the model's figures, with every kind of advice" {
 
   // Each comes both with and without the percentile of answered.
   expect kinds.size == 8
-}
-
-fn is_affordable(runs: [Run], allowance: Int) -> Bool {
-  model.count_extra(runs) * 100 <= model.count_sent(runs, :first) * allowance
 }

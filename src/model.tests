@@ -59,7 +59,44 @@ pub fn count_sent(all: [Run], kind: Kind) -> Int {
   all.sum(run => run.sends.count(send => send.kind == kind))
 }
 
-pub fn count_extra(all: [Run]) -> Int { count_sent(all, :backup) + count_sent(all, :retry) }
+fn count_extra(all: [Run]) -> Int { count_sent(all, :backup) + count_sent(all, :retry) }
+
+pub const never_ms = Int.max_value()
+
+// How one choice of delay turns out. The counts are small enough for floats to order their
+// quotients exactly.
+pub data Score {
+  delay: Int?,
+  is_allowed: Bool,
+  time: Int,           // the percentile of all requests
+  answered_time: Int,  // the same percentile, of those that are answered
+  failure: F64,
+  traffic: F64,
+}
+
+pub fn score(tree: Tree, delay: Int?, percentile: Int, allowance: Int) -> Score {
+  all = runs(tree, delay)
+  answered = all.filter(run => run.is_answered)
+  Score {
+    delay,
+    is_allowed: is_affordable(all, allowance),
+    time: percentile_time(all, percentile),
+    answered_time: percentile_time(answered, percentile),
+    failure: F64(all.size - answered.size) / F64(all.size),
+    traffic: F64(count_extra(all)) / F64(count_sent(all, :first)),
+  }
+}
+
+pub fn is_affordable(all: [Run], allowance: Int) -> Bool {
+  count_extra(all) * 100 <= count_sent(all, :first) * allowance
+}
+
+// Returns the percentile of these runs, of which those that fail are never answered.
+fn percentile_time(all: [Run], percentile: Int) -> Int {
+  if all.is_empty() { return never_ms }
+  times = all.map(run => if run.is_answered { run.end } else { never_ms }).sorted()
+  times[(all.size * percentile).ceil_div(100) - 1]
+}
 
 fn combinations(group: Group, auto_delay: Int?) -> List<List<Run>> {
   var all: List<List<Run>> = [[]]

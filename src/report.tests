@@ -2,26 +2,7 @@
 // user would, and asks the model whether it's true.
 import random
 import ./helpers { call_of, goal_of }
-import ./model { Group, Sample, Tree, coin }
-
-// What the model makes of one choice. The times are the goal's percentile, of all requests and of
-// those that are answered.
-data Choice { delay: Int?, time: Int, answered_time: Int, failure: F64, is_allowed: Bool }
-
-fn choice(tree: Tree, delay: Int?, percentile: Int, allowance: Int) -> Choice {
-  runs = model.runs(tree, delay)
-  times = runs.map(run => if run.is_answered { run.end } else { Int.max_value() }).sorted()
-  answers = runs.count(run => run.is_answered)
-  extra = model.count_extra(runs)
-  firsts = model.count_sent(runs, :first)
-  Choice {
-    delay,
-    time: times[(runs.size * percentile).ceil_div(100) - 1],
-    answered_time: times[max((answers * percentile).ceil_div(100), 1) - 1],
-    failure: F64(runs.count(run => not run.is_answered)) / F64(runs.size),
-    is_allowed: extra * 100 <= allowance * firsts,
-  }
-}
+import ./model { Group, Sample, Tree, coin, never_ms }
 
 // Returns true if the advice was to send no backup, though one would have cut the failures.
 fn expect_true_verdict(tree: Tree, percentile: Int, allowance: Int) -> Bool {
@@ -29,9 +10,9 @@ fn expect_true_verdict(tree: Tree, percentile: Int, allowance: Int) -> Bool {
   said = verdict(analysis.of(call_of(tree), goal)) else return false
 
   // Nothing that these tests back up takes as long as 22 ms.
-  plain = choice(tree, none, percentile, allowance)
+  plain = model.score(tree, none, percentile, allowance)
   allowed = List
-    .filled_by(22, delay => choice(tree, delay, percentile, allowance))
+    .filled_by(22, delay => model.score(tree, delay, percentile, allowance))
     .filter(one => one.is_allowed)
   start = "Within {allowance}% extra traffic, no delay"
 
@@ -48,13 +29,13 @@ fn expect_true_verdict(tree: Tree, percentile: Int, allowance: Int) -> Bool {
       else panic("not an allowed delay: {said}")
   }
 
-  if chosen.time == Int.max_value() {
+  if chosen.time == never_ms {
     expect said.ends_with(
       ". Within {allowance}% extra traffic, p{percentile} is never for every delay, "
         + "so the failure odds decide, and then p{percentile} of answered."
     )
 
-    expect allowed.all(one => one.time == Int.max_value() and one.failure >= chosen.failure)
+    expect allowed.all(one => one.time == never_ms and one.failure >= chosen.failure)
     expect allowed.all(
       one => one.failure > chosen.failure or one.answered_time >= chosen.answered_time
     )

@@ -1,6 +1,6 @@
 import random
 import ./helpers { call_of, goal_of }
-import ./model { Group, Policy, Sample, Tree, coin }
+import ./model { Group, Policy, Sample, Tree, coin, never_ms }
 import ./plan
 
 fn advice(request: Str, goal: Goal) -> Text {
@@ -47,52 +47,15 @@ test "delays are multiples of the step" {
   expect advice("backup auto db", goal_of("99", "5", step: 25)) == "50ms"
 }
 
-// What the model makes of one choice. Lower is better, field by field.
-data Score {
-  time: Int,
-  failure: F64,
-  answered_time: Int,  // 0 unless `time` is never
-  has_backup: Bool,
-  traffic: F64,
-  delay: Int?,
-}
-
-const never_ms = Int.max_value()
-
-// Returns the percentile of these runs, of which those that fail are never answered.
-fn model_time(runs: [model.Run], percentile: Int) -> Int {
-  if runs.is_empty() { return never_ms }
-  times = runs.map(run => if run.is_answered { run.end } else { never_ms }).sorted()
-  times[(runs.size * percentile).ceil_div(100) - 1]
-}
-
-// Returns none if the choice is over the allowance. The counts are small enough for floats to
-// order their quotients exactly.
-fn model_score(tree: Tree, delay: Int?, percentile: Int, allowance: Int) -> Score? {
-  runs = model.runs(tree, delay)
-  extra = model.count_extra(runs)
-  firsts = model.count_sent(runs, :first)
-  if extra * 100 > allowance * firsts { return none }
-
-  time = model_time(runs, percentile)
-  answered = runs.filter(run => run.is_answered)
-  Score {
-    time,
-    failure: F64(runs.size - answered.size) / F64(runs.size),
-    answered_time: if time == never_ms { model_time(answered, percentile) } else { 0 },
-    has_backup: delay is not none,
-    traffic: F64(extra) / F64(firsts),
-    delay,
-  }
-}
-
 // Checks the recommendation against the model's best, and returns its delay.
 // Nothing that the tree backs up may take as long as `longest` ms.
 fn checked_delay(tree: Tree, percentile: Int, allowance: Int, longest: Int = 45) -> Size? {
   choices: List<Int?> = List.filled_by(longest + 1, at => if at == 0 { none } else { at - 1 })
-  scores = choices.filter_map(delay => model_score(tree, delay, percentile, allowance))
-  best = scores.min_by(score => {
-    (score.time, score.failure, score.answered_time, score.has_backup, score.traffic)
+  scores = choices.map(delay => model.score(tree, delay, percentile, allowance))
+  allowed = scores.filter(score => score.is_allowed)
+  best = allowed.min_by(score => {
+    answered_time = if score.time == never_ms { score.answered_time } else { 0 }
+    (score.time, score.failure, answered_time, score.delay is not none, score.traffic)
   })
 
   call = call_of(tree).prepared()
@@ -159,7 +122,7 @@ test "the recommendation is the best of all delays, with a backup inside or arou
     (percentile, allowance) = (1 + rng.below(100), rng.below([50, 400][rng.below(2)]))
     if checked_delay(tree, percentile, allowance) is none { continue }
     recommended += 1
-    if model_score(tree, none, percentile, allowance) is none { only_with_backup += 1 }
+    if not model.score(tree, none, percentile, allowance).is_allowed { only_with_backup += 1 }
   }
 
   expect recommended > 50 and only_with_backup > 0
