@@ -1,10 +1,10 @@
 #!/usr/bin/env python3
 """Reads a shuffled cumulative histogram with the most times that a request may end at."""
-import os
 import random
-import subprocess
 import time
 from itertools import accumulate
+
+import program
 
 TIMES = 1_000_000
 
@@ -15,8 +15,7 @@ counts = [1 + rng.randrange(1000) for _ in range(TIMES)]
 def report(kind, entries):
     plan = f"service a {kind} {{ {', '.join(entries)} }} request a"
     start = time.monotonic()
-    command = [os.environ["PROGRAM"], "-", "--json"]
-    output = subprocess.run(command, input=plan.encode(), stdout=subprocess.PIPE, check=True).stdout
+    output = program.output(plan, "--json")
     print(f"{len(entries)} {kind or 'ordinary'} buckets took {time.monotonic() - start:.1f} s")
     return output
 

@@ -1,9 +1,8 @@
 #!/usr/bin/env python3
 """Runs plans on both sides of the limit on end times, at its real size."""
-import json
-import os
-import resource
-import subprocess
+import program
+
+SECONDS = 60
 
 
 def service(name, times, failures=(), count=1):
@@ -17,27 +16,14 @@ def doubling(steps, count=1):
     return services, f"sequence {{ {' '.join(f's{n}' for n in range(steps))} }}"
 
 
-def run(services, request, *options):
-    command = [os.environ["PROGRAM"], "-", "--json", *options]
-    plan = f"{services} request {request}"
-    return subprocess.run(command, input=plan, text=True, capture_output=True, timeout=60)
-
-
-def expect_refusal(services, request, *options):
-    done = run(services, request, *options)
+def expect_refusal(services, request):
+    done = program.run(f"{services} request {request}", "--json", seconds=SECONDS)
     assert (done.returncode, done.stdout) == (1, ""), request
     assert "1,000,000 different times. A deadline would help" in done.stderr, done.stderr
 
 
 def report(services, request, *options):
-    done = run(services, request, *options)
-    assert done.returncode == 0, f"{request}: {done.stderr}"
-    return json.loads(done.stdout)
-
-
-def expect_peak_below(most_mb):
-    peak_mb = resource.getrusage(resource.RUSAGE_CHILDREN).ru_maxrss // 1024
-    assert peak_mb <= most_mb, f"{peak_mb} MB"
+    return program.json_report(f"{services} request {request}", *options, seconds=SECONDS)
 
 
 # A refusal takes little memory, however long the odds are, and however many sums one step makes.
@@ -46,17 +32,17 @@ expect_refusal(*doubling(30, count=10**4000))
 expect_refusal(service("a", [n * n for n in range(1, 50_000)]), "sequence { a a }")
 expect_refusal(service("a", [10, 20, 100, 1000]), "sequence { 40000 x a }")
 expect_refusal(service("a", [10, 250]), "sequence { 1000000 x a }")
-expect_peak_below(300)
+program.expect_peak_below(300)
 
 # Nor do the sums that come after a deadline take any, since those don't count toward the limit.
 late = service("a", [1] + [10**9 + n**3 % 10**8 for n in range(3000)])
 assert report(late, "deadline 1500000s sequence { a a }")["baseline"]["answered"] == f"6001/{3001**2}"
-expect_peak_below(300)
+program.expect_peak_below(300)
 
 # Each of these members is within the limit, and they aren't all held at once.
 digits = service("a", range(2, 2001, 2)) + service("b", range(2000, 2_000_001, 2000))
 expect_refusal(digits + service("c", [1]), f"parallel {{ {'sequence { a b } sequence { a b c } ' * 20}}}")
-expect_peak_below(400)
+program.expect_peak_below(400)
 
 # These two end at exactly a million times, of which the last is 1,001,000 ms.
 pair = service("a", range(1, 1001)) + service("b", range(1000, 1_000_001, 1000))

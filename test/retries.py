@@ -1,11 +1,10 @@
 #!/usr/bin/env python3
 """Gives forty shards the most retries, and checks the result with Python's own fractions."""
-import json
-import os
-import subprocess
 import sys
 from collections import Counter
 from fractions import Fraction
+
+import program
 
 sys.set_int_max_str_digits(0)
 
@@ -33,10 +32,8 @@ buckets = [f"{ms}ms: {count}" for ms, count in ANSWERS.items()]
 buckets += [f"{ms}ms: {count} failed" for ms, count in FAILURES.items()]
 call = f"retry {RETRIES} after {WAIT}ms doubling deadline {TIMEOUT}ms shard"
 plan = f"service shard {{ {', '.join(buckets)} }} request parallel {{ {SHARDS} x {call} }}"
-command = [os.environ["PROGRAM"], "-", "--json"]
-report = json.loads(subprocess.run(command, input=plan.encode(), stdout=subprocess.PIPE, check=True).stdout)
 
-figures = report["baseline"]
+figures = program.json_report(plan)["baseline"]
 p99 = figures["percentiles_ms"]["99"]
 assert through(answered, p99 - 1) ** SHARDS < Fraction(99, 100) <= through(answered, p99) ** SHARDS
 assert Fraction(figures["answered"]) == sum(answered.values()) ** SHARDS

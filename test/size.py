@@ -1,12 +1,11 @@
 #!/usr/bin/env python3
 """Tunes a page of forty different services, and checks the result with Python's own fractions."""
-import json
-import os
-import subprocess
 import time
 from fractions import Fraction
 from itertools import accumulate
 from math import prod
+
+import program
 
 BUCKETS = 1000
 DEADLINE = 600
@@ -42,8 +41,7 @@ calls = " ".join(f"backup auto s{n}" for n in range(40))
 plan += f"request deadline {DEADLINE}ms parallel {{ {calls} }}\n"
 
 start = time.monotonic()
-command = [os.environ["PROGRAM"], "-", "--json", "--distribution"]
-report = json.loads(subprocess.run(command, input=plan.encode(), stdout=subprocess.PIPE, check=True).stdout)
+report = program.json_report(plan, "--distribution")
 print(f"40 services of {BUCKETS} buckets took {time.monotonic() - start:.1f} s")
 
 delay, tuned = report["delay_ms"], report["with_backup"]

@@ -2,8 +2,9 @@
 """Runs small plans with long tails, each of which has to get its report within ten seconds."""
 import json
 import random
-import subprocess
 from fractions import Fraction
+
+import program
 
 SECONDS = 10
 
@@ -34,10 +35,7 @@ MODEL = """service model cumulative {
 def report(services, request, *options):
     """The limit is on processor time, since other scripts share the cores. Only tuning uses all four."""
     limit = SECONDS * (4 if "auto" in request else 1)
-    command = ["sh", "-c", f'ulimit -t {limit}; exec "$PROGRAM" - "$@"', "sh", *options]
-    done = subprocess.run(command, input=f"{services}request {request}\n", text=True, capture_output=True)
-    assert done.returncode == 0, f"{request}: exit code {done.returncode} {done.stderr}"
-    return done.stdout
+    return program.output(f"{services}request {request}\n", *options, processor_seconds=limit)
 
 
 assert report(DB, "sequence { sequence { 10 x db }, sequence { 10 x db } }") == """\
