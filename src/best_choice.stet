@@ -1,6 +1,39 @@
 // What it means for a choice of delay to be the best one. Only claims use this.
 part of tuning
 
+// All that `recommend` promises: the best choice with its exact figures, or none if no choice fits.
+spec fn is_recommendation(best: Trial?, call: Call, goal: Goal) -> Bool {
+  trial = best else return is_none_allowed(call, goal)
+  is_exact(trial, call) and is_best(call, trial.delay, goal)
+}
+
+// That promise rules out these harms. They're stated without the rule for ranking choices, so that
+// a slip in that rule can't bring them about.
+pub proof fn does_no_harm(best: Trial?, call: Call, goal: Goal) {
+  require is_recommendation(best, call, goal)
+
+  // The figures that come with the advice are within the allowance.
+  claim if best is some(trial) { fits(trial.request.odds(), goal.allowance) }
+
+  // If the plan fits without its `auto` backups, there's advice, and taking it is never slower.
+  claim if fits(call.odds(none), goal.allowance) {
+    best is some(trial) and is_as_fast(trial.request.odds(), call.odds(none), goal)
+  }
+
+  // Faster answers are never bought with more failures, unless they lower the percentile itself.
+  claim if best is some(trial) { fails_least(call, trial.delay, goal) }
+
+  if best is some(trial) {
+    judged_alike(trial.request.odds(), call.odds(trial.delay), call.odds(none), goal)
+  }
+}
+
+// The trial is what the program works out for its delay, and has the odds that the formulas give.
+spec fn is_exact(trial: Trial, call: Call) -> Bool {
+  (call.distribution(trial.delay) returns request and request == trial.request)
+    and is_like(trial.request.odds(), call.odds(trial.delay), no_limit)
+}
+
 // The choice is within the allowance, and no other that's within it is better. That covers every
 // multiple of the step, and not just those that the search tries.
 pub spec fn is_best(call: Call, chosen: Size?, goal: Goal) -> Bool {

@@ -30,21 +30,7 @@ pub data Trial { delay: Size?, request: Distribution }
 // Returns the best choice within the allowance, which may be to send no backup. It's none if the
 // plan's retries and fixed backups leave no choice within the allowance.
 pub fn recommend(call: Call, goal: Goal) -> Trial? {
-  claim if succeeds { is_outcome(result, call, goal) }
-  claim if succeeds and result is some(trial) { is_within(trial.request, goal.allowance) }
-  claim if succeeds and result is some(trial) { is_trial_of(trial, call) }
-
-  // If the plan fits without its `auto` backups, there's advice, and taking it is never slower.
-  claim if succeeds
-      and call.distribution(none) returns baseline
-      and is_within(baseline, goal.allowance) {
-    result is some(trial) and is_no_slower(trial.request, baseline, goal)
-  }
-
-  // Faster answers are never bought with more failures, unless they lower the percentile itself.
-  claim if succeeds and result is some(trial) { fails_least(call, trial.delay, goal) } by {
-    best_fails_least(call, result?.delay, goal)
-  }
+  claim if succeeds { is_recommendation(result, call, goal) }
 
   untuned = try_delay(call, none).trial()
   var best: Trial? = none
@@ -55,7 +41,7 @@ pub fn recommend(call: Call, goal: Goal) -> Trial? {
   delay_count = call.longest_auto_wait().ceil_div(goal.step)
   var first = 0
   while first < delay_count {
-    invariant is_searched(best, call, first, goal)  // No delay before `first` beats `best`.
+    invariant is_best_so_far(best, call, first, goal)  // No delay before `first` beats `best`.
 
     end = min(first + max(first, batch_size), delay_count)
     if search(edit best, call, first, end, goal) { return best }
@@ -69,10 +55,9 @@ pub fn recommend(call: Call, goal: Goal) -> Trial? {
 // Finds any better choice among the steps from `first` up to `end`. Returns true if no later one
 // can be better either.
 fn search(edit best: Trial?, call: Call, first: Int, end: Int, goal: Goal) -> Bool {
-  proved require 0 <= first < end and is_searched(best, call, first, goal)
-  claim if succeeds { is_safe(best, call, goal) }
+  proved require 0 <= first < end and is_best_so_far(best, call, first, goal)
   claim if succeeds {
-    if result { is_outcome(best, call, goal) } else { is_best_so_far(best, call, end, goal) }
+    if result { is_recommendation(best, call, goal) } else { is_best_so_far(best, call, end, goal) }
   }
 
   if end - first <= batch_size { return try_each(edit best, call, first, end, goal) }
@@ -101,15 +86,14 @@ fn search(edit best: Trial?, call: Call, first: Int, end: Int, goal: Goal) -> Bo
 
 // Like `search`, but rules nothing out.
 fn try_each(edit best: Trial?, call: Call, first: Int, end: Int, goal: Goal) -> Bool {
-  proved require 0 <= first < end and is_searched(best, call, first, goal)
-  claim if succeeds { is_safe(best, call, goal) }
+  proved require 0 <= first < end and is_best_so_far(best, call, first, goal)
   claim if succeeds {
-    if result { is_outcome(best, call, goal) } else { is_best_so_far(best, call, end, goal) }
+    if result { is_recommendation(best, call, goal) } else { is_best_so_far(best, call, end, goal) }
   }
 
   attempts = parallel.filled_by(end - first, at => try_delay(call, (first + at) * goal.step))
   for at, attempt in attempts {
-    invariant is_searched(best, call, first + at, goal)
+    invariant is_best_so_far(best, call, first + at, goal)
 
     trial = attempt.trial()
     spec before = best
@@ -136,45 +120,6 @@ fn best_case(call: Call, earliest: Size, latest: Size) -> Trial? {
   Trial { delay: earliest, request: (try bounds).best_case() }
 }
 
-pub spec fn is_outcome(best: Trial?, call: Call, goal: Goal) -> Bool {
-  trial = best else return is_none_allowed(call, goal)
-  is_exact(trial, call) and is_best(call, trial.delay, goal)
-}
-
-spec fn is_exact(trial: Trial, call: Call) -> Bool {
-  is_like(trial.request.odds(), call.odds(trial.delay), no_limit)
-}
-
-spec fn is_trial_of(trial: Trial, call: Call) -> Bool {
-  call.distribution(trial.delay) returns request and request == trial.request
-}
-
-spec fn is_within(request: Distribution, allowance: Percent) -> Bool {
-  (request.backup_calls.mass() + request.retry_calls.mass()) * allowance.share.denominator.value()
-    <= allowance.share.numerator.value() * request.first_calls.mass()
-}
-
-spec fn is_no_slower(a: Distribution, b: Distribution, goal: Goal) -> Bool {
-  every ms: Int {
-    if measures.has_answered(b, goal.percentile.share, ms) {
-      measures.has_answered(a, goal.percentile.share, ms)
-    }
-  }
-}
-
-spec fn is_safe(best: Trial?, call: Call, goal: Goal) -> Bool {
-  is_sound = if best is some(trial) {
-    is_trial_of(trial, call) and is_within(trial.request, goal.allowance)
-  } else {
-    true
-  }
-
-  is_sound
-    and if call.distribution(none) returns baseline and is_within(baseline, goal.allowance) {
-      best is some(leader) and is_no_slower(leader.request, baseline, goal)
-    }
-}
-
 // Returns true if neither this trial nor any longer delay can beat the leader. That's only known
 // where a longer delay never makes an answer come sooner.
 fn is_too_late(trial: Trial, best: Trial?, call: Call, goal: Goal) -> Bool {
@@ -198,9 +143,7 @@ fn Attempt.trial(self) -> read Trial {
 }
 
 fn try_delay(call: Call, delay: Size?) -> Attempt {
-  claim if result is :done(trial) {
-    trial.delay == delay and is_trial_of(trial, call) and is_exact(trial, call)
-  }
+  claim if result is :done(trial) { trial.delay == delay and is_exact(trial, call) }
 
   end_times.check(call, delay) catch TooManyEnds(_) { return :too_many_ends }
   request = call.distribution(delay) catch TooLong(_) { return :too_long }

@@ -98,10 +98,6 @@ spec fn is_best_so_far(best: Trial?, call: Call, count: Int, goal: Goal) -> Bool
   }
 }
 
-spec fn is_searched(best: Trial?, call: Call, count: Int, goal: Goal) -> Bool {
-  is_safe(best, call, goal) and is_best_so_far(best, call, count, goal)
-}
-
 spec fn would_win(trial: Trial, best: Trial?, goal: Goal) -> Bool {
   fits(trial.request.odds(), goal.allowance)
     and if best is some(leader) {
@@ -117,11 +113,9 @@ spec fn is_considered(before: Trial?, trial: Trial, after: Trial?, goal: Goal) -
 
 proof fn starts_search(untuned: Trial, best: Trial?, call: Call, goal: Goal) {
   require untuned.delay is none, is_exact(untuned, call), is_considered(none, untuned, best, goal)
-  require is_trial_of(untuned, call)
-  claim is_searched(best, call, 0, goal)
+  claim is_best_so_far(best, call, 0, goal)
 
   judged_alike(untuned.request.odds(), call.odds(none), call.odds(none), goal)
-  prove fits(untuned.request.odds(), goal.allowance) == is_within(untuned.request, goal.allowance)
   prove helps_as_much(call.odds(none), call.odds(none), goal)
 }
 
@@ -160,12 +154,11 @@ proof fn one_helps_as_much(a: Distribution, b: Distribution, goal: Goal) {
 
 // Any delay may be considered at any point, even one that's far ahead.
 proof fn goes_on(before: Trial?, trial: Trial, after: Trial?, call: Call, count: Int, goal: Goal) {
-  require is_searched(before, call, count, goal), is_considered(before, trial, after, goal)
-  require is_exact(trial, call), is_trial_of(trial, call)
+  require is_best_so_far(before, call, count, goal), is_considered(before, trial, after, goal)
+  require is_exact(trial, call)
   require trial.delay is some(delay) and delay % goal.step == 0
-  claim is_searched(after, call, count, goal) and is_covered(after, call, trial.delay, goal)
+  claim is_best_so_far(after, call, count, goal) and is_covered(after, call, trial.delay, goal)
 
-  stays_safe(before, trial, after, call, goal)
   judged_alike(trial.request.odds(), call.odds(trial.delay), call.odds(none), goal)
   trials_compare(trial, trial, call, goal)
   if before is some(leader) { trials_compare(leader, trial, call, goal) }
@@ -245,7 +238,7 @@ spec fn is_out_of_reach(best: Trial?, trial: Trial, call: Call, goal: Goal) -> B
 proof fn stops_early(best: Trial?, trial: Trial, call: Call, count: Int, goal: Goal) {
   require is_best_so_far(best, call, count + 1, goal)
   require is_exact(trial, call), trial.delay is some(delay) and delay == count * goal.step
-  claim if is_out_of_reach(best, trial, call, goal) { is_outcome(best, call, goal) }
+  claim if is_out_of_reach(best, trial, call, goal) { is_recommendation(best, call, goal) }
 
   unfold is_best_so_far(best, call, count + 1, goal)
   if best is some(leader) and is_out_of_reach(best, trial, call, goal) {
@@ -265,7 +258,7 @@ proof fn stops_early(best: Trial?, trial: Trial, call: Call, count: Int, goal: G
 // The delays that weren't tried are no different from sending no backup.
 proof fn ends_search(best: Trial?, call: Call, count: Int, goal: Goal) {
   require is_best_so_far(best, call, count, goal), call.is_idle_from(count * goal.step, no_limit)
-  claim is_outcome(best, call, goal)
+  claim is_recommendation(best, call, goal)
 
   prove every other: Size? {
     if is_allowed(call, other, goal) { leads(best, call, other, goal) }
@@ -324,41 +317,6 @@ proof fn answered_times_decide(
 
   prove every ms: Size {
     have_answers_reached(b.odds(), goal, ms) == (b_time is some(at) and at <= ms)
-  }
-}
-
-proof fn best_fails_least(call: Call, chosen: Size?, goal: Goal) {
-  require is_best(call, chosen, goal)
-  claim fails_least(call, chosen, goal)
-}
-
-proof fn reaches_alike(request: Distribution, ms: Int, goal: Goal) {
-  claim measures.has_answered(request, goal.percentile.share, ms)
-    == (ms >= 0 and has_reached(request.odds(), goal, min(ms, last_ms)))
-}
-
-proof fn stays_safe(before: Trial?, trial: Trial, after: Trial?, call: Call, goal: Goal) {
-  require is_safe(before, call, goal), is_trial_of(trial, call)
-  require is_considered(before, trial, after, goal)
-  claim is_safe(after, call, goal)
-
-  prove fits(trial.request.odds(), goal.allowance) == is_within(trial.request, goal.allowance)
-
-  if before is some(leader) and would_win(trial, before, goal) {
-    one_helps_as_much(trial.request, leader.request, goal)
-    help_is_no_slower(trial.request, leader.request, goal)
-  }
-}
-
-proof fn help_is_no_slower(a: Distribution, b: Distribution, goal: Goal) {
-  require helps_as_much(a.odds(), b.odds(), goal)
-  claim is_no_slower(a, b, goal)
-
-  share = goal.percentile.share
-  prove every ms: Int {
-    if measures.has_answered(b, share, ms) { measures.has_answered(a, share, ms) }
-  } by {
-    reaches_alike(b, ms, goal)
   }
 }
 
