@@ -386,10 +386,10 @@ fn while_open(
   })
 }
 
-pub spec fn is_best_case(hope: Odds, actual: Odds) -> Bool {
-  is_behind(actual, hope)
-    and 0 <= hope.extra_calls() <= actual.extra_calls()
-    and 0 < actual.first_calls.at(last_ms) <= hope.first_calls.at(last_ms)
+pub spec fn is_best_case(best_case: Odds, actual: Odds) -> Bool {
+  is_behind(actual, best_case)
+    and 0 <= best_case.extra_calls() <= actual.extra_calls()
+    and 0 < actual.first_calls.at(last_ms) <= best_case.first_calls.at(last_ms)
 }
 
 // Returns a request that's answered as soon as any within the bounds, with as little extra traffic.

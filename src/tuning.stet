@@ -66,14 +66,17 @@ fn search(edit best: Trial?, call: Call, first: Int, end: Int, goal: Goal) -> Bo
   // where the later delays are the better ones, and shows whether the search is over.
   (earliest, latest) = (first * goal.step, (end - 1) * goal.step)
   if not call.has_nested_auto() {
-    outlook =
-      parallel.both_complete(() => best_case(call, earliest, latest), () => try_delay(call, latest))
-    if outlook is (some(hope), :done(last)) {
+    outlook = parallel.both_complete(
+      () => best_case_of(call, earliest, latest),
+      () => try_delay(call, latest),
+    )
+
+    if outlook is (some(best_case), :done(last)) {
       spec before = best
       consider(edit best, last, goal)
       proof goes_on(before, last, best, call, first, goal)
-      if not wins(hope, best, goal) {
-        proof skips_range(hope, best, call, first, end, goal)
+      if not wins(best_case, earliest, best, goal) {
+        proof skips_range(best_case, best, call, first, end, goal)
         proof stops_early(best, last, call, end - 1, goal)
         return is_too_late(last, best, call, goal)
       }
@@ -107,9 +110,10 @@ fn try_each(edit best: Trial?, call: Call, first: Int, end: Int, goal: Goal) -> 
   false
 }
 
-// Returns an imaginary trial that no delay in the range beats, or none if that can't be worked out.
-fn best_case(call: Call, earliest: Size, latest: Size) -> Trial? {
-  claim if result is some(hope) { is_hope_of(hope, call, earliest, latest) }
+// Returns an imaginary request that no delay in the range beats, or none if that can't be worked
+// out. No one delay need give it, so it's only ever used to rule the range out.
+fn best_case_of(call: Call, earliest: Size, latest: Size) -> Distribution? {
+  claim if result is some(best_case) { is_best_case_of(best_case, call, earliest, latest) }
 
   // The bounds have the end times of both these delays, which could fill the memory.
   for delay in [earliest, latest] {
@@ -117,7 +121,7 @@ fn best_case(call: Call, earliest: Size, latest: Size) -> Trial? {
   }
 
   bounds = call.bounds(earliest, latest) catch TooLong(_) { return none }
-  Trial { delay: earliest, request: (try bounds).best_case() }
+  (try bounds).best_case()
 }
 
 // Returns true if neither this trial nor any longer delay can beat the leader. That's only known
@@ -153,22 +157,24 @@ fn try_delay(call: Call, delay: Size?) -> Attempt {
 fn consider(edit best: Trial?, trial: Trial, goal: Goal) {
   claim is_considered(old best, trial, best, goal)
 
-  if wins(trial, best, goal) { best = trial }
+  if wins(trial.request, trial.delay, best, goal) { best = trial }
 }
 
-// A trial has to be within the allowance. Of two that help equally, one with no backup is better,
-// then the one with less traffic, and then the one with the shorter wait.
-fn wins(trial: Trial, best: Trial?, goal: Goal) -> Bool {
-  claim sends_any(trial.request.odds()) and result == would_win(trial, best, goal)
+// Returns true if this request, with this delay, is within the allowance and better than `best`. Of
+// two that help equally, one with no backup is better, then the one with less traffic, and then the
+// one with the shorter wait.
+fn wins(request: Distribution, delay: Size?, best: Trial?, goal: Goal) -> Bool {
+  claim sends_any(request.odds()) and result == would_win(request, delay, best, goal)
 
-  if measures.extra_traffic(trial.request).compare(goal.allowance.share) > 0 { return false }
+  traffic = measures.extra_traffic(request)
+  if traffic.compare(goal.allowance.share) > 0 { return false }
   leader = best else return true
-  order = compare_help(trial.request, leader.request, goal)
+  order = compare_help(request, leader.request, goal)
   if order != 0 { return order < 0 }
-  leader_delay = leader.delay else return false
-  delay = trial.delay else return true
-  by_traffic = measures.extra_traffic(trial.request).compare(measures.extra_traffic(leader.request))
-  by_traffic < 0 or (by_traffic == 0 and delay < leader_delay)
+  leader_wait = leader.delay else return false
+  wait = delay else return true
+  by_traffic = traffic.compare(measures.extra_traffic(leader.request))
+  by_traffic < 0 or (by_traffic == 0 and wait < leader_wait)
 }
 
 // Returns -1 if `a` helps more, 1 if `b` does and 0 for a tie. The percentile decides first, then

@@ -98,17 +98,18 @@ spec fn is_best_so_far(best: Trial?, call: Call, count: Int, goal: Goal) -> Bool
   }
 }
 
-spec fn would_win(trial: Trial, best: Trial?, goal: Goal) -> Bool {
-  fits(trial.request.odds(), goal.allowance)
+spec fn would_win(request: Distribution, delay: Size?, best: Trial?, goal: Goal) -> Bool {
+  fits(request.odds(), goal.allowance)
     and if best is some(leader) {
-      not is_preferred(leader.request.odds(), leader.delay, trial.request.odds(), trial.delay, goal)
+      not is_preferred(leader.request.odds(), leader.delay, request.odds(), delay, goal)
     }
 }
 
 // What `consider` does.
 spec fn is_considered(before: Trial?, trial: Trial, after: Trial?, goal: Goal) -> Bool {
   sends_any(trial.request.odds())
-    and after == (if would_win(trial, before, goal) { some(trial) } else { before })
+    and after
+      == (if would_win(trial.request, trial.delay, before, goal) { some(trial) } else { before })
 }
 
 proof fn starts_search(untuned: Trial, best: Trial?, call: Call, goal: Goal) {
@@ -165,7 +166,9 @@ proof fn goes_on(before: Trial?, trial: Trial, after: Trial?, call: Call, count:
   prove every other: Size? {
     if is_among(other, count, goal) { is_covered(after, call, other, goal) }
   } by {
-    if before is some(leader) and is_allowed(call, other, goal) and would_win(trial, before, goal) {
+    if before is some(leader)
+        and is_allowed(call, other, goal)
+        and would_win(trial.request, trial.delay, before, goal) {
       (a, b, c) = (call.odds(trial.delay), call.odds(leader.delay), call.odds(other))
       preference_chains(a, trial.delay, b, leader.delay, c, other, goal)
     }
@@ -190,33 +193,50 @@ proof fn covers_steps(best: Trial?, call: Call, first: Int, end: Int, goal: Goal
   claim is_best_so_far(best, call, end, goal)
 }
 
-spec fn is_hope_of(hope: Trial, call: Call, earliest: Int, latest: Int) -> Bool {
-  hope.delay is some(first) and first == earliest and every delay: Size {
-    if earliest <= delay <= latest { is_best_case(hope.request.odds(), call.odds(delay)) }
+spec fn is_best_case_of(best_case: Distribution, call: Call, earliest: Int, latest: Int) -> Bool {
+  every delay: Size {
+    if earliest <= delay <= latest { is_best_case(best_case.odds(), call.odds(delay)) }
   }
 }
 
-proof fn best_case_is_preferred(hope: Odds, early: Size, actual: Odds, late: Size, goal: Goal) {
-  require is_best_case(hope, actual), early <= late
-  claim is_preferred(hope, early, actual, late, goal)
-  claim if fits(actual, goal.allowance) { fits(hope, goal.allowance) }
+proof fn best_case_is_preferred(
+  best_case: Odds,
+  early: Size,
+  actual: Odds,
+  late: Size,
+  goal: Goal,
+) {
+  require is_best_case(best_case, actual), early <= late
+  claim is_preferred(best_case, early, actual, late, goal)
+  claim if fits(actual, goal.allowance) { fits(best_case, goal.allowance) }
 }
 
-// If a range's best case wouldn't win, none of its delays would.
-proof fn skips_range(hope: Trial, best: Trial?, call: Call, first: Int, end: Int, goal: Goal) {
-  require is_best_so_far(best, call, first, goal), not would_win(hope, best, goal)
-  require is_hope_of(hope, call, first * goal.step, (end - 1) * goal.step)
+// If a range's best case wouldn't win, even with its shortest delay, none of its delays would.
+proof fn skips_range(
+  best_case: Distribution,
+  best: Trial?,
+  call: Call,
+  first: Int,
+  end: Int,
+  goal: Goal,
+) {
+  spec earliest = first * goal.step
+
+  require 0 <= earliest <= last_ms
+  require is_best_so_far(best, call, first, goal), not would_win(best_case, earliest, best, goal)
+  require is_best_case_of(best_case, call, earliest, (end - 1) * goal.step)
+
   claim is_best_so_far(best, call, end, goal)
 
   prove every delay: Size {
-    if first * goal.step <= delay <= (end - 1) * goal.step { is_covered(best, call, delay, goal) }
+    if earliest <= delay <= (end - 1) * goal.step { is_covered(best, call, delay, goal) }
   } by {
-    (dream, actual) = (hope.request.odds(), call.odds(delay))
-    best_case_is_preferred(dream, hope.delay else 0, actual, delay, goal)
+    actual = call.odds(delay)
+    best_case_is_preferred(best_case.odds(), earliest, actual, delay, goal)
     if best is some(leader) and fits(actual, goal.allowance) {
       lead = leader.request.odds()
       judged_alike(lead, call.odds(leader.delay), actual, goal)
-      preference_chains(lead, leader.delay, dream, hope.delay, actual, delay, goal)
+      preference_chains(lead, leader.delay, best_case.odds(), earliest, actual, delay, goal)
     }
   }
 }
