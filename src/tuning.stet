@@ -27,6 +27,24 @@ pub data Goal {
 // The request with one choice of delay. A delay of none leaves the `auto` backups out.
 pub data Trial { delay: Size?, request: Distribution }
 
+// A range of `count` delays, which are `step` apart. The delays and the step are in milliseconds.
+data Delays { earliest: Size, step: Step, count: Int } where count >= 1
+
+fn Delays.at(self, position: Int) -> Int { @earliest + position * @step }
+
+fn Delays.latest(self) -> Size { @at(@count - 1) }
+
+// Returns the first delay after the range.
+fn Delays.next(self) -> Int { @at(@count) }
+
+fn Delays.halves(self) -> (Delays, Delays) {
+  early = Delays { ..self, count: @count / 2 }
+  (early, Delays { ..self, earliest: early.next(), count: @count - early.count })
+}
+
+// A search is finished once no longer delay can be better than the best so far.
+type Progress = finished | unfinished
+
 // Returns the best choice within the allowance, which may be to send no backup. It's none if the
 // plan's retries and fixed backups leave no choice within the allowance.
 pub fn recommend(call: Call, goal: Goal) -> Trial? {
@@ -38,33 +56,32 @@ pub fn recommend(call: Call, goal: Goal) -> Trial? {
   proof starts_search(untuned, best, call, goal)
 
   // The ranges double in length, so a search that ends early never looks far ahead.
-  delay_count = call.longest_auto_wait().ceil_div(goal.step)
-  var first = 0
-  while first < delay_count {
-    invariant is_best_so_far(best, call, first, goal)  // No delay before `first` beats `best`.
+  idle_from = call.longest_auto_wait()
+  var earliest = 0
+  while earliest < idle_from {
+    invariant is_best_before(best, call, earliest, goal)  // No shorter delay beats `best`.
 
-    end = min(first + max(first, batch_size), delay_count)
-    if search(edit best, call, first, end, goal) { return best }
-    first = end
+    (done, left) = (earliest / goal.step, (idle_from - earliest).ceil_div(goal.step))
+    delays = Delays { earliest, step: goal.step, count: min(max(done, batch_size), left) }
+    if search(edit best, call, delays, goal) is :finished { return best }
+    earliest = delays.next()
   }
 
-  proof ends_search(best, call, first, goal)
+  proof ends_search(best, call, earliest, goal)
   best
 }
 
-// Finds any better choice among the steps from `first` up to `end`. Returns true if no later one
-// can be better either.
-fn search(edit best: Trial?, call: Call, first: Int, end: Int, goal: Goal) -> Bool {
-  proved require 0 <= first < end and is_best_so_far(best, call, first, goal)
-  claim if succeeds {
-    if result { is_recommendation(best, call, goal) } else { is_best_so_far(best, call, end, goal) }
-  }
+// Finds any better choice among these delays, which come next after those already searched.
+fn search(edit best: Trial?, call: Call, delays: Delays, goal: Goal) -> Progress {
+  proved require delays.step == goal.step and is_best_before(best, call, delays.earliest, goal)
+  claim if succeeds and result is :finished { is_recommendation(best, call, goal) }
+  claim if succeeds and result is :unfinished { is_best_before(best, call, delays.next(), goal) }
 
-  if end - first <= batch_size { return try_each(edit best, call, first, end, goal) }
+  if delays.count <= batch_size { return try_each(edit best, call, delays, goal) }
 
   // A range is ruled out if not even its best case would win. Trying its last delay helps with that
   // where the later delays are the better ones, and shows whether the search is over.
-  (earliest, latest) = (first * goal.step, (end - 1) * goal.step)
+  (earliest, latest) = (delays.earliest, delays.latest())
   if not call.has_nested_auto() {
     outlook = parallel.both_complete(
       () => best_case_of(call, earliest, latest),
@@ -74,40 +91,44 @@ fn search(edit best: Trial?, call: Call, first: Int, end: Int, goal: Goal) -> Bo
     if outlook is (some(best_case), :done(last)) {
       spec before = best
       consider(edit best, last, goal)
-      proof goes_on(before, last, best, call, first, goal)
+      proof steps_on(earliest, delays.count - 1, goal)
+      proof goes_on(before, last, best, call, earliest, goal)
       if not wins(best_case, earliest, best, goal) {
-        proof skips_range(best_case, best, call, first, end, goal)
-        proof stops_early(best, last, call, end - 1, goal)
-        return is_too_late(last, best, call, goal)
+        proof skips_range(best_case, best, call, earliest, latest, goal)
+        proof stops_early(best, last, call, latest, goal)
+        prove latest + goal.step == delays.earliest + delays.count * goal.step
+        return if is_too_late(last, best, call, goal) { :finished } else { :unfinished }
       }
     }
   }
 
-  middle = first + (end - first) / 2
-  search(edit best, call, first, middle, goal) or search(edit best, call, middle, end, goal)
+  (early, late) = delays.halves()
+  if search(edit best, call, early, goal) is :finished { return :finished }
+  search(edit best, call, late, goal)
 }
 
 // Like `search`, but rules nothing out.
-fn try_each(edit best: Trial?, call: Call, first: Int, end: Int, goal: Goal) -> Bool {
-  proved require 0 <= first < end and is_best_so_far(best, call, first, goal)
-  claim if succeeds {
-    if result { is_recommendation(best, call, goal) } else { is_best_so_far(best, call, end, goal) }
-  }
+fn try_each(edit best: Trial?, call: Call, delays: Delays, goal: Goal) -> Progress {
+  proved require delays.step == goal.step and is_best_before(best, call, delays.earliest, goal)
+  claim if succeeds and result is :finished { is_recommendation(best, call, goal) }
+  claim if succeeds and result is :unfinished { is_best_before(best, call, delays.next(), goal) }
 
-  attempts = parallel.filled_by(end - first, at => try_delay(call, (first + at) * goal.step))
+  attempts = parallel.filled_by(delays.count, at => try_delay(call, delays.at(at)))
   for at, attempt in attempts {
-    invariant is_best_so_far(best, call, first + at, goal)
+    spec delay = delays.earliest + at * goal.step
+
+    invariant is_best_before(best, call, delay, goal)
 
     trial = attempt.trial()
     spec before = best
     consider(edit best, trial, goal)
-    proof goes_on(before, trial, best, call, first + at, goal)
-    proof covers_steps(best, call, first + at, first + at + 1, goal)
-    proof stops_early(best, trial, call, first + at, goal)
-    if is_too_late(trial, best, call, goal) { return true }
+    proof goes_on(before, trial, best, call, delay, goal)
+    proof covers_range(best, call, delay, delay, goal)
+    proof stops_early(best, trial, call, delay, goal)
+    if is_too_late(trial, best, call, goal) { return :finished }
   }
 
-  false
+  :unfinished
 }
 
 // Returns an imaginary request that no delay in the range beats, or none if that can't be worked

@@ -63,9 +63,9 @@ proof fn help_chains(a: Odds, b: Odds, c: Odds, goal: Goal) {
 
 spec fn sends_any(request: Odds) -> Bool { request.first_calls.at(last_ms) > 0 }
 
-// The choice is to send no backup, or one of the first `count` delays.
-spec fn is_among(choice: Size?, count: Int, goal: Goal) -> Bool {
-  if choice is some(delay) { delay < count * goal.step } else { true }
+// The choice is to send no backup, or a delay that's shorter than `next`.
+spec fn is_before(choice: Size?, next: Int) -> Bool {
+  if choice is some(delay) { delay < next } else { true }
 }
 
 spec fn leads(best: Trial?, call: Call, other: Size?, goal: Goal) -> Bool {
@@ -81,8 +81,8 @@ spec fn is_covered(best: Trial?, call: Call, other: Size?, goal: Goal) -> Bool {
   if is_allowed(call, other, goal) { is_contender(call, other) and leads(best, call, other, goal) }
 }
 
-// What the search knows once it's done with no backup, and with the first `count` delays.
-spec fn is_best_so_far(best: Trial?, call: Call, count: Int, goal: Goal) -> Bool {
+// What the search knows once it's done with no backup, and `next` is the next delay to try.
+spec fn is_best_before(best: Trial?, call: Call, next: Int, goal: Goal) -> Bool {
   opaque
 
   is_sound = if best is some(leader) {
@@ -93,8 +93,8 @@ spec fn is_best_so_far(best: Trial?, call: Call, count: Int, goal: Goal) -> Bool
     true
   }
 
-  is_sound and every other: Size? {
-    if is_among(other, count, goal) { is_covered(best, call, other, goal) }
+  is_sound and next >= 0 and next % goal.step == 0 and every other: Size? {
+    if is_before(other, next) { is_covered(best, call, other, goal) }
   }
 }
 
@@ -114,7 +114,7 @@ spec fn is_considered(before: Trial?, trial: Trial, after: Trial?, goal: Goal) -
 
 proof fn starts_search(untuned: Trial, best: Trial?, call: Call, goal: Goal) {
   require untuned.delay is none, is_exact(untuned, call), is_considered(none, untuned, best, goal)
-  claim is_best_so_far(best, call, 0, goal)
+  claim is_best_before(best, call, 0, goal)
 
   judged_alike(untuned.request.odds(), call.odds(none), call.odds(none), goal)
   prove helps_as_much(call.odds(none), call.odds(none), goal)
@@ -154,17 +154,17 @@ proof fn one_helps_as_much(a: Distribution, b: Distribution, goal: Goal) {
 }
 
 // Any delay may be considered at any point, even one that's far ahead.
-proof fn goes_on(before: Trial?, trial: Trial, after: Trial?, call: Call, count: Int, goal: Goal) {
-  require is_best_so_far(before, call, count, goal), is_considered(before, trial, after, goal)
+proof fn goes_on(before: Trial?, trial: Trial, after: Trial?, call: Call, next: Int, goal: Goal) {
+  require is_best_before(before, call, next, goal), is_considered(before, trial, after, goal)
   require is_exact(trial, call)
   require trial.delay is some(delay) and delay % goal.step == 0
-  claim is_best_so_far(after, call, count, goal) and is_covered(after, call, trial.delay, goal)
+  claim is_best_before(after, call, next, goal) and is_covered(after, call, trial.delay, goal)
 
   judged_alike(trial.request.odds(), call.odds(trial.delay), call.odds(none), goal)
   trials_compare(trial, trial, call, goal)
   if before is some(leader) { trials_compare(leader, trial, call, goal) }
   prove every other: Size? {
-    if is_among(other, count, goal) { is_covered(after, call, other, goal) }
+    if is_before(other, next) { is_covered(after, call, other, goal) }
   } by {
     if before is some(leader)
         and is_allowed(call, other, goal)
@@ -184,13 +184,24 @@ proof fn preference_chains(a: Odds, x: Size?, b: Odds, y: Size?, c: Odds, z: Siz
   help_chains(c, a, b, goal)
 }
 
-proof fn covers_steps(best: Trial?, call: Call, first: Int, end: Int, goal: Goal) {
-  require is_best_so_far(best, call, first, goal)
+proof fn steps_on(delay: Int, steps: Int, goal: Goal) {
+  require delay >= 0, steps >= 0, delay % goal.step == 0
+  claim (delay + steps * goal.step) % goal.step == 0
+}
+
+// No delay between two multiples of the step is a choice, so the search can go on from the next.
+proof fn covers_range(best: Trial?, call: Call, earliest: Int, latest: Int, goal: Goal) {
+  require is_best_before(best, call, earliest, goal), latest >= 0, latest % goal.step == 0
   require every delay: Size {
-    if first * goal.step <= delay <= (end - 1) * goal.step { is_covered(best, call, delay, goal) }
+    if earliest <= delay <= latest { is_covered(best, call, delay, goal) }
   }
 
-  claim is_best_so_far(best, call, end, goal)
+  claim is_best_before(best, call, latest + goal.step, goal)
+
+  steps_on(latest, 1, goal)
+  prove every delay: Size {
+    if latest < delay < latest + goal.step { delay % goal.step != 0 }
+  }
 }
 
 spec fn is_best_case_of(best_case: Distribution, call: Call, earliest: Int, latest: Int) -> Bool {
@@ -216,20 +227,16 @@ proof fn skips_range(
   best_case: Distribution,
   best: Trial?,
   call: Call,
-  first: Int,
-  end: Int,
+  earliest: Size,
+  latest: Size,
   goal: Goal,
 ) {
-  spec earliest = first * goal.step
-
-  require 0 <= earliest <= last_ms
-  require is_best_so_far(best, call, first, goal), not would_win(best_case, earliest, best, goal)
-  require is_best_case_of(best_case, call, earliest, (end - 1) * goal.step)
-
-  claim is_best_so_far(best, call, end, goal)
+  require is_best_before(best, call, earliest, goal), not would_win(best_case, earliest, best, goal)
+  require is_best_case_of(best_case, call, earliest, latest), latest % goal.step == 0
+  claim is_best_before(best, call, latest + goal.step, goal)
 
   prove every delay: Size {
-    if earliest <= delay <= (end - 1) * goal.step { is_covered(best, call, delay, goal) }
+    if earliest <= delay <= latest { is_covered(best, call, delay, goal) }
   } by {
     actual = call.odds(delay)
     best_case_is_preferred(best_case.odds(), earliest, actual, delay, goal)
@@ -239,6 +246,8 @@ proof fn skips_range(
       preference_chains(lead, leader.delay, best_case.odds(), earliest, actual, delay, goal)
     }
   }
+
+  covers_range(best, call, earliest, latest, goal)
 }
 
 proof fn sooner_helps(slow: Odds, fast: Odds, goal: Goal) {
@@ -255,12 +264,12 @@ spec fn is_out_of_reach(best: Trial?, trial: Trial, call: Call, goal: Goal) -> B
 }
 
 // No delay from the trial's on helps more than it does, so none of them can take the lead.
-proof fn stops_early(best: Trial?, trial: Trial, call: Call, count: Int, goal: Goal) {
-  require is_best_so_far(best, call, count + 1, goal)
-  require is_exact(trial, call), trial.delay is some(delay) and delay == count * goal.step
+proof fn stops_early(best: Trial?, trial: Trial, call: Call, last: Int, goal: Goal) {
+  require is_best_before(best, call, last + goal.step, goal)
+  require is_exact(trial, call), trial.delay is some(delay) and delay == last
   claim if is_out_of_reach(best, trial, call, goal) { is_recommendation(best, call, goal) }
 
-  unfold is_best_so_far(best, call, count + 1, goal)
+  unfold is_best_before(best, call, last + goal.step, goal)
   if best is some(leader) and is_out_of_reach(best, trial, call, goal) {
     trials_compare(leader, trial, call, goal)
     prove every other: Size? {
@@ -276,14 +285,14 @@ proof fn stops_early(best: Trial?, trial: Trial, call: Call, count: Int, goal: G
 }
 
 // The delays that weren't tried are no different from sending no backup.
-proof fn ends_search(best: Trial?, call: Call, count: Int, goal: Goal) {
-  require is_best_so_far(best, call, count, goal), call.is_idle_from(count * goal.step, no_limit)
+proof fn ends_search(best: Trial?, call: Call, next: Int, goal: Goal) {
+  require is_best_before(best, call, next, goal), call.is_idle_from(next, no_limit)
   claim is_recommendation(best, call, goal)
 
   prove every other: Size? {
     if is_allowed(call, other, goal) { leads(best, call, other, goal) }
   } by {
-    if other is some(late) and late >= count * goal.step {
+    if other is some(late) and late >= next {
       judged_alike(call.odds(late), call.odds(none), call.odds(best?.delay), goal)
       prove leads(best, call, none, goal)
     }
