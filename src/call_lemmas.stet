@@ -203,3 +203,55 @@ proof fn takes_step(steps: [Group], at: Int, done: Int) {
   require 0 <= at < steps.size, done >= 0, done > 0 or (at > 0 and steps[at - 1].copies > 0)
   claim first_steps(steps, at, done + 1) == first_steps(steps, at, done).then(steps[at].odds)
 }
+
+// A longer `auto` delay never makes an answer come sooner, unless it's inside a backup or a retry.
+pub proof fn Call.is_slower_when_later(self, late: Size, early: Size) {
+  require early == late or (early < late and not @resends_auto())
+  claim is_behind(@odds(late), @odds(early))
+
+  if self is :sequence(repeats) | :quorum(_, repeats) {
+    prove every repeat in repeats {
+      is_behind(repeat.call.odds(late), repeat.call.odds(early))
+    } by {
+      repeat.call.is_slower_when_later(late, early)
+    }
+
+    (slow, fast) = (groups(repeats, late), groups(repeats, early))
+    ordering.copies(slow, fast)
+    ordering.sequence(each_copy(slow), each_copy(fast))
+    if self is :quorum(needed, _) { ordering.quorum(needed, each_copy(slow), each_copy(fast)) }
+  }
+
+  if self is :deadline(limit, inner) {
+    inner.is_slower_when_later(late, early)
+    ordering.with_deadline(inner.odds(late), inner.odds(early), limit)
+  }
+
+  if self is :backup(wait, inner) {
+    inner.is_slower_when_later(early, early)
+    if early < late { inner.ignores_delay(early) }
+
+    if wait is :fixed(ms) {
+      ordering.with_backup(inner.odds(early), ms, ms)
+    } else {
+      ordering.with_backup(inner.odds(early), late, early)
+    }
+  }
+
+  if self is :retry(retries, inner) {
+    inner.is_slower_when_later(early, early)
+
+    // The delay can't matter to a retry that has no `auto` backup inside it.
+    if early < late {
+      inner.ignores_delay(early)
+      inner.ignores_delay(late)
+    }
+
+    ordering.retries_are_sound(
+      inner.odds(early),
+      retries.most,
+      retries.first_wait,
+      retries.is_doubling,
+    )
+  }
+}

@@ -1,6 +1,6 @@
 // The tree of calls that makes up a request.
 
-part call_lemmas
+part call_lemmas, call_odds
 
 import ./curve { last_ms }
 import ./distribution {
@@ -26,34 +26,6 @@ pub type Delay = fixed(Size) | auto
 // Returns how long the backup waits, or none if it's never sent.
 pub fn Delay.chosen(self, auto_delay: Size?) -> Size? {
   if self is :fixed(ms) { ms } else { auto_delay }
-}
-
-// What the tree means, for claims. If `auto_delay` is none, the `auto` backups aren't sent at all.
-pub spec fn Call.odds(self, auto_delay: Size?) -> Odds {
-  match self {
-    :known(known) => known.odds()
-    :sequence(steps) => Odds.sequence(each_copy(groups(steps, auto_delay)))
-    :quorum(needed, members) => Odds.quorum(needed, each_copy(groups(members, auto_delay)))
-    :deadline(limit, inner) => inner.odds(auto_delay).with_deadline(limit)
-    :backup(:fixed(delay), inner) => inner.odds(auto_delay).with_backup(delay)
-    :backup(:auto, inner) => {
-      single = inner.odds(auto_delay)
-      if auto_delay is some(delay) { single.with_backup(delay) } else { single }
-    }
-    :retry(retries, inner) => retries.applied_to(inner.odds(auto_delay))
-  }
-}
-
-spec fn groups(repeats: [Repeat], auto_delay: Size?) -> [Group] {
-  repeats.map(repeat => Group { copies: repeat.copies, odds: repeat.call.odds(auto_delay) })
-}
-
-spec fn until(limit: Millis?) -> Int {
-  if limit is some(ms) { ms } else { no_limit }
-}
-
-spec fn is_cut_off(call: Odds, limit: Millis?) -> Bool {
-  if limit is some(ms) { call.with_deadline(ms) == call } else { true }
 }
 
 // `limit` is a deadline on the whole call. It's applied to each part too, which changes nothing
@@ -186,10 +158,6 @@ fn in_sequence(steps: [Member], limit: Millis?) -> Distribution {
   so_far
 }
 
-spec fn is_sequence(whole: Distribution, steps: [Odds], limit: Millis?) -> Bool {
-  not steps.is_empty() and is_like(whole.odds(), Odds.sequence(steps), until(limit))
-}
-
 // Returns the same request, with the parts that no `auto` delay affects worked out in advance.
 pub fn Call.prepared(self, limit: Millis? = none) -> Call {
   claim if succeeds { result.is_tunable() == @is_tunable() }
@@ -232,10 +200,6 @@ pub fn Call.prepared(self, limit: Millis? = none) -> Call {
     :backup(wait, inner) => :backup(wait, inner.prepared(limit))
     :retry(retries, inner) => :retry(retries, inner.prepared(limit))
   }
-}
-
-pub spec fn Call.stands_for(self, other: Call, delay: Size?, limit: Millis?) -> Bool {
-  is_like(@odds(delay), other.odds(delay), until(limit))
 }
 
 fn prepare_each(repeats: [Repeat], limit: Millis?) -> List<Repeat> {
@@ -335,15 +299,6 @@ fn bounds_in_sequence(steps: [BoundedMember], limit: Size) -> Bounds {
   so_far
 }
 
-pub spec fn Call.is_tunable(self) -> Bool {
-  match self {
-    :known(_) => false
-    :sequence(repeats) | :quorum(_, repeats) => any repeat in repeats { repeat.call.is_tunable() }
-    :deadline(_, inner) | :retry(_, inner) => inner.is_tunable()
-    :backup(delay, inner) => delay is :auto or inner.is_tunable()
-  }
-}
-
 pub fn Call.has_auto(self) -> Bool {
   claim result == @is_tunable()
 
@@ -405,18 +360,6 @@ pub fn Call.longest_auto_wait(self, limit: Millis? = none) -> Size {
   }
 }
 
-// With any delay from `wait` on, the odds and the traffic until `limit` are as they are with no
-// `auto` backup.
-pub spec fn Call.is_idle_from(self, wait: Int, limit: Int) -> Bool {
-  every delay: Size {
-    if delay >= wait { @is_idle(delay, limit) }
-  }
-}
-
-pub spec fn Call.is_idle(self, delay: Size, limit: Int) -> Bool {
-  is_like(@odds(delay), @odds(none), limit)
-}
-
 // Returns true if an `auto` backup is inside another backup or a retry. Only then can a shorter
 // delay make an answer later, by moving a failure. An earlier failure can stop the outer backup
 // from being sent, and a later one holds up the retry.
@@ -438,66 +381,5 @@ pub fn Call.has_nested_auto(self) -> Bool {
     :sequence(repeats) | :quorum(_, repeats) => repeats.any(repeat => repeat.call.has_nested_auto())
     :deadline(_, inner) | :retry(_, inner) => inner.has_nested_auto()
     :backup(_, inner) => inner.has_auto()
-  }
-}
-
-pub spec fn Call.resends_auto(self) -> Bool {
-  match self {
-    :known(_) => false
-    :sequence(repeats) | :quorum(_, repeats) => any repeat in repeats { repeat.call.resends_auto() }
-    :deadline(_, inner) => inner.resends_auto()
-    :backup(_, inner) | :retry(_, inner) => inner.is_tunable()
-  }
-}
-
-// A longer `auto` delay never makes an answer come sooner, unless it's inside a backup or a retry.
-pub proof fn Call.is_slower_when_later(self, late: Size, early: Size) {
-  require early == late or (early < late and not @resends_auto())
-  claim is_behind(@odds(late), @odds(early))
-
-  if self is :sequence(repeats) | :quorum(_, repeats) {
-    prove every repeat in repeats {
-      is_behind(repeat.call.odds(late), repeat.call.odds(early))
-    } by {
-      repeat.call.is_slower_when_later(late, early)
-    }
-
-    (slow, fast) = (groups(repeats, late), groups(repeats, early))
-    ordering.copies(slow, fast)
-    ordering.sequence(each_copy(slow), each_copy(fast))
-    if self is :quorum(needed, _) { ordering.quorum(needed, each_copy(slow), each_copy(fast)) }
-  }
-
-  if self is :deadline(limit, inner) {
-    inner.is_slower_when_later(late, early)
-    ordering.with_deadline(inner.odds(late), inner.odds(early), limit)
-  }
-
-  if self is :backup(wait, inner) {
-    inner.is_slower_when_later(early, early)
-    if early < late { inner.ignores_delay(early) }
-
-    if wait is :fixed(ms) {
-      ordering.with_backup(inner.odds(early), ms, ms)
-    } else {
-      ordering.with_backup(inner.odds(early), late, early)
-    }
-  }
-
-  if self is :retry(retries, inner) {
-    inner.is_slower_when_later(early, early)
-
-    // The delay can't matter to a retry that has no `auto` backup inside it.
-    if early < late {
-      inner.ignores_delay(early)
-      inner.ignores_delay(late)
-    }
-
-    ordering.retries_are_sound(
-      inner.odds(early),
-      retries.most,
-      retries.first_wait,
-      retries.is_doubling,
-    )
   }
 }
