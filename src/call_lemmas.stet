@@ -1,4 +1,4 @@
-// Lemmas for the claims in calls.stet.
+// Lemmas about trees of calls.
 part of calls
 
 // Of two deadlines, it's enough to apply the earlier.
