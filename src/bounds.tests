@@ -19,7 +19,7 @@ test "bounds hold for every delay in their range, and are exact for a range of o
     earliest = rng.below(8)
     latest = earliest + rng.below(5)
     bounds = call.bounds(earliest, latest) else {
-      expect call.has_nested_auto()
+      expect call.has_auto_inside(:backup)
       continue
     }
 

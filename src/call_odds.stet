@@ -48,14 +48,28 @@ pub spec fn Call.is_tunable(self) -> Bool {
   }
 }
 
-// An `auto` backup is inside another backup or a retry.
-pub spec fn Call.resends_auto(self) -> Bool {
+pub spec fn Call.is_tunable_inside(self, outer: Resender) -> Bool {
   match self {
     :known(_) => false
-    :sequence(repeats) | :quorum(_, repeats) => any repeat in repeats { repeat.call.resends_auto() }
-    :deadline(_, inner) => inner.resends_auto()
-    :backup(_, inner) | :retry(_, inner) => inner.is_tunable()
+    :sequence(repeats) | :quorum(_, repeats) => any repeat in repeats {
+      repeat.call.is_tunable_inside(outer)
+    }
+    :deadline(_, inner) => inner.is_tunable_inside(outer)
+    :backup(_, inner) => if outer is :backup {
+      inner.is_tunable()
+    } else {
+      inner.is_tunable_inside(outer)
+    }
+    :retry(_, inner) => if outer is :retry {
+      inner.is_tunable()
+    } else {
+      inner.is_tunable_inside(outer)
+    }
   }
+}
+
+pub spec fn Call.resends_auto(self) -> Bool {
+  @is_tunable_inside(:backup) or @is_tunable_inside(:retry)
 }
 
 // With any delay from `wait` on, the odds and the traffic until `limit` are as they are with no

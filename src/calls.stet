@@ -31,21 +31,35 @@ pub fn Delay.chosen(self, auto_delay: Size?) -> Size? {
 pub fn Call.has_auto(self) -> Bool {
   claim result == @is_tunable()
 
-  match self {
-    :known(_) => false
-    :sequence(repeats) | :quorum(_, repeats) => repeats.any(repeat => repeat.call.has_auto())
-    :backup(:auto, _) => true
-    :deadline(_, inner) | :backup(:fixed(_), inner) | :retry(_, inner) => inner.has_auto()
-  }
+  @count_autos() > 0
 }
 
 // Returns how many `auto` backups are written. The copies of one count once.
 pub fn Call.count_autos(self) -> Int {
+  claim result >= 0 and (result > 0) == @is_tunable()
+
   match self {
     :known(_) => 0
     :sequence(repeats) | :quorum(_, repeats) => repeats.sum(repeat => repeat.call.count_autos())
     :backup(:auto, inner) => 1 + inner.count_autos()
     :deadline(_, inner) | :backup(:fixed(_), inner) | :retry(_, inner) => inner.count_autos()
+  }
+}
+
+// The kinds of call that can send what's inside them more than once.
+pub type Resender = backup | retry
+
+// Returns true if an `auto` backup is inside a call of this kind, at any depth.
+pub fn Call.has_auto_inside(self, outer: Resender) -> Bool {
+  claim result == @is_tunable_inside(outer)
+
+  match self {
+    :known(_) => false
+    :sequence(repeats) | :quorum(_, repeats) =>
+      repeats.any(repeat => repeat.call.has_auto_inside(outer))
+    :backup(_, inner) if outer is :backup => inner.has_auto()
+    :retry(_, inner) if outer is :retry => inner.has_auto()
+    :deadline(_, inner) | :backup(_, inner) | :retry(_, inner) => inner.has_auto_inside(outer)
   }
 }
 
@@ -55,29 +69,5 @@ pub fn Call.has_retry(self) -> Bool {
     :sequence(repeats) | :quorum(_, repeats) => repeats.any(repeat => repeat.call.has_retry())
     :deadline(_, inner) | :backup(_, inner) => inner.has_retry()
     :retry(_, _) => true
-  }
-}
-
-// Returns true if an `auto` backup is inside another backup or a retry. Only then can a shorter
-// delay make an answer later, by moving a failure. An earlier failure can stop the outer backup
-// from being sent, and a later one holds up the retry.
-pub fn Call.has_resent_auto(self) -> Bool {
-  claim result == @resends_auto()
-
-  match self {
-    :known(_) => false
-    :sequence(repeats) | :quorum(_, repeats) => repeats.any(repeat => repeat.call.has_resent_auto())
-    :deadline(_, inner) => inner.has_resent_auto()
-    :backup(_, inner) | :retry(_, inner) => inner.has_auto()
-  }
-}
-
-// Returns true if an `auto` backup is inside another backup. Such a call has no `bounds`.
-pub fn Call.has_nested_auto(self) -> Bool {
-  match self {
-    :known(_) => false
-    :sequence(repeats) | :quorum(_, repeats) => repeats.any(repeat => repeat.call.has_nested_auto())
-    :deadline(_, inner) | :retry(_, inner) => inner.has_nested_auto()
-    :backup(_, inner) => inner.has_auto()
   }
 }

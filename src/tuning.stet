@@ -82,7 +82,8 @@ fn search(edit best: Trial?, call: Call, delays: Delays, goal: Goal) -> Progress
   // A range is ruled out if not even its best case would win. Trying its last delay helps with that
   // where the later delays are the better ones, and shows whether the search is over.
   (earliest, latest) = (delays.earliest, delays.latest())
-  if not call.has_nested_auto() {
+  has_bounds = not call.has_auto_inside(:backup)
+  if has_bounds {
     outlook = parallel.both_complete(
       () => best_case_of(call, earliest, latest),
       () => try_delay(call, latest),
@@ -151,7 +152,11 @@ fn is_too_late(trial: Trial, best: Trial?, call: Call, goal: Goal) -> Bool {
   claim result == is_out_of_reach(best, trial, call, goal)
 
   leader = best else return false
-  if call.has_resent_auto() { return false }
+
+  // Here a shorter delay can make an answer later, by moving a failure. An earlier failure can stop
+  // the outer backup from being sent, and a later one holds up the retry.
+  if call.has_auto_inside(:backup) or call.has_auto_inside(:retry) { return false }
+
   order = compare_help(trial.request, leader.request, goal)
   order > 0 or (order == 0 and leader.delay is none)
 }
