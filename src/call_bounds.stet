@@ -2,8 +2,7 @@
 // a whole range of them can do.
 part of calls
 
-// Returns a delay from which on no `auto` backup would ever be sent. `limit` is a deadline on the
-// whole call.
+// Returns a delay from which on no `auto` backup would ever be sent.
 pub fn Call.longest_auto_wait(self, limit: Millis? = none) -> Size {
   claim if succeeds { @is_idle_from(result, until(limit)) }
 
@@ -33,26 +32,27 @@ pub fn Call.longest_auto_wait(self, limit: Millis? = none) -> Size {
   }
 }
 
-// Returns limits on what a prepared call does through `limit`, with any `auto` delay from
-// `earliest` to `latest`. It's none if an `auto` backup is inside another backup.
-pub fn Call.bounds(self, earliest: Size, latest: Size, limit: Size = last_ms) -> Bounds? {
+// Returns limits on what a prepared call does with any `auto` delay from `earliest` to `latest`, up
+// to a deadline at `limit`. It's none if an `auto` backup is inside another backup.
+pub fn Call.bounds(self, earliest: Size, latest: Size, limit: Millis? = none) -> Bounds? {
   claim every delay: Size {
     if succeeds and result is some(bounds) and earliest <= delay <= latest {
-      bounds.holds(@odds(delay), limit)
+      bounds.holds(@odds(delay), limit else last_ms)
     }
   }
 
   match self {
     :known(known) => Bounds.exactly(known)
-    :sequence(steps) => bounds_in_sequence(try bound_each(steps, earliest, latest, limit), limit)
+    :sequence(steps) =>
+      bounds_in_sequence(try bound_each(steps, earliest, latest, limit), limit else last_ms)
     :quorum(needed, members) =>
       Bounds.quorum(needed, try bound_each(members, earliest, latest, limit))
     :deadline(own, inner) =>
-      (try inner.bounds(earliest, latest, min(own, limit))).with_deadline(own)
+      (try inner.bounds(earliest, latest, earlier(own, limit))).with_deadline(own)
     :backup(:auto, :known(single)) => Bounds.of_backup(single, earliest, latest)
     :backup(_, _) => none
     :retry(retries, inner) =>
-      (try inner.bounds(earliest, latest, limit)).with_retries(retries, limit)
+      (try inner.bounds(earliest, latest, limit)).with_retries(retries, limit else last_ms)
   }
 }
 
@@ -60,11 +60,11 @@ fn bound_each(
   repeats: [Repeat],
   earliest: Size,
   latest: Size,
-  limit: Size,
+  limit: Millis?,
 ) -> List<BoundedMember>? {
   claim every delay: Size {
     if succeeds and result is some(all) and earliest <= delay <= latest {
-      distribution.are_held(all, groups(repeats, delay), limit)
+      distribution.are_held(all, groups(repeats, delay), limit else last_ms)
     }
   }
 

@@ -1,8 +1,8 @@
 // Works out the distribution of a tree of calls, for one choice of delay.
 part of calls
 
-// `limit` is a deadline on the whole call. It's applied to each part too, which changes nothing
-// that happens before it, and saves working out what would have happened after it.
+// The deadline at `limit` is applied to each part too, which changes nothing that happens before
+// it, and saves working out what would have happened after it.
 pub fn Call.distribution(self, auto_delay: Size?, limit: Millis? = none) -> Distribution {
   claim if succeeds { is_like(result.odds(), @odds(auto_delay), until(limit)) }
   claim if succeeds { is_cut_off(result.odds(), limit) }

@@ -1,4 +1,7 @@
 // The tree of calls that makes up a request, and what can be read straight off it.
+//
+// Wherever a tree is walked, `limit` is a deadline on the whole call, or none if it has no
+// deadline.
 
 part call_bounds, call_distribution, call_lemmas, call_odds, call_preparation
 
