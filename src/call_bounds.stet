@@ -85,32 +85,28 @@ fn bounds_in_sequence(steps: [BoundedMember], limit: Size) -> Bounds {
     }
   }
 
-  var so_far = steps[0].call
+  // No bounds stand for zero steps, since an answer always takes time.
+  var so_far: Bounds? = none
   for at, step in steps {
-    invariant every actual: [Group] {
-      if distribution.are_held(steps, actual, limit) {
-        so_far.holds(first_steps(actual, at, if at == 0 { 1 } else { 0 }), limit)
-      }
-    }
+    invariant (so_far is none) == (at == 0)
+    invariant holds_so_far(so_far, steps, at, 0, limit)
 
-    included = if at == 0 { 1 } else { 0 }
-    for done in included..step.copies {
-      invariant every actual: [Group] {
-        if distribution.are_held(steps, actual, limit) {
-          so_far.holds(first_steps(actual, at, done), limit)
-        }
-      }
+    for done in 0..step.copies {
+      invariant (so_far is none) == (at == 0 and done == 0)
+      invariant holds_so_far(so_far, steps, at, done, limit)
 
-      so_far = so_far.then(step.call, limit)
+      longer = if so_far is some(start) { start.then(step.call, limit) } else { step.call }
       prove every actual: [Group] {
         if distribution.are_held(steps, actual, limit) {
-          so_far.holds(first_steps(actual, at, done + 1), limit)
+          longer.holds(first_steps(actual, at, done + 1), limit)
         }
       } by {
-        takes_step(actual, at, done)
+        if at > 0 or done > 0 { takes_step(actual, at, done) }
       }
+
+      so_far = longer
     }
   }
 
-  so_far
+  so_far else panic("a sequence has no steps")
 }

@@ -95,38 +95,42 @@ fn in_sequence(steps: [Member], limit: Millis?) -> Distribution {
   require not steps.is_empty()
   claim if succeeds { is_sequence(result, each_copy(groups_of(steps)), limit) }
 
-  var so_far = steps[0].call
+  // No distribution stands for zero steps, since an answer always takes time.
+  var so_far: Distribution? = none
   for at, step in steps {
-    invariant if at == 0 {
-      so_far.odds() == steps[0].call.odds()
-    } else {
-      is_sequence(so_far, each_copy(groups_of(steps)[..at]), limit)
-    }
+    invariant is_sequence_so_far(so_far, each_copy(groups_of(steps)[..at]), limit)
 
     spec before = each_copy(groups_of(steps)[..at])
-    included = if at == 0 { 1 } else { 0 }
-    for done in included..step.copies {
-      invariant is_sequence(so_far, before + odds.repeated(step.call.odds(), done), limit)
+    for done in 0..step.copies {
+      invariant is_sequence_so_far(so_far, before + odds.repeated(step.call.odds(), done), limit)
 
-      both = so_far.then(step.call, limit else last_ms)
-      spec uncut = both.odds()
-      longer = cut_off(both, limit)
-      proof likeness.chains(
-        longer.odds(),
-        uncut,
-        so_far.odds().then(step.call.odds()),
-        until(limit),
-      )
-      proof adds_step(
-        so_far,
-        before + odds.repeated(step.call.odds(), done),
-        step.call.odds(),
-        longer,
-        limit,
-      )
-      so_far = longer
+      if so_far is some(start) {
+        longer = with_step(start, step.call, limit)
+        proof adds_step(
+          start,
+          before + odds.repeated(step.call.odds(), done),
+          step.call.odds(),
+          longer,
+          limit,
+        )
+        so_far = longer
+      } else {
+        so_far = step.call
+      }
     }
   }
 
-  so_far
+  so_far else panic("a sequence has no steps")
+}
+
+fn with_step(start: Distribution, next: Distribution, limit: Millis?) -> Distribution {
+  claim if succeeds {
+    is_like(result.odds(), start.odds().then(next.odds()), until(limit))
+  }
+
+  both = start.then(next, limit else last_ms)
+  spec uncut = both.odds()
+  longer = cut_off(both, limit)
+  proof likeness.chains(longer.odds(), uncut, start.odds().then(next.odds()), until(limit))
+  longer
 }

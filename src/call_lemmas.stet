@@ -9,6 +9,10 @@ proof fn early_deadline(worked: Odds, meant: Odds, own: Size, limit: Int) {
   if own <= limit { likeness.with_deadline(worked, meant, own, limit) }
 }
 
+spec fn is_sequence_so_far(so_far: Distribution?, steps: [Odds], limit: Millis?) -> Bool {
+  if so_far is some(start) { is_sequence(start, steps, limit) } else { steps.is_empty() }
+}
+
 proof fn adds_step(
   so_far: Distribution,
   steps: [Odds],
@@ -197,6 +201,20 @@ proof fn ends_before_backup(inner: Call, single: Distribution, end: Size, delay:
 spec fn first_steps(steps: [Group], at: Int, copies: Int) -> Odds {
   if not (0 <= at < steps.size) { return Odds.sequence(each_copy(steps)) }
   Odds.sequence(each_copy(steps[..at]) + odds.repeated(steps[at].odds, copies))
+}
+
+spec fn holds_so_far(
+  so_far: Bounds?,
+  steps: [BoundedMember],
+  at: Int,
+  copies: Int,
+  limit: Int,
+) -> Bool {
+  every actual: [Group] {
+    if so_far is some(start) and distribution.are_held(steps, actual, limit) {
+      start.holds(first_steps(actual, at, copies), limit)
+    }
+  }
 }
 
 proof fn takes_step(steps: [Group], at: Int, done: Int) {
