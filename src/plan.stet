@@ -6,14 +6,9 @@ import scan { Scanner }
 import ./calls { Call, Delay, Repeat }
 import ./cumulative { Entry }
 import ./distribution { Bucket, Copies, Distribution, Millis, Retries, RetryCount, max_retries }
+import ./request_size { max_odds_bits }
 
 const name_bytes = ascii_set_where(c => c is 'a'..='z' | 'A'..='Z' | '0'..='9' | '_' | '-' | '.')
-
-// The most bits that a request's exact odds may need. Every call needs at least one, so this limits
-// the number of calls too.
-const max_odds_bits = 10_000_000
-
-type OddsBits = Int where 0 <= it <= max_odds_bits
 
 type Keyword =
   | service
@@ -51,7 +46,7 @@ pub fn parse(text: Str) -> Plan fails scan.ParseError {
     )
   }
 
-  if odds_bits(request) is none {
+  if request_size.is_too_large(request) {
     fail parser.input.error_at(
       start,
       "this request makes too many calls: its odds could need over {max_odds_bits.with_commas()} bits",
@@ -59,26 +54,6 @@ pub fn parse(text: Str) -> Plan fails scan.ParseError {
   }
 
   Plan { request, look_cumulative: parser.look_cumulative }
-}
-
-// The odds' denominator is the product of the sample counts of every call that could be made. This
-// adds up their lengths, and returns none if that's over the limit.
-fn odds_bits(call: Call) -> OddsBits? {
-  match call {
-    :known(service) => OddsBits.of(service.total.bit_length())
-    :sequence(repeats) | :quorum(_, repeats) => {
-      var bits: OddsBits = 0
-      for repeat in repeats {
-        each_copy = try odds_bits(repeat.call)
-        bits = try OddsBits.of(bits + repeat.copies * each_copy)
-      }
-
-      bits
-    }
-    :deadline(_, inner) => odds_bits(inner)
-    :backup(_, inner) => OddsBits.of(2 * (try odds_bits(inner)))
-    :retry(retries, inner) => OddsBits.of((1 + retries.most) * (try odds_bits(inner)))
-  }
 }
 
 fn Parser.service(edit self) {
