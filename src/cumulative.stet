@@ -5,7 +5,8 @@ part cumulative_lemmas
 import big { Nat }
 import ./distribution { Bucket, Millis, samples_through }
 
-// `count` calls took `ms` or less, where none stands for `+Inf`. `start` is where the plan says so.
+// A histogram's entry, as it's written at `start` in the plan. An `ms` of none stands for `+Inf`.
+// In a cumulative histogram, `count` calls took that long or less.
 pub data Entry { start: Size, ms: Millis?, count: Nat, is_failure: Bool }
 
 // Puts `+Inf` after every time.
@@ -168,22 +169,4 @@ fn series_buckets(entries: [Entry], is_failure: Bool) -> List<Bucket> fails Mist
 
   proof rising_has_no_problem(ordered, series)
   buckets
-}
-
-// Guesses whether ordinary buckets were meant to be cumulative. They look it if their answers have
-// three or more times, and counts that never fall and end higher than they start.
-pub fn is_suggested_by(buckets: [Bucket]) -> Bool {
-  answers = buckets.filter(bucket => not bucket.is_failure).sorted_by(bucket => bucket.ms)
-  var counts = List<Nat>()
-  for at, bucket in answers {
-    if at == 0 or bucket.ms != answers[at - 1].ms { counts.push(Nat.zero()) }
-    edit count = counts[counts.size - 1]
-    count = count.add(bucket.count)
-  }
-
-  for at in 1..counts.size {
-    if counts[at].compare(counts[at - 1]) < 0 { return false }
-  }
-
-  counts.size >= 3 and counts[counts.size - 1].compare(counts[0]) > 0
 }

@@ -5,6 +5,7 @@ import big { Nat }
 import scan { Scanner }
 import ./calls { Call, Delay, Repeat }
 import ./cumulative { Entry }
+import ./cumulative_guess
 import ./distribution { Bucket, Copies, Distribution, Millis, Retries, RetryCount, max_retries }
 import ./request_size { max_odds_bits }
 
@@ -25,11 +26,17 @@ type Keyword =
 // `look_cumulative` names the ordinary services whose counts may be running totals, as declared.
 pub data Plan { request: Call, look_cumulative: List<Text> }
 
-type Parser { input: Scanner, services: Map<Text, Distribution>, look_cumulative: List<Text> = [] }
+type Parser { input: Scanner, services: Map<Text, Distribution> }
 
 pub fn parse(text: Str) -> Plan fails scan.ParseError {
   var parser = Parser { input: scan.new(text, scan.Comments { line: "#" }), services: Map() }
-  while parser.input.eat_keyword("service", name_bytes) { parser.service() }
+  var look_cumulative = List<Text>()
+  while parser.input.eat_keyword("service", name_bytes) {
+    service = parser.service()
+    parser.declare(service)
+    if service.needs_warning() { look_cumulative.push(service.name) }
+  }
+
   if not parser.input.eat_keyword("request", name_bytes) {
     fail parser.input.error("expected `service` or `request`")
   }
@@ -53,10 +60,22 @@ pub fn parse(text: Str) -> Plan fails scan.ParseError {
     )
   }
 
-  Plan { request, look_cumulative: parser.look_cumulative }
+  Plan { request, look_cumulative }
 }
 
-fn Parser.service(edit self) {
+// A service as it's declared. `start` is where its name is.
+data Service { start: Size, name: Text, is_cumulative: Bool, buckets: List<Bucket> }
+
+fn Service.needs_warning(self) -> Bool {
+  not @is_cumulative and cumulative_guess.looks_cumulative(@buckets)
+}
+
+fn Parser.declare(edit self, service: Service) {
+  @services[service.name] = Distribution.from_histogram(service.buckets)
+    else fail @input.error_at(service.start, "`{service.name}` has no samples")
+}
+
+fn Parser.service(edit self) -> Service {
   (start, name) = @word()
   if not (name.get(0) is some(first) and first.is_letter()) {
     fail @input.error_at(start, "expected a service's name, which starts with a letter")
@@ -69,51 +88,40 @@ fn Parser.service(edit self) {
   if @services.has(name) { fail @input.error_at(start, "`{name}` is declared twice") }
 
   is_cumulative = @input.eat_keyword("cumulative", name_bytes)
+  Service { start, name, is_cumulative, buckets: @buckets(is_cumulative) }
+}
+
+fn Parser.buckets(edit self, is_cumulative: Bool) -> List<Bucket> {
   @input.expect_token("\{")
-  buckets = if is_cumulative { @cumulative_buckets() } else { @buckets() }
-  if not is_cumulative and cumulative.is_suggested_by(buckets) { @look_cumulative.push(name) }
-  @services[name] =
-    Distribution.from_histogram(buckets) else fail @input.error_at(start, "`{name}` has no samples")
-}
-
-fn Parser.buckets(edit self) -> List<Bucket> {
-  var buckets = List<Bucket>()
-  while @has_next_item() {
-    start = @input.offset()
-    if @input.eat_keyword("+Inf", name_bytes) {
-      fail @input.error_at(start, "`+Inf` is only for a service with `cumulative` after its name")
-    }
-
-    ms = @positive_time("a response time")
-    (count, is_failure) = @samples()
-    buckets.push(Bucket { ms, count, is_failure })
-    _ = @input.eat_token(",")
-  }
-
-  buckets
-}
-
-fn Parser.cumulative_buckets(edit self) -> List<Bucket> {
   var entries = List<Entry>()
   while @has_next_item() {
-    start = @input.offset()
-    is_infinite = @input.eat_keyword("+Inf", name_bytes)
-    ms: Millis? = if is_infinite { none } else { @positive_time("a response time") }
-    (count, is_failure) = @samples()
-    entries.push(Entry { start, ms, count, is_failure })
+    entries.push(@entry(is_cumulative))
     _ = @input.eat_token(",")
   }
 
+  if not is_cumulative { return entries.map(entry => ordinary_bucket(entry)) }
   cumulative.to_buckets(entries) catch e { fail @input.error_at(e.start, e.problem.message) }
 }
 
-// Reads the `: 3 failed` after a bucket's time. Returns the count, and whether it's of failures.
-fn Parser.samples(edit self) -> (Nat, Bool) {
+fn ordinary_bucket(entry: Entry) -> Bucket {
+  ms = entry.ms else panic("`+Inf` was read in an ordinary service")
+  Bucket { ms, count: entry.count, is_failure: entry.is_failure }
+}
+
+// Reads one of a histogram's entries, such as `250ms: 3 failed`.
+fn Parser.entry(edit self, is_cumulative: Bool) -> Entry {
+  start = @input.offset()
+  is_infinite = @input.eat_keyword("+Inf", name_bytes)
+  if is_infinite and not is_cumulative {
+    fail @input.error_at(start, "`+Inf` is only for a service with `cumulative` after its name")
+  }
+
+  ms: Millis? = if is_infinite { none } else { @positive_time("a response time") }
   @input.expect_token(":")
-  (start, digits) = @word()
-  count =
-    Nat.parse_decimal(digits) else fail @input.error_at(start, "expected a whole number of samples")
-  (count, @input.eat_keyword("failed", name_bytes))
+  (count_at, digits) = @word()
+  count = Nat.parse_decimal(digits)
+    else fail @input.error_at(count_at, "expected a whole number of samples")
+  Entry { start, ms, count, is_failure: @input.eat_keyword("failed", name_bytes) }
 }
 
 fn Parser.call(edit self) -> Call {
