@@ -99,13 +99,19 @@ fn Parser.buckets(edit self, is_cumulative: Bool) -> List<Bucket> {
     _ = @input.eat_token(",")
   }
 
-  if not is_cumulative { return entries.map(entry => ordinary_bucket(entry)) }
+  if not is_cumulative { return ordinary_buckets(entries) }
   cumulative.to_buckets(entries) catch e { fail @input.error_at(e.start, e.problem.message) }
 }
 
-fn ordinary_bucket(entry: Entry) -> Bucket {
-  ms = entry.ms else panic("`+Inf` was read in an ordinary service")
-  Bucket { ms, count: entry.count, is_failure: entry.is_failure }
+fn ordinary_buckets(take entries: List<Entry>) -> List<Bucket> {
+  var buckets = List<Bucket>()
+  buckets.reserve(entries.size)
+  for entry in take entries {
+    ms = entry.ms else panic("`+Inf` was read in an ordinary service")
+    buckets.push(Bucket { ms, is_failure: entry.is_failure, count: entry.count })
+  }
+
+  buckets
 }
 
 // Reads one of a histogram's entries, such as `250ms: 3 failed`.
