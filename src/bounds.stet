@@ -28,6 +28,16 @@ spec fn Bounds.holds_at(self, actual: Odds, ms: Int) -> Bool {
     and @retry_calls.has(ms, actual.retry_calls.at(ms))
 }
 
+fn Bounds.band(self, event: Event) -> read Band {
+  match event {
+    :answered => @answered
+    :failed => @failed
+    :first_calls => @first_calls
+    :backup_calls => @backup_calls
+    :retry_calls => @retry_calls
+  }
+}
+
 pub fn Bounds.exactly(call: Distribution) -> Bounds {
   claim result.holds(call.odds(), last_ms)
 
@@ -287,16 +297,6 @@ fn each_only(members: [BoundedMember], outcome: Event, side: Side) -> List<Membe
   claim are_only(groups_of(result), members, outcome, side)
 
   members.map(member => Member { copies: member.copies, call: member.call.only(outcome, side) })
-}
-
-fn Bounds.band(self, event: Event) -> read Band {
-  match event {
-    :answered => @answered
-    :failed => @failed
-    :first_calls => @first_calls
-    :backup_calls => @backup_calls
-    :retry_calls => @retry_calls
-  }
 }
 
 // Returns a call that has this outcome just as one side does, and sends nothing. Otherwise it has

@@ -41,6 +41,18 @@ pub spec fn Distribution.odds(self) -> Odds {
   }
 }
 
+fn Distribution.series(self, event: Event) -> read Series {
+  claim result.curve() == @odds().curve(event)
+
+  match event {
+    :answered => @answered
+    :failed => @failed
+    :first_calls => @first_calls
+    :backup_calls => @backup_calls
+    :retry_calls => @retry_calls
+  }
+}
+
 spec fn Distribution.all_calls(self) -> Int {
   @first_calls.mass() + @backup_calls.mass() + @retry_calls.mass()
 }

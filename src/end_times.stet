@@ -191,16 +191,16 @@ fn Ends.with_backup(self, delay: Int) -> Ends {
 }
 
 // `outline` has just the first and last times of the member's answers, and of its failures.
-data Member { copies: Int, outline: Ends, kept: Ends? }
+data MemberEnds { copies: Int, outline: Ends, kept: Ends? }
 
 // Which of the members' times can settle a quorum is known only once all have been seen. Those that
 // there's no room to keep until then are found again.
 fn Counter.quorum(self, needed: Int, members: [Repeat], limit: Int) -> Ends {
-  var seen = List<Member>(), spans = 0
+  var seen = List<MemberEnds>(), spans = 0
   for member in members {
     ends = @ends_of(member.call, limit)
     spans += ends.answered.span_count() + ends.failed.span_count()
-    seen.push(Member {
+    seen.push(MemberEnds {
       copies: member.copies,
       outline: Ends {
         answered: ends.answered.first_and_last(),
@@ -232,7 +232,7 @@ fn Ends.times(self, outcome: Outcome) -> read Times {
 
 // Returns when `count` of the members can first have had this outcome, and when so many must have.
 // Any member's own time in that range can be the one that settles the quorum.
-fn settling_range(count: Int, members: [Member], outcome: Outcome) -> (Int, Int) {
+fn settling_range(count: Int, members: [MemberEnds], outcome: Outcome) -> (Int, Int) {
   other: Outcome = if outcome is :answered { :failed } else { :answered }
   from = nth_time(count, members, ends => ends.times(outcome).first())
   until = nth_time(count, members, ends => {
@@ -243,7 +243,7 @@ fn settling_range(count: Int, members: [Member], outcome: Outcome) -> (Int, Int)
 }
 
 // Returns the `n`th earliest of the times that the members have, counting each copy.
-fn nth_time(n: Int, members: [Member], time_of: fn(Ends) -> Int?) -> Int {
+fn nth_time(n: Int, members: [MemberEnds], time_of: fn(Ends) -> Int?) -> Int {
   var left = n
   times = members.map(member => (time_of(member.outline) else endless, member.copies))
   for (time, copies) in times.sorted() {

@@ -62,18 +62,6 @@ fn each_call(members: [Member]) -> List<read Distribution> {
   calls
 }
 
-fn Distribution.series(self, event: Event) -> read Series {
-  claim result.curve() == @odds().curve(event)
-
-  match event {
-    :answered => @answered
-    :failed => @failed
-    :first_calls => @first_calls
-    :backup_calls => @backup_calls
-    :retry_calls => @retry_calls
-  }
-}
-
 // Returns the times at which `count` of the calls have had this outcome. All have ended by `end`.
 fn settled_by(
   count: Size,
