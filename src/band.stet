@@ -61,6 +61,19 @@ pub fn Band.convolved(self, other: Band, limit: Size) -> Band {
   Band { low, high }
 }
 
+pub fn Band.in_either(own: Band, next_total: Nat, starts: Band, next: Band, limit: Size) -> Band {
+  claim if succeeds {
+    result.is_in_either(own, next_total.value(), starts, next, limit)
+  }
+
+  (low, high) = parallel.both_complete(
+    () => Series.in_either(own.low, next_total, starts.low, next.low, limit),
+    () => Series.in_either(own.high, next_total, starts.high, next.high, limit),
+  )
+
+  Band { low, high }
+}
+
 pub spec fn Band.is_convolution(self, a: Band, b: Band, limit: Size) -> Bool {
   every ms in 0..=limit {
     @low.mass_through(ms) == a.low.curve().followed_by(b.low.curve(), ms)

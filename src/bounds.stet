@@ -134,20 +134,11 @@ pub fn Bounds.then(self, next: Bounds, limit: Size) -> Bounds {
   Bounds {
     total: @total.mul(next.total),
     answered: @answered.convolved(next.answered, limit),
-    failed: in_either(@failed, next.total, @answered, next.failed, limit),
-    first_calls: in_either(@first_calls, next.total, @answered, next.first_calls, limit),
-    backup_calls: in_either(@backup_calls, next.total, @answered, next.backup_calls, limit),
-    retry_calls: in_either(@retry_calls, next.total, @answered, next.retry_calls, limit),
+    failed: Band.in_either(@failed, next.total, @answered, next.failed, limit),
+    first_calls: Band.in_either(@first_calls, next.total, @answered, next.first_calls, limit),
+    backup_calls: Band.in_either(@backup_calls, next.total, @answered, next.backup_calls, limit),
+    retry_calls: Band.in_either(@retry_calls, next.total, @answered, next.retry_calls, limit),
   }
-}
-
-// Combines what happens during one call with what happens during the next, from its `starts` on.
-fn in_either(own: Band, next_total: Nat, starts: Band, next: Band, limit: Size) -> Band {
-  claim if succeeds {
-    result.is_in_either(own, next_total.value(), starts, next, limit)
-  }
-
-  own.scaled(next_total).plus(starts.convolved(next, limit))
 }
 
 pub fn Bounds.with_retries(self, retries: Retries, limit: Size) -> Bounds {
@@ -181,11 +172,11 @@ fn Bounds.or_else(self, wait: Wait, next: Bounds, limit: Size) -> Bounds {
   starts = @failed.later_by(wait, limit)
   whole = Bounds {
     total: @total.mul(next.total),
-    answered: in_either(@answered, next.total, starts, next.answered, limit),
+    answered: Band.in_either(@answered, next.total, starts, next.answered, limit),
     failed: starts.convolved(next.failed, limit),
     first_calls: @first_calls.scaled(next.total),
-    backup_calls: in_either(@backup_calls, next.total, starts, next.backup_calls, limit),
-    retry_calls: in_either(@retry_calls, next.total, starts, next.retry_calls, limit)
+    backup_calls: Band.in_either(@backup_calls, next.total, starts, next.backup_calls, limit),
+    retry_calls: Band.in_either(@retry_calls, next.total, starts, next.retry_calls, limit)
       .plus(starts.convolved(next.first_calls, limit)),
   }
 

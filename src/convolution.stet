@@ -37,6 +37,29 @@ pub fn Series.convolved(self, other: Series, limit: Size = last_ms) -> Series {
   from_weights(weights)
 }
 
+// Adds what one call does, which is `own`, to what the next does from each of its `starts` on. The
+// result is over the product of the two calls' totals, and is only right through `limit`.
+pub fn Series.in_either(
+  own: Series,
+  next_total: Nat,
+  starts: Series,
+  next: Series,
+  limit: Size,
+) -> Series {
+  claim if succeeds {
+    result.mass() == own.mass() * next_total.value() + starts.mass() * next.mass()
+  }
+
+  claim every ms: Size {
+    if succeeds and ms <= limit {
+      result.mass_through(ms)
+        == own.mass_through(ms) * next_total.value() + starts.curve().followed_by(next.curve(), ms)
+    }
+  }
+
+  own.scaled(next_total).plus(starts.convolved(next, limit))
+}
+
 // The weight of the pairs of one of `a` and one of `b` whose times add up to at most `ms`.
 spec fn mass_of_pairs(a: [Point], b: [Point], ms: Int) -> Int {
   a.sum(point => point.weight.value() * mass_of_through(b, ms - point.ms))

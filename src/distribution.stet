@@ -144,34 +144,11 @@ pub fn Distribution.then(self, next: Distribution, limit: Size = last_ms) -> Dis
   Distribution {
     total: @total.mul(next.total),
     answered,
-    failed: @in_either_step(@failed, next.failed, next.total, limit),
-    first_calls: @in_either_step(@first_calls, next.first_calls, next.total, limit),
-    backup_calls: @in_either_step(@backup_calls, next.backup_calls, next.total, limit),
-    retry_calls: @in_either_step(@retry_calls, next.retry_calls, next.total, limit),
+    failed: Series.in_either(@failed, next.total, @answered, next.failed, limit),
+    first_calls: Series.in_either(@first_calls, next.total, @answered, next.first_calls, limit),
+    backup_calls: Series.in_either(@backup_calls, next.total, @answered, next.backup_calls, limit),
+    retry_calls: Series.in_either(@retry_calls, next.total, @answered, next.retry_calls, limit),
   }
-}
-
-// Combines what happens during this call with what happens during the one that follows its answer.
-fn Distribution.in_either_step(
-  self,
-  own: Series,
-  next: Series,
-  next_total: Nat,
-  limit: Size,
-) -> Series {
-  claim if succeeds {
-    result.mass() == own.mass() * next_total.value() + @answered.mass() * next.mass()
-  }
-
-  claim every ms: Size {
-    if succeeds and ms <= limit {
-      result.mass_through(ms)
-        == own.mass_through(ms) * next_total.value()
-          + @answered.curve().followed_by(next.curve(), ms)
-    }
-  }
-
-  own.scaled(next_total).plus(@answered.convolved(next, limit))
 }
 
 // Returns the time by which the call has always ended, and sent all that it sends.

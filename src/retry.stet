@@ -96,15 +96,27 @@ fn Distribution.or_else(self, wait: Wait, next: Distribution, limit: Size) -> Di
     @waits_for_failure(wait, next.retry_calls, ms)
   }
 
-  answered = @in_either_try(@answered, wait, next.answered, next.total, limit)
-  failed = @after_failure(wait, next.failed, limit)
+  starts = @failed.later_by(wait, limit)
+  answered = Series.in_either(@answered, next.total, starts, next.answered, limit)
+  failed = starts.convolved(next.failed, limit)
   first_calls = @first_calls.scaled(next.total)
-  backup_calls = @in_either_try(@backup_calls, wait, next.backup_calls, next.total, limit)
-  retry_calls = @in_either_try(@retry_calls, wait, next.retry_calls, next.total, limit)
-    .plus(@after_failure(wait, next.first_calls, limit))
+  backup_calls = Series.in_either(@backup_calls, next.total, starts, next.backup_calls, limit)
+  retry_calls = Series.in_either(@retry_calls, next.total, starts, next.retry_calls, limit)
+    .plus(starts.convolved(next.first_calls, limit))
 
   spec meant = @odds().or_else(wait, next.odds())
-  prove every ms in 0..=limit { answered.curve().at(ms) == meant.answered.at(ms) }
+  proof @starts_next_try(wait, starts, next.answered, limit)
+  proof @starts_next_try(wait, starts, next.failed, limit)
+  proof @starts_next_try(wait, starts, next.first_calls, limit)
+  proof @starts_next_try(wait, starts, next.backup_calls, limit)
+  proof @starts_next_try(wait, starts, next.retry_calls, limit)
+  prove every ms in 0..=limit { answered.curve().at(ms) == meant.answered.at(ms) } by {
+    // An answer takes time, so a try that starts at `ms` adds none by then.
+    failures = @odds().failed.later_by(wait)
+    prove next.odds().answered_after(failures, ms)
+      == failures.followed_by(next.answered.curve(), ms)
+  }
+
   prove every ms in 0..=limit { failed.curve().at(ms) == meant.failed.at(ms) }
   prove every ms in 0..=limit { first_calls.curve().at(ms) == meant.first_calls.at(ms) }
   prove every ms in 0..=limit { backup_calls.curve().at(ms) == meant.backup_calls.at(ms) }
@@ -132,48 +144,24 @@ proof fn Distribution.waits_for_failure(self, wait: Wait, events: Series, ms: Si
   starts.weighs_evenly(events.curve().by_start(ms), 0, ms)
 }
 
-// Combines what happens during this call with what happens during the try that follows its failure.
-fn Distribution.in_either_try(
+// `starts` is only right through `limit`, but that's enough for what the next try does until then.
+proof fn Distribution.starts_next_try(
   self,
-  own: Series,
   wait: Wait,
-  next: Series,
-  next_total: Nat,
+  starts: Series,
+  events: Series,
   limit: Size,
-) -> Series {
-  spec starts = @odds().failed.later_by(wait)
-  claim if succeeds {
-    result.mass() == own.mass() * next_total.value() + @failed.mass() * next.mass()
+) {
+  require every ms: Int {
+    if ms <= limit { starts.mass_through(ms) == @failed.mass_through(ms - wait) }
   }
 
-  claim every ms: Size {
-    if succeeds and ms <= limit {
-      result.mass_through(ms)
-        == own.mass_through(ms) * next_total.value() + starts.followed_by(next.curve(), ms)
-    }
-  }
-
-  own.scaled(next_total).plus(@after_failure(wait, next, limit))
-}
-
-// Returns when these events of the next try happen, counting from the start of this call.
-fn Distribution.after_failure(self, wait: Wait, events: Series, limit: Size) -> Series {
   spec meant = @odds().failed.later_by(wait)
-  claim if succeeds { result.mass() == @failed.mass() * events.mass() }
   claim every ms: Size {
-    if succeeds and ms <= limit {
-      result.mass_through(ms) == meant.followed_by(events.curve(), ms)
-    }
-  }
-
-  starts = @failed.later_by(wait, limit)
-  prove every ms: Size {
     if ms <= limit {
       starts.curve().followed_by(events.curve(), ms) == meant.followed_by(events.curve(), ms)
     }
   } by {
     starts.curve().weighs_the_same(meant, events.curve().by_start(ms), ms)
   }
-
-  starts.convolved(events, limit)
 }
