@@ -119,9 +119,6 @@ fn Bounds.with_timeouts(self, side: Side, deadline: Millis) -> Series {
   failed.plus(Series.at(deadline, left_over(@total, ended)))
 }
 
-// Upper limits can add up to more than the whole, and then nothing is sure to be left.
-fn left_over(whole: Nat, used: Nat) -> Nat { whole.checked_sub(used) else Nat.zero() }
-
 pub fn Bounds.then(self, next: Bounds, limit: Size) -> Bounds {
   claim every a: Odds {
     every b: Odds {
@@ -347,34 +344,12 @@ fn Extreme.sent(self, needed: Size, event: Event, members: [BoundedMember], side
     failing = failures[..own] + failures[own + 1..]
     prove odds_of(answering) == odds_of(answers).without(own)
     prove odds_of(failing) == odds_of(failures).without(own)
-    sent = while_open(member.call.band(event).side(side), answering, failing, needed, fatal)
+    sent = while_unsettled(member.call.band(event).side(side), answering, failing, needed, fatal)
     points.extend(sent.scaled(Nat.from_u64(u64(member.copies))).points)
     own += member.copies
   }
 
   Series.of(points)
-}
-
-// Like `while_unsettled`, with the other calls' answers and failures given apart.
-fn while_open(
-  sent: Series,
-  answering: [read Distribution],
-  failing: [read Distribution],
-  needed: Size,
-  fatal: Size,
-) -> Series {
-  spec wanted = still_open(odds_of(answering), odds_of(failing), needed, fatal)
-  claim every ms: Size {
-    result.mass_through(ms) == sent.curve().weighted_through(wanted, ms)
-  } by {
-    sent.weighs_like_curve(wanted, ms)
-  }
-
-  sent.weighted(ms => {
-    answered = reached_by(needed, answering, :answered, ms)
-    failed = reached_by(fatal, failing, :failed, ms)
-    left_over(reached_by(0, answering, :answered, ms), answered.add(failed))
-  })
 }
 
 pub spec fn is_best_case(best_case: Odds, actual: Odds) -> Bool {

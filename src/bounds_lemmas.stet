@@ -136,14 +136,6 @@ spec fn Extreme.is_at(self, side: Side, members: [BoundedMember]) -> Bool {
 
 spec fn copies_of(members: [Member]) -> [Odds] { odds.each_copy(groups_of(members)) }
 
-spec fn still_open(answering: [Odds], failing: [Odds], needed: Int, fatal: Int) -> Curve {
-  Curve.of(ms => {
-    settled = odds.weight_of_some(needed, answering, :answered, ms)
-      + odds.weight_of_some(fatal, failing, :failed, ms)
-    max(odds.product(answering) - settled, 0)
-  })
-}
-
 // What `Extreme.sent` adds up, for the quorum's first members.
 spec fn Extreme.sent_by(
   self,
@@ -159,7 +151,7 @@ spec fn Extreme.sent_by(
     (copies_of(@answers), copies_of(@failures), rest.sum(one => one.copies))
   if not (0 <= own < min(answers.size, failures.size)) { return 0 }
   wanted =
-    still_open(answers.without(own), failures.without(own), needed, answers.size - needed + 1)
+    unsettled_apart(answers.without(own), failures.without(own), needed, answers.size - needed + 1)
   @sent_by(rest, needed, event, side, ms)
     + last.call.band(event).side(side).curve().weighted_through(wanted, ms) * last.copies
 }
@@ -278,8 +270,12 @@ proof fn Extreme.limits_wanted(
   spec fatal = calls.size - needed + 1
   claim copies_of(@answers).size == calls.size and copies_of(@failures).size == calls.size
   claim side.admits(
-    still_open(copies_of(@answers).without(own), copies_of(@failures).without(own), needed, fatal)
-      .at(ms),
+    unsettled_apart(
+      copies_of(@answers).without(own),
+      copies_of(@failures).without(own),
+      needed,
+      fatal,
+    ).at(ms),
     odds.unsettled(calls.without(own), needed, fatal).at(ms),
   )
 
@@ -360,8 +356,12 @@ proof fn Extreme.limits_sends(
     @limits_wanted(side, needed, own, members, groups, limit, ms)
 
     fatal = calls.size - needed + 1
-    open =
-      still_open(copies_of(@answers).without(own), copies_of(@failures).without(own), needed, fatal)
+    open = unsettled_apart(
+      copies_of(@answers).without(own),
+      copies_of(@failures).without(own),
+      needed,
+      fatal,
+    )
     wanted = odds.unsettled(calls.without(own), needed, fatal)
     prove every time in 0..=ms {
       open.at(time) >= 0 and side.admits(open.at(time), wanted.at(time))

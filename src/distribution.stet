@@ -10,7 +10,9 @@ import ./band { Band, Side }
 import ./curve { Curve, last_ms }
 import ./odds { Event, Group, Odds }
 import ./ordering { is_behind, is_sound, rises }
-import ./series { Point, Series, Wait, add_times, mass_of, mass_of_through, minus, weighted_mass }
+import ./series {
+  Point, Series, Wait, add_times, left_over, mass_of, mass_of_through, minus, weighted_mass,
+}
 
 // A length of time that can't be zero, so that a reply always comes after its call.
 pub type Millis = Size where it >= 1

@@ -150,6 +150,7 @@ fn sent_by_all(
     return Series.empty()
   }
 
+  fatal = calls.size - needed + 1
   var points = List<Point>(), own = 0
   for at, member in members {
     invariant own == odds.each_copy(groups_of(members)[..at]).size
@@ -160,7 +161,9 @@ fn sent_by_all(
     // A call that's sending hasn't ended, so it's wanted unless the others have settled the quorum.
     others = calls[..own] + calls[own + 1..]
     prove odds_of(others) == all.without(own)
-    sent = while_unsettled(member.call.series(event), others, needed, calls.size - needed + 1)
+    prove every call in others { is_sound(call.odds()) } by { call.makes_sense() }
+    proof unsettled_together(odds_of(others), needed, fatal)
+    sent = while_unsettled(member.call.series(event), others, others, needed, fatal)
       .scaled(Nat.from_u64(u64(member.copies)))
     proof odds.copies_are_adjacent(groups_of(members), at)
     prove every ms: Size {
@@ -218,9 +221,16 @@ fn chances_by(calls: [read Distribution], outcome: Event, ms: Size) -> List<Chan
 fn chance(take yes: Nat, total: Nat) -> Chance { Chance { no: minus(total, yes), yes } }
 
 // Multiplies what's sent at each time by the weight with which the other calls have had neither
-// `needed` answers nor `fatal` failures by then.
-fn while_unsettled(sent: Series, others: [read Distribution], needed: Size, fatal: Size) -> Series {
-  spec wanted = odds.unsettled(odds_of(others), needed, fatal)
+// `needed` answers nor `fatal` failures by then. Those calls are given once for their answers and
+// once for their failures, since bounds keep the two apart.
+fn while_unsettled(
+  sent: Series,
+  answering: [read Distribution],
+  failing: [read Distribution],
+  needed: Size,
+  fatal: Size,
+) -> Series {
+  spec wanted = unsettled_apart(odds_of(answering), odds_of(failing), needed, fatal)
   claim every ms: Size {
     result.mass_through(ms) == sent.curve().weighted_through(wanted, ms)
   } by {
@@ -228,9 +238,33 @@ fn while_unsettled(sent: Series, others: [read Distribution], needed: Size, fata
   }
 
   sent.weighted(ms => {
-    settled = reached_by(needed, others, :answered, ms).add(reached_by(fatal, others, :failed, ms))
-    minus(reached_by(0, others, :answered, ms), settled)
+    answered = reached_by(needed, answering, :answered, ms)
+    failed = reached_by(fatal, failing, :failed, ms)
+    left_over(reached_by(0, answering, :answered, ms), answered.add(failed))
   })
+}
+
+spec fn unsettled_apart(answering: [Odds], failing: [Odds], needed: Int, fatal: Int) -> Curve {
+  Curve.of(ms => {
+    settled = odds.weight_of_some(needed, answering, :answered, ms)
+      + odds.weight_of_some(fatal, failing, :failed, ms)
+    max(odds.product(answering) - settled, 0)
+  })
+}
+
+// Real calls are never settled both ways, so for them `left_over` drops nothing.
+proof fn unsettled_together(others: [Odds], needed: Int, fatal: Int) {
+  require needed + fatal > others.size, every call in others { is_sound(call) }
+
+  spec apart = unsettled_apart(others, others, needed, fatal)
+  spec unsettled = odds.unsettled(others, needed, fatal)
+  claim apart == unsettled
+
+  prove every ms in 0..=last_ms { apart.at(ms) == unsettled.at(ms) } by {
+    ordering.outcomes_exclude(needed, fatal, others, ms)
+  }
+
+  apart.equals_by_values(unsettled)
 }
 
 // Returns the weight with which at least `needed` of these independent things happen.

@@ -79,6 +79,10 @@ pub fn minus(whole: Nat, part: Nat) -> Nat {
   whole.checked_sub(part) else panic("a part outweighs its whole")
 }
 
+// Like `minus`, for upper limits. Those can add up to more than the whole, and then nothing is sure
+// to be left.
+pub fn left_over(whole: Nat, used: Nat) -> Nat { whole.checked_sub(used) else Nat.zero() }
+
 // The points may come in any order. Those at the same time are added together.
 pub fn Series.of(points: [Point]) -> Series {
   claim result.mass() == mass_of(points)
