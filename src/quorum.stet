@@ -263,8 +263,6 @@ proof fn unsettled_together(others: [Odds], needed: Int, fatal: Int) {
   prove every ms in 0..=last_ms { apart.at(ms) == unsettled.at(ms) } by {
     ordering.outcomes_exclude(needed, fatal, others, ms)
   }
-
-  apart.equals_by_values(unsettled)
 }
 
 // Returns the weight with which at least `needed` of these independent things happen.

@@ -92,12 +92,10 @@ fn search(edit best: Trial?, call: Call, delays: Delays, goal: Goal) -> Progress
     if outlook is (some(best_case), :done(last)) {
       spec before = best
       consider(edit best, last, goal)
-      proof steps_on(earliest, delays.count - 1, goal)
       proof goes_on(before, last, best, call, earliest, goal)
       if not wins(best_case, earliest, best, goal) {
         proof skips_range(best_case, best, call, earliest, latest, goal)
         proof stops_early(best, last, call, latest, goal)
-        prove latest + goal.step == delays.earliest + delays.count * goal.step
         return if is_too_late(last, best, call, goal) { :finished } else { :unfinished }
       }
     }

@@ -117,7 +117,6 @@ proof fn starts_search(untuned: Trial, best: Trial?, call: Call, goal: Goal) {
   claim is_best_before(best, call, 0, goal)
 
   judged_alike(untuned.request.odds(), call.odds(none), call.odds(none), goal)
-  prove helps_as_much(call.odds(none), call.odds(none), goal)
 }
 
 // Two trials compare as the tree's own odds for their delays do.
@@ -184,11 +183,6 @@ proof fn preference_chains(a: Odds, x: Size?, b: Odds, y: Size?, c: Odds, z: Siz
   help_chains(c, a, b, goal)
 }
 
-proof fn steps_on(delay: Int, steps: Int, goal: Goal) {
-  require delay >= 0, steps >= 0, delay % goal.step == 0
-  claim (delay + steps * goal.step) % goal.step == 0
-}
-
 // No delay between two multiples of the step is a choice, so the search can go on from the next.
 proof fn covers_range(best: Trial?, call: Call, earliest: Int, latest: Int, goal: Goal) {
   require is_best_before(best, call, earliest, goal), latest >= 0, latest % goal.step == 0
@@ -197,11 +191,6 @@ proof fn covers_range(best: Trial?, call: Call, earliest: Int, latest: Int, goal
   }
 
   claim is_best_before(best, call, latest + goal.step, goal)
-
-  steps_on(latest, 1, goal)
-  prove every delay: Size {
-    if latest < delay < latest + goal.step { delay % goal.step != 0 }
-  }
 }
 
 spec fn is_best_case_of(best_case: Distribution, call: Call, earliest: Int, latest: Int) -> Bool {
@@ -246,8 +235,6 @@ proof fn skips_range(
       preference_chains(lead, leader.delay, best_case.odds(), earliest, actual, delay, goal)
     }
   }
-
-  covers_range(best, call, earliest, latest, goal)
 }
 
 proof fn sooner_helps(slow: Odds, fast: Odds, goal: Goal) {
