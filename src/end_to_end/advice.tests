@@ -122,6 +122,33 @@ test "an allowance of 0.05 is 0.05%, and fixed backups can use it up" with scena
   })
 }
 
+test "a backup rescues failures that come late, but not those that come before it" with scenarios {
+  with_tool(() => {
+    late = `service a { 10ms: 96, 1s: 4 failed } request backup auto a`
+    expect run_command("-", input: late).stdout
+      .contains("\nfailed or timed out           4.00%              0.160%\n")
+
+    early = run_command("-", input: late.replace("1s", "2ms")).stdout
+    expect early.contains("\nfailed or timed out           4.00%\n")
+    expect early.contains("\nSend no auto backup.")
+  })
+}
+
+test "a percentile of 0.99 is p0.99" with scenarios {
+  with_tool(() => {
+    report = run_command("- --percentile 0.99", input: "{lookup} backup auto db").stdout
+    expect report.contains("\np0.99                         10 ms")
+  })
+}
+
+test "the allowance has no effect on a plan with no auto backup" with scenarios {
+  with_tool(() => {
+    plan = "{lookup} backup 0ms db"
+    expect run_command("- --allowance {each(0, 1, 500)}", input: plan)
+      == run_command("-", input: plan)
+  })
+}
+
 // ---- When the percentile is never reached ----
 
 const flaky_auth = `service auth { 2ms: 98, 3ms: 2 failed }`

@@ -158,7 +158,8 @@ fn service_text(name: Str, entries: [Written]) -> Text {
   "service {name} \{ {texts.join(", ")} }\n"
 }
 
-// A plain model of the rule that README.md gives under "Cumulative histograms".
+// A plain model of the guess that README.md gives under "Cumulative histograms". As NOTES.md says,
+// buckets at the same time are added first, and empty ones count.
 fn model_looks_cumulative(entries: [Written]) -> Bool {
   answered = entries.filter(one => not one.is_failure)
   counts = Set.of(answered.map(one => one.ms))
