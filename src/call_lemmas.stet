@@ -9,6 +9,10 @@ proof fn early_deadline(worked: Odds, meant: Odds, own: Size, limit: Int) {
   if own <= limit { likeness.with_deadline(worked, meant, own, limit) }
 }
 
+spec fn is_sequence(whole: Distribution, steps: [Odds], limit: Millis?) -> Bool {
+  not steps.is_empty() and is_like(whole.odds(), Odds.sequence(steps), until(limit))
+}
+
 spec fn is_sequence_so_far(so_far: Distribution?, steps: [Odds], limit: Millis?) -> Bool {
   if so_far is some(start) { is_sequence(start, steps, limit) } else { steps.is_empty() }
 }

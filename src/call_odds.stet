@@ -34,10 +34,6 @@ pub spec fn Call.stands_for(self, other: Call, delay: Size?, limit: Millis?) -> 
   is_like(@odds(delay), other.odds(delay), until(limit))
 }
 
-spec fn is_sequence(whole: Distribution, steps: [Odds], limit: Millis?) -> Bool {
-  not steps.is_empty() and is_like(whole.odds(), Odds.sequence(steps), until(limit))
-}
-
 // The call has an `auto` backup.
 pub spec fn Call.is_tunable(self) -> Bool {
   match self {
