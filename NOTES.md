@@ -25,9 +25,10 @@ None.
 - Within one millisecond, replies come first, then deadlines, and then new calls. So an answer on
   the deadline is in time, and a backup or a retry that's due just as the answer or the deadline
   comes isn't sent.
-- Every call that a duplicate makes is a backup call. Any other call made by a second or later try is
-  a retry call.
-- A retry runs all of its call again from the start. `after 0ms doubling` is allowed, and never waits.
+- Every call that a duplicate makes is a backup call. Any other call made by a second or later try
+  is a retry call.
+- A retry runs all of its call again from the start. `after 0ms doubling` is allowed, and never
+  waits.
 - A call that's waiting to retry hasn't ended. So a sequence, a `parallel` or a quorum doesn't yet
   count it as failed, a backup around it is still sent, and a deadline around it fails at its own
   time, even if no further try could have been sent by then.
@@ -35,6 +36,7 @@ None.
   backup can prevent retries, so a delay may fit the allowance when sending no backup doesn't.
 
 ### Reports
+- Timeouts and errors are one kind of failure. `--distribution` shows when they happen.
 - The row `retry calls`, and the JSON's `retry_calls`, appear just when a retry is written in the
   plan, even if it can never be sent.
 - The percentile of answered is that of `--percentile`, and is `never` if no request gets an answer.
@@ -57,8 +59,8 @@ None.
   In a series with no times, it has to be 0.
 - If a cumulative service's counts have several mistakes, the one at the earliest time is reported,
   looking at the answers before the failures.
-- In guessing whether a service looks cumulative, buckets at the same time are added first, and empty
-  ones count. A service gets its warning even if the request never calls it.
+- In guessing whether a service looks cumulative, buckets at the same time are added first, and
+  empty ones count. A service gets its warning even if the request never calls it.
 - Warnings go to standard error in the order declared, just before any report, text or JSON. A plan
   that's refused gets none.
 
@@ -66,13 +68,13 @@ None.
 - A call has at most 2^32 - 1 copies, and a number has at most 5,000 digits.
 - A retry's waits count toward the limit on time only if its call can fail, and only up to an
   enclosing deadline.
-- The limit on calls is that a request's exact odds can't need over 10,000,000 bits. Each call that it
-  could make needs the bits of its service's number of samples, which is 14 for 10,000 samples.
+- The limit on calls is that a request's exact odds can't need over 10,000,000 bits. Each call that
+  it could make needs the bits of its service's number of samples, which is 14 for 10,000 samples.
 - For the limit on end times, a time counts once, whether it has answers, failures or both, and not
   at all if it's after an enclosing deadline. A part is any call in the plan, the first steps of a
   sequence, or the first tries of a retry. Its times count from its own start, and so does an
   enclosing deadline, even if the part starts late or is never reached.
 - End times are counted before any odds are worked out, which can take many minutes if one step of a
   sequence has 100,000 copies or more.
-- The limits on end times and on time apply with no `auto` backup, and with each delay that the search
-  can't rule out. A delay that it only looks ahead to never gets the plan refused.
+- The limits on end times and on time apply with no `auto` backup, and with each delay that the
+  search can't rule out. A delay that it only looks ahead to never gets the plan refused.

@@ -46,20 +46,20 @@ Percentiles count every request, and a failed one is never answered. So with 1.9
 requests that get an answer.
 
 The numbers of calls are the averages for one request. Extra traffic is backup and retry calls over
-first calls, across all services together, and that's what the allowance limits. So one service among
-forty may see its traffic doubled, as 2.5%. The later calls of a rescued request are first calls, so
-all calls together can rise by more than the allowance.
+first calls, across all services together, and that's what the allowance limits. So one service
+among forty may see its traffic doubled, as 2.5%. The later calls of a rescued request are first
+calls, so all calls together can rise by more than the allowance.
 
 The report rests on two assumptions.
-- **Calls are independent.** Real failures often come together, as when a service is down, so retries
-  may help less than is reported.
+- **Calls are independent.** Real failures often come together, as when a service is down, so
+  retries may help less than is reported.
 - **Calls are canceled once nobody needs them.** A client that goes on sending has the same response
   times, but can have far more traffic.
 
 ## Writing a plan
-A bucket is a time and a count, with `failed` after it if those calls ended in an error or a timeout.
-Times are whole numbers of `ms` or `s`, and only a backup's delay and a retry's wait can be zero.
-Commas are optional, and `#` starts a comment.
+A bucket is a time and a count, with `failed` after it if those calls ended in an error or a
+timeout. Times are whole numbers of `ms` or `s`, and only a backup's delay and a retry's wait can be
+zero. Commas are optional, and `#` starts a comment.
 
 All of a bucket's calls take exactly its time. For answers, a bucket's upper edge is usually the
 cautious choice. **For failures it isn't, so give the time at which they really come.** With
@@ -85,8 +85,8 @@ all tries and waits. One delay may not suit several `auto` backups, and the repo
 share one. To tune one at a time, give the others a fixed delay or leave them out.
 
 ### Cumulative histograms
-If each count is of the calls that took that long or less, as in Prometheus, write `cumulative` after
-the service's name. This is the same `shard` as above:
+If each count is of the calls that took that long or less, as in Prometheus, write `cumulative`
+after the service's name. This is the same `shard` as above:
 
     service shard cumulative {
       10ms: 7000, 15ms: 9000, 20ms: 9700, 40ms: 9900, 250ms: 9995, 1s: 10000, +Inf: 10000
@@ -112,15 +112,15 @@ The plan is a file, or `-` for standard input.
 | `--distribution` | Also lists the odds of each time at which the request can end, with the recommended backup if there is one. |
 | `--json` | Prints JSON, with exact fractions such as `"99/100"`. Its `advice` is `send_after`, `no_backup`, `over_allowance`, or `not_asked` if the plan has no `auto` backup. |
 
-**The first two are percentages, with or without the `%`.** So `--percentile 0.99` means p0.99 and not
-p99, and `--allowance 0.05` means 0.05% and not 5%.
+**The first two are percentages, with or without the `%`.** So `--percentile 0.99` means p0.99 and
+not p99, and `--allowance 0.05` means 0.05% and not 5%.
 
 **`--allowance` has no effect on a plan with no `auto` backup.** The report shows that plan's extra
 traffic, but doesn't say whether it's too much.
 
 The best choice within the allowance has the lowest percentile, and then the lowest failure odds.
-Next, only if the percentile is `never`, it has the lowest percentile of answered. Any tie after that
-goes to no backup, then to the least traffic, and then to the shortest wait.
+Next, only if the percentile is `never`, it has the lowest percentile of answered. Any tie after
+that goes to no backup, then to the least traffic, and then to the shortest wait.
 
 The exit code is 0 with any report, 1 for a plan that has a mistake or is too large, 2 for a bad
 option or an unreadable file, and 3 if output was lost. If memory runs out, it's 102, unless the
@@ -143,8 +143,8 @@ A plan of a few dozen calls usually takes seconds or less, but these can take mi
   cube for a majority quorum or for calls that are listed one by one.
 
 A shorter deadline helps with the first three, and a larger `--step` helps with any search. A short
-deadline also saves memory, which can run out even within the limits if a plan has many end times and
-many calls, or can send calls at far more times than it can end.
+deadline also saves memory, which can run out even within the limits if a plan has many end times
+and many calls, or can send calls at far more times than it can end.
 
 ## What's proved, and what's tested
 The proofs start once the plan and the options have been read, and end before the results are laid
@@ -152,31 +152,31 @@ out and printed. They're about the formulas in src/odds.stet, which say what eac
 
 These things are proved for every run that gets as far as a report:
 - The odds of all answers and failures add up to exactly one.
-- A service's odds are those of its histogram's buckets. Turning cumulative counts into buckets loses
-  no call and adds none, and is refused just for a repeated time, a count that falls, or calls that
-  only `+Inf` counts.
+- A service's odds are those of its histogram's buckets. Turning cumulative counts into buckets
+  loses no call and adds none, and is refused just for a repeated time, a count that falls, or calls
+  that only `+Inf` counts.
 - At every millisecond, the odds of an answer and of a failure, and the expected first, backup and
   retry calls, are what the formulas give, both with the recommended backup and without it.
 - A deadline keeps the answers that come in time and turns all the rest into failures. No call is
   counted from the deadline on.
 - A backup of one service's call is counted with exactly the odds that the call hasn't ended at the
   delay, unless the call around it ends first. For a group of calls, those odds are an upper limit.
-- A retried call fails with just the odds that all its tries do, unless a deadline ends it first, and
-  on average sends no more calls than all its tries would. A retry isn't counted until the try before
-  it can have failed and the wait has passed, and each of its calls is counted once, never as a first
-  call.
+- A retried call fails with just the odds that all its tries do, unless a deadline ends it first,
+  and on average sends no more calls than all its tries would. A retry isn't counted until the try
+  before it can have failed and the wait has passed, and each of its calls is counted once, never as
+  a first call.
 - A percentile is the earliest time by which that share of all requests has been answered. A
   percentile of answered is the same, for the requests that get an answer.
 - The recommended choice is within your allowance, and is the best of those that are, by the rule
-  under Options. The choices are no backup and every multiple of `--step`, even those that the search
-  skips. There's no recommendation only if no choice fits, or the plan has no `auto` backup.
-- If the plan fits the allowance without its `auto` backups, the advice never raises your percentile.
-  No choice within the allowance has both as low a percentile and lower failure odds. One with a
-  higher percentile may fail less often, and that can be sending no backup.
+  under Options. The choices are no backup and every multiple of `--step`, even those that the
+  search skips. There's no recommendation only if no choice fits, or the plan has no `auto` backup.
+- If the plan fits the allowance without its `auto` backups, the advice never raises your
+  percentile. No choice within the allowance has both as low a percentile and lower failure odds.
+  One with a higher percentile may fail less often, and that can be sending no backup.
 
 These things are only tested:
-- The formulas describe real runs. On thousands of small random plans, the program is compared with a
-  model that plays out every combination of delays, and two large plans are checked in Python.
+- The formulas describe real runs. On thousands of small random plans, the program is compared with
+  a model that plays out every combination of delays, and two large plans are checked in Python.
 - Plans and options are read correctly, and a cumulative histogram gives the same reports as its
   calls written bucket by bucket. The right services get a warning that they look cumulative.
 - A plan that's too large or has a mistake is refused, and any other gets a report and not a crash.
